@@ -1,0 +1,16 @@
+# Notes
+
+## Open questions about the spec
+- **What if a job's closest task has to wait, and a farther one needn't?** A farther task with no closer worker could go at once, but "a job always uses its closest waiting task". That sentence wins: the job passes the worker up. This lasts no longer than the closer task's delay.
+- **When does a job's wait begin and end?** It begins when the job first passes up a worker, and not when it's submitted. Otherwise a job in a busy cluster would spend its delays in the queue. Starting a task cuts the wait back to the delay of the level that the task went to, or ends it if no closer worker exists. That doesn't happen if the job passes up another worker in the same round, since one busy machine could then keep the rest idle for ever.
+- **Does a busy worker "exist"?** Yes, since it's what a job waits for. One that the task's requirement rules out doesn't.
+- **Which job is "most underserved"?** The one with the fewest running tasks for its weight. Of two that tie, the one that was submitted first.
+
+## Rules that must always hold
+1. A task never runs outside the places that it requires, however long it has waited.
+2. A task goes to a farther level only after its job has waited that level's delay, or when no closer worker exists.
+3. A job always uses its closest waiting task, and never sends a task farther than a free worker that could have it.
+4. A free worker goes to the most underserved job that will take it.
+5. No worker is left idle for longer than the longest delay while a task that may run on it is waiting.
+6. No worker has two tasks, no task runs on two workers, and no task is lost.
+7. The report counts each assignment once, and each moment of a job's waiting at most once.
