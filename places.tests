@@ -1,0 +1,32 @@
+test "adding a machine adds the places around it, once" {
+  var places = Places.new(3)
+  machine = places.add("east/r1/m1")
+  expect places.add("east/r1/m1") == machine
+  expect places.lineage(machine)
+    == [places.cluster, places.find("east"), places.find("east/r1"), machine]
+  expect places.lineage(machine).map(place => place.height) == [3, 2, 1, 0]
+}
+
+test "places with the same name in different sites are different" {
+  var places = Places.new(3)
+  east_rack = places.add("east/r1")
+  west_machine = places.add("west/r1/m1")
+  expect not places.contains(east_rack, west_machine)
+  expect places.contains(places.find("west/r1"), west_machine)
+}
+
+test "two places overlap in the narrower one, or not at all" {
+  var places = Places.new(3)
+  site = places.add("east")
+  rack = places.add("east/r1")
+  expect places.overlap(site, rack) == rack and places.overlap(rack, site) == rack
+  expect places.overlap(rack, rack) == rack
+  expect places.overlap(rack, places.add("east/r10")) is none
+}
+
+test "a bad path adds nothing" {
+  var places = Places.new(3)
+  path = each("", "/east", "east/", "east//m1", "east/r1/m1/core1")
+  expect places.add(path) fails :bad_path(_)
+  expect places.find("east") fails :unknown_place("east")
+}

@@ -1,0 +1,11 @@
+// Why a call was refused. A call that's refused changes nothing.
+pub type Problem = bad_path(Text) | unknown_place(Text)
+
+pub Problem is Shown {
+  fn text(self) -> Text {
+    match self {
+      :bad_path(path) => "\"{path}\" has an empty part, or more parts than there are levels"
+      :unknown_place(path) => "the place \"{path}\" hasn't been added"
+    }
+  }
+}
