@@ -1,0 +1,61 @@
+// How long a job has to wait for each level, and how long it has waited.
+
+import ./problem { Problem }
+
+// A stage that a job may settle for, such as "rack". The delay is the whole wait, and not what's
+// added to the level before.
+pub data Level { name: Text, delay: Duration }
+
+// The level at index i is distance i + 1. Distance 0 needs no wait.
+pub type Delays { pub readonly levels: List<Level> }
+
+pub fn Delays.new(levels: [Level]) -> Delays fails Problem {
+  if levels.is_empty() { fail :no_levels }
+  for i, level in levels {
+    // Delays that shrink were probably meant to be added up, and a job would wait too little.
+    least = if i == 0 { 0s } else { levels[i - 1].delay }
+    if level.delay < least { fail :bad_delay(level.name) }
+  }
+
+  Delays { levels }
+}
+
+pub fn Delays.at(self, distance: Size) -> Duration {
+  require distance <= @levels.size
+
+  if distance == 0 { 0s } else { @levels[distance - 1].delay }
+}
+
+// Returns the greatest distance that a job may go to once it has waited this long.
+pub fn Delays.reach(self, waited: Duration) -> Size {
+  @levels.find_where(level => level.delay > waited) else @levels.size
+}
+
+// A job's wait for a closer worker.
+pub type Wait { since: MonotonicTime? = none }
+
+pub fn Wait.new() -> Wait { Wait {} }
+
+pub fn Wait.length(self, now: MonotonicTime) -> Duration {
+  if @since is some(since) { now - since } else { 0s }
+}
+
+// Does nothing if the wait has begun already.
+pub fn Wait.begin(edit self, now: MonotonicTime) {
+  if @since is none { @since = now }
+}
+
+// Shortens the wait to at most `limit`. A wait that's cut to nothing is over, and doesn't grow
+// until it begins again.
+pub fn Wait.cut(edit self, limit: Duration, now: MonotonicTime) {
+  require limit >= 0s
+
+  if limit == 0s { @since = none } else if @length(now) > limit { @since = now - limit }
+}
+
+// Returns the time when the wait will be this long. That's none if it hasn't begun, or if the
+// clock can't count that far.
+pub fn Wait.time_of(self, length: Duration) -> MonotonicTime? {
+  time = (try @since) + length
+  if @length(time) == length { time } else { none }
+}
