@@ -1,0 +1,59 @@
+// The workers, indexed by the places that contain them.
+
+import sorted { SortedSet }
+import ./places { Place }
+
+pub type Pool {
+  // For each worker's name, the places that contain it.
+  lineages: Map<Text, List<Place>>,
+  // How many workers each place has, busy or free. Places that have none are left out.
+  counts: Map<Place, Size>,
+  // A free worker is listed once for each place that contains it.
+  free: SortedSet<(Place, Text)>,
+}
+
+pub fn Pool.new() -> Pool {
+  Pool { lineages: Map(), counts: Map(), free: SortedSet.new() }
+}
+
+pub fn Pool.has(self, worker: Str) -> Bool { @lineages.has(worker) }
+
+pub fn Pool.lineage(self, worker: Str) -> [Place] { @lineages[worker] }
+
+pub fn Pool.has_worker_in(self, place: Place) -> Bool { @counts.has(place) }
+
+pub fn Pool.has_free_worker(self) -> Bool { not @free.is_empty() }
+
+// Adds a free worker, and returns the places that had no worker before.
+pub fn Pool.add(edit self, worker: Str, lineage: [Place]) -> List<Place> {
+  require not @has(worker)
+
+  opened = lineage.filter(place => not @has_worker_in(place))
+  for place in lineage { @counts.get_or_insert(place, 0) += 1 }
+  @lineages[worker] = lineage
+  @release(worker)
+  opened
+}
+
+pub fn Pool.occupy(edit self, worker: Str) {
+  for place in @lineages[worker] { _ = @free.remove((place, worker)) }
+}
+
+pub fn Pool.release(edit self, worker: Str) {
+  for place in @lineages[worker] { _ = @free.add((place, worker)) }
+}
+
+// Returns the first place that has a free worker, among those that sort at or after `from`.
+pub fn Pool.next_free_place(self, from: Place) -> Place? {
+  (try @free.iter().at_least((from, "")).first()).0
+}
+
+// Returns the first free worker in a place, by name, that passes the test.
+pub fn Pool.find_free(self, place: Place, is_suitable: fn(Str) -> Bool) -> Text? {
+  for (listed_in, worker) in @free.iter().at_least((place, "")) {
+    if listed_in != place { break }
+    if is_suitable(worker) { return worker }
+  }
+
+  none
+}

@@ -1,0 +1,27 @@
+import ./places { Places }
+
+test "only a place's first worker opens it" {
+  var places = Places.new(2), pool = Pool.new()
+  first = places.add("r1/m1")
+  second = places.add("r1/m2")
+  expect pool.add("a", places.lineage(first)) == [places.cluster, places.find("r1"), first]
+  expect pool.add("b", places.lineage(first)) == []
+  expect pool.add("c", places.lineage(second)) == [second]
+}
+
+test "a busy worker still exists, but isn't found until it's released" {
+  var places = Places.new(2), pool = Pool.new()
+  first = places.add("r1/m1")
+  second = places.add("r1/m2")
+  _ = pool.add("a", places.lineage(first))
+  _ = pool.add("b", places.lineage(second))
+
+  pool.occupy("a")
+  expect pool.has_worker_in(first) and pool.find_free(first, _ => true) is none
+  expect pool.next_free_place(first) == second
+  expect pool.find_free(places.cluster, _ => true) == "b"
+
+  pool.release("a")
+  expect pool.find_free(places.cluster, _ => true) == "a"
+  expect pool.find_free(places.cluster, worker => worker != "a") == "b"
+}
