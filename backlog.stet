@@ -1,0 +1,113 @@
+// A job's waiting tasks, indexed so that the closest to any free worker is found without a scan.
+
+import sorted { SortedSet }
+import ./places { Place }
+import ./pool { Pool }
+import ./zones { Zone }
+
+// A distance, and whether some worker, busy or free, is closer to the task than that.
+pub data Tier { distance: Size, could_be_closer: Bool }
+
+pub Tier is Ordered
+
+// One zone of a waiting task. The order of the fields is the order in which tasks are chosen.
+data Entry { tier: Tier, place: Place, task: Size }
+
+Entry is Ordered
+
+// A waiting task, and a free worker that it may run on.
+pub data Match { task: Size, worker: Text, tier: Tier }
+
+// A task is known by its position in its job.
+pub type Backlog {
+  // Each task's zones, closest first, whether or not it's waiting.
+  zones: List<List<Zone>>,
+  // The greatest distance of any zone.
+  farthest: Size,
+  // For each waiting task, its distance from the nearest worker, or none if it has nowhere to run.
+  nearest: Map<Size, Size?>,
+  index: SortedSet<Entry>,
+}
+
+// Returns a backlog in which every task is waiting.
+pub fn Backlog.new(take zones: List<List<Zone>>, pool: Pool) -> Backlog {
+  farthest = zones.filter_map(each => each.last()?.distance).max() else 0
+  var backlog = Backlog { zones, farthest, nearest: Map(), index: SortedSet.new() }
+  for task in 0..backlog.zones.size { backlog.add(task, pool) }
+  backlog
+}
+
+pub fn Backlog.size(self) -> Size { @nearest.size }
+
+pub fn Backlog.add(edit self, task: Size, pool: Pool) {
+  require not @nearest.has(task)
+
+  nearest = nearest_distance(@zones[task], pool)
+  @nearest[task] = nearest
+  for zone in @zones[task] { _ = @index.add(entry_for(task, zone, nearest)) }
+}
+
+pub fn Backlog.remove(edit self, task: Size) {
+  nearest = @nearest.swap_remove(task) else panic("only a waiting task is removed")
+  for zone in @zones[task] { _ = @index.remove(entry_for(task, zone, nearest)) }
+}
+
+fn nearest_distance(zones: [Zone], pool: Pool) -> Size? {
+  zones.first_where(zone => pool.has_worker_in(zone.place))?.distance
+}
+
+fn entry_for(task: Size, zone: Zone, nearest: Size?) -> Entry {
+  could_be_closer = nearest is some(distance) and distance < zone.distance
+  Entry { tier: Tier { distance: zone.distance, could_be_closer }, place: zone.place, task }
+}
+
+// Returns the closest match that a job may take if its wait has earned it distances up to `reach`.
+pub fn Backlog.best_match(self, pool: Pool, reach: Size) -> Match? {
+  for tier in @tiers() {
+    if tier.could_be_closer and tier.distance > reach { continue }
+
+    // A task that needn't wait still can't have a worker that another task is closer to.
+    found = @find_match(tier, pool, worker => not @has_closer(pool.lineage(worker), tier.distance))
+    if found is not none { return found }
+  }
+
+  none
+}
+
+// Returns the least distance between a waiting task and a free worker that it may run on.
+pub fn Backlog.closest_offer(self, pool: Pool) -> Size? {
+  @tiers().first_where(tier => @find_match(tier, pool, _ => true) is not none)?.distance
+}
+
+fn Backlog.tiers(self) -> List<Tier> {
+  List.filled_by(2 * (@farthest + 1), i => Tier { distance: i / 2, could_be_closer: i % 2 == 1 })
+}
+
+// The tier's entries and the free workers are both sorted by place, so the search takes turns to
+// skip ahead in each, and costs no more than the shorter of the two.
+fn Backlog.find_match(self, tier: Tier, pool: Pool, is_suitable: fn(Str) -> Bool) -> Match? {
+  var from = Place { height: 0, number: 0 }
+  loop {
+    entry = try @first_entry(tier, from)
+    from = try pool.next_free_place(entry.place)
+    if from != entry.place { continue }
+    if pool.find_free(from, is_suitable) is some(worker) {
+      return Match { task: entry.task, worker, tier }
+    }
+
+    from.number += 1
+  }
+}
+
+// Returns the tier's first entry among the places that sort at or after `from`.
+fn Backlog.first_entry(self, tier: Tier, from: Place) -> Entry? {
+  entry = try @index.iter().at_least(Entry { tier, place: from, task: 0 }).first()
+  if entry.tier == tier { entry } else { none }
+}
+
+// Whether some waiting task is less than `distance` from a worker with this lineage.
+fn Backlog.has_closer(self, lineage: [Place], distance: Size) -> Bool {
+  @tiers().any(tier => {
+    tier.distance < distance and lineage.any(place => @first_entry(tier, place)?.place == place)
+  })
+}
