@@ -1,4 +1,139 @@
 // A delay scheduler. A job may briefly pass up distant workers in hope of one near its data, and
 // settles for farther ones by stages.
+//
+// The scheduler only decides. It never reads the clock, sleeps or runs a task. Tell it what has
+// changed, call `assign`, and start the tasks that it returns.
 
 pub module
+
+import ./assignment
+import ./backlog { Backlog }
+import ./job { Job, Share, Start, Weight }
+import ./patience { Delays }
+import ./places { Places }
+import ./pool { Pool }
+import ./problem
+import ./zones
+
+pub type Assignment = assignment.Assignment
+pub type Level = patience.Level
+pub type Problem = problem.Problem
+pub type Task = zones.Task
+
+// What one call of `assign` decided.
+pub data Round {
+  assignments: List<Assignment>,
+  // When a job will accept a worker that it has passed up. Call `assign` again then, even if
+  // nothing else has happened.
+  call_again_at: MonotonicTime?,
+}
+
+pub type Scheduler {
+  delays: Delays,
+  places: Places,
+  pool: Pool = Pool.new(),
+  // The unfinished jobs, by name.
+  jobs: Map<Text, Job> = Map(),
+  // What each busy worker is doing.
+  running: Map<Text, Assignment> = Map(),
+  jobs_submitted: Size = 0,
+  assignments_made: Size = 0,
+  last_round: MonotonicTime = MonotonicTime.distant_past(),
+}
+
+// The levels are what a task settles for, closest first, and the last is the whole cluster. With
+// the levels "rack", "site" and "anywhere", a machine has a path such as "east/rack1/m1".
+pub fn Scheduler.new(levels: [Level]) -> Scheduler fails Problem {
+  Scheduler { delays: Delays.new(levels), places: Places.new(levels.size) }
+}
+
+// Adds a place that tasks can name although it has no worker yet.
+pub fn Scheduler.add_place(edit self, path: Str) fails Problem { _ = @places.add(path) }
+
+// Adds a free worker, and its machine if that's new. A worker runs one task at a time, so give a
+// machine one for each task that it can run at once.
+pub fn Scheduler.add_worker(edit self, name: Str, machine: Str) fails Problem {
+  if @pool.has(name) { fail :duplicate_worker(name) }
+  if machine.split('/').count() != @delays.levels.size { fail :not_a_machine(machine) }
+
+  place = @places.add(machine)
+  _ = @pool.add(name, @places.lineage(place))
+}
+
+// Adds a job. One with twice the weight is entitled to twice the workers. The name can be used
+// again once the job's last task has ended.
+pub fn Scheduler.submit(edit self, name: Str, tasks: [Task], weight: Int = 1) fails Problem {
+  if @jobs.has(name) { fail :duplicate_job(name) }
+  checked_weight = Weight.of(weight) else fail :bad_weight(weight)
+  task_zones = tasks.map(task => zones.of_task(@places, task))
+
+  @jobs[name] = Job.new(Backlog.new(task_zones, @pool), checked_weight, @jobs_submitted)
+  @jobs_submitted += 1
+  @forget_if_done(name)
+}
+
+// A job's place in a round's line. `position` is where it is in `jobs`.
+data Turn { share: Share, position: Size }
+
+fn comes_first(a: Turn, b: Turn) -> Bool { a.share.is_more_underserved_than(b.share) }
+
+// Offers the free workers to the jobs, most underserved first, until each worker is taken or has
+// been passed up by all of them. Call it after any change, and at the last round's `call_again_at`.
+pub fn Scheduler.assign(edit self, now: MonotonicTime) -> Round fails Problem {
+  if now < @last_round { fail :time_went_backward }
+  @last_round = now
+
+  var line = @line_up(), assignments = List<Assignment>()
+  while @pool.has_free_worker() {
+    turn = line.pop(comes_first) else break
+    edit job = @jobs.value_at(turn.position)
+    start = job.offer(@pool, @delays, now) else continue
+    line.push(Turn { ..turn, share: job.share }, comes_first)
+    assignments.push(@record_start(@jobs.key_at(turn.position), start))
+  }
+
+  for _, edit job in @jobs { job.end_round(now) }
+  Round { assignments, call_again_at: @next_change_of_mind() }
+}
+
+fn Scheduler.line_up(self) -> Heap<Turn> {
+  turns = List.filled_by(@jobs.size, i => Turn { share: @jobs.value_at(i).share, position: i })
+  Heap.of(turns, comes_first)
+}
+
+fn Scheduler.record_start(edit self, job: Str, start: Start) -> Assignment {
+  Start { chosen, waited } = start
+  started = Assignment {
+    number: @assignments_made,
+    job,
+    task: chosen.task,
+    worker: chosen.worker,
+    distance: chosen.tier.distance,
+    could_be_closer: chosen.tier.could_be_closer,
+    job_waited: waited,
+  }
+
+  @assignments_made += 1
+  @pool.occupy(started.worker)
+  @running[started.worker] = started
+  started
+}
+
+fn Scheduler.next_change_of_mind(self) -> MonotonicTime? {
+  if not @pool.has_free_worker() { return none }
+  @jobs.filter_map((_, job) => job.gives_in_at(@pool, @delays)).min()
+}
+
+// Records that a task is over, and frees its worker.
+pub fn Scheduler.finish(edit self, ended: Assignment) fails Problem {
+  if @running.get(ended.worker) != ended { fail :not_running }
+
+  @running.swap_remove(ended.worker)
+  @pool.release(ended.worker)
+  @jobs[ended.job].finish_task()
+  @forget_if_done(ended.job)
+}
+
+fn Scheduler.forget_if_done(edit self, job: Str) {
+  if @jobs[job].is_done() { @jobs.swap_remove(job) }
+}

@@ -5,6 +5,12 @@ pub type Problem =
   | allowed_nowhere
   | no_levels
   | bad_delay(Text)
+  | not_a_machine(Text)
+  | duplicate_worker(Text)
+  | duplicate_job(Text)
+  | bad_weight(Int)
+  | not_running
+  | time_went_backward
 
 pub Problem is Shown {
   fn text(self) -> Text {
@@ -14,6 +20,12 @@ pub Problem is Shown {
       :allowed_nowhere => "a task's only_in is empty, so it could never run"
       :no_levels => "a scheduler needs at least one level"
       :bad_delay(level) => "the delay for \"{level}\" is negative, or less than a closer level's"
+      :not_a_machine(path) => "a worker's path needs one part for each level, unlike \"{path}\""
+      :duplicate_worker(name) => "there's already a worker named \"{name}\""
+      :duplicate_job(name) => "there's already an unfinished job named \"{name}\""
+      :bad_weight(weight) => "a job's weight has to be at least 1, and not {weight}"
+      :not_running => "that assignment has already ended"
+      :time_went_backward => "the time is earlier than that of the last round"
     }
   }
 }

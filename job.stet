@@ -1,0 +1,70 @@
+// One job: its claim to the next free worker, and its choice of whether to take it.
+
+import ./backlog { Backlog, Match }
+import ./patience { Delays, Wait }
+import ./pool { Pool }
+
+pub type Weight = Int where it >= 1
+
+// How well a job is served. `arrival` counts the jobs that were submitted before it.
+pub data Share { running: Size, weight: Weight, arrival: Size }
+
+// Whether this job has fewer running tasks for its weight, or as many and was submitted first.
+pub fn Share.is_more_underserved_than(self, other: Share) -> Bool {
+  ours = i128(@running) * other.weight
+  theirs = i128(other.running) * @weight
+  ours < theirs or (ours == theirs and @arrival < other.arrival)
+}
+
+pub type Job {
+  pub readonly share: Share,
+  pub readonly backlog: Backlog,
+  wait: Wait = Wait.new(),
+  // What the wait will be cut back to when this round ends. Cutting it at once would cost the job
+  // the other free workers that it has waited for.
+  wait_to_keep: Duration? = none,
+}
+
+// A task that a job has chosen to start, and how long the job had waited.
+pub data Start { chosen: Match, waited: Duration }
+
+pub fn Job.new(take backlog: Backlog, weight: Weight, arrival: Size) -> Job {
+  Job { share: Share { running: 0, weight, arrival }, backlog }
+}
+
+pub fn Job.is_done(self) -> Bool { @backlog.size() == 0 and @share.running == 0 }
+
+// Offers the job the free workers. It starts a task on one, or returns none if it will take none of
+// them in this round.
+pub fn Job.offer(edit self, pool: Pool, delays: Delays, now: MonotonicTime) -> Start? {
+  waited = @wait.length(now)
+  chosen = @backlog.best_match(pool, delays.reach(waited)) else {
+    if @backlog.closest_offer(pool) is not none { @pass_up(now) }
+    return none
+  }
+
+  @backlog.remove(chosen.task)
+  @share.running += 1
+  is_settling = chosen.tier.could_be_closer and @backlog.size() > 0
+  @wait_to_keep = if is_settling { delays.at(chosen.tier.distance) } else { 0s }
+  Start { chosen, waited }
+}
+
+fn Job.pass_up(edit self, now: MonotonicTime) {
+  @wait.begin(now)
+
+  // If each start on one busy machine renewed the job's patience, it could leave the rest of the
+  // cluster idle for ever.
+  @wait_to_keep = none
+}
+
+pub fn Job.end_round(edit self, now: MonotonicTime) {
+  if @wait_to_keep.take() is some(limit) { @wait.cut(limit, now) }
+}
+
+// Returns the time when the job will accept one of the free workers that it has passed up.
+pub fn Job.gives_in_at(self, pool: Pool, delays: Delays) -> MonotonicTime? {
+  @wait.time_of(delays.at(try @backlog.closest_offer(pool)))
+}
+
+pub fn Job.finish_task(edit self) { @share.running -= 1 }

@@ -1,0 +1,137 @@
+const levels: List<Level> = [
+  Level { name: "rack", delay: 3s },
+  Level { name: "site", delay: 8s },
+  Level { name: "anywhere", delay: 20s },
+]
+
+// These are 0, 1, 2 and 3 away from `home`.
+const home = "east/r1/m1"
+const same_rack = "east/r1/m2"
+const same_site = "east/r2/m1"
+const far_away = "west/r1/m1"
+
+fn at(time: Duration) -> MonotonicTime { MonotonicTime.distant_past() + time }
+
+fn at_home(count: Size) -> List<Task> { List.filled(count, Task { prefers: [home] }) }
+
+// Each worker is named after its machine.
+fn with_workers(machines: [Str]) -> Scheduler {
+  var scheduler = Scheduler.new(levels)
+  for machine in [home, same_rack, same_site, far_away] { scheduler.add_place(machine) }
+  for machine in machines { scheduler.add_worker(machine, machine) }
+  scheduler
+}
+
+// Keeps a worker busy with a job of its own, until the result is finished.
+fn Scheduler.block(edit self, machine: Str) -> Assignment {
+  @submit("block {machine}", [Task { only_in: [machine] }])
+  @assign(@last_round).assignments[0]
+}
+
+fn Scheduler.distances_at(edit self, time: Duration) -> List<Int> {
+  @assign(at(time)).assignments.map(each => Int(each.distance))
+}
+
+test "a job relaxes by stages, and says when to call again" {
+  var scheduler = with_workers([home, same_rack, same_site, far_away])
+  scheduler.submit("scan", at_home(4))
+  for distance, (time, next) in [(0s, 3s), (3s, 8s), (8s, 20s)] {
+    round = scheduler.assign(at(time))
+    expect round.assignments.map(each => (Int(each.distance), each.job_waited))
+      == [(distance, time)]
+    expect round.call_again_at == at(next)
+    expect scheduler.distances_at(next - 1us) == []
+  }
+
+  last = scheduler.assign(at(20s))
+  expect last.assignments.map(each => each.worker) == [far_away] and last.call_again_at is none
+}
+
+test "a job doesn't wait for a closer worker that doesn't exist" {
+  var scheduler = with_workers([same_site, far_away])
+  scheduler.submit("scan", at_home(2))
+  round = scheduler.assign(at(0s))
+  expect round.assignments is [Assignment { distance: 2, could_be_closer: false, .. }]
+  expect round.call_again_at == at(20s)
+}
+
+test "a requirement is never relaxed" {
+  var scheduler = with_workers([home, far_away])
+  blocker = scheduler.block(home)
+  scheduler.submit("private", [Task { prefers: [far_away], only_in: ["east"] }])
+  expect scheduler.assign(at(0s)) == Round { assignments: [], call_again_at: none }
+  expect scheduler.distances_at(1_000_000h) == []
+
+  scheduler.finish(blocker)
+  expect scheduler.assign(at(1_000_000h)).assignments.map(each => each.worker) == [home]
+}
+
+test "time in the queue doesn't count as waiting" {
+  var scheduler = with_workers([home, far_away])
+  _ = scheduler.block(home)
+  blocker = scheduler.block(far_away)
+  scheduler.submit("scan", at_home(1))
+  expect scheduler.distances_at(0s) == []
+
+  scheduler.finish(blocker)
+  expect scheduler.assign(at(1h)) == Round { assignments: [], call_again_at: at(1h + 20s) }
+}
+
+test "a worker that's passed up goes to the next job, and a close start ends the wait" {
+  var scheduler = with_workers([home, far_away])
+  blocker = scheduler.block(home)
+  scheduler.submit("picky", at_home(2))
+  scheduler.submit("easy", [Task {}])
+  [easy] = scheduler.assign(at(0s)).assignments else panic("one worker is free")
+  expect easy.job == "easy"
+
+  scheduler.finish(blocker)
+  expect scheduler.distances_at(30s) == [0]
+  scheduler.finish(easy)
+  expect scheduler.assign(at(31s)) == Round { assignments: [], call_again_at: at(51s) }
+}
+
+test "one busy machine can't keep the others idle" {
+  var scheduler = with_workers([home, same_rack])
+  scheduler.submit("scan", at_home(100))
+  for time in [0s, 1s, 2s] {
+    [local] = scheduler.assign(at(time)).assignments else panic("only home is close enough")
+    scheduler.finish(local)
+  }
+
+  expect scheduler.distances_at(3s) == [0, 1]
+}
+
+test "workers are shared by weight, and a tie goes to the older job" {
+  var scheduler = with_workers([])
+  for n in 0..6 { scheduler.add_worker("w{n}", home) }
+  scheduler.submit("a", at_home(9))
+  scheduler.submit("b", at_home(9), weight: 2)
+  expect scheduler.assign(at(0s)).assignments.map(each => each.job).join("") == "abbabb"
+}
+
+test "a job's name is free again once its tasks are over" {
+  var scheduler = with_workers([home])
+  scheduler.submit("scan", [])
+  scheduler.submit("scan", at_home(1))
+  first = scheduler.assign(at(0s)).assignments[0]
+  expect scheduler.submit("scan", at_home(1)) fails :duplicate_job("scan")
+
+  scheduler.finish(first)
+  scheduler.submit("scan", at_home(1))
+  expect scheduler.distances_at(0s) == [0]
+  expect scheduler.finish(first) fails :not_running
+}
+
+test "a call that's refused changes nothing" {
+  var scheduler = with_workers([home])
+  _ = scheduler.assign(at(5s))
+  before = copy scheduler
+  expect scheduler.add_worker(home, "north/r1/m1") fails :duplicate_worker(_)
+  expect scheduler.add_worker("w", "north/r1") fails :not_a_machine("north/r1")
+  expect scheduler.add_worker("w", "north//m1") fails :bad_path("north//m1")
+  expect scheduler.submit("scan", at_home(1), weight: 0) fails :bad_weight(0)
+  expect scheduler.submit("scan", [Task {}, Task { prefers: ["north"] }]) fails :unknown_place(_)
+  expect scheduler.assign(at(4s)) fails :time_went_backward
+  expect scheduler == before
+}
