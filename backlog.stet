@@ -52,6 +52,26 @@ pub fn Backlog.remove(edit self, task: Size) {
   for zone in @zones[task] { _ = @index.remove(entry_for(task, zone, nearest)) }
 }
 
+// Brings the index up to date after these places got their first worker, or lost their last.
+pub fn Backlog.refresh(edit self, changed: [Place], pool: Pool) {
+  var affected = List<Size>()
+  for tier in @tiers() {
+    for place in changed {
+      for entry in @index.iter().at_least(Entry { tier, place, task: 0 }) {
+        if entry.tier != tier or entry.place != place { break }
+        affected.push(entry.task)
+      }
+    }
+  }
+
+  for task in affected {
+    if @nearest[task] != nearest_distance(@zones[task], pool) {
+      @remove(task)
+      @add(task, pool)
+    }
+  }
+}
+
 fn nearest_distance(zones: [Zone], pool: Pool) -> Size? {
   zones.first_where(zone => pool.has_worker_in(zone.place))?.distance
 }

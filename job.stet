@@ -2,6 +2,7 @@
 
 import ./backlog { Backlog, Match }
 import ./patience { Delays, Wait }
+import ./places { Place }
 import ./pool { Pool }
 
 pub type Weight = Int where it >= 1
@@ -68,3 +69,11 @@ pub fn Job.gives_in_at(self, pool: Pool, delays: Delays) -> MonotonicTime? {
 }
 
 pub fn Job.finish_task(edit self) { @share.running -= 1 }
+
+// Puts a running task back among the waiting ones.
+pub fn Job.requeue(edit self, task: Size, pool: Pool) {
+  @share.running -= 1
+  @backlog.add(task, pool)
+}
+
+pub fn Job.refresh(edit self, changed: [Place], pool: Pool) { @backlog.refresh(changed, pool) }

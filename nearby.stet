@@ -10,7 +10,7 @@ import ./assignment
 import ./backlog { Backlog }
 import ./job { Job, Share, Start, Weight }
 import ./patience { Delays }
-import ./places { Places }
+import ./places { Place, Places }
 import ./pool { Pool }
 import ./problem
 import ./zones
@@ -57,7 +57,23 @@ pub fn Scheduler.add_worker(edit self, name: Str, machine: Str) fails Problem {
   if machine.split('/').count() != @delays.levels.size { fail :not_a_machine(machine) }
 
   place = @places.add(machine)
-  _ = @pool.add(name, @places.lineage(place))
+  @refresh_jobs(@pool.add(name, @places.lineage(place)))
+}
+
+// Removes a worker, so that no job waits for it. If it was running a task, that task waits again,
+// and the result is the assignment that was cut short.
+pub fn Scheduler.remove_worker(edit self, name: Str) -> Assignment? fails Problem {
+  if not @pool.has(name) { fail :unknown_worker(name) }
+
+  interrupted = @running.get(name)
+  if interrupted is some(each) { @retry(each) }
+  @refresh_jobs(@pool.remove(name))
+  interrupted
+}
+
+fn Scheduler.refresh_jobs(edit self, changed: [Place]) {
+  if changed.is_empty() { return }
+  for _, edit job in @jobs { job.refresh(changed, @pool) }
 }
 
 // Adds a job. One with twice the weight is entitled to twice the workers. The name can be used
@@ -126,12 +142,23 @@ fn Scheduler.next_change_of_mind(self) -> MonotonicTime? {
 
 // Records that a task is over, and frees its worker.
 pub fn Scheduler.finish(edit self, ended: Assignment) fails Problem {
+  @free_worker(ended)
+  @jobs[ended.job].finish_task()
+  @forget_if_done(ended.job)
+}
+
+// Frees a task's worker, and has the task wait for another attempt, which may be on the same one.
+pub fn Scheduler.retry(edit self, ended: Assignment) fails Problem {
+  @free_worker(ended)
+  @jobs[ended.job].requeue(ended.task, @pool)
+}
+
+fn Scheduler.free_worker(edit self, ended: Assignment) fails Problem {
+  // A late or repeated message mustn't free a worker that has gone on to another task.
   if @running.get(ended.worker) != ended { fail :not_running }
 
   @running.swap_remove(ended.worker)
   @pool.release(ended.worker)
-  @jobs[ended.job].finish_task()
-  @forget_if_done(ended.job)
 }
 
 fn Scheduler.forget_if_done(edit self, job: Str) {

@@ -132,6 +132,48 @@ test "a call that's refused changes nothing" {
   expect scheduler.add_worker("w", "north//m1") fails :bad_path("north//m1")
   expect scheduler.submit("scan", at_home(1), weight: 0) fails :bad_weight(0)
   expect scheduler.submit("scan", [Task {}, Task { prefers: ["north"] }]) fails :unknown_place(_)
+  expect scheduler.remove_worker("w") fails :unknown_worker("w")
   expect scheduler.assign(at(4s)) fails :time_went_backward
   expect scheduler == before
+}
+
+test "a job stops waiting for a worker that leaves" {
+  var scheduler = with_workers([home, far_away])
+  blocker = scheduler.block(home)
+  scheduler.submit("scan", at_home(1))
+  expect scheduler.distances_at(0s) == []
+
+  expect scheduler.remove_worker(home) == blocker
+  expect scheduler.distances_at(1s) == [3]
+}
+
+test "a job starts waiting for a closer worker that joins" {
+  var scheduler = with_workers([far_away])
+  scheduler.submit("scan", at_home(2))
+  scheduler.add_worker("new", same_rack)
+  expect scheduler.distances_at(0s) == [1]
+  expect scheduler.distances_at(20s) == [3]
+}
+
+test "a lost worker's task runs again, and late news of the first attempt is refused" {
+  var scheduler = with_workers([home])
+  scheduler.submit("scan", at_home(1))
+  first = scheduler.assign(at(0s)).assignments[0]
+  expect scheduler.remove_worker(home) == first
+
+  scheduler.add_worker(home, home)
+  second = scheduler.assign(at(0s)).assignments[0]
+  expect second == Assignment { ..first, number: 1 }
+  expect scheduler.finish(first) fails :not_running
+  expect scheduler.retry(first) fails :not_running
+  expect scheduler.finish(second) succeeds
+}
+
+test "a retried task doesn't inherit a wait that ended long ago" {
+  var scheduler = with_workers([home, far_away])
+  _ = scheduler.block(home)
+  scheduler.submit("scan", at_home(1))
+  expect scheduler.distances_at(0s) == []
+  scheduler.retry(scheduler.assign(at(20s)).assignments[0])
+  expect scheduler.assign(at(1h)) == Round { assignments: [], call_again_at: at(1h + 20s) }
 }

@@ -35,6 +35,20 @@ pub fn Pool.add(edit self, worker: Str, lineage: [Place]) -> List<Place> {
   opened
 }
 
+// Removes a worker, and returns the places that are left with none.
+pub fn Pool.remove(edit self, worker: Str) -> List<Place> {
+  require @has(worker)
+
+  @occupy(worker)
+  lineage = @lineages.swap_remove(worker) else panic("the worker is in the pool")
+  for place in lineage {
+    @counts[place] -= 1
+    if @counts[place] == 0 { @counts.swap_remove(place) }
+  }
+
+  lineage.filter(place => not @has_worker_in(place))
+}
+
 pub fn Pool.occupy(edit self, worker: Str) {
   for place in @lineages[worker] { _ = @free.remove((place, worker)) }
 }

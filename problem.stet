@@ -11,6 +11,7 @@ pub type Problem =
   | bad_weight(Int)
   | not_running
   | time_went_backward
+  | unknown_worker(Text)
 
 pub Problem is Shown {
   fn text(self) -> Text {
@@ -26,6 +27,7 @@ pub Problem is Shown {
       :bad_weight(weight) => "a job's weight has to be at least 1, and not {weight}"
       :not_running => "that assignment has already ended"
       :time_went_backward => "the time is earlier than that of the last round"
+      :unknown_worker(name) => "there's no worker named \"{name}\""
     }
   }
 }
