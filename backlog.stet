@@ -39,6 +39,9 @@ pub fn Backlog.new(take zones: List<List<Zone>>, pool: Pool) -> Backlog {
 
 pub fn Backlog.size(self) -> Size { @nearest.size }
 
+// Counts the waiting tasks whose requirement no worker meets.
+pub fn Backlog.stranded(self) -> Size { @nearest.count((_, distance) => distance is none) }
+
 pub fn Backlog.add(edit self, task: Size, pool: Pool) {
   require not @nearest.has(task)
 
@@ -50,6 +53,11 @@ pub fn Backlog.add(edit self, task: Size, pool: Pool) {
 pub fn Backlog.remove(edit self, task: Size) {
   nearest = @nearest.swap_remove(task) else panic("only a waiting task is removed")
   for zone in @zones[task] { _ = @index.remove(entry_for(task, zone, nearest)) }
+}
+
+pub fn Backlog.clear(edit self) {
+  @nearest.clear()
+  @index.clear()
 }
 
 // Brings the index up to date after these places got their first worker, or lost their last.

@@ -20,6 +20,7 @@ pub fn Share.is_more_underserved_than(self, other: Share) -> Bool {
 pub type Job {
   pub readonly share: Share,
   pub readonly backlog: Backlog,
+  is_canceled: Bool = false,
   wait: Wait = Wait.new(),
   // What the wait will be cut back to when this round ends. Cutting it at once would cost the job
   // the other free workers that it has waited for.
@@ -70,10 +71,15 @@ pub fn Job.gives_in_at(self, pool: Pool, delays: Delays) -> MonotonicTime? {
 
 pub fn Job.finish_task(edit self) { @share.running -= 1 }
 
-// Puts a running task back among the waiting ones.
+// Puts a running task back among the waiting ones, unless the job was canceled.
 pub fn Job.requeue(edit self, task: Size, pool: Pool) {
   @share.running -= 1
-  @backlog.add(task, pool)
+  if not @is_canceled { @backlog.add(task, pool) }
+}
+
+pub fn Job.cancel(edit self) {
+  @is_canceled = true
+  @backlog.clear()
 }
 
 pub fn Job.refresh(edit self, changed: [Place], pool: Pool) { @backlog.refresh(changed, pool) }

@@ -28,6 +28,14 @@ pub data Round {
   call_again_at: MonotonicTime?,
 }
 
+// How many of a job's tasks are in each state.
+pub data Status {
+  waiting: Size,
+  running: Size,
+  // Those of the waiting tasks that can't start until a worker joins that meets their requirement.
+  stranded: Size,
+}
+
 pub type Scheduler {
   delays: Delays,
   places: Places,
@@ -86,6 +94,25 @@ pub fn Scheduler.submit(edit self, name: Str, tasks: [Task], weight: Int = 1) fa
   @jobs[name] = Job.new(Backlog.new(task_zones, @pool), checked_weight, @jobs_submitted)
   @jobs_submitted += 1
   @forget_if_done(name)
+}
+
+// Returns none once all of the job's tasks are over.
+pub fn Scheduler.status(self, name: Str) -> Status? {
+  job = try @jobs.get(name)
+  Status {
+    waiting: job.backlog.size(),
+    running: job.share.running,
+    stranded: job.backlog.stranded(),
+  }
+}
+
+// Drops a job's waiting tasks, and returns its running ones for the caller to stop. Each of those
+// keeps its worker until it's passed to `finish`, and is never retried.
+pub fn Scheduler.cancel(edit self, name: Str) -> List<Assignment> fails Problem {
+  edit job = @jobs.get(name) else fail :unknown_job(name)
+  job.cancel()
+  @forget_if_done(name)
+  @running.filter_map((_, each) => if each.job == name { each } else { none })
 }
 
 // A job's place in a round's line. `position` is where it is in `jobs`.
@@ -151,6 +178,7 @@ pub fn Scheduler.finish(edit self, ended: Assignment) fails Problem {
 pub fn Scheduler.retry(edit self, ended: Assignment) fails Problem {
   @free_worker(ended)
   @jobs[ended.job].requeue(ended.task, @pool)
+  @forget_if_done(ended.job)
 }
 
 fn Scheduler.free_worker(edit self, ended: Assignment) fails Problem {

@@ -133,6 +133,7 @@ test "a call that's refused changes nothing" {
   expect scheduler.submit("scan", at_home(1), weight: 0) fails :bad_weight(0)
   expect scheduler.submit("scan", [Task {}, Task { prefers: ["north"] }]) fails :unknown_place(_)
   expect scheduler.remove_worker("w") fails :unknown_worker("w")
+  expect scheduler.cancel("scan") fails :unknown_job("scan")
   expect scheduler.assign(at(4s)) fails :time_went_backward
   expect scheduler == before
 }
@@ -176,4 +177,27 @@ test "a retried task doesn't inherit a wait that ended long ago" {
   expect scheduler.distances_at(0s) == []
   scheduler.retry(scheduler.assign(at(20s)).assignments[0])
   expect scheduler.assign(at(1h)) == Round { assignments: [], call_again_at: at(1h + 20s) }
+}
+
+test "a task is stranded until a worker meets its requirement" {
+  var scheduler = with_workers([home])
+  scheduler.submit("scan", [Task { only_in: ["west"] }, Task {}, Task {}])
+  _ = scheduler.assign(at(0s))
+  expect scheduler.status("scan") == Status { waiting: 2, running: 1, stranded: 1 }
+
+  scheduler.add_worker("new", far_away)
+  expect scheduler.status("scan") == Status { waiting: 2, running: 1, stranded: 0 }
+}
+
+test "a canceled job starts nothing more, and keeps its workers until its tasks stop" {
+  var scheduler = with_workers([home])
+  scheduler.submit("scan", at_home(3))
+  started = scheduler.assign(at(0s)).assignments
+  expect scheduler.cancel("scan") == started
+
+  scheduler.submit("next", at_home(1))
+  expect scheduler.distances_at(0s) == []
+  scheduler.retry(started[0])
+  expect scheduler.status("scan") is none
+  expect scheduler.assign(at(0s)).assignments.map(each => each.job) == ["next"]
 }

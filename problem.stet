@@ -12,6 +12,7 @@ pub type Problem =
   | not_running
   | time_went_backward
   | unknown_worker(Text)
+  | unknown_job(Text)
 
 pub Problem is Shown {
   fn text(self) -> Text {
@@ -28,6 +29,7 @@ pub Problem is Shown {
       :not_running => "that assignment has already ended"
       :time_went_backward => "the time is earlier than that of the last round"
       :unknown_worker(name) => "there's no worker named \"{name}\""
+      :unknown_job(name) => "there's no unfinished job named \"{name}\""
     }
   }
 }
