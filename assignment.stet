@@ -11,4 +11,17 @@ pub data Assignment {
   // Whether a closer worker exists. If so, `job_waited` is at least the level's delay.
   could_be_closer: Bool,
   job_waited: Duration,
+  // A task without one is at distance 0 from every worker.
+  has_preference: Bool,
+  // The pause that this task ended, if its job was in one.
+  pause: Pause?,
+}
+
+// The time from a job's passing up a worker until it next starts a task that has a preference.
+// Several tasks may rely on one long wait, but a pause belongs to just one, so pauses can be added
+// up.
+pub data Pause {
+  // The distance that the job could have had at once.
+  passed_up: Size,
+  length: Duration,
 }

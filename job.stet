@@ -1,5 +1,6 @@
 // One job: its claim to the next free worker, and its choice of whether to take it.
 
+import ./assignment { Pause }
 import ./backlog { Backlog, Match }
 import ./patience { Delays, Wait }
 import ./places { Place }
@@ -20,18 +21,29 @@ pub fn Share.is_more_underserved_than(self, other: Share) -> Bool {
 pub type Job {
   pub readonly share: Share,
   pub readonly backlog: Backlog,
+  // For each task, whether it prefers any place.
+  has_preference: List<Bool>,
   is_canceled: Bool = false,
   wait: Wait = Wait.new(),
   // What the wait will be cut back to when this round ends. Cutting it at once would cost the job
   // the other free workers that it has waited for.
   wait_to_keep: Duration? = none,
+  // The refusal that began the job's pause, if it's in one.
+  first_refusal: Refusal? = none,
 }
 
-// A task that a job has chosen to start, and how long the job had waited.
-pub data Start { chosen: Match, waited: Duration }
+data Refusal { distance: Size, time: MonotonicTime }
 
-pub fn Job.new(take backlog: Backlog, weight: Weight, arrival: Size) -> Job {
-  Job { share: Share { running: 0, weight, arrival }, backlog }
+// A task that a job has chosen to start, and how long the job had waited.
+pub data Start { chosen: Match, waited: Duration, has_preference: Bool, pause: Pause? }
+
+pub fn Job.new(
+  take backlog: Backlog,
+  take has_preference: List<Bool>,
+  weight: Weight,
+  arrival: Size,
+) -> Job {
+  Job { share: Share { running: 0, weight, arrival }, backlog, has_preference }
 }
 
 pub fn Job.is_done(self) -> Bool { @backlog.size() == 0 and @share.running == 0 }
@@ -41,7 +53,7 @@ pub fn Job.is_done(self) -> Bool { @backlog.size() == 0 and @share.running == 0 
 pub fn Job.offer(edit self, pool: Pool, delays: Delays, now: MonotonicTime) -> Start? {
   waited = @wait.length(now)
   chosen = @backlog.best_match(pool, delays.reach(waited)) else {
-    if @backlog.closest_offer(pool) is not none { @pass_up(now) }
+    if @backlog.closest_offer(pool) is some(distance) { @pass_up(distance, now) }
     return none
   }
 
@@ -49,10 +61,22 @@ pub fn Job.offer(edit self, pool: Pool, delays: Delays, now: MonotonicTime) -> S
   @share.running += 1
   is_settling = chosen.tier.could_be_closer and @backlog.size() > 0
   @wait_to_keep = if is_settling { delays.at(chosen.tier.distance) } else { 0s }
-  Start { chosen, waited }
+  has_preference = @has_preference[chosen.task]
+  Start {
+    chosen,
+    waited,
+    has_preference,
+    pause: if has_preference { @end_pause(now) } else { none },
+  }
 }
 
-fn Job.pass_up(edit self, now: MonotonicTime) {
+fn Job.end_pause(edit self, now: MonotonicTime) -> Pause? {
+  refusal = try @first_refusal.take()
+  Pause { passed_up: refusal.distance, length: now - refusal.time }
+}
+
+fn Job.pass_up(edit self, distance: Size, now: MonotonicTime) {
+  if @first_refusal is none { @first_refusal = Refusal { distance, time: now } }
   @wait.begin(now)
 
   // If each start on one busy machine renewed the job's patience, it could leave the rest of the

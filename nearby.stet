@@ -13,11 +13,15 @@ import ./patience { Delays }
 import ./places { Place, Places }
 import ./pool { Pool }
 import ./problem
+import ./report
 import ./zones
 
 pub type Assignment = assignment.Assignment
 pub type Level = patience.Level
+pub type Pause = assignment.Pause
 pub type Problem = problem.Problem
+pub type Report = report.Report
+pub type Row = report.Row
 pub type Task = zones.Task
 
 // What one call of `assign` decided.
@@ -37,6 +41,8 @@ pub data Status {
 }
 
 pub type Scheduler {
+  // How much waiting has bought how much closeness, over all the assignments so far.
+  pub readonly report: Report,
   delays: Delays,
   places: Places,
   pool: Pool = Pool.new(),
@@ -52,7 +58,11 @@ pub type Scheduler {
 // The levels are what a task settles for, closest first, and the last is the whole cluster. With
 // the levels "rack", "site" and "anywhere", a machine has a path such as "east/rack1/m1".
 pub fn Scheduler.new(levels: [Level]) -> Scheduler fails Problem {
-  Scheduler { delays: Delays.new(levels), places: Places.new(levels.size) }
+  Scheduler {
+    report: report.empty(levels),
+    delays: Delays.new(levels),
+    places: Places.new(levels.size),
+  }
 }
 
 // Adds a place that tasks can name although it has no worker yet.
@@ -91,7 +101,9 @@ pub fn Scheduler.submit(edit self, name: Str, tasks: [Task], weight: Int = 1) fa
   checked_weight = Weight.of(weight) else fail :bad_weight(weight)
   task_zones = tasks.map(task => zones.of_task(@places, task))
 
-  @jobs[name] = Job.new(Backlog.new(task_zones, @pool), checked_weight, @jobs_submitted)
+  has_preference = tasks.map(task => not task.prefers.is_empty())
+  @jobs[name] =
+    Job.new(Backlog.new(task_zones, @pool), has_preference, checked_weight, @jobs_submitted)
   @jobs_submitted += 1
   @forget_if_done(name)
 }
@@ -145,7 +157,7 @@ fn Scheduler.line_up(self) -> Heap<Turn> {
 }
 
 fn Scheduler.record_start(edit self, job: Str, start: Start) -> Assignment {
-  Start { chosen, waited } = start
+  Start { chosen, waited, has_preference, pause } = start
   started = Assignment {
     number: @assignments_made,
     job,
@@ -154,11 +166,14 @@ fn Scheduler.record_start(edit self, job: Str, start: Start) -> Assignment {
     distance: chosen.tier.distance,
     could_be_closer: chosen.tier.could_be_closer,
     job_waited: waited,
+    has_preference,
+    pause,
   }
 
   @assignments_made += 1
   @pool.occupy(started.worker)
   @running[started.worker] = started
+  report.record(edit @report, started)
   started
 }
 

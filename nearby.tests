@@ -201,3 +201,42 @@ test "a canceled job starts nothing more, and keeps its workers until its tasks 
   expect scheduler.status("scan") is none
   expect scheduler.assign(at(0s)).assignments.map(each => each.job) == ["next"]
 }
+
+test "the report sets what each pause cost beside what it bought" {
+  var scheduler = with_workers([home, same_rack, far_away])
+  blockers = [scheduler.block(home), scheduler.block(same_rack)]
+  scheduler.submit("scan", at_home(3))
+  expect scheduler.distances_at(0s) == []
+  scheduler.finish(blockers[0])
+  expect scheduler.distances_at(2s) == [0]
+  scheduler.finish(blockers[1])
+  expect scheduler.distances_at(5s) == [1]
+  expect scheduler.distances_at(20s) == [3]
+
+  expect scheduler.report.waited() == 20s and scheduler.report.levels_gained() == 5
+  expect [0, 1, 2, 3].map(distance => scheduler.report.tasks_at(distance)) == [1, 1, 0, 1]
+  expect "{scheduler.report}".lines() == [
+    "passed up      ran at     tasks  waited  levels gained",
+    "anywhere       preferred      1      2s              3",
+    "anywhere       rack           1      3s              2",
+    "anywhere       anywhere       1     15s              0",
+    "total                         3     20s              5",
+    "no preference                 2",
+  ]
+}
+
+test "a wait that ends farther away is reported as a loss, and only once" {
+  var scheduler = with_workers([home, same_rack])
+  _ = scheduler.block(home)
+  scheduler.submit("scan", at_home(2))
+  expect scheduler.distances_at(0s) == []
+  _ = scheduler.remove_worker(same_rack)
+  for name in ["a", "b"] { scheduler.add_worker(name, far_away) }
+  expect scheduler.distances_at(20s) == [3, 3]
+
+  expect scheduler.report.rows == [
+    Row { passed_up: 1, distance: 3, tasks: 1, waited: 20s },
+    Row { passed_up: none, distance: 3, tasks: 1, waited: 0s },
+  ]
+  expect scheduler.report.levels_gained() == -2
+}

@@ -1,0 +1,85 @@
+// Adds up how much waiting bought how much closeness.
+
+import unicode
+import ./assignment { Assignment }
+import ./patience { Level }
+
+// The tasks that ran at one distance, after their job had passed up a worker at another.
+pub data Row {
+  // None for tasks that took the first worker that they were offered.
+  passed_up: Size?,
+  distance: Size,
+  tasks: Size,
+  // The total length of their pauses.
+  waited: Duration,
+}
+
+pub type Report {
+  // The name of each distance.
+  names: List<Text>,
+  pub readonly rows: List<Row> = [],
+  // These tasks are in no row, since they'd make any schedule look close.
+  pub readonly without_preference: Size = 0,
+}
+
+pub fn empty(levels: [Level]) -> Report {
+  var names: List<Text> = ["preferred"]
+  for level in levels { names.push(level.name) }
+  Report { names }
+}
+
+pub fn record(edit report: Report, started: Assignment) {
+  if not started.has_preference {
+    report.without_preference += 1
+    return
+  }
+
+  passed_up = started.pause?.passed_up
+  distance = started.distance
+  waited = started.pause?.length else 0s
+  match report.rows.find_where(row => row.passed_up == passed_up and row.distance == distance) {
+    some(i) => {
+      report.rows[i].tasks += 1
+      report.rows[i].waited += waited
+    }
+    none => report.rows.push(Row { passed_up, distance, tasks: 1, waited })
+  }
+}
+
+// Counts the tasks with a preference that ran at this distance.
+pub fn Report.tasks_at(self, distance: Int) -> Int {
+  @rows.sum(row => if row.distance == distance { row.tasks } else { 0 })
+}
+
+// What the jobs paid: the time from passing up a worker to starting a task, in all.
+pub fn Report.waited(self) -> Duration {
+  var total = 0s
+  for row in @rows { total += row.waited }
+  total
+}
+
+// What they got: how many levels closer their tasks ran than the workers that they passed up, in
+// all. A job that ended up farther away counts against it.
+pub fn Report.levels_gained(self) -> Int { @rows.sum(row => row.tasks * row.levels_gained()) }
+
+// How many levels each of the row's tasks gained.
+pub fn Row.levels_gained(self) -> Int { (@passed_up else @distance) - @distance }
+
+pub Report is Shown {
+  fn text(self) -> Text {
+    var lines: List<List<Text>> = [["passed up", "ran at", "tasks", "waited", "levels gained"]]
+    for row in @rows.sorted_by(row => (row.passed_up else 0, row.distance)) {
+      lines.push([
+        if row.passed_up is some(distance) { @names[distance] } else { "nothing" },
+        @names[row.distance],
+        "{row.tasks}",
+        "{row.waited}",
+        "{row.tasks * row.levels_gained()}",
+      ])
+    }
+
+    lines.push(["total", "", "{@rows.sum(row => row.tasks)}", "{@waited()}", "{@levels_gained()}"])
+    if @without_preference > 0 { lines.push(["no preference", "", "{@without_preference}"]) }
+    unicode.format_table(lines, [:left, :left, :right, :right, :right])
+  }
+}
