@@ -1,0 +1,182 @@
+// Plays random histories through the package's public calls, in front of the referee.
+
+import nearby { Assignment, Level, Scheduler, Status, Task }
+import random { Rng }
+import ./referee { Job, Referee, Worker }
+
+data Game {
+  scheduler: Scheduler,
+  referee: Referee,
+  rng: Rng,
+  depth: Int,
+  now: MonotonicTime = MonotonicTime.distant_past(),
+  history: List<Assignment> = [],
+}
+
+// Every path with this many parts. One name begins with the other, to catch a careless comparison.
+fn paths(parts: Int) -> List<Text> {
+  if parts == 1 { return ["a", "ab"] }
+  paths(parts - 1).flat_map(path => paths(1).map(name => "{path}/{name}"))
+}
+
+fn Game.new(seed: Int) -> Game {
+  var rng = random.new(seed), delays: List<Duration> = [0s]
+  depth = rng.between(1, 4)
+  for level in 0..depth { delays.push(delays[level] + 1s * rng.below(5)) }
+
+  var scheduler = Scheduler.new(delays[1..].map(delay => Level { name: "level", delay }))
+  for machine in paths(depth) { scheduler.add_place(machine) }
+  Game { scheduler, referee: Referee { delays }, rng, depth }
+}
+
+fn Game.some_path(edit self, parts: Int) -> Text {
+  @rng.choice(paths(parts)) else panic("there are paths")
+}
+
+fn Game.some_places(edit self, count: Size) -> List<Text> {
+  List.filled_by(count, _ => {
+    parts = if @rng.chance(0.7) { @depth } else { @rng.between(1, @depth) }
+    @some_path(parts)
+  })
+}
+
+fn Game.some_task(edit self) -> Task {
+  preferred = if @rng.chance(0.7) { 1 } else { @rng.below(4) }
+  allowed = if @rng.chance(0.8) { 0 } else { @rng.between(1, 3) }
+  prefers = @some_places(preferred)
+  Task { prefers, only_in: if allowed == 0 { none } else { @some_places(allowed) } }
+}
+
+fn Game.submit(edit self) {
+  name = "job {@rng.below(4)}"
+  count = @rng.below(9)
+  tasks = List.filled_by(count, _ => @some_task())
+  weight = @rng.between(1, 3)
+  if @referee.jobs.any(job => job.name == name) {
+    expect @scheduler.submit(name, tasks, weight) fails :duplicate_job(_)
+    return
+  }
+
+  @scheduler.submit(name, tasks, weight)
+  @referee.jobs.push(Job { name, tasks, weight, waiting: Set.of(List.filled_by(count, i => i)) })
+}
+
+fn Game.cancel(edit self) {
+  name = @rng.choice(@referee.jobs.map(job => job.name)) else return
+  expect Set.of(@scheduler.cancel(name)) == Set.of(@referee.running(name))
+  edit job = @referee.jobs.first_where(job => job.name == name) else panic("it was chosen")
+  job.is_canceled = true
+  job.waiting.clear()
+}
+
+fn Game.add_worker(edit self, name: Str, machine: Str) {
+  @scheduler.add_worker(name, machine)
+  @referee.workers[name] = Worker { machine }
+}
+
+fn Game.add_or_remove_worker(edit self) {
+  name = "worker {@rng.below(12)}"
+  if @referee.workers.swap_remove(name) is some(worker) {
+    expect @scheduler.remove_worker(name) == worker.task
+    if worker.task is some(lost) { @requeue(lost) }
+  } else {
+    machine = @some_path(@depth)
+    @add_worker(name, machine)
+  }
+}
+
+fn Game.requeue(edit self, ended: Assignment) {
+  edit job = @referee.jobs.first_where(job => job.name == ended.job) else panic("it's running")
+  if not job.is_canceled { job.waiting.add(ended.task) }
+}
+
+fn Game.running(self) -> List<Assignment> { @referee.workers.filter_map((_, each) => each.task) }
+
+fn Game.end(edit self, ended: Assignment, is_retried: Bool) {
+  @referee.workers[ended.worker].task = none
+  if is_retried {
+    @scheduler.retry(ended)
+    @requeue(ended)
+  } else {
+    @scheduler.finish(ended)
+  }
+}
+
+fn Game.end_some_task(edit self) {
+  ended = @rng.choice(@running()) else return
+  is_retried = @rng.chance(0.2)
+  @end(ended, is_retried)
+}
+
+fn Game.repeat_old_news(edit self) {
+  past = @rng.choice(@history) else return
+  if not @running().has(past) { expect @scheduler.finish(past) fails :not_running }
+}
+
+fn Game.assign(edit self) -> MonotonicTime? {
+  round = @scheduler.assign(@now)
+  @referee.judge(round, @now)
+  @history.extend(round.assignments)
+  round.call_again_at
+}
+
+// Rule 6: each job has just the tasks that it should, and is gone when it has none.
+fn Game.compare_jobs(edit self) {
+  for job in @referee.jobs {
+    waiting = job.waiting.size
+    running = @referee.running(job.name).size
+    status = Status { waiting, running, stranded: @referee.stranded(job) }
+    expect @scheduler.status(job.name) == if waiting + running > 0 { some(status) } else { none }
+  }
+
+  @referee.jobs.retain(job => @scheduler.status(job.name) is not none)
+}
+
+// Rule 7.
+fn Game.compare_report(self) {
+  report = @scheduler.report
+  expect report.without_preference == @history.count(each => not each.has_preference)
+  for distance in 0..=@depth {
+    expect report.tasks_at(distance)
+      == @history.count(each => each.has_preference and each.distance == distance)
+  }
+
+  expect report.waited().micros() == @history.sum(each => (each.pause?.length else 0s).micros())
+  expect report.levels_gained()
+    == @history.sum(each => (each.pause?.passed_up else each.distance) - each.distance)
+}
+
+fn Game.step(edit self) {
+  match @rng.below(30) {
+    0..=3 => @submit()
+    4 => @cancel()
+    5..=7 => @add_or_remove_worker()
+    8..=15 => @end_some_task()
+    16 => @repeat_old_news()
+    17..=20 => @now += 1s * @rng.below(5)
+    21..=22 => @now = @assign() else @now
+    else => _ = @assign()
+  }
+
+  @compare_jobs()
+}
+
+// With a worker on every machine, a caller that does as it's told sees every job through.
+fn Game.drain(edit self) {
+  for machine in paths(@depth) { @add_worker(machine, machine) }
+  while @referee.jobs.size > 0 {
+    call_again_at = @assign()
+    if @running().is_empty() { @now = call_again_at else panic("tasks are stuck") }
+    for ended in @running() { @end(ended, is_retried: false) }
+    @compare_jobs()
+  }
+}
+
+test "the rules hold through a random history" (seed: Int) {
+  set_time_limit(120s)
+  var game = Game.new(seed)
+  for _ in 0..game.rng.below(12) { game.add_or_remove_worker() }
+  for _ in 0..300 { game.step() }
+  game.drain()
+  game.compare_report()
+}

@@ -1,0 +1,169 @@
+// A slow, plain statement of the rules in NOTES.md, which judges each round that a scheduler plays.
+// It compares paths as text and tries every task on every worker, and shares no code with it.
+
+import nearby { Assignment, Pause, Round, Task }
+
+pub data Worker { machine: Text, task: Assignment? = none }
+
+pub data Job {
+  name: Text,
+  tasks: List<Task>,
+  weight: Int,
+  waiting: Set<Int>,
+  is_canceled: Bool = false,
+  waiting_since: MonotonicTime? = none,
+  // What will be left of the wait after this round.
+  wait_left: Duration? = none,
+  // When the job's pause began, and the distance that it passed up.
+  paused: (MonotonicTime, Int)? = none,
+  // For each worker that the job could use, the first of an unbroken run of rounds that left it
+  // idle.
+  idle_since: Map<Text, MonotonicTime> = Map(),
+}
+
+pub data Referee {
+  // The delay for each distance, starting with 0.
+  delays: List<Duration>,
+  workers: Map<Text, Worker> = Map(),
+  // In the order that they were submitted.
+  jobs: List<Job> = [],
+}
+
+// A waiting task on a free worker.
+data Option { task: Int, worker: Text, distance: Int, could_be_closer: Bool }
+
+fn is_inside(machine: Str, place: Str) -> Bool { "{machine}/".starts_with("{place}/") }
+
+fn may_run(task: Task, machine: Str) -> Bool {
+  places = task.only_in else return true
+  places.any(place => is_inside(machine, place))
+}
+
+fn distance_between(task: Task, machine: Str) -> Int {
+  distances = task.prefers.map(place => {
+    if is_inside(machine, place) { return 0 }
+    var around: Text = machine, steps = 0
+    while around != "" and not is_inside(place, around) {
+      around = around[..around.find_last('/') else 0]
+      steps += 1
+    }
+
+    steps
+  })
+
+  distances.min() else 0
+}
+
+fn Job.waited(self, now: MonotonicTime) -> Duration { now - (@waiting_since else now) }
+
+pub fn Referee.running(self, job: Str) -> List<Assignment> {
+  @workers.filter_map((_, worker) => if worker.task?.job == job { worker.task } else { none })
+}
+
+pub fn Referee.stranded(self, job: Job) -> Int {
+  job.waiting.count(task => not @workers.any((_, each) => may_run(job.tasks[task], each.machine)))
+}
+
+// Rule 1: these are all that the job's requirements allow.
+fn Referee.options(self, job: Job) -> List<Option> {
+  var options = List<Option>()
+  for number in job.waiting {
+    task = job.tasks[number]
+    for name, worker in @workers {
+      if worker.task is not none or not may_run(task, worker.machine) { continue }
+      distance = distance_between(task, worker.machine)
+      could_be_closer = @workers.any((_, other) => {
+        may_run(task, other.machine) and distance_between(task, other.machine) < distance
+      })
+
+      options.push(Option { task: number, worker: name, distance, could_be_closer })
+    }
+  }
+
+  options
+}
+
+// Rules 2 and 3: the job has waited or needn't, and has no task that's closer to the worker.
+fn Referee.acceptable(self, job: Job, now: MonotonicTime) -> List<Option> {
+  options = @options(job)
+  options.filter(option => {
+    (job.waited(now) >= @delays[option.distance] or not option.could_be_closer)
+      and not options.any(
+        other => other.worker == option.worker and other.distance < option.distance
+      )
+  })
+}
+
+// Rule 4: returns the most underserved job that will take a worker. Those before it have passed up
+// any that they could use.
+fn Referee.next_taker(edit self, now: MonotonicTime) -> Int? {
+  if @workers.all((_, worker) => worker.task is not none) { return none }
+
+  line = List
+    .filled_by(@jobs.size, i => i)
+    .sorted_by(i => F64(@running(@jobs[i].name).size) / F64(@jobs[i].weight))
+  for i in line {
+    if not @acceptable(@jobs[i], now).is_empty() { return i }
+    offered = @options(@jobs[i]).map(option => option.distance).min() else continue
+    edit job = @jobs[i]
+    job.waiting_since = job.waiting_since else now
+    job.paused = job.paused else (now, offered)
+    job.wait_left = none
+  }
+
+  none
+}
+
+fn Referee.judge_start(edit self, started: Assignment, now: MonotonicTime) {
+  i = @next_taker(now) else panic("no job should have taken a worker")
+  expect started.job == @jobs[i].name
+
+  Assignment { task, worker, distance, could_be_closer, .. } = started
+  acceptable = @acceptable(@jobs[i], now)
+  expect acceptable.has(Option { task, worker, distance, could_be_closer })
+  expect acceptable.all(option => option.distance >= distance)
+  expect @options(@jobs[i]).all(option => option.task != task or option.distance >= distance)
+
+  edit job = @jobs[i]
+  expect started.job_waited == job.waited(now)
+  expect started.has_preference == (job.tasks[task].prefers.size > 0)
+  if started.has_preference and job.paused.take() is some((since, passed_up)) {
+    expect started.pause == Pause { passed_up, length: now - since }
+  } else {
+    expect started.pause is none
+  }
+
+  job.waiting.swap_remove(task)
+  job.wait_left = if could_be_closer and job.waiting.size > 0 { @delays[distance] } else { 0s }
+  @workers[worker].task = started
+}
+
+pub fn Referee.judge(edit self, round: Round, now: MonotonicTime) {
+  for started in round.assignments { @judge_start(started, now) }
+  expect @next_taker(now) is none
+
+  for edit job in @jobs {
+    left = job.wait_left.take() else continue
+    job.waiting_since = if left == 0s { none } else { now - left }
+  }
+
+  // The time to call again is the first at which some job would accept something.
+  if round.call_again_at is some(time) {
+    expect time > now and @jobs.any(job => @acceptable(job, time).size > 0)
+    expect @jobs.all(job => @acceptable(job, time - 1us).is_empty())
+  } else {
+    expect @jobs.all(job => @options(job).is_empty())
+  }
+
+  @judge_idleness(now)
+}
+
+// Rule 5, which makes no use of how a job's wait is counted.
+fn Referee.judge_idleness(edit self, now: MonotonicTime) {
+  for i in 0..@jobs.size {
+    usable = @options(@jobs[i]).map(option => option.worker)
+    edit job = @jobs[i]
+    job.idle_since = Map.of(usable, worker => (worker, job.idle_since.get(worker) else now))
+    expect job.idle_since.all((_, since) => now - since < @delays[@delays.size - 1])
+  }
+}
