@@ -18,7 +18,11 @@ pub fn Pool.new() -> Pool {
 
 pub fn Pool.has(self, worker: Str) -> Bool { @lineages.has(worker) }
 
-pub fn Pool.lineage(self, worker: Str) -> [Place] { @lineages[worker] }
+pub fn Pool.lineage(self, worker: Str) -> [Place] {
+  require @has(worker)
+
+  @lineages[worker]
+}
 
 pub fn Pool.has_worker_in(self, place: Place) -> Bool { @counts.has(place) }
 
@@ -50,10 +54,14 @@ pub fn Pool.remove(edit self, worker: Str) -> List<Place> {
 }
 
 pub fn Pool.occupy(edit self, worker: Str) {
+  require @has(worker)
+
   for place in @lineages[worker] { _ = @free.remove((place, worker)) }
 }
 
 pub fn Pool.release(edit self, worker: Str) {
+  require @has(worker)
+
   for place in @lineages[worker] { _ = @free.add((place, worker)) }
 }
 
