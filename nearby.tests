@@ -55,6 +55,15 @@ test "a job doesn't wait for a closer worker that doesn't exist" {
   expect round.call_again_at == at(20s)
 }
 
+test "a task that needn't wait skips a site whose workers are closer to another task" {
+  var scheduler = Scheduler.new(levels)
+  for place in ["east", "west", "east/r2", "west/r2"] { scheduler.add_place(place) }
+  for machine in [home, same_rack, far_away] { scheduler.add_worker(machine, machine) }
+  _ = scheduler.block(home)
+  scheduler.submit("scan", at_home(1) + [Task { prefers: ["east/r2", "west/r2"] }])
+  expect scheduler.assign(at(0s)).assignments.map(each => each.worker) == [far_away]
+}
+
 test "a requirement is never relaxed" {
   var scheduler = with_workers([home, far_away])
   blocker = scheduler.block(home)
@@ -239,4 +248,22 @@ test "a wait that ends farther away is reported as a loss, and only once" {
     Row { passed_up: none, distance: 3, tasks: 1, waited: 0s },
   ]
   expect scheduler.report.levels_gained() == -2
+  expect "{scheduler.report}".lines()[1..] == [
+    "nothing        anywhere      1      0s              0",
+    "rack           anywhere      1     20s             -2",
+    "total                        2     20s             -2",
+    "no preference                1",
+  ]
+}
+
+test "a refusal says what was wrong" {
+  var scheduler = with_workers([])
+  message = {
+    scheduler.submit("scan", [Task { prefers: ["north"] }])
+    ""
+  } catch e {
+    "{e}"
+  }
+
+  expect message == `the place "north" hasn't been added`
 }
