@@ -90,6 +90,7 @@ pub fn Job.end_round(edit self, now: MonotonicTime) {
 
 // Returns the time when the job will accept one of the free workers that it has passed up.
 pub fn Job.gives_in_at(self, pool: Pool, delays: Delays) -> MonotonicTime? {
+  if @backlog.size() == 0 { return none }
   @wait.time_of(delays.at(try @backlog.closest_offer(pool)))
 }
 

@@ -152,7 +152,12 @@ pub fn Scheduler.assign(edit self, now: MonotonicTime) -> Round fails Problem {
 }
 
 fn Scheduler.line_up(self) -> Heap<Turn> {
-  turns = List.filled_by(@jobs.size, i => Turn { share: @jobs.value_at(i).share, position: i })
+  var turns = List<Turn>()
+  for position in 0..@jobs.size {
+    job = @jobs.value_at(position)
+    if job.backlog.size() > 0 { turns.push(Turn { share: job.share, position }) }
+  }
+
   Heap.of(turns, comes_first)
 }
 

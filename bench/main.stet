@@ -1,0 +1,61 @@
+// Times the scheduler on a large cluster, in the situations that cost it most.
+
+import nearby { Assignment, Level, Scheduler, Task }
+import random { Rng }
+
+const machine_count = 5000
+const slots = 8
+
+fn machine(n: Int) -> Text { "site{n / 1000}/rack{n / 40}/m{n}" }
+
+fn cluster() -> Scheduler {
+  var scheduler = Scheduler.new([
+    Level { name: "rack", delay: 1s },
+    Level { name: "site", delay: 2s },
+    Level { name: "anywhere", delay: 3s },
+  ])
+
+  for n in 0..machine_count * slots { scheduler.add_worker("w{n}", machine(n / slots)) }
+  scheduler
+}
+
+// Each task's data is on three of the first `spread` machines.
+fn tasks(edit rng: Rng, count: Size, spread: Int) -> List<Task> {
+  List.filled_by(count, _ => Task { prefers: List.filled_by(3, _ => machine(rng.below(spread))) })
+}
+
+// Runs the jobs to the end, with a round after each task that finishes.
+fn run(title: Str, job_count: Int, tasks_each: Size, spread: Int = machine_count) {
+  var scheduler = cluster(), rng = random.new(1)
+  began = Clock.monotonic()
+  for n in 0..job_count {
+    scheduler.submit("job {n}", tasks(edit rng, tasks_each, spread))
+  }
+
+  submitted = Clock.monotonic()
+
+  var now = began, running = List<Assignment>(), finished = 0
+  loop {
+    round = scheduler.assign(now)
+    running.extend(round.assignments)
+    if running.is_empty() {
+      now = round.call_again_at else break
+    } else {
+      scheduler.finish(running.swap_remove(rng.below(running.size)))
+      finished += 1
+      now += 1ms
+    }
+  }
+
+  if finished != job_count * tasks_each { panic("every task should have run once") }
+  each = (Clock.monotonic() - submitted) / finished
+  Console.print("{title}: {submitted - began} to submit, then {each.micros()} us a task")
+}
+
+fn main() {
+  run("1 job of 500,000 tasks", 1, 500_000)
+  run("100 jobs of 2,000 tasks", 100, 2000)
+  run("2,000 jobs of 50 tasks", 2000, 50)
+  run("100 jobs of 1,000 tasks whose data is on one rack", 100, 1000, spread: 40)
+  run("1,000 jobs of 50 tasks whose data is on one rack", 1000, 50, spread: 40)
+}
