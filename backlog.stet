@@ -15,8 +15,10 @@ data Entry { tier: Tier, place: Place, task: Size }
 
 Entry is Ordered
 
-// A waiting task, and a free worker that it may run on.
-pub data Match { task: Size, worker: Text, tier: Tier }
+// A waiting task, and a free worker that it may run on. `place` is the zone that they met in.
+pub data Match { task: Size, worker: Text, tier: Tier, place: Place }
+
+const first_place = Place { height: 0, number: 0 }
 
 // A task is known by its position in its job.
 pub type Backlog {
@@ -90,12 +92,24 @@ fn entry_for(task: Size, zone: Zone, nearest: Size?) -> Entry {
 }
 
 // Returns the closest match that a job may take if its wait has earned it distances up to `reach`.
-pub fn Backlog.best_match(self, pool: Pool, reach: Size) -> Match? {
+//
+// The search resumes at `previous`, the match that the job last took in this round. Nothing before
+// that can have become a match, since no worker is freed during a round. Starting over would make
+// a round's time quadratic in the number of workers.
+pub fn Backlog.best_match(self, pool: Pool, reach: Size, previous: Match? = none) -> Match? {
   for tier in @tiers() {
+    if previous is some(last) and tier < last.tier { continue }
     if tier.could_be_closer and tier.distance > reach { continue }
 
+    resume_at = if previous?.tier == tier { previous } else { none }
+
     // A task that needn't wait still can't have a worker that another task is closer to.
-    found = @find_match(tier, pool, worker => not @has_closer(pool.lineage(worker), tier.distance))
+    found = @find_match(
+      tier,
+      pool,
+      resume_at,
+      worker => not @has_closer(pool.lineage(worker), tier.distance),
+    )
     if found is not none { return found }
   }
 
@@ -104,7 +118,7 @@ pub fn Backlog.best_match(self, pool: Pool, reach: Size) -> Match? {
 
 // Returns the least distance between a waiting task and a free worker that it may run on.
 pub fn Backlog.closest_offer(self, pool: Pool) -> Size? {
-  @tiers().first_where(tier => @find_match(tier, pool, _ => true) is not none)?.distance
+  @tiers().first_where(tier => @find_match(tier, pool, none, _ => true) is not none)?.distance
 }
 
 fn Backlog.tiers(self) -> List<Tier> {
@@ -113,14 +127,22 @@ fn Backlog.tiers(self) -> List<Tier> {
 
 // The tier's entries and the free workers are both sorted by place, so the search takes turns to
 // skip ahead in each, and costs no more than the shorter of the two.
-fn Backlog.find_match(self, tier: Tier, pool: Pool, is_suitable: fn(Str) -> Bool) -> Match? {
-  var from = Place { height: 0, number: 0 }
+fn Backlog.find_match(
+  self,
+  tier: Tier,
+  pool: Pool,
+  resume_at: Match?,
+  is_suitable: fn(Str) -> Bool,
+) -> Match? {
+  var from = resume_at?.place else first_place
   loop {
     entry = try @first_entry(tier, from)
     from = try pool.next_free_place(entry.place)
     if from != entry.place { continue }
-    if pool.find_free(from, is_suitable) is some(worker) {
-      return Match { task: entry.task, worker, tier }
+
+    first_name = if resume_at is some(last) and last.place == from { last.worker } else { "" }
+    if pool.find_free(from, first_name, is_suitable) is some(worker) {
+      return Match { task: entry.task, worker, tier, place: from }
     }
 
     from.number += 1

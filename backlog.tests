@@ -32,8 +32,12 @@ test "a worker beyond reach is offered, but isn't a match" {
 
 test "reach doesn't matter when no closer worker exists" {
   (backlog, pool) = set_up(["r1/m2", "r2/m1"], [], [near("r1/m1")])
-  expect backlog.best_match(pool, 0)
-    == Match { task: 0, worker: "r1/m2", tier: Tier { distance: 1, could_be_closer: false } }
+  expect backlog.best_match(pool, 0) is some(Match {
+    task: 0,
+    worker: "r1/m2",
+    tier: Tier { distance: 1, could_be_closer: false },
+    ..,
+  })
 }
 
 test "a task that needn't wait gets only a worker that no other task is closer to" {

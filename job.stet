@@ -25,9 +25,8 @@ pub type Job {
   has_preference: List<Bool>,
   is_canceled: Bool = false,
   wait: Wait = Wait.new(),
-  // What the wait will be cut back to when this round ends. Cutting it at once would cost the job
-  // the other free workers that it has waited for.
-  wait_to_keep: Duration? = none,
+  // The last match that the job took in this round, unless it has since passed up a worker.
+  last_taken: Match? = none,
   // The refusal that began the job's pause, if it's in one.
   first_refusal: Refusal? = none,
 }
@@ -52,15 +51,14 @@ pub fn Job.is_done(self) -> Bool { @backlog.size() == 0 and @share.running == 0 
 // them in this round.
 pub fn Job.offer(edit self, pool: Pool, delays: Delays, now: MonotonicTime) -> Start? {
   waited = @wait.length(now)
-  chosen = @backlog.best_match(pool, delays.reach(waited)) else {
+  chosen = @backlog.best_match(pool, delays.reach(waited), @last_taken) else {
     if @backlog.closest_offer(pool) is some(distance) { @pass_up(distance, now) }
     return none
   }
 
   @backlog.remove(chosen.task)
   @share.running += 1
-  is_settling = chosen.tier.could_be_closer and @backlog.size() > 0
-  @wait_to_keep = if is_settling { delays.at(chosen.tier.distance) } else { 0s }
+  @last_taken = chosen
   has_preference = @has_preference[chosen.task]
   Start {
     chosen,
@@ -81,11 +79,15 @@ fn Job.pass_up(edit self, distance: Size, now: MonotonicTime) {
 
   // If each start on one busy machine renewed the job's patience, it could leave the rest of the
   // cluster idle for ever.
-  @wait_to_keep = none
+  @last_taken = none
 }
 
-pub fn Job.end_round(edit self, now: MonotonicTime) {
-  if @wait_to_keep.take() is some(limit) { @wait.cut(limit, now) }
+// Cuts the wait back to what the job's last start needed. Doing that at each start would cost the
+// job the other free workers that it has waited for.
+pub fn Job.end_round(edit self, delays: Delays, now: MonotonicTime) {
+  last = @last_taken.take() else return
+  is_settling = last.tier.could_be_closer and @backlog.size() > 0
+  @wait.cut(if is_settling { delays.at(last.tier.distance) } else { 0s }, now)
 }
 
 // Returns the time when the job will accept one of the free workers that it has passed up.

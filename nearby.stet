@@ -147,7 +147,7 @@ pub fn Scheduler.assign(edit self, now: MonotonicTime) -> Round fails Problem {
     assignments.push(@record_start(@jobs.key_at(turn.position), start))
   }
 
-  for _, edit job in @jobs { job.end_round(now) }
+  for _, edit job in @jobs { job.end_round(@delays, now) }
   Round { assignments, call_again_at: @next_change_of_mind() }
 }
 

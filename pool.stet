@@ -70,9 +70,9 @@ pub fn Pool.next_free_place(self, from: Place) -> Place? {
   (try @free.iter().at_least((from, "")).first()).0
 }
 
-// Returns the first free worker in a place, by name, that passes the test.
-pub fn Pool.find_free(self, place: Place, is_suitable: fn(Str) -> Bool) -> Text? {
-  for (listed_in, worker) in @free.iter().at_least((place, "")) {
+// Returns the first free worker in a place that passes the test, in order of name from `first` on.
+pub fn Pool.find_free(self, place: Place, first: Str, is_suitable: fn(Str) -> Bool) -> Text? {
+  for (listed_in, worker) in @free.iter().at_least((place, first)) {
     if listed_in != place { break }
     if is_suitable(worker) { return worker }
   }

@@ -17,11 +17,12 @@ test "a busy worker still exists, but isn't found until it's released" {
   _ = pool.add("b", places.lineage(second))
 
   pool.occupy("a")
-  expect pool.has_worker_in(first) and pool.find_free(first, _ => true) is none
+  expect pool.has_worker_in(first) and pool.find_free(first, "", _ => true) is none
   expect pool.next_free_place(first) == second
-  expect pool.find_free(places.cluster, _ => true) == "b"
+  expect pool.find_free(places.cluster, "", _ => true) == "b"
 
   pool.release("a")
-  expect pool.find_free(places.cluster, _ => true) == "a"
-  expect pool.find_free(places.cluster, worker => worker != "a") == "b"
+  expect pool.find_free(places.cluster, "", _ => true) == "a"
+  expect pool.find_free(places.cluster, "", worker => worker != "a") == "b"
+  expect pool.find_free(places.cluster, "b", _ => true) == "b"
 }

@@ -52,7 +52,26 @@ fn run(title: Str, job_count: Int, tasks_each: Size, spread: Int = machine_count
   Console.print("{title}: {submitted - began} to submit, then {each.micros()} us a task")
 }
 
+// One task holds out against half of the cluster, while the others have lost their site and needn't
+// wait. They have to find the workers that it isn't closer to.
+fn lose_a_site() {
+  var scheduler = cluster()
+  scheduler.add_place("lost")
+  now = Clock.monotonic()
+  homes = [0, 1000, 2000].map(n => machine(n))
+  scheduler.submit("blocker", List.filled(homes.size * slots, Task { only_in: homes }))
+  _ = scheduler.assign(now)
+
+  scheduler.submit(
+    "job",
+    List.filled(20_000, Task { prefers: ["lost"] }) + [Task { prefers: homes }],
+  )
+  started = scheduler.assign(now).assignments.size
+  Console.print("a round that starts {started} tasks from a lost site: {Clock.monotonic() - now}")
+}
+
 fn main() {
+  lose_a_site()
   run("1 job of 500,000 tasks", 1, 500_000)
   run("100 jobs of 2,000 tasks", 100, 2000)
   run("2,000 jobs of 50 tasks", 2000, 50)
