@@ -97,6 +97,8 @@ fn entry_for(task: Size, zone: Zone, nearest: Size?) -> Entry {
 // that can have become a match, since no worker is freed during a round. Starting over would make
 // a round's time quadratic in the number of workers.
 pub fn Backlog.best_match(self, pool: Pool, reach: Size, previous: Match? = none) -> Match? {
+  claim if result is some(found) and found.tier.could_be_closer { found.tier.distance <= reach }
+
   for tier in @tiers() {
     if previous is some(last) and tier < last.tier { continue }
     if tier.could_be_closer and tier.distance > reach { continue }
@@ -134,6 +136,8 @@ fn Backlog.find_match(
   resume_at: Match?,
   is_suitable: fn(Str) -> Bool,
 ) -> Match? {
+  claim if result is some(found) { found.tier == tier }
+
   var from = resume_at?.place else first_place
   loop {
     entry = try @first_entry(tier, from)

@@ -18,6 +18,20 @@ pub fn Share.is_more_underserved_than(self, other: Share) -> Bool {
   ours < theirs or (ours == theirs and @arrival < other.arrival)
 }
 
+// Of any two jobs just one comes first, and no three can each be ahead of the next.
+pub proof fn shares_are_ordered(a: Share, b: Share, c: Share) {
+  claim if a.arrival != b.arrival {
+    a.is_more_underserved_than(b) != b.is_more_underserved_than(a)
+  }
+
+  claim if a.is_more_underserved_than(b) and b.is_more_underserved_than(c) {
+    a.is_more_underserved_than(c)
+  }
+
+  // No weight lets a job that has a worker go ahead of one that has none.
+  claim if a.running == 0 and b.running > 0 { a.is_more_underserved_than(b) }
+}
+
 pub type Job {
   pub readonly share: Share,
   pub readonly backlog: Backlog,
@@ -50,6 +64,11 @@ pub fn Job.is_done(self) -> Bool { @backlog.size() == 0 and @share.running == 0 
 // Offers the job the free workers. It starts a task on one, or returns none if it will take none of
 // them in this round.
 pub fn Job.offer(edit self, pool: Pool, delays: Delays, now: MonotonicTime) -> Start? {
+  claim if result is some(start) { start.waited == (old @wait).length(now) }
+  claim if result is some(start) and start.chosen.tier.could_be_closer {
+    delays.are_served(start.chosen.tier.distance, start.waited)
+  }
+
   waited = @wait.length(now)
   chosen = @backlog.best_match(pool, delays.reach(waited), @last_taken) else {
     if @backlog.closest_offer(pool) is some(distance) { @pass_up(distance, now) }

@@ -54,10 +54,13 @@ pub type Scheduler {
   assignments_made: Size = 0,
   last_round: MonotonicTime = MonotonicTime.distant_past(),
 }
+  claim every pub method { @delays.levels == (old @delays).levels }
 
 // The levels are what a task settles for, closest first, and the last is the whole cluster. With
 // the levels "rack", "site" and "anywhere", a machine has a path such as "east/rack1/m1".
 pub fn Scheduler.new(levels: [Level]) -> Scheduler fails Problem {
+  claim if succeeds { result.delays.levels == levels }
+
   Scheduler {
     report: report.empty(levels),
     delays: Delays.new(levels),
@@ -135,6 +138,13 @@ fn comes_first(a: Turn, b: Turn) -> Bool { a.share.is_more_underserved_than(b.sh
 // Offers the free workers to the jobs, most underserved first, until each worker is taken or has
 // been passed up by all of them. Call it after any change, and at the last round's `call_again_at`.
 pub fn Scheduler.assign(edit self, now: MonotonicTime) -> Round fails Problem {
+  claim fails == (now < old @last_round)
+  claim if succeeds {
+    every each in result.assignments {
+      if each.could_be_closer { (old @delays).are_served(each.distance, each.job_waited) }
+    }
+  }
+
   if now < @last_round { fail :time_went_backward }
   @last_round = now
 

@@ -8,8 +8,11 @@ pub data Level { name: Text, delay: Duration }
 
 // The level at index i is distance i + 1. Distance 0 needs no wait.
 pub type Delays { pub readonly levels: List<Level> }
+  claim every level in @levels { level.delay >= 0s }
 
 pub fn Delays.new(levels: [Level]) -> Delays fails Problem {
+  claim if succeeds { result.levels == levels }
+
   if levels.is_empty() { fail :no_levels }
   for i, level in levels {
     // Delays that shrink were probably meant to be added up, and a job would wait too little.
@@ -26,8 +29,15 @@ pub fn Delays.at(self, distance: Size) -> Duration {
   if distance == 0 { 0s } else { @levels[distance - 1].delay }
 }
 
+// Whether a wait is at least the delay of this distance's level, and of each closer one.
+pub spec fn Delays.are_served(self, distance: Int, waited: Duration) -> Bool {
+  distance <= @levels.size and every i in 0..distance { @levels[i].delay <= waited }
+}
+
 // Returns the greatest distance that a job may go to once it has waited this long.
 pub fn Delays.reach(self, waited: Duration) -> Size {
+  claim @are_served(result, waited) and not @are_served(result + 1, waited)
+
   @levels.find_where(level => level.delay > waited) else @levels.size
 }
 
@@ -49,6 +59,7 @@ pub fn Wait.begin(edit self, now: MonotonicTime) {
 // until it begins again.
 pub fn Wait.cut(edit self, limit: Duration, now: MonotonicTime) {
   require limit >= 0s
+  claim if (old self).length(now) >= 0s { @length(now) == min((old self).length(now), limit) }
 
   if limit == 0s { @since = none } else if @length(now) > limit { @since = now - limit }
 }

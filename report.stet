@@ -29,6 +29,20 @@ pub fn empty(levels: [Level]) -> Report {
 }
 
 pub fn record(edit report: Report, started: Assignment) {
+  claim every distance: Int {
+    report.tasks_at(distance)
+      == (old report).tasks_at(distance)
+        + if started.has_preference and started.distance == distance { 1 } else { 0 }
+  }
+
+  claim report.levels_gained()
+    == (old report).levels_gained()
+      + if started.has_preference and started.pause is some(pause) {
+        pause.passed_up - started.distance
+      } else {
+        0
+      }
+
   if not started.has_preference {
     report.without_preference += 1
     return
