@@ -14,6 +14,43 @@ pub type Places {
   // For each place, all the places that contain it, from the cluster down to the place itself.
   lineages: Map<Place, List<Place>>,
 }
+  claim @lineages.has(@cluster)
+  claim every _, place in @by_path { @lineages.has(place) }
+  claim every place, lineage in @lineages {
+    place.number < @lineages.size and lineage.has(place) and lineage.has(@cluster)
+  }
+
+  // Whatever contains a place contains all that's in it.
+  claim every _, lineage in @lineages {
+    every outer in lineage {
+      @lineages.has(outer) and every wider in @lineages[outer] { lineage.has(wider) }
+    }
+  }
+
+  // Of two places that contain a third, one contains the other.
+  claim every _, lineage in @lineages {
+    every a in lineage {
+      every b in lineage { is_in(@lineages, a, b) or is_in(@lineages, b, a) }
+    }
+  }
+
+// Whether `inner` is a known place, and is `outer` or is inside it.
+pub spec fn Places.encloses(self, outer: Place, inner: Place) -> Bool {
+  is_in(@lineages, outer, inner)
+}
+
+// Whether the machine is inside `home`, or shares with it a place that's no higher than `distance`.
+pub spec fn Places.is_within(self, distance: Int, home: Place, machine: Place) -> Bool {
+  @lineages.get(home) is some(lineage) and any outer in lineage {
+    (outer == home or outer.height <= distance) and @encloses(outer, machine)
+  }
+}
+
+pub spec fn Places.at(self, path: Str) -> Place? { @by_path.get(path) }
+
+spec fn is_in(lineages: Map<Place, List<Place>>, outer: Place, inner: Place) -> Bool {
+  lineages.get(inner) is some(lineage) and lineage.has(outer)
+}
 
 // `depth` is the number of parts in a machine's path.
 pub fn Places.new(depth: Size) -> Places {
@@ -37,6 +74,8 @@ pub fn Places.add(edit self, path: Str) -> Place fails Problem {
 }
 
 fn Places.add_inside(edit self, parent: Place) -> Place {
+  require @lineages.has(parent)
+
   place = Place { height: parent.height - 1, number: @lineages.size }
   @lineages[place] = @lineages[parent] + [place]
   place
@@ -53,5 +92,10 @@ pub fn Places.contains(self, outer: Place, inner: Place) -> Bool { @lineage(inne
 
 // Returns what two places have in common. Since places nest, that's one of them or nothing.
 pub fn Places.overlap(self, a: Place, b: Place) -> Place? {
+  claim every inner: Place {
+    (result is some(both) and @encloses(both, inner))
+      == (@encloses(a, inner) and @encloses(b, inner))
+  }
+
   if @contains(a, b) { b } else if @contains(b, a) { a } else { none }
 }

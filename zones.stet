@@ -2,6 +2,8 @@
 // scheduler knows of them. A task may run on a worker exactly if one of its zones contains the
 // worker, and their distance is the least among those zones.
 
+part proofs/zones
+
 import ./places { Place, Places }
 import ./problem { Problem }
 
@@ -20,6 +22,27 @@ pub Zone is Ordered
 
 // Returns the task's zones, closest first.
 pub fn of_task(places: Places, task: Task) -> List<Zone> fails Problem {
+  // The zones reach just the machines that the task's requirement allows, at their true distances.
+  claim if succeeds {
+    every zone in result {
+      every machine: Place {
+        if places.encloses(zone.place, machine) { suits(places, task, machine, zone.distance) }
+      }
+    }
+  }
+
+  claim if succeeds {
+    every machine: Place {
+      every distance: Size {
+        if suits(places, task, machine, distance) { reaches(places, result, machine, distance) }
+      }
+    }
+  }
+
+  claim if succeeds {
+    every i in 1..result.size { result[i - 1].distance <= result[i].distance }
+  }
+
   // Reading an empty list as "anywhere" would relax a requirement that no place happened to meet.
   if task.only_in is some([]) { fail :allowed_nowhere }
 
@@ -28,6 +51,18 @@ pub fn of_task(places: Places, task: Task) -> List<Zone> fails Problem {
   var zones = around(places, preferred, allowed)
   zones.sort()
   zones.dedup()
+
+  prove has_every_overlap(places, preferred, allowed, zones)
+  prove every machine: Place {
+    every distance: Size {
+      if suits(places, task, machine, distance) { reaches(places, zones, machine, distance) }
+    }
+  } by {
+    prove any limit in allowed { places.encloses(limit, machine) }
+    prove any home in preferred { places.is_within(distance, home, machine) }
+    overlaps_reach(places, preferred, allowed, zones, machine, distance)
+  }
+
   zones
 }
 
@@ -37,6 +72,17 @@ fn find_or_cluster(places: Places, paths: [Text]) -> List<Place> fails Problem {
 
 // Widens each preferred place a level at a time, and keeps the parts that are allowed.
 fn around(places: Places, preferred: [Place], allowed: [Place]) -> List<Zone> {
+  claim every zone in result {
+    every machine: Place {
+      if places.encloses(zone.place, machine) {
+        (any limit in allowed { places.encloses(limit, machine) })
+          and any home in preferred { places.is_within(zone.distance, home, machine) }
+      }
+    }
+  }
+
+  claim has_every_overlap(places, preferred, allowed, result)
+
   var zones = List<Zone>()
   for home in preferred {
     for outer in places.lineage(home) {
@@ -48,4 +94,29 @@ fn around(places: Places, preferred: [Place], allowed: [Place]) -> List<Zone> {
   }
 
   zones
+}
+
+// Whether the task may run on a machine, and is then within this distance of a place that it
+// prefers.
+pub spec fn suits(places: Places, task: Task, machine: Place, distance: Int) -> Bool {
+  is_allowed(places, task, machine) and is_near(places, task, machine, distance)
+}
+
+spec fn is_allowed(places: Places, task: Task, machine: Place) -> Bool {
+  paths = task.only_in else return places.encloses(places.cluster, machine)
+  any path in paths {
+    places.at(path) is some(limit) and places.encloses(limit, machine)
+  }
+}
+
+spec fn is_near(places: Places, task: Task, machine: Place, distance: Int) -> Bool {
+  task.prefers.is_empty() or any path in task.prefers {
+    places.at(path) is some(home) and places.is_within(distance, home, machine)
+  }
+}
+
+spec fn reaches(places: Places, zones: [Zone], machine: Place, distance: Int) -> Bool {
+  any zone in zones {
+    zone.distance <= distance and places.encloses(zone.place, machine)
+  }
 }
