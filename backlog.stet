@@ -1,6 +1,6 @@
 // A job's waiting tasks, indexed so that the closest to any free worker is found without a scan.
 
-import sorted { SortedSet }
+import sorted { SortedMap }
 import ./places { Place }
 import ./pool { Pool }
 import ./zones { Zone }
@@ -28,13 +28,31 @@ pub type Backlog {
   farthest: Size,
   // For each waiting task, its distance from the nearest worker, or none if it has nowhere to run.
   nearest: Map<Size, Size?>,
-  index: SortedSet<Entry>,
+  index: SortedMap<Entry, ()>,
+}
+  claim @index.is_valid()
+  claim every item in @index.entries() { is_current(item.key, @zones, @nearest) }
+
+// Whether an entry is for one of a waiting task's zones.
+spec fn is_current(entry: Entry, zones: [List<Zone>], nearest: Map<Size, Size?>) -> Bool {
+  entry.task < zones.size
+    and zones[entry.task].has(Zone { distance: entry.tier.distance, place: entry.place })
+    and nearest.get(entry.task) is some(closest)
+    and entry.tier.could_be_closer == (closest is some(distance) and distance < entry.tier.distance)
+}
+
+pub spec fn Backlog.is_waiting(self, task: Size) -> Bool { @nearest.has(task) }
+
+// Whether one of a task's zones has this distance, and contains the worker.
+pub spec fn Backlog.permits(self, pool: Pool, task: Size, worker: Str, distance: Size) -> Bool {
+  task < @zones.size
+    and any zone in @zones[task] { zone.distance == distance and pool.is_in(worker, zone.place) }
 }
 
 // Returns a backlog in which every task is waiting.
 pub fn Backlog.new(take zones: List<List<Zone>>, pool: Pool) -> Backlog {
   farthest = zones.filter_map(each => each.last()?.distance).max() else 0
-  var backlog = Backlog { zones, farthest, nearest: Map(), index: SortedSet.new() }
+  var backlog = Backlog { zones, farthest, nearest: Map(), index: SortedMap.new() }
   for task in 0..backlog.zones.size { backlog.add(task, pool) }
   backlog
 }
@@ -49,12 +67,20 @@ pub fn Backlog.add(edit self, task: Size, pool: Pool) {
 
   nearest = nearest_distance(@zones[task], pool)
   @nearest[task] = nearest
-  for zone in @zones[task] { _ = @index.add(entry_for(task, zone, nearest)) }
+  for zone in @zones[task] { _ = @index.put(entry_for(task, zone, nearest), ()) }
 }
 
 pub fn Backlog.remove(edit self, task: Size) {
   nearest = @nearest.swap_remove(task) else panic("only a waiting task is removed")
-  for zone in @zones[task] { _ = @index.remove(entry_for(task, zone, nearest)) }
+  for i, zone in @zones[task] {
+    invariant @index.is_valid()
+    invariant every item in @index.entries() {
+      (old @index).has(item.key)
+        and every done in @zones[task][..i] { item.key != entry_for(task, done, nearest) }
+    }
+
+    _ = @index.remove(entry_for(task, zone, nearest))
+  }
 }
 
 pub fn Backlog.clear(edit self) {
@@ -67,7 +93,8 @@ pub fn Backlog.refresh(edit self, changed: [Place], pool: Pool) {
   var affected = List<Size>()
   for tier in @tiers() {
     for place in changed {
-      for entry in @index.iter().at_least(Entry { tier, place, task: 0 }) {
+      for item in @index.iter().at_least(Entry { tier, place, task: 0 }) {
+        entry = item.key
         if entry.tier != tier or entry.place != place { break }
         affected.push(entry.task)
       }
@@ -98,6 +125,11 @@ fn entry_for(task: Size, zone: Zone, nearest: Size?) -> Entry {
 // a round's time quadratic in the number of workers.
 pub fn Backlog.best_match(self, pool: Pool, reach: Size, previous: Match? = none) -> Match? {
   claim if result is some(found) and found.tier.could_be_closer { found.tier.distance <= reach }
+  claim if result is some(found) {
+    @is_waiting(found.task)
+      and pool.is_free(found.worker)
+      and @permits(pool, found.task, found.worker, found.tier.distance)
+  }
 
   for tier in @tiers() {
     if previous is some(last) and tier < last.tier { continue }
@@ -137,6 +169,11 @@ fn Backlog.find_match(
   is_suitable: fn(Str) -> Bool,
 ) -> Match? {
   claim if result is some(found) { found.tier == tier }
+  claim if result is some(found) {
+    @is_waiting(found.task)
+      and pool.is_free(found.worker)
+      and @permits(pool, found.task, found.worker, found.tier.distance)
+  }
 
   var from = resume_at?.place else first_place
   loop {
@@ -155,7 +192,9 @@ fn Backlog.find_match(
 
 // Returns the tier's first entry among the places that sort at or after `from`.
 fn Backlog.first_entry(self, tier: Tier, from: Place) -> Entry? {
-  entry = try @index.iter().at_least(Entry { tier, place: from, task: 0 }).first()
+  claim if result is some(entry) { entry.tier == tier and @index.has(entry) }
+
+  entry = (try @index.iter().at_least(Entry { tier, place: from, task: 0 }).first()).key
   if entry.tier == tier { entry } else { none }
 }
 

@@ -1,6 +1,6 @@
 // The workers, indexed by the places that contain them.
 
-import sorted { SortedSet }
+import sorted { SortedMap }
 import ./places { Place }
 
 pub type Pool {
@@ -9,11 +9,23 @@ pub type Pool {
   // How many workers each place has, busy or free. Places that have none are left out.
   counts: Map<Place, Size>,
   // A free worker is listed once for each place that contains it.
-  free: SortedSet<(Place, Text)>,
+  free: SortedMap<(Place, Text), ()>,
+}
+  claim @free.is_valid()
+  claim every entry in @free.entries() {
+    @lineages.get(entry.key.1) is some(lineage) and lineage.has(entry.key.0)
+  }
+
+pub spec fn Pool.is_in(self, worker: Str, place: Place) -> Bool {
+  @lineages.get(worker) is some(lineage) and lineage.has(place)
+}
+
+pub spec fn Pool.is_free(self, worker: Str) -> Bool {
+  any entry in @free.entries() { entry.key.1 == worker }
 }
 
 pub fn Pool.new() -> Pool {
-  Pool { lineages: Map(), counts: Map(), free: SortedSet.new() }
+  Pool { lineages: Map(), counts: Map(), free: SortedMap.new() }
 }
 
 pub fn Pool.has(self, worker: Str) -> Bool { @lineages.has(worker) }
@@ -55,24 +67,36 @@ pub fn Pool.remove(edit self, worker: Str) -> List<Place> {
 
 pub fn Pool.occupy(edit self, worker: Str) {
   require @has(worker)
+  claim every entry in @free.entries() { entry.key.1 != worker and (old @free).has(entry.key) }
 
-  for place in @lineages[worker] { _ = @free.remove((place, worker)) }
+  for i, place in @lineages[worker] {
+    invariant @free.is_valid()
+    invariant every entry in @free.entries() {
+      (old @free).has(entry.key)
+        and not (entry.key.1 == worker and @lineages[worker][..i].has(entry.key.0))
+    }
+
+    _ = @free.remove((place, worker))
+  }
 }
 
 pub fn Pool.release(edit self, worker: Str) {
   require @has(worker)
 
-  for place in @lineages[worker] { _ = @free.add((place, worker)) }
+  for place in @lineages[worker] { _ = @free.put((place, worker), ()) }
 }
 
 // Returns the first place that has a free worker, among those that sort at or after `from`.
 pub fn Pool.next_free_place(self, from: Place) -> Place? {
-  (try @free.iter().at_least((from, "")).first()).0
+  (try @free.iter().at_least((from, "")).first()).key.0
 }
 
 // Returns the first free worker in a place that passes the test, in order of name from `first` on.
 pub fn Pool.find_free(self, place: Place, first: Str, is_suitable: fn(Str) -> Bool) -> Text? {
-  for (listed_in, worker) in @free.iter().at_least((place, first)) {
+  claim if result is some(worker) { @is_free(worker) and @is_in(worker, place) }
+
+  for entry in @free.iter().at_least((place, first)) {
+    (listed_in, worker) = entry.key
     if listed_in != place { break }
     if is_suitable(worker) { return worker }
   }
