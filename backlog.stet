@@ -43,6 +43,11 @@ spec fn is_current(entry: Entry, zones: [List<Zone>], nearest: Map<Size, Size?>)
 
 pub spec fn Backlog.is_waiting(self, task: Size) -> Bool { @nearest.has(task) }
 
+// Whether this is what's left of an earlier backlog, once some of its tasks have started.
+pub spec fn Backlog.is_part_of(self, earlier: Backlog) -> Bool {
+  identical(@zones, earlier.zones) and every task, _ in @nearest { earlier.is_waiting(task) }
+}
+
 // Whether one of a task's zones has this distance, and contains the worker.
 pub spec fn Backlog.permits(self, pool: Pool, task: Size, worker: Str, distance: Size) -> Bool {
   task < @zones.size
@@ -71,6 +76,8 @@ pub fn Backlog.add(edit self, task: Size, pool: Pool) {
 }
 
 pub fn Backlog.remove(edit self, task: Size) {
+  claim @is_part_of(old self) and not @is_waiting(task)
+
   nearest = @nearest.swap_remove(task) else panic("only a waiting task is removed")
   for i, zone in @zones[task] {
     invariant @index.is_valid()

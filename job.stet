@@ -69,6 +69,14 @@ pub fn Job.offer(edit self, pool: Pool, delays: Delays, now: MonotonicTime) -> S
     delays.are_served(start.chosen.tier.distance, start.waited)
   }
 
+  claim @backlog.is_part_of(old @backlog)
+  claim if result is some(Start { chosen: Match { task, worker, tier, .. }, .. }) {
+    (old @backlog).is_waiting(task)
+      and not @backlog.is_waiting(task)
+      and pool.is_free(worker)
+      and @backlog.permits(pool, task, worker, tier.distance)
+  }
+
   waited = @wait.length(now)
   chosen = @backlog.best_match(pool, delays.reach(waited), @last_taken) else {
     if @backlog.closest_offer(pool) is some(distance) { @pass_up(distance, now) }

@@ -145,11 +145,30 @@ pub fn Scheduler.assign(edit self, now: MonotonicTime) -> Round fails Problem {
     }
   }
 
+  claim if succeeds {
+    every each in result.assignments { is_possible(each, old @jobs, old @pool) }
+  }
+
+  claim if succeeds { are_separate(result.assignments) }
+
   if now < @last_round { fail :time_went_backward }
   @last_round = now
 
   var line = @line_up(), assignments = List<Assignment>()
   while @pool.has_free_worker() {
+    invariant @pool.is_part_of(old @pool)
+    invariant every name, job in @jobs {
+      (old @jobs).get(name) is some(earlier) and job.backlog.is_part_of(earlier.backlog)
+    }
+
+    invariant every each in assignments { is_possible(each, old @jobs, old @pool) }
+    invariant every each in assignments { not @pool.is_free(each.worker) }
+    invariant every each in assignments {
+      @jobs.get(each.job) is some(job) and not job.backlog.is_waiting(each.task)
+    }
+
+    invariant are_separate(assignments)
+
     turn = line.pop(comes_first) else break
     edit job = @jobs.value_at(turn.position)
     start = job.offer(@pool, @delays, now) else continue
@@ -221,4 +240,21 @@ fn Scheduler.free_worker(edit self, ended: Assignment) fails Problem {
 
 fn Scheduler.forget_if_done(edit self, job: Str) {
   if @jobs[job].is_done() { @jobs.swap_remove(job) }
+}
+
+// Whether the task was waiting and the worker was free, and one of the task's zones has the worker.
+spec fn is_possible(started: Assignment, jobs: Map<Text, Job>, pool: Pool) -> Bool {
+  jobs.get(started.job) is some(job)
+    and job.backlog.is_waiting(started.task)
+    and pool.is_free(started.worker)
+    and job.backlog.permits(pool, started.task, started.worker, started.distance)
+}
+
+// Whether no two assignments have the same worker, or the same task.
+spec fn are_separate(assignments: [Assignment]) -> Bool {
+  every i, a in assignments {
+    every b in assignments[..i] {
+      a.worker != b.worker and (a.job != b.job or a.task != b.task)
+    }
+  }
 }

@@ -24,6 +24,12 @@ pub spec fn Pool.is_free(self, worker: Str) -> Bool {
   any entry in @free.entries() { entry.key.1 == worker }
 }
 
+// Whether this is what's left of an earlier pool, once some of its workers have become busy.
+pub spec fn Pool.is_part_of(self, earlier: Pool) -> Bool {
+  identical(@lineages, earlier.lineages)
+    and every entry in @free.entries() { earlier.free.has(entry.key) }
+}
+
 pub fn Pool.new() -> Pool {
   Pool { lineages: Map(), counts: Map(), free: SortedMap.new() }
 }
@@ -67,7 +73,7 @@ pub fn Pool.remove(edit self, worker: Str) -> List<Place> {
 
 pub fn Pool.occupy(edit self, worker: Str) {
   require @has(worker)
-  claim every entry in @free.entries() { entry.key.1 != worker and (old @free).has(entry.key) }
+  claim @is_part_of(old self) and not @is_free(worker)
 
   for i, place in @lineages[worker] {
     invariant @free.is_valid()
