@@ -58,8 +58,6 @@ pub fn of_task(places: Places, task: Task) -> List<Zone> fails Problem {
       if suits(places, task, machine, distance) { reaches(places, zones, machine, distance) }
     }
   } by {
-    prove any limit in allowed { places.encloses(limit, machine) }
-    prove any home in preferred { places.is_within(distance, home, machine) }
     overlaps_reach(places, preferred, allowed, zones, machine, distance)
   }
 
