@@ -6,6 +6,8 @@
 
 pub module
 
+part proofs/round
+
 import ./assignment
 import ./backlog { Backlog }
 import ./job { Job, Share, Start, Weight }
@@ -156,18 +158,7 @@ pub fn Scheduler.assign(edit self, now: MonotonicTime) -> Round fails Problem {
 
   var line = @line_up(), assignments = List<Assignment>()
   while @pool.has_free_worker() {
-    invariant @pool.is_part_of(old @pool)
-    invariant every name, job in @jobs {
-      (old @jobs).get(name) is some(earlier) and job.backlog.is_part_of(earlier.backlog)
-    }
-
-    invariant every each in assignments { is_possible(each, old @jobs, old @pool) }
-    invariant every each in assignments { not @pool.is_free(each.worker) }
-    invariant every each in assignments {
-      @jobs.get(each.job) is some(job) and not job.backlog.is_waiting(each.task)
-    }
-
-    invariant are_separate(assignments)
+    invariant is_sound_so_far(assignments, old self, @jobs, @pool)
 
     turn = line.pop(comes_first) else break
     edit job = @jobs.value_at(turn.position)
