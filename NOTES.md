@@ -14,3 +14,15 @@
 5. No worker is left idle for longer than the longest delay while a task that may run on it is waiting.
 6. No worker has two tasks, no task runs on two workers, and no task is lost.
 7. The report counts each assignment once, and each moment of a job's waiting at most once.
+
+## Other rules
+- A task with no preference is at distance 0 from every worker that it may use, so it never waits for a closer one. It doesn't end a pause, and the report counts it apart.
+- When several workers are free, a job takes its closest pair first. Of equally close pairs, it first takes a task that couldn't do better, and then the narrower place, the place that was added first, the earlier task and the worker whose name sorts first. It doesn't look ahead for the best matching overall.
+- A job's wait also ends when it has no waiting task left, so a task that's retried after that starts afresh.
+- Delays that are negative or shrink from one level to the next are refused. They may be 0, or equal.
+- A task that names an unknown place is refused with its whole job, and so is one whose `only_in` is an empty list. One whose requirement no worker meets waits until such a worker joins.
+- A job with no tasks is accepted, and is over at once.
+- A running task is never moved or stopped to make the shares fair.
+- `assign` refuses a time that's earlier than the last one. If a delay is longer than the clock can count, it never asks to be called for it.
+- Finishing or retrying an assignment that has already ended is refused, even if its worker has been given the same task again.
+- A pause that's cut short by `cancel` isn't in the report.
