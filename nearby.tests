@@ -234,6 +234,22 @@ test "the report sets what each pause cost beside what it bought" {
   ]
 }
 
+test "a pause is added to its own row of the report" {
+  var scheduler = with_workers([home, same_rack])
+  scheduler.submit("first", at_home(1))
+  expect scheduler.distances_at(0s) == [0]
+  for (began, ended) in [(0s, 4s), (4s, 9s)] {
+    scheduler.submit("scan", at_home(1))
+    expect scheduler.distances_at(began) == []
+    scheduler.finish(scheduler.assign(at(ended)).assignments[0])
+  }
+
+  expect scheduler.report.rows == [
+    Row { passed_up: none, distance: 0, tasks: 1, waited: 0s },
+    Row { passed_up: 1, distance: 1, tasks: 2, waited: 9s },
+  ]
+}
+
 test "a wait that ends farther away is reported as a loss, and only once" {
   var scheduler = with_workers([home, same_rack])
   _ = scheduler.block(home)

@@ -21,6 +21,20 @@ pub type Report {
   // These tasks are in no row, since they'd make any schedule look close.
   pub readonly without_preference: Size = 0,
 }
+  claim every i, a in @rows {
+    every b in @rows[..i] { a.passed_up != b.passed_up or a.distance != b.distance }
+  }
+
+spec fn Row.is_for(self, started: Assignment) -> Bool {
+  @passed_up == started.pause?.passed_up and @distance == started.distance
+}
+
+// Whether this is an earlier row with one more task in it, or a new row with just that task.
+spec fn Row.has_added(self, started: Assignment, earlier: Row?) -> Bool {
+  length = started.pause?.length else 0s
+  before = earlier else return @tasks == 1 and @waited == length
+  before.is_for(started) and @tasks == before.tasks + 1 and @waited == before.waited + length
+}
 
 pub fn empty(levels: [Level]) -> Report {
   var names: List<Text> = ["preferred"]
@@ -42,6 +56,23 @@ pub fn record(edit report: Report, started: Assignment) {
       } else {
         0
       }
+
+  claim report.without_preference
+    == (old report).without_preference + if started.has_preference { 0 } else { 1 }
+
+  // The task and its pause go in its own row, and no other row changes.
+  claim if started.has_preference {
+    any row in report.rows { row.is_for(started) }
+  }
+
+  claim (old report).rows.size <= report.rows.size <= (old report).rows.size + 1
+  claim every i, row in report.rows {
+    if started.has_preference and row.is_for(started) {
+      row.has_added(started, (old report).rows.get(i))
+    } else {
+      (old report).rows.get(i) == row
+    }
+  }
 
   if not started.has_preference {
     report.without_preference += 1

@@ -141,6 +141,16 @@ fn Game.compare_report(self) {
       == @history.count(each => each.has_preference and each.distance == distance)
   }
 
+  for row in report.rows {
+    own = @history.filter(each => {
+      each.has_preference
+        and (each.pause?.passed_up, each.distance) == (row.passed_up, row.distance)
+    })
+
+    expect row.tasks == own.size
+    expect row.waited.micros() == own.sum(each => (each.pause?.length else 0s).micros())
+  }
+
   expect report.waited().micros() == @history.sum(each => (each.pause?.length else 0s).micros())
   expect report.levels_gained()
     == @history.sum(each => (each.pause?.passed_up else each.distance) - each.distance)
