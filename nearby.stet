@@ -209,6 +209,9 @@ fn Scheduler.next_change_of_mind(self) -> MonotonicTime? {
 
 // Records that a task is over, and frees its worker.
 pub fn Scheduler.finish(edit self, ended: Assignment) fails Problem {
+  claim fails == ((old @running).get(ended.worker) != ended)
+  claim if fails { identical(self, old self) }
+
   @free_worker(ended)
   @jobs[ended.job].finish_task()
   @forget_if_done(ended.job)
@@ -216,6 +219,9 @@ pub fn Scheduler.finish(edit self, ended: Assignment) fails Problem {
 
 // Frees a task's worker, and has the task wait for another attempt, which may be on the same one.
 pub fn Scheduler.retry(edit self, ended: Assignment) fails Problem {
+  claim fails == ((old @running).get(ended.worker) != ended)
+  claim if fails { identical(self, old self) }
+
   @free_worker(ended)
   @jobs[ended.job].requeue(ended.task, @pool)
   @forget_if_done(ended.job)

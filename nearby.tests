@@ -179,6 +179,43 @@ test "a lost worker's task runs again, and late news of the first attempt is ref
   expect scheduler.finish(second) succeeds
 }
 
+test "another scheduler's assignment ends nothing, though it has the same number and worker" {
+  var ours = with_workers([home]), theirs = with_workers([home])
+  ours.submit("scan", at_home(1))
+  ours.submit("index", at_home(1))
+  theirs.submit("index", at_home(1))
+  own = ours.assign(at(0s)).assignments[0]
+  foreign = theirs.assign(at(0s)).assignments[0]
+  expect foreign == Assignment { ..own, job: "index" }
+
+  before = copy ours
+  expect ours.finish(foreign) fails :not_running
+  expect ours.retry(foreign) fails :not_running
+  expect ours == before
+}
+
+test "an assignment that differs in any way from the running one is refused" {
+  var scheduler = with_workers([home, same_rack])
+  _ = scheduler.block(same_rack)
+  scheduler.submit("scan", at_home(2))
+  own = scheduler.assign(at(0s)).assignments[0]
+  altered = each(
+    Assignment { ..own, number: 0 },
+    Assignment { ..own, job: "block {same_rack}" },
+    Assignment { ..own, task: 1 },
+    Assignment { ..own, worker: same_rack },
+    Assignment { ..own, distance: 1 },
+    Assignment { ..own, could_be_closer: true },
+    Assignment { ..own, job_waited: 1s },
+    Assignment { ..own, has_preference: false },
+    Assignment { ..own, pause: Pause { passed_up: 1, length: 0s } },
+  )
+
+  expect scheduler.finish(altered) fails :not_running
+  expect scheduler.retry(altered) fails :not_running
+  expect scheduler.finish(own) succeeds
+}
+
 test "a retried task doesn't inherit a wait that ended long ago" {
   var scheduler = with_workers([home, far_away])
   _ = scheduler.block(home)
