@@ -58,3 +58,19 @@ test "a worker that no task may run on isn't even offered" {
   (backlog, pool) = set_up(["r2/m1"], ["r1/m1"], [Task { only_in: ["r1"] }])
   expect backlog.best_match(pool, 2) is none and backlog.closest_offer(pool) is none
 }
+
+// A round never frees a worker, so no real search has a match to skip. Here that shows where one
+// resumes.
+test "a search resumes at the previous match's tier, place and worker" {
+  free = ["r1/m1", "r1/m2", "r2/m1", "r2/m2"]
+  (backlog, pool) = set_up(free, [], [Task { prefers: ["r1", "r2"] }])
+  first = backlog.best_match(pool, 2) else panic("the task has four workers")
+  expect first.worker == "r1/m1"
+  expect backlog.best_match(pool, 2, Match { ..first, worker: "r1/m2" })?.worker == "r1/m2"
+
+  second_rack = pool.lineage("r2/m1")[1]
+  expect backlog.best_match(pool, 2, Match { ..first, place: second_rack })?.worker == "r2/m1"
+
+  later_tier = Tier { distance: 0, could_be_closer: true }
+  expect backlog.best_match(pool, 2, Match { ..first, tier: later_tier }) is none
+}
