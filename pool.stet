@@ -5,7 +5,7 @@ import ./places { Place }
 
 pub type Pool {
   // For each worker's name, the places that contain it.
-  lineages: Map<Text, List<Place>>,
+  pub readonly lineages: Map<Text, List<Place>>,
   // How many workers each place has, busy or free. Places that have none are left out.
   counts: Map<Place, Size>,
   // A free worker is listed once for each place that contains it.
@@ -16,8 +16,25 @@ pub type Pool {
     @lineages.get(entry.key.1) is some(lineage) and lineage.has(entry.key.0)
   }
 
+  claim every _, lineage in @lineages { lineage.size > 0 }
+  claim every entry in @free.entries() {
+    every place in @lineages[entry.key.1] { @free.has((place, entry.key.1)) }
+  }
+
+  claim every _, count in @counts { count > 0 }
+  claim every place: Place { (@counts.get(place) else 0) == count_in(@lineages, place) }
+
+spec fn count_in(lineages: Map<Text, List<Place>>, place: Place) -> Int {
+  lineages.values().sum(lineage => lineage.count_of(place))
+}
+
 pub spec fn Pool.is_in(self, worker: Str, place: Place) -> Bool {
   @lineages.get(worker) is some(lineage) and lineage.has(place)
+}
+
+// Whether the place has a worker, busy or free.
+pub spec fn Pool.is_staffed(self, place: Place) -> Bool {
+  any _, lineage in @lineages { lineage.has(place) }
 }
 
 pub spec fn Pool.is_free(self, worker: Str) -> Bool {
@@ -30,7 +47,18 @@ pub spec fn Pool.is_part_of(self, earlier: Pool) -> Bool {
     and every entry in @free.entries() { earlier.free.has(entry.key) }
 }
 
+// Whether every other worker is where it was, and is as free or as busy.
+pub spec fn Pool.differs_only_in(self, worker: Str, earlier: Pool) -> Bool {
+  every other: Text {
+    other == worker
+      or (@lineages.get(other) == earlier.lineages.get(other)
+        and @is_free(other) == earlier.is_free(other))
+  }
+}
+
 pub fn Pool.new() -> Pool {
+  claim result.lineages.is_empty()
+
   Pool { lineages: Map(), counts: Map(), free: SortedMap.new() }
 }
 
@@ -42,16 +70,38 @@ pub fn Pool.lineage(self, worker: Str) -> [Place] {
   @lineages[worker]
 }
 
-pub fn Pool.has_worker_in(self, place: Place) -> Bool { @counts.has(place) }
+pub fn Pool.has_worker_in(self, place: Place) -> Bool {
+  claim result == @is_staffed(place)
 
-pub fn Pool.has_free_worker(self) -> Bool { not @free.is_empty() }
+  @counts.has(place)
+}
+
+pub fn Pool.has_free_worker(self) -> Bool {
+  claim result == any worker, _ in @lineages { @is_free(worker) }
+
+  not @free.is_empty()
+}
 
 // Adds a free worker, and returns the places that had no worker before.
 pub fn Pool.add(edit self, worker: Str, lineage: [Place]) -> List<Place> {
   require not @has(worker)
+  proved require lineage.size > 0
+  claim @lineages.get(worker) == lineage and @is_free(worker)
+  claim @differs_only_in(worker, old self)
+  claim every place: Place {
+    result.has(place) == (@is_staffed(place) != (old self).is_staffed(place))
+  }
 
   opened = lineage.filter(place => not @has_worker_in(place))
-  for place in lineage { @counts.get_or_insert(place, 0) += 1 }
+  for i, place in lineage {
+    invariant every _, count in @counts { count > 0 }
+    invariant every each: Place {
+      (@counts.get(each) else 0) == count_in(@lineages, each) + lineage[..i].count_of(each)
+    }
+
+    @counts.get_or_insert(place, 0) += 1
+  }
+
   @lineages[worker] = lineage
   @release(worker)
   opened
@@ -60,10 +110,19 @@ pub fn Pool.add(edit self, worker: Str, lineage: [Place]) -> List<Place> {
 // Removes a worker, and returns the places that are left with none.
 pub fn Pool.remove(edit self, worker: Str) -> List<Place> {
   require @has(worker)
+  claim not @has(worker) and @differs_only_in(worker, old self)
+  claim every place: Place {
+    result.has(place) == (@is_staffed(place) != (old self).is_staffed(place))
+  }
 
   @occupy(worker)
   lineage = @lineages.swap_remove(worker) else panic("the worker is in the pool")
-  for place in lineage {
+  for i, place in lineage {
+    invariant every _, count in @counts { count > 0 }
+    invariant every each: Place {
+      (@counts.get(each) else 0) == count_in(@lineages, each) + lineage[i..].count_of(each)
+    }
+
     @counts[place] -= 1
     if @counts[place] == 0 { @counts.swap_remove(place) }
   }
@@ -74,6 +133,7 @@ pub fn Pool.remove(edit self, worker: Str) -> List<Place> {
 pub fn Pool.occupy(edit self, worker: Str) {
   require @has(worker)
   claim @is_part_of(old self) and not @is_free(worker)
+  claim @differs_only_in(worker, old self)
 
   for i, place in @lineages[worker] {
     invariant @free.is_valid()
@@ -82,14 +142,27 @@ pub fn Pool.occupy(edit self, worker: Str) {
         and not (entry.key.1 == worker and @lineages[worker][..i].has(entry.key.0))
     }
 
+    invariant every entry in (old @free).entries() { entry.key.1 == worker or @free.has(entry.key) }
+
     _ = @free.remove((place, worker))
   }
 }
 
 pub fn Pool.release(edit self, worker: Str) {
   require @has(worker)
+  claim identical(@lineages, old @lineages) and @is_free(worker)
+  claim @differs_only_in(worker, old self)
 
-  for place in @lineages[worker] { _ = @free.put((place, worker), ()) }
+  for i, place in @lineages[worker] {
+    invariant @free.is_valid()
+    invariant every entry in (old @free).entries() { @free.has(entry.key) }
+    invariant every done in @lineages[worker][..i] { @free.has((done, worker)) }
+    invariant every entry in @free.entries() {
+      (old @free).has(entry.key) or (entry.key.1 == worker and @lineages[worker].has(entry.key.0))
+    }
+
+    _ = @free.put((place, worker), ())
+  }
 }
 
 // Returns the first place that has a free worker, among those that sort at or after `from`.
