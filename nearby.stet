@@ -6,16 +6,15 @@
 
 pub module
 
-part proofs/round
-
 import ./assignment
 import ./backlog { Backlog }
-import ./job { Job, Share, Start, Weight }
+import ./job { Job, Weight }
 import ./patience { Delays }
 import ./places { Place, Places }
 import ./pool { Pool }
 import ./problem
 import ./report
+import ./round { are_separate, is_possible }
 import ./zones
 
 pub type Assignment = assignment.Assignment
@@ -132,11 +131,6 @@ pub fn Scheduler.cancel(edit self, name: Str) -> List<Assignment> fails Problem 
   @running.filter_map((_, each) => if each.job == name { each } else { none })
 }
 
-// A job's place in a round's line. `position` is where it is in `jobs`.
-data Turn { share: Share, position: Size }
-
-fn comes_first(a: Turn, b: Turn) -> Bool { a.share.is_more_underserved_than(b.share) }
-
 // Offers the free workers to the jobs, most underserved first, until each worker is taken or has
 // been passed up by all of them. Call it after any change, and at the last round's `call_again_at`.
 pub fn Scheduler.assign(edit self, now: MonotonicTime) -> Round fails Problem {
@@ -156,50 +150,14 @@ pub fn Scheduler.assign(edit self, now: MonotonicTime) -> Round fails Problem {
   if now < @last_round { fail :time_went_backward }
   @last_round = now
 
-  var line = @line_up(), assignments = List<Assignment>()
-  while @pool.has_free_worker() {
-    invariant is_sound_so_far(assignments, old self, @jobs, @pool)
-
-    turn = line.pop(comes_first) else break
-    edit job = @jobs.value_at(turn.position)
-    start = job.offer(@pool, @delays, now) else continue
-    line.push(Turn { ..turn, share: job.share }, comes_first)
-    assignments.push(@record_start(@jobs.key_at(turn.position), start))
+  assignments = round.play(edit @jobs, edit @pool, @delays, now, @assignments_made)
+  @assignments_made += assignments.size
+  for started in assignments {
+    @running[started.worker] = started
+    report.record(edit @report, started)
   }
 
-  for _, edit job in @jobs { job.end_round(@delays, now) }
   Round { assignments, call_again_at: @next_change_of_mind() }
-}
-
-fn Scheduler.line_up(self) -> Heap<Turn> {
-  var turns = List<Turn>()
-  for position in 0..@jobs.size {
-    job = @jobs.value_at(position)
-    if job.backlog.size() > 0 { turns.push(Turn { share: job.share, position }) }
-  }
-
-  Heap.of(turns, comes_first)
-}
-
-fn Scheduler.record_start(edit self, job: Str, start: Start) -> Assignment {
-  Start { chosen, waited, has_preference, pause } = start
-  started = Assignment {
-    number: @assignments_made,
-    job,
-    task: chosen.task,
-    worker: chosen.worker,
-    distance: chosen.tier.distance,
-    could_be_closer: chosen.tier.could_be_closer,
-    job_waited: waited,
-    has_preference,
-    pause,
-  }
-
-  @assignments_made += 1
-  @pool.occupy(started.worker)
-  @running[started.worker] = started
-  report.record(edit @report, started)
-  started
 }
 
 fn Scheduler.next_change_of_mind(self) -> MonotonicTime? {
@@ -237,21 +195,4 @@ fn Scheduler.free_worker(edit self, ended: Assignment) fails Problem {
 
 fn Scheduler.forget_if_done(edit self, job: Str) {
   if @jobs[job].is_done() { @jobs.swap_remove(job) }
-}
-
-// Whether the task was waiting and the worker was free, and one of the task's zones has the worker.
-spec fn is_possible(started: Assignment, jobs: Map<Text, Job>, pool: Pool) -> Bool {
-  jobs.get(started.job) is some(job)
-    and job.backlog.is_waiting(started.task)
-    and pool.is_free(started.worker)
-    and job.backlog.permits(pool, started.task, started.worker, started.distance)
-}
-
-// Whether no two assignments have the same worker, or the same task.
-spec fn are_separate(assignments: [Assignment]) -> Bool {
-  every i, a in assignments {
-    every b in assignments[..i] {
-      a.worker != b.worker and (a.job != b.job or a.task != b.task)
-    }
-  }
 }
