@@ -3,7 +3,7 @@
 import sorted { SortedMap }
 import ./places { Place }
 import ./pool { Pool }
-import ./zones { Zone }
+import ./zones { Zone, is_closest_first }
 
 // A distance, and whether some worker, busy or free, is closer to the task than that.
 pub data Tier { distance: Size, could_be_closer: Bool }
@@ -23,7 +23,7 @@ const first_place = Place { height: 0, number: 0 }
 // A task is known by its position in its job.
 pub type Backlog {
   // Each task's zones, closest first, whether or not it's waiting.
-  zones: List<List<Zone>>,
+  pub readonly zones: List<List<Zone>>,
   // The greatest distance of any zone.
   farthest: Size,
   // For each waiting task, its distance from the nearest worker, or none if it has nowhere to run.
@@ -32,6 +32,21 @@ pub type Backlog {
 }
   claim @index.is_valid()
   claim every item in @index.entries() { is_current(item.key, @zones, @nearest) }
+  claim every task, closest in @nearest { is_indexed(task, closest, @zones, @index) }
+  claim every list in @zones { is_closest_first(list) }
+  claim every list in @zones {
+    every zone in list { zone.distance <= @farthest }
+  }
+
+// Whether each of a task's zones has its entry.
+spec fn is_indexed(
+  task: Size,
+  closest: Size?,
+  zones: [List<Zone>],
+  index: SortedMap<Entry, ()>,
+) -> Bool {
+  task < zones.size and every zone in zones[task] { index.has(entry_for(task, zone, closest)) }
+}
 
 // Whether an entry is for one of a waiting task's zones.
 spec fn is_current(entry: Entry, zones: [List<Zone>], nearest: Map<Size, Size?>) -> Bool {
@@ -54,11 +69,59 @@ pub spec fn Backlog.permits(self, pool: Pool, task: Size, worker: Str, distance:
     and any zone in @zones[task] { zone.distance == distance and pool.is_in(worker, zone.place) }
 }
 
+// Whether some worker, busy or free, is less than `distance` from a task.
+pub spec fn Backlog.could_be_closer(self, pool: Pool, task: Size, distance: Size) -> Bool {
+  task < @zones.size
+    and any zone in @zones[task] { zone.distance < distance and pool.is_staffed(zone.place) }
+}
+
+// Whether each waiting task knows its distance from the nearest of this pool's workers.
+pub spec fn Backlog.is_fresh(self, pool: Pool) -> Bool {
+  every task, closest in @nearest { is_nearest(closest, @zones[task], pool) }
+}
+
+// The same, except for tasks that have one of these places as a zone.
+pub spec fn Backlog.is_fresh_outside(self, changed: [Place], pool: Pool) -> Bool {
+  every task, closest in @nearest {
+    is_nearest(closest, @zones[task], pool) or any zone in @zones[task] { changed.has(zone.place) }
+  }
+}
+
+// Whether `closest` is the least distance among the zones that have a worker.
+spec fn is_nearest(closest: Size?, zones: [Zone], pool: Pool) -> Bool {
+  distance = closest else return every zone in zones { not pool.is_staffed(zone.place) }
+  (any zone in zones { zone.distance == distance and pool.is_staffed(zone.place) })
+    and every zone in zones { zone.distance >= distance or not pool.is_staffed(zone.place) }
+}
+
+// Whether the same tasks are waiting as in an earlier backlog, apart from this one.
+pub spec fn Backlog.differs_only_in(self, task: Size, earlier: Backlog) -> Bool {
+  identical(@zones, earlier.zones) and every other: Size {
+    other == task or @nearest.get(other) == earlier.nearest.get(other)
+  }
+}
+
+// Whether just the same tasks are waiting as in an earlier backlog.
+pub spec fn Backlog.has_same_tasks(self, earlier: Backlog) -> Bool {
+  identical(@zones, earlier.zones)
+    and every task: Size { @is_waiting(task) == earlier.is_waiting(task) }
+}
+
 // Returns a backlog in which every task is waiting.
 pub fn Backlog.new(take zones: List<List<Zone>>, pool: Pool) -> Backlog {
+  proved require every list in zones { is_closest_first(list) }
+  claim identical(result.zones, old zones) and result.is_fresh(pool)
+  claim every task: Size { result.is_waiting(task) == (task < result.zones.size) }
+
   farthest = zones.filter_map(each => each.last()?.distance).max() else 0
   var backlog = Backlog { zones, farthest, nearest: Map(), index: SortedMap.new() }
-  for task in 0..backlog.zones.size { backlog.add(task, pool) }
+  for task in 0..backlog.zones.size {
+    invariant identical(backlog.zones, old zones) and backlog.is_fresh(pool)
+    invariant every other: Size { backlog.is_waiting(other) == (other < task) }
+
+    backlog.add(task, pool)
+  }
+
   backlog
 }
 
@@ -69,14 +132,27 @@ pub fn Backlog.stranded(self) -> Size { @nearest.count((_, distance) => distance
 
 pub fn Backlog.add(edit self, task: Size, pool: Pool) {
   require not @nearest.has(task)
+  claim @differs_only_in(task, old self)
+  claim @nearest.get(task) is some(closest) and is_nearest(closest, @zones[task], pool)
 
   nearest = nearest_distance(@zones[task], pool)
   @nearest[task] = nearest
-  for zone in @zones[task] { _ = @index.put(entry_for(task, zone, nearest), ()) }
+  for i, zone in @zones[task] {
+    invariant @index.is_valid()
+    invariant every item in @index.entries() { is_current(item.key, @zones, @nearest) }
+    invariant every entry: Entry {
+      if (old @index).has(entry) { @index.has(entry) }
+    }
+
+    invariant every done in @zones[task][..i] { @index.has(entry_for(task, done, nearest)) }
+
+    _ = @index.put(entry_for(task, zone, nearest), ())
+  }
 }
 
 pub fn Backlog.remove(edit self, task: Size) {
   claim @is_part_of(old self) and not @is_waiting(task)
+  claim @differs_only_in(task, old self)
 
   nearest = @nearest.swap_remove(task) else panic("only a waiting task is removed")
   for i, zone in @zones[task] {
@@ -86,29 +162,53 @@ pub fn Backlog.remove(edit self, task: Size) {
         and every done in @zones[task][..i] { item.key != entry_for(task, done, nearest) }
     }
 
+    invariant every entry: Entry {
+      if entry.task != task and (old @index).has(entry) { @index.has(entry) }
+    }
+
     _ = @index.remove(entry_for(task, zone, nearest))
   }
 }
 
 pub fn Backlog.clear(edit self) {
+  claim identical(@zones, old @zones) and every task: Size { not @is_waiting(task) }
+
   @nearest.clear()
   @index.clear()
 }
 
 // Brings the index up to date after these places got their first worker, or lost their last.
 pub fn Backlog.refresh(edit self, changed: [Place], pool: Pool) {
+  proved require @is_fresh_outside(changed, pool)
+  claim @is_fresh(pool) and @has_same_tasks(old self)
+
   var affected = List<Size>()
-  for tier in @tiers() {
-    for place in changed {
-      for item in @index.iter().at_least(Entry { tier, place, task: 0 }) {
-        entry = item.key
-        if entry.tier != tier or entry.place != place { break }
-        affected.push(entry.task)
+  tiers = @tiers()
+  for i, tier in tiers {
+    invariant every item in @index.entries() {
+      if tiers[..i].has(item.key.tier) and changed.has(item.key.place) {
+        affected.has(item.key.task)
       }
+    }
+
+    for j, place in changed {
+      invariant every item in @index.entries() {
+        if (tiers[..i].has(item.key.tier) and changed.has(item.key.place))
+            or (item.key.tier == tier and changed[..j].has(item.key.place)) {
+          affected.has(item.key.task)
+        }
+      }
+
+      @list_tasks(tier, place, edit affected)
     }
   }
 
-  for task in affected {
+  for i, task in affected {
+    invariant @has_same_tasks(old self)
+    invariant every other, closest in @nearest {
+      is_nearest(closest, @zones[other], pool) or affected[i..].has(other)
+    }
+
     if @nearest[task] != nearest_distance(@zones[task], pool) {
       @remove(task)
       @add(task, pool)
@@ -116,7 +216,32 @@ pub fn Backlog.refresh(edit self, changed: [Place], pool: Pool) {
   }
 }
 
+// Adds the tasks that have an entry for this tier and place.
+fn Backlog.list_tasks(self, tier: Tier, place: Place, edit tasks: List<Size>) {
+  claim every task in old tasks { tasks.has(task) }
+  claim every entry: Entry {
+    if @index.has(entry) and entry.tier == tier and entry.place == place { tasks.has(entry.task) }
+  }
+
+  for item in @index.iter().at_least(Entry { tier, place, task: 0 }) {
+    invariant every task in old tasks { tasks.has(task) }
+    invariant _rest.is_valid() and not _rest.is_reversed()
+    invariant every left in _rest.entries() { left.key >= Entry { tier, place, task: 0 } }
+    invariant every each in @index.entries() {
+      if each.key.tier == tier and each.key.place == place {
+        tasks.has(each.key.task) or _rest.entries().has(each)
+      }
+    }
+
+    entry = item.key
+    if entry.tier != tier or entry.place != place { break }
+    tasks.push(entry.task)
+  }
+}
+
 fn nearest_distance(zones: [Zone], pool: Pool) -> Size? {
+  claim if is_closest_first(zones) { is_nearest(result, zones, pool) }
+
   zones.first_where(zone => pool.has_worker_in(zone.place))?.distance
 }
 
@@ -132,6 +257,10 @@ fn entry_for(task: Size, zone: Zone, nearest: Size?) -> Entry {
 // a round's time quadratic in the number of workers.
 pub fn Backlog.best_match(self, pool: Pool, reach: Size, previous: Match? = none) -> Match? {
   claim if result is some(found) and found.tier.could_be_closer { found.tier.distance <= reach }
+  claim if result is some(found) and @is_fresh(pool) {
+    found.tier.could_be_closer == @could_be_closer(pool, found.task, found.tier.distance)
+  }
+
   claim if result is some(found) {
     @is_waiting(found.task)
       and pool.is_free(found.worker)
@@ -162,7 +291,18 @@ pub fn Backlog.closest_offer(self, pool: Pool) -> Size? {
   @tiers().first_where(tier => @find_match(tier, pool, none, _ => true) is not none)?.distance
 }
 
+// A tier's position in the order of all tiers.
+spec fn rank(tier: Tier) -> Int {
+  2 * tier.distance + if tier.could_be_closer { 1 } else { 0 }
+}
+
 fn Backlog.tiers(self) -> List<Tier> {
+  claim result.size == 2 * (@farthest + 1)
+  claim every i, tier in result { rank(tier) == i }
+  claim every tier: Tier {
+    if tier.distance <= @farthest { result[rank(tier)] == tier }
+  }
+
   List.filled_by(2 * (@farthest + 1), i => Tier { distance: i / 2, could_be_closer: i % 2 == 1 })
 }
 
@@ -175,7 +315,10 @@ fn Backlog.find_match(
   resume_at: Match?,
   is_suitable: fn(Str) -> Bool,
 ) -> Match? {
-  claim if result is some(found) { found.tier == tier }
+  claim if result is some(found) {
+    found.tier == tier and @index.has(Entry { tier, place: found.place, task: found.task })
+  }
+
   claim if result is some(found) {
     @is_waiting(found.task)
       and pool.is_free(found.worker)

@@ -59,12 +59,21 @@ pub fn Job.new(
   Job { share: Share { running: 0, weight, arrival }, backlog, has_preference }
 }
 
+pub spec fn Job.waited(self, now: MonotonicTime) -> Duration { @wait.length(now) }
+
 pub fn Job.is_done(self) -> Bool { @backlog.size() == 0 and @share.running == 0 }
 
 // Offers the job the free workers. It starts a task on one, or returns none if it will take none of
 // them in this round.
 pub fn Job.offer(edit self, pool: Pool, delays: Delays, now: MonotonicTime) -> Start? {
-  claim if result is some(start) { start.waited == (old @wait).length(now) }
+  proved require @backlog.is_fresh(pool)
+  claim if result is some(start) { start.waited == (old self).waited(now) }
+  claim @waited(now) == (old self).waited(now)
+  claim if result is some(Start { chosen: Match { task, tier, .. }, .. }) {
+    tier.could_be_closer == @backlog.could_be_closer(pool, task, tier.distance)
+  }
+
+  claim @backlog.is_fresh(pool)
   claim if result is some(start) and start.chosen.tier.could_be_closer {
     delays.are_served(start.chosen.tier.distance, start.waited)
   }
@@ -136,4 +145,8 @@ pub fn Job.cancel(edit self) {
   @backlog.clear()
 }
 
-pub fn Job.refresh(edit self, changed: [Place], pool: Pool) { @backlog.refresh(changed, pool) }
+pub fn Job.refresh(edit self, changed: [Place], pool: Pool) {
+  proved require @backlog.is_fresh_outside(changed, pool)
+
+  @backlog.refresh(changed, pool)
+}

@@ -14,7 +14,7 @@ import ./places { Place, Places }
 import ./pool { Pool }
 import ./problem
 import ./report
-import ./round { are_separate, is_possible }
+import ./round { are_separate, is_possible, is_truthful }
 import ./zones
 
 pub type Assignment = assignment.Assignment
@@ -55,6 +55,8 @@ pub type Scheduler {
   assignments_made: Size = 0,
   last_round: MonotonicTime = MonotonicTime.distant_past(),
 }
+  // Every waiting task knows how near its nearest worker is, as workers join and leave.
+  claim every _, job in @jobs { job.backlog.is_fresh(@pool) }
   claim every pub method { @delays.levels == (old @delays).levels }
 
 // The levels are what a task settles for, closest first, and the last is the whole cluster. With
@@ -79,7 +81,8 @@ pub fn Scheduler.add_worker(edit self, name: Str, machine: Str) fails Problem {
   if machine.split('/').count() != @delays.levels.size { fail :not_a_machine(machine) }
 
   place = @places.add(machine)
-  @refresh_jobs(@pool.add(name, @places.lineage(place)))
+  opened = @pool.add(name, @places.lineage(place))
+  refresh_jobs(edit @jobs, opened, @pool)
 }
 
 // Removes a worker, so that no job waits for it. If it was running a task, that task waits again,
@@ -89,13 +92,17 @@ pub fn Scheduler.remove_worker(edit self, name: Str) -> Assignment? fails Proble
 
   interrupted = @running.get(name)
   if interrupted is some(each) { @retry(each) }
-  @refresh_jobs(@pool.remove(name))
+  emptied = @pool.remove(name)
+  refresh_jobs(edit @jobs, emptied, @pool)
   interrupted
 }
 
-fn Scheduler.refresh_jobs(edit self, changed: [Place]) {
+fn refresh_jobs(edit jobs: Map<Text, Job>, changed: [Place], pool: Pool) {
+  proved require every _, job in jobs { job.backlog.is_fresh_outside(changed, pool) }
+  claim every _, job in jobs { job.backlog.is_fresh(pool) }
+
   if changed.is_empty() { return }
-  for _, edit job in @jobs { job.refresh(changed, @pool) }
+  for _, edit job in jobs { job.refresh(changed, pool) }
 }
 
 // Adds a job. One with twice the weight is entitled to twice the workers. The name can be used
@@ -143,6 +150,10 @@ pub fn Scheduler.assign(edit self, now: MonotonicTime) -> Round fails Problem {
 
   claim if succeeds {
     every each in result.assignments { is_possible(each, old @jobs, old @pool) }
+  }
+
+  claim if succeeds {
+    every each in result.assignments { is_truthful(each, old @jobs, old @pool, now) }
   }
 
   claim if succeeds { are_separate(result.assignments) }

@@ -20,6 +20,9 @@ pub fn play(
   now: MonotonicTime,
   first_number: Size,
 ) -> List<Assignment> {
+  proved require every _, job in jobs { job.backlog.is_fresh(pool) }
+  claim every _, job in jobs { job.backlog.is_fresh(pool) }
+  claim every each in result { is_truthful(each, old jobs, old pool, now) }
   claim every each in result {
     if each.could_be_closer { delays.are_served(each.distance, each.job_waited) }
   }
@@ -30,6 +33,9 @@ pub fn play(
   var line = line_up(jobs), assignments = List<Assignment>()
   while pool.has_free_worker() {
     invariant is_sound_so_far(assignments, old jobs, old pool, jobs, pool)
+    invariant every _, job in jobs { job.backlog.is_fresh(pool) }
+    invariant every name, job in jobs { job.waited(now) == (old jobs)[name].waited(now) }
+    invariant every each in assignments { is_truthful(each, old jobs, old pool, now) }
 
     turn = line.pop(comes_first) else break
     edit job = jobs.value_at(turn.position)
@@ -76,6 +82,18 @@ pub spec fn is_possible(started: Assignment, jobs: Map<Text, Job>, pool: Pool) -
     and job.backlog.is_waiting(started.task)
     and pool.is_free(started.worker)
     and job.backlog.permits(pool, started.task, started.worker, started.distance)
+}
+
+// Whether the assignment is right about its job's wait, and about there being a closer worker.
+pub spec fn is_truthful(
+  started: Assignment,
+  jobs: Map<Text, Job>,
+  pool: Pool,
+  now: MonotonicTime,
+) -> Bool {
+  jobs.get(started.job) is some(job)
+    and started.job_waited == job.waited(now)
+    and started.could_be_closer == job.backlog.could_be_closer(pool, started.task, started.distance)
 }
 
 // Whether no two assignments have the same worker, or the same task.

@@ -20,6 +20,12 @@ pub data Zone { distance: Size, place: Place }
 
 pub Zone is Ordered
 
+pub spec fn is_closest_first(zones: [Zone]) -> Bool {
+  every j in 0..zones.size {
+    every i in 0..j { zones[i].distance <= zones[j].distance }
+  }
+}
+
 // Returns the task's zones, closest first.
 pub fn of_task(places: Places, task: Task) -> List<Zone> fails Problem {
   // The zones reach just the machines that the task's requirement allows, at their true distances.
@@ -39,9 +45,7 @@ pub fn of_task(places: Places, task: Task) -> List<Zone> fails Problem {
     }
   }
 
-  claim if succeeds {
-    every i in 1..result.size { result[i - 1].distance <= result[i].distance }
-  }
+  claim if succeeds { is_closest_first(result) }
 
   // Reading an empty list as "anywhere" would relax a requirement that no place happened to meet.
   if task.only_in is some([]) { fail :allowed_nowhere }
