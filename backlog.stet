@@ -1,5 +1,7 @@
 // A job's waiting tasks, indexed so that the closest to any free worker is found without a scan.
 
+part proofs/backlog
+
 import sorted { SortedMap }
 import ./places { Place }
 import ./pool { Pool }
@@ -67,6 +69,27 @@ pub spec fn Backlog.is_part_of(self, earlier: Backlog) -> Bool {
 pub spec fn Backlog.permits(self, pool: Pool, task: Size, worker: Str, distance: Size) -> Bool {
   task < @zones.size
     and any zone in @zones[task] { zone.distance == distance and pool.is_in(worker, zone.place) }
+}
+
+// Whether the task is waiting, the worker is free, and they meet in a zone at this distance.
+pub spec fn Backlog.is_offered(self, pool: Pool, task: Size, worker: Str, distance: Size) -> Bool {
+  @is_waiting(task) and pool.is_free(worker) and @permits(pool, task, worker, distance)
+}
+
+// Whether some waiting task is less than `distance` from a worker.
+pub spec fn Backlog.has_task_closer(self, pool: Pool, worker: Str, distance: Size) -> Bool {
+  any task, _ in @nearest {
+    any zone in @zones[task] { zone.distance < distance and pool.is_in(worker, zone.place) }
+  }
+}
+
+// Whether no waiting task is closer to the worker, and no free worker is closer to the task.
+pub spec fn Backlog.is_closest(self, pool: Pool, task: Size, worker: Str, distance: Size) -> Bool {
+  every less: Size {
+    less >= distance
+      or ((every other: Size { not @is_offered(pool, other, worker, less) })
+        and every other: Text { not @is_offered(pool, task, other, less) })
+  }
 }
 
 // Whether some worker, busy or free, is less than `distance` from a task.
@@ -256,8 +279,17 @@ fn entry_for(task: Size, zone: Zone, nearest: Size?) -> Entry {
 // that can have become a match, since no worker is freed during a round. Starting over would make
 // a round's time quadratic in the number of workers.
 pub fn Backlog.best_match(self, pool: Pool, reach: Size, previous: Match? = none) -> Match? {
+  proved require @is_fresh(pool) and @can_resume(pool, reach, previous)
+  claim if result is none { @must_pass_up_all(pool, reach) }
+  claim if result is some(found) {
+    @can_resume(pool, reach, found)
+      and @index.has(found.entry())
+      and pool.is_in(found.worker, found.place)
+      and not @has_task_closer(pool, found.worker, found.tier.distance)
+  }
+
   claim if result is some(found) and found.tier.could_be_closer { found.tier.distance <= reach }
-  claim if result is some(found) and @is_fresh(pool) {
+  claim if result is some(found) {
     found.tier.could_be_closer == @could_be_closer(pool, found.task, found.tier.distance)
   }
 
@@ -267,7 +299,9 @@ pub fn Backlog.best_match(self, pool: Pool, reach: Size, previous: Match? = none
       and @permits(pool, found.task, found.worker, found.tier.distance)
   }
 
-  for tier in @tiers() {
+  for i, tier in @tiers() {
+    invariant @must_pass_up_below(pool, reach, i)
+
     if previous is some(last) and tier < last.tier { continue }
     if tier.could_be_closer and tier.distance > reach { continue }
 
@@ -288,7 +322,31 @@ pub fn Backlog.best_match(self, pool: Pool, reach: Size, previous: Match? = none
 
 // Returns the least distance between a waiting task and a free worker that it may run on.
 pub fn Backlog.closest_offer(self, pool: Pool) -> Size? {
-  @tiers().first_where(tier => @find_match(tier, pool, none, _ => true) is not none)?.distance
+  claim if result is some(distance) {
+    any entry: Entry {
+      any worker: Text {
+        @is_pair(pool, entry, worker) and entry.tier.distance == distance
+      }
+    }
+  }
+
+  claim every entry: Entry {
+    every worker: Text {
+      if @is_pair(pool, entry, worker) { result is some(least) and least <= entry.tier.distance }
+    }
+  }
+
+  for i, tier in @tiers() {
+    invariant every entry: Entry {
+      every worker: Text {
+        if @is_pair(pool, entry, worker) { rank(entry.tier) >= i }
+      }
+    }
+
+    if @find_match(tier, pool, none, _ => true) is not none { return tier.distance }
+  }
+
+  none
 }
 
 // A tier's position in the order of all tiers.
@@ -316,17 +374,29 @@ fn Backlog.find_match(
   is_suitable: fn(Str) -> Bool,
 ) -> Match? {
   claim if result is some(found) {
-    found.tier == tier and @index.has(Entry { tier, place: found.place, task: found.task })
+    found.tier == tier and @is_pair(pool, found.entry(), found.worker) and is_suitable(found.worker)
   }
 
-  claim if result is some(found) {
-    @is_waiting(found.task)
-      and pool.is_free(found.worker)
-      and @permits(pool, found.task, found.worker, found.tier.distance)
+  // No suitable pair is skipped, unless it's before `resume_at`.
+  claim every entry: Entry {
+    every worker: Text {
+      if @is_pair(pool, entry, worker) and entry.tier == tier and is_suitable(worker) {
+        (resume_at is some(last) and is_before(entry.place, worker, last))
+          or (result is some(found) and not is_before(entry.place, worker, found))
+      }
+    }
   }
 
   var from = resume_at?.place else first_place
   loop {
+    invariant every each: Entry {
+      every worker: Text {
+        if @is_pair(pool, each, worker) and each.tier == tier and is_suitable(worker) {
+          (resume_at is some(last) and is_before(each.place, worker, last)) or each.place >= from
+        }
+      }
+    }
+
     entry = try @first_entry(tier, from)
     from = try pool.next_free_place(entry.place)
     if from != entry.place { continue }
@@ -342,7 +412,15 @@ fn Backlog.find_match(
 
 // Returns the tier's first entry among the places that sort at or after `from`.
 fn Backlog.first_entry(self, tier: Tier, from: Place) -> Entry? {
-  claim if result is some(entry) { entry.tier == tier and @index.has(entry) }
+  claim if result is some(entry) {
+    entry.tier == tier and entry.place >= from and @index.has(entry)
+  }
+
+  claim every other: Entry {
+    if @index.has(other) and other.tier == tier and other.place >= from {
+      result is some(entry) and entry.place <= other.place
+    }
+  }
 
   entry = (try @index.iter().at_least(Entry { tier, place: from, task: 0 }).first()).key
   if entry.tier == tier { entry } else { none }
@@ -350,6 +428,10 @@ fn Backlog.first_entry(self, tier: Tier, from: Place) -> Entry? {
 
 // Whether some waiting task is less than `distance` from a worker with this lineage.
 fn Backlog.has_closer(self, lineage: [Place], distance: Size) -> Bool {
+  claim result == any task, _ in @nearest {
+    any zone in @zones[task] { zone.distance < distance and lineage.has(zone.place) }
+  }
+
   @tiers().any(tier => {
     tier.distance < distance and lineage.any(place => @first_entry(tier, place)?.place == place)
   })

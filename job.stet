@@ -1,7 +1,7 @@
 // One job: its claim to the next free worker, and its choice of whether to take it.
 
 import ./assignment { Pause }
-import ./backlog { Backlog, Match }
+import ./backlog { Backlog, Match, match_is_closest, taking_keeps_resumption }
 import ./patience { Delays, Wait }
 import ./places { Place }
 import ./pool { Pool }
@@ -61,19 +61,59 @@ pub fn Job.new(
 
 pub spec fn Job.waited(self, now: MonotonicTime) -> Duration { @wait.length(now) }
 
+// Whether the job's index is up to date, and its search can resume where it left off.
+pub spec fn Job.is_ready(self, pool: Pool, delays: Delays, now: MonotonicTime) -> Bool {
+  opaque
+  @backlog.is_fresh(pool) and @backlog.can_resume(pool, delays.reach(@waited(now)), @last_taken)
+}
+
+pub proof fn Job.stays_ready(self, earlier: Pool, pool: Pool, delays: Delays, now: MonotonicTime) {
+  require @is_ready(earlier, delays, now), pool.is_part_of(earlier)
+  claim @is_ready(pool, delays, now)
+
+  prove every worker: Text {
+    if pool.is_free(worker) { earlier.is_free(worker) }
+  }
+
+  prove @backlog.is_fresh(pool)
+}
+
+// The same between rounds, when workers may be freed, so that a search has to start over.
+pub spec fn Job.is_at_rest(self, pool: Pool) -> Bool {
+  @backlog.is_fresh(pool) and @last_taken is none
+}
+
+// Whether nothing has changed but how the waiting tasks are indexed.
+pub spec fn Job.is_same_as(self, earlier: Job) -> Bool {
+  @backlog.has_same_tasks(earlier.backlog) and identical(self, Job { ..earlier, backlog: @backlog })
+}
+
+pub spec fn Job.has_ended_round(self, earlier: Job) -> Bool {
+  identical(self, Job { ..earlier, wait: @wait, last_taken: none })
+}
+
 pub fn Job.is_done(self) -> Bool { @backlog.size() == 0 and @share.running == 0 }
 
 // Offers the job the free workers. It starts a task on one, or returns none if it will take none of
 // them in this round.
 pub fn Job.offer(edit self, pool: Pool, delays: Delays, now: MonotonicTime) -> Start? {
-  proved require @backlog.is_fresh(pool)
+  proved require @is_ready(pool, delays, now)
   claim if result is some(start) { start.waited == (old self).waited(now) }
   claim @waited(now) == (old self).waited(now)
   claim if result is some(Start { chosen: Match { task, tier, .. }, .. }) {
     tier.could_be_closer == @backlog.could_be_closer(pool, task, tier.distance)
   }
 
-  claim @backlog.is_fresh(pool)
+  claim @is_ready(pool, delays, now)
+  claim match result {
+    some(start) => @backlog.differs_only_in(start.chosen.task, old @backlog)
+    none => identical(@backlog, old @backlog)
+  }
+
+  claim if result is some(Start { chosen: Match { task, worker, tier, .. }, .. }) {
+    (old @backlog).is_closest(pool, task, worker, tier.distance)
+  }
+
   claim if result is some(start) and start.chosen.tier.could_be_closer {
     delays.are_served(start.chosen.tier.distance, start.waited)
   }
@@ -92,7 +132,9 @@ pub fn Job.offer(edit self, pool: Pool, delays: Delays, now: MonotonicTime) -> S
     return none
   }
 
+  proof match_is_closest(@backlog, pool, delays.reach(waited), chosen)
   @backlog.remove(chosen.task)
+  proof taking_keeps_resumption(old @backlog, @backlog, pool, delays.reach(waited), chosen)
   @share.running += 1
   @last_taken = chosen
   has_preference = @has_preference[chosen.task]
@@ -121,6 +163,8 @@ fn Job.pass_up(edit self, distance: Size, now: MonotonicTime) {
 // Cuts the wait back to what the job's last start needed. Doing that at each start would cost the
 // job the other free workers that it has waited for.
 pub fn Job.end_round(edit self, delays: Delays, now: MonotonicTime) {
+  claim @has_ended_round(old self)
+
   last = @last_taken.take() else return
   is_settling = last.tier.could_be_closer and @backlog.size() > 0
   @wait.cut(if is_settling { delays.at(last.tier.distance) } else { 0s }, now)
@@ -147,6 +191,7 @@ pub fn Job.cancel(edit self) {
 
 pub fn Job.refresh(edit self, changed: [Place], pool: Pool) {
   proved require @backlog.is_fresh_outside(changed, pool)
+  claim @backlog.is_fresh(pool) and @is_same_as(old self)
 
   @backlog.refresh(changed, pool)
 }

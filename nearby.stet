@@ -14,7 +14,7 @@ import ./places { Place, Places }
 import ./pool { Pool }
 import ./problem
 import ./report
-import ./round { are_separate, is_possible, is_truthful }
+import ./round { are_closest, are_separate, is_possible, is_truthful }
 import ./zones
 
 pub type Assignment = assignment.Assignment
@@ -56,7 +56,7 @@ pub type Scheduler {
   last_round: MonotonicTime = MonotonicTime.distant_past(),
 }
   // Every waiting task knows how near its nearest worker is, as workers join and leave.
-  claim every _, job in @jobs { job.backlog.is_fresh(@pool) }
+  claim every _, job in @jobs { job.is_at_rest(@pool) }
   claim every pub method { @delays.levels == (old @delays).levels }
 
 // The levels are what a task settles for, closest first, and the last is the whole cluster. With
@@ -100,6 +100,10 @@ pub fn Scheduler.remove_worker(edit self, name: Str) -> Assignment? fails Proble
 fn refresh_jobs(edit jobs: Map<Text, Job>, changed: [Place], pool: Pool) {
   proved require every _, job in jobs { job.backlog.is_fresh_outside(changed, pool) }
   claim every _, job in jobs { job.backlog.is_fresh(pool) }
+  claim every name: Text {
+    jobs.has(name) == (old jobs).has(name)
+      and if jobs.get(name) is some(job) { job.is_same_as((old jobs)[name]) }
+  }
 
   if changed.is_empty() { return }
   for _, edit job in jobs { job.refresh(changed, pool) }
@@ -156,6 +160,7 @@ pub fn Scheduler.assign(edit self, now: MonotonicTime) -> Round fails Problem {
     every each in result.assignments { is_truthful(each, old @jobs, old @pool, now) }
   }
 
+  claim if succeeds { are_closest(result.assignments, old @jobs, old @pool) }
   claim if succeeds { are_separate(result.assignments) }
 
   if now < @last_round { fail :time_went_backward }

@@ -167,17 +167,66 @@ pub fn Pool.release(edit self, worker: Str) {
 
 // Returns the first place that has a free worker, among those that sort at or after `from`.
 pub fn Pool.next_free_place(self, from: Place) -> Place? {
-  (try @free.iter().at_least((from, "")).first()).key.0
+  claim if result is some(place) { place >= from }
+  claim every worker: Text {
+    every place: Place {
+      if @is_free(worker) and @is_in(worker, place) and place >= from {
+        result is some(first) and first <= place
+      }
+    }
+  }
+
+  prove every worker: Text {
+    every place: Place {
+      if @is_free(worker) and @is_in(worker, place) { @free.has((place, worker)) }
+    }
+  }
+
+  first = @free.iter().at_least((from, "")).first()
+  prove every entry in @free.entries() {
+    if entry.key.0 >= from { first is some(least) and least.key <= entry.key }
+  }
+
+  (try first).key.0
 }
 
 // Returns the first free worker in a place that passes the test, in order of name from `first` on.
 pub fn Pool.find_free(self, place: Place, first: Str, is_suitable: fn(Str) -> Bool) -> Text? {
-  claim if result is some(worker) { @is_free(worker) and @is_in(worker, place) }
+  claim if result is some(worker) {
+    @is_free(worker) and @is_in(worker, place) and is_suitable(worker)
+  }
+
+  claim every other: Text {
+    if @is_free(other) and @is_in(other, place) and other >= first and is_suitable(other) {
+      result is some(worker) and worker <= other
+    }
+  }
 
   for entry in @free.iter().at_least((place, first)) {
+    invariant _rest.is_valid() and not _rest.is_reversed()
+    invariant every left in _rest.entries() { left.key >= (place, first) and @free.has(left.key) }
+    invariant every each in @free.entries() {
+      if each.key.0 == place and each.key.1 >= first and is_suitable(each.key.1) {
+        _rest.entries().has(each)
+      }
+    }
+
     (listed_in, worker) = entry.key
     if listed_in != place { break }
-    if is_suitable(worker) { return worker }
+    prove every left in _rest.entries() { left.key > entry.key }
+    if is_suitable(worker) {
+      prove every each in @free.entries() {
+        if each.key.0 == place and each.key.1 >= first and is_suitable(each.key.1) {
+          worker <= each.key.1
+        }
+      }
+
+      prove every other: Text {
+        if @is_free(other) and @is_in(other, place) { @free.has((place, other)) }
+      }
+
+      return worker
+    }
   }
 
   none

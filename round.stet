@@ -20,8 +20,9 @@ pub fn play(
   now: MonotonicTime,
   first_number: Size,
 ) -> List<Assignment> {
-  proved require every _, job in jobs { job.backlog.is_fresh(pool) }
-  claim every _, job in jobs { job.backlog.is_fresh(pool) }
+  proved require every _, job in jobs { job.is_at_rest(pool) }
+  claim every _, job in jobs { job.is_at_rest(pool) }
+  claim are_closest(result, old jobs, old pool)
   claim every each in result { is_truthful(each, old jobs, old pool, now) }
   claim every each in result {
     if each.could_be_closer { delays.are_served(each.distance, each.job_waited) }
@@ -33,22 +34,38 @@ pub fn play(
   var line = line_up(jobs), assignments = List<Assignment>()
   while pool.has_free_worker() {
     invariant is_sound_so_far(assignments, old jobs, old pool, jobs, pool)
-    invariant every _, job in jobs { job.backlog.is_fresh(pool) }
+    invariant every _, job in jobs { job.is_ready(pool, delays, now) }
+    invariant is_all_that_changed(assignments, old jobs, old pool, jobs, pool)
+    invariant are_closest(assignments, old jobs, old pool)
     invariant every name, job in jobs { job.waited(now) == (old jobs)[name].waited(now) }
     invariant every each in assignments { is_truthful(each, old jobs, old pool, now) }
 
+    spec earlier_jobs = jobs
     turn = line.pop(comes_first) else break
     edit job = jobs.value_at(turn.position)
     start = job.offer(pool, delays, now) else continue
     line.push(Turn { ..turn, share: job.share }, comes_first)
-    pool.occupy(start.chosen.worker)
-    assignments.push(
-      assignment_for(start, jobs.key_at(turn.position), first_number + assignments.size)
-    )
+    started = assignment_for(start, jobs.key_at(turn.position), first_number + assignments.size)
+    proof start_is_closest(started, assignments, old jobs, old pool, earlier_jobs, pool)
+    spec earlier_pool = pool
+    prove every _, each in jobs { each.is_ready(pool, delays, now) }
+    pool.occupy(started.worker)
+    prove every _, each in jobs { each.is_ready(pool, delays, now) } by {
+      each.stays_ready(earlier_pool, pool, delays, now)
+    }
+
+    assignments.push(started)
   }
 
-  for _, edit job in jobs { job.end_round(delays, now) }
+  end_round(edit jobs, delays, now)
   assignments
+}
+
+fn end_round(edit jobs: Map<Text, Job>, delays: Delays, now: MonotonicTime) {
+  claim every name: Text { jobs.has(name) == (old jobs).has(name) }
+  claim every name, job in jobs { job.has_ended_round((old jobs)[name]) }
+
+  for _, edit job in jobs { job.end_round(delays, now) }
 }
 
 fn line_up(jobs: Map<Text, Job>) -> Heap<Turn> {
@@ -94,6 +111,43 @@ pub spec fn is_truthful(
   jobs.get(started.job) is some(job)
     and started.job_waited == job.waited(now)
     and started.could_be_closer == job.backlog.could_be_closer(pool, started.task, started.distance)
+}
+
+pub spec fn are_closest(assignments: [Assignment], jobs: Map<Text, Job>, pool: Pool) -> Bool {
+  opaque
+  every i, each in assignments { is_closest(each, assignments[..i], jobs, pool) }
+}
+
+// Whether each closer pair with the assignment's task or its worker was used up earlier in the
+// round.
+pub spec fn is_closest(
+  started: Assignment,
+  earlier: [Assignment],
+  jobs: Map<Text, Job>,
+  pool: Pool,
+) -> Bool {
+  opaque
+  jobs.get(started.job) is some(job) and every less: Size {
+    less >= started.distance
+      or ((every task: Size {
+        if job.backlog.is_offered(pool, task, started.worker, less) {
+          has_task(earlier, started.job, task)
+        }
+      })
+        and every worker: Text {
+          if job.backlog.is_offered(pool, started.task, worker, less) {
+            has_worker(earlier, worker)
+          }
+        })
+  }
+}
+
+pub spec fn has_task(assignments: [Assignment], job: Str, task: Size) -> Bool {
+  any each in assignments { each.job == job and each.task == task }
+}
+
+pub spec fn has_worker(assignments: [Assignment], worker: Str) -> Bool {
+  any each in assignments { each.worker == worker }
 }
 
 // Whether no two assignments have the same worker, or the same task.

@@ -21,3 +21,48 @@ spec fn is_sound_so_far(
     })
     and are_separate(assignments)
 }
+
+// A task stops waiting, and a worker stops being free, only by being assigned.
+spec fn is_all_that_changed(
+  assignments: [Assignment],
+  first_jobs: Map<Text, Job>,
+  first_pool: Pool,
+  jobs: Map<Text, Job>,
+  pool: Pool,
+) -> Bool {
+  (every worker: Text {
+    if first_pool.is_free(worker) { pool.is_free(worker) or has_worker(assignments, worker) }
+  })
+    and every name, first in first_jobs {
+      jobs.get(name) is some(job) and every task: Size {
+        if first.backlog.is_waiting(task) {
+          job.backlog.is_waiting(task) or has_task(assignments, name, task)
+        }
+      }
+    }
+}
+
+proof fn start_is_closest(
+  started: Assignment,
+  earlier: [Assignment],
+  first_jobs: Map<Text, Job>,
+  first_pool: Pool,
+  jobs: Map<Text, Job>,
+  pool: Pool,
+) {
+  require is_sound_so_far(earlier, first_jobs, first_pool, jobs, pool)
+  require is_all_that_changed(earlier, first_jobs, first_pool, jobs, pool)
+  require are_closest(earlier, first_jobs, first_pool)
+  require jobs.get(started.job) is some(job)
+    and job.backlog.is_waiting(started.task)
+    and pool.is_free(started.worker)
+    and job.backlog.is_closest(pool, started.task, started.worker, started.distance)
+  claim are_closest(earlier + [started], first_jobs, first_pool)
+
+  prove is_closest(started, earlier, first_jobs, first_pool)
+
+  all = earlier + [started]
+  prove every i, each in all { is_closest(each, all[..i], first_jobs, first_pool) } by {
+    prove identical(all[..i], earlier[..i])
+  }
+}

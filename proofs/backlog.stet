@@ -1,0 +1,105 @@
+// Why a search misses no match, even when it resumes partway.
+
+part of backlog
+
+spec fn Match.entry(self) -> Entry { Entry { tier: @tier, place: @place, task: @task } }
+
+// Whether an entry of the index has this free worker in its place.
+spec fn Backlog.is_pair(self, pool: Pool, entry: Entry, worker: Str) -> Bool {
+  @index.has(entry) and pool.is_free(worker) and pool.is_in(worker, entry.place)
+}
+
+// The order in which a tier is searched.
+spec fn is_before(place: Place, worker: Str, other: Match) -> Bool {
+  place < other.place or (place == other.place and worker < other.worker)
+}
+
+// Whether the job may not take this worker in this tier.
+spec fn Backlog.must_pass_up(self, pool: Pool, reach: Size, tier: Tier, worker: Str) -> Bool {
+  tier.distance > reach and (tier.could_be_closer or @has_task_closer(pool, worker, tier.distance))
+}
+
+// Whether that's so of every pair in the first `count` tiers.
+spec fn Backlog.must_pass_up_below(self, pool: Pool, reach: Size, count: Int) -> Bool {
+  every entry: Entry {
+    every worker: Text {
+      if @is_pair(pool, entry, worker) and rank(entry.tier) < count {
+        @must_pass_up(pool, reach, entry.tier, worker)
+      }
+    }
+  }
+}
+
+pub spec fn Backlog.must_pass_up_all(self, pool: Pool, reach: Size) -> Bool {
+  every entry: Entry {
+    every worker: Text {
+      if @is_pair(pool, entry, worker) { @must_pass_up(pool, reach, entry.tier, worker) }
+    }
+  }
+}
+
+// Whether a search loses nothing by skipping all that's before `previous`.
+pub spec fn Backlog.can_resume(self, pool: Pool, reach: Size, previous: Match?) -> Bool {
+  last = previous else return true
+  every entry: Entry {
+    every worker: Text {
+      if @is_pair(pool, entry, worker)
+          and (entry.tier < last.tier
+            or (entry.tier == last.tier and is_before(entry.place, worker, last))) {
+        @must_pass_up(pool, reach, entry.tier, worker)
+      }
+    }
+  }
+}
+
+// If the job passed over a closer worker, that was out of its reach. So this task is going beyond
+// its reach too, which it may do only if no closer worker exists.
+pub proof fn match_is_closest(backlog: Backlog, pool: Pool, reach: Size, found: Match) {
+  require backlog.is_fresh(pool), backlog.can_resume(pool, reach, found)
+  require backlog.is_pair(pool, found.entry(), found.worker)
+  require not backlog.must_pass_up(pool, reach, found.tier, found.worker)
+  require not backlog.has_task_closer(pool, found.worker, found.tier.distance)
+  claim backlog.is_closest(pool, found.task, found.worker, found.tier.distance)
+
+  prove every other: Text {
+    every zone in backlog.zones[found.task] {
+      if pool.is_free(other) and pool.is_in(other, zone.place) {
+        zone.distance >= found.tier.distance
+      }
+    }
+  }
+}
+
+// A task that goes beyond the job's reach has no closer worker, so it wasn't what kept any worker
+// from another task.
+pub proof fn taking_keeps_resumption(
+  before: Backlog,
+  after: Backlog,
+  pool: Pool,
+  reach: Size,
+  found: Match,
+) {
+  require before.is_fresh(pool), before.can_resume(pool, reach, found)
+  require before.is_pair(pool, found.entry(), found.worker)
+  require found.tier.distance <= reach or not found.tier.could_be_closer
+  require after.differs_only_in(found.task, before), not after.is_waiting(found.task)
+  claim after.can_resume(pool, reach, found)
+
+  prove every entry: Entry {
+    if after.index.has(entry) { before.index.has(entry) }
+  }
+
+  if found.tier.distance > reach {
+    prove every zone in before.zones[found.task] {
+      zone.distance >= found.tier.distance or not pool.is_staffed(zone.place)
+    }
+
+    prove every worker: Text {
+      every distance: Size {
+        if distance <= found.tier.distance and before.has_task_closer(pool, worker, distance) {
+          after.has_task_closer(pool, worker, distance)
+        }
+      }
+    }
+  }
+}
