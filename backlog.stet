@@ -98,6 +98,38 @@ pub spec fn Backlog.could_be_closer(self, pool: Pool, task: Size, distance: Size
     and any zone in @zones[task] { zone.distance < distance and pool.is_staffed(zone.place) }
 }
 
+pub spec fn Backlog.has_offer(self, pool: Pool) -> Bool {
+  any task: Size {
+    any worker: Text {
+      any distance: Size { @is_offered(pool, task, worker, distance) }
+    }
+  }
+}
+
+// Whether there's reason to wait: the task could have a closer worker, or the worker a closer task.
+pub spec fn Backlog.could_do_better(
+  self,
+  pool: Pool,
+  task: Size,
+  worker: Str,
+  distance: Size,
+) -> Bool {
+  @could_be_closer(pool, task, distance) or @has_task_closer(pool, worker, distance)
+}
+
+// Whether every offer is beyond `reach`, and there's reason to wait for a better one.
+pub spec fn Backlog.must_pass_up_all(self, pool: Pool, reach: Size) -> Bool {
+  every task: Size {
+    every worker: Text {
+      every distance: Size {
+        if @is_offered(pool, task, worker, distance) {
+          distance > reach and @could_do_better(pool, task, worker, distance)
+        }
+      }
+    }
+  }
+}
+
 // Whether each waiting task knows its distance from the nearest of this pool's workers.
 pub spec fn Backlog.is_fresh(self, pool: Pool) -> Bool {
   every task, closest in @nearest { is_nearest(closest, @zones[task], pool) }
@@ -323,16 +355,16 @@ pub fn Backlog.best_match(self, pool: Pool, reach: Size, previous: Match? = none
 // Returns the least distance between a waiting task and a free worker that it may run on.
 pub fn Backlog.closest_offer(self, pool: Pool) -> Size? {
   claim if result is some(distance) {
-    any entry: Entry {
-      any worker: Text {
-        @is_pair(pool, entry, worker) and entry.tier.distance == distance
-      }
+    any task: Size {
+      any worker: Text { @is_offered(pool, task, worker, distance) }
     }
   }
 
-  claim every entry: Entry {
+  claim every task: Size {
     every worker: Text {
-      if @is_pair(pool, entry, worker) { result is some(least) and least <= entry.tier.distance }
+      every distance: Size {
+        if @is_offered(pool, task, worker, distance) { result is some(least) and least <= distance }
+      }
     }
   }
 

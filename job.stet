@@ -1,5 +1,7 @@
 // One job: its claim to the next free worker, and its choice of whether to take it.
 
+part proofs/job
+
 import ./assignment { Pause }
 import ./backlog { Backlog, Match, match_is_closest, taking_keeps_resumption }
 import ./patience { Delays, Wait }
@@ -38,7 +40,7 @@ pub type Job {
   // For each task, whether it prefers any place.
   has_preference: List<Bool>,
   is_canceled: Bool = false,
-  wait: Wait = Wait.new(),
+  pub readonly wait: Wait = Wait.new(),
   // The last match that the job took in this round, unless it has since passed up a worker.
   last_taken: Match? = none,
   // The refusal that began the job's pause, if it's in one.
@@ -67,17 +69,6 @@ pub spec fn Job.is_ready(self, pool: Pool, delays: Delays, now: MonotonicTime) -
   @backlog.is_fresh(pool) and @backlog.can_resume(pool, delays.reach(@waited(now)), @last_taken)
 }
 
-pub proof fn Job.stays_ready(self, earlier: Pool, pool: Pool, delays: Delays, now: MonotonicTime) {
-  require @is_ready(earlier, delays, now), pool.is_part_of(earlier)
-  claim @is_ready(pool, delays, now)
-
-  prove every worker: Text {
-    if pool.is_free(worker) { earlier.is_free(worker) }
-  }
-
-  prove @backlog.is_fresh(pool)
-}
-
 // The same between rounds, when workers may be freed, so that a search has to start over.
 pub spec fn Job.is_at_rest(self, pool: Pool) -> Bool {
   @backlog.is_fresh(pool) and @last_taken is none
@@ -88,8 +79,18 @@ pub spec fn Job.is_same_as(self, earlier: Job) -> Bool {
   @backlog.has_same_tasks(earlier.backlog) and identical(self, Job { ..earlier, backlog: @backlog })
 }
 
+// Whether the job has passed up every free worker that it could use, and was right to.
+pub spec fn Job.is_holding_out(self, pool: Pool, delays: Delays, now: MonotonicTime) -> Bool {
+  opaque
+  @backlog.must_pass_up_all(pool, delays.reach(@waited(now)))
+    and if @backlog.has_offer(pool) { @wait.since is not none and @last_taken is none }
+}
+
+// Whether the job is as it was, except that a start in the round may have shortened its wait.
 pub spec fn Job.has_ended_round(self, earlier: Job) -> Bool {
   identical(self, Job { ..earlier, wait: @wait, last_taken: none })
+    and (@wait == earlier.wait or earlier.last_taken is not none)
+    and if @wait.since is some(since) { earlier.wait.since is some(began) and began <= since }
 }
 
 pub fn Job.is_done(self) -> Bool { @backlog.size() == 0 and @share.running == 0 }
@@ -105,6 +106,7 @@ pub fn Job.offer(edit self, pool: Pool, delays: Delays, now: MonotonicTime) -> S
   }
 
   claim @is_ready(pool, delays, now)
+  claim if result is none { @is_holding_out(pool, delays, now) }
   claim match result {
     some(start) => @backlog.differs_only_in(start.chosen.task, old @backlog)
     none => identical(@backlog, old @backlog)

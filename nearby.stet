@@ -14,7 +14,7 @@ import ./places { Place, Places }
 import ./pool { Pool }
 import ./problem
 import ./report
-import ./round { are_closest, are_separate, is_possible, is_truthful }
+import ./round { are_closest, are_separate, is_all_that_changed, is_possible, is_truthful }
 import ./zones
 
 pub type Assignment = assignment.Assignment
@@ -161,6 +161,14 @@ pub fn Scheduler.assign(edit self, now: MonotonicTime) -> Round fails Problem {
   }
 
   claim if succeeds { are_closest(result.assignments, old @jobs, old @pool) }
+  claim if succeeds {
+    is_all_that_changed(result.assignments, old @jobs, old @pool, @jobs, @pool)
+  }
+
+  claim if succeeds {
+    every _, job in @jobs { job.is_holding_out(@pool, @delays, now) }
+  }
+
   claim if succeeds { are_separate(result.assignments) }
 
   if now < @last_round { fail :time_went_backward }

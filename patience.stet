@@ -42,7 +42,7 @@ pub fn Delays.reach(self, waited: Duration) -> Size {
 }
 
 // A job's wait for a closer worker.
-pub type Wait { since: MonotonicTime? = none }
+pub type Wait { pub readonly since: MonotonicTime? = none }
 
 pub fn Wait.new() -> Wait { Wait {} }
 
@@ -60,6 +60,7 @@ pub fn Wait.begin(edit self, now: MonotonicTime) {
 pub fn Wait.cut(edit self, limit: Duration, now: MonotonicTime) {
   require limit >= 0s
   claim if (old self).length(now) >= 0s { @length(now) == min((old self).length(now), limit) }
+  claim if @since is some(since) { old @since is some(earlier) and earlier <= since }
 
   if limit == 0s { @since = none } else if @length(now) > limit { @since = now - limit }
 }

@@ -22,6 +22,9 @@ pub fn play(
 ) -> List<Assignment> {
   proved require every _, job in jobs { job.is_at_rest(pool) }
   claim every _, job in jobs { job.is_at_rest(pool) }
+  claim every _, job in jobs { job.is_holding_out(pool, delays, now) }
+  claim identical(pool.lineages, (old pool).lineages)
+  claim is_all_that_changed(result, old jobs, old pool, jobs, pool)
   claim are_closest(result, old jobs, old pool)
   claim every each in result { is_truthful(each, old jobs, old pool, now) }
   claim every each in result {
@@ -32,10 +35,17 @@ pub fn play(
   claim are_separate(result)
 
   var line = line_up(jobs), assignments = List<Assignment>()
+  prove every _, job in jobs {
+    job.backlog.size() > 0 or job.is_holding_out(pool, delays, now)
+  } by {
+    job.holds_out_if_no_offer(pool, delays, now)
+  }
+
   while pool.has_free_worker() {
     invariant is_sound_so_far(assignments, old jobs, old pool, jobs, pool)
     invariant every _, job in jobs { job.is_ready(pool, delays, now) }
     invariant is_all_that_changed(assignments, old jobs, old pool, jobs, pool)
+    invariant has_everyone(line.items(), jobs, pool, delays, now)
     invariant are_closest(assignments, old jobs, old pool)
     invariant every name, job in jobs { job.waited(now) == (old jobs)[name].waited(now) }
     invariant every each in assignments { is_truthful(each, old jobs, old pool, now) }
@@ -54,10 +64,27 @@ pub fn play(
       each.stays_ready(earlier_pool, pool, delays, now)
     }
 
+    prove every _, each in jobs {
+      if each.is_holding_out(earlier_pool, delays, now) { each.is_holding_out(pool, delays, now) }
+    } by {
+      each.keeps_holding_out(earlier_pool, pool, delays, now)
+    }
+
     assignments.push(started)
   }
 
+  prove every _, job in jobs { job.is_holding_out(pool, delays, now) } by {
+    job.holds_out_if_no_offer(pool, delays, now)
+  }
+
+  spec unended = jobs
   end_round(edit jobs, delays, now)
+  prove every name, job in jobs {
+    job.is_at_rest(pool) and job.is_holding_out(pool, delays, now)
+  } by {
+    job.rests_after_round(unended[name], pool, delays, now)
+  }
+
   assignments
 }
 
@@ -69,6 +96,10 @@ fn end_round(edit jobs: Map<Text, Job>, delays: Delays, now: MonotonicTime) {
 }
 
 fn line_up(jobs: Map<Text, Job>) -> Heap<Turn> {
+  claim every position in 0..jobs.size {
+    jobs.value_at(position).backlog.size() == 0 or is_in_line(position, result.items())
+  }
+
   var turns = List<Turn>()
   for position in 0..jobs.size {
     job = jobs.value_at(position)

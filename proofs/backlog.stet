@@ -30,14 +30,6 @@ spec fn Backlog.must_pass_up_below(self, pool: Pool, reach: Size, count: Int) ->
   }
 }
 
-pub spec fn Backlog.must_pass_up_all(self, pool: Pool, reach: Size) -> Bool {
-  every entry: Entry {
-    every worker: Text {
-      if @is_pair(pool, entry, worker) { @must_pass_up(pool, reach, entry.tier, worker) }
-    }
-  }
-}
-
 // Whether a search loses nothing by skipping all that's before `previous`.
 pub spec fn Backlog.can_resume(self, pool: Pool, reach: Size, previous: Match?) -> Bool {
   last = previous else return true

@@ -23,7 +23,7 @@ spec fn is_sound_so_far(
 }
 
 // A task stops waiting, and a worker stops being free, only by being assigned.
-spec fn is_all_that_changed(
+pub spec fn is_all_that_changed(
   assignments: [Assignment],
   first_jobs: Map<Text, Job>,
   first_pool: Pool,
@@ -64,5 +64,22 @@ proof fn start_is_closest(
   all = earlier + [started]
   prove every i, each in all { is_closest(each, all[..i], first_jobs, first_pool) } by {
     prove identical(all[..i], earlier[..i])
+  }
+}
+
+spec fn is_in_line(position: Int, line: [Turn]) -> Bool {
+  any turn in line { turn.position == position }
+}
+
+// A job leaves the line only once it has passed up all the free workers.
+spec fn has_everyone(
+  line: [Turn],
+  jobs: Map<Text, Job>,
+  pool: Pool,
+  delays: Delays,
+  now: MonotonicTime,
+) -> Bool {
+  every position in 0..jobs.size {
+    is_in_line(position, line) or jobs.value_at(position).is_holding_out(pool, delays, now)
   }
 }

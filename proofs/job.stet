@@ -1,0 +1,46 @@
+// What stays true of a job while other jobs take workers, and when the round ends.
+
+part of job
+
+pub proof fn Job.stays_ready(self, earlier: Pool, pool: Pool, delays: Delays, now: MonotonicTime) {
+  require @is_ready(earlier, delays, now), pool.is_part_of(earlier)
+  claim @is_ready(pool, delays, now)
+
+  prove every worker: Text {
+    if pool.is_free(worker) { earlier.is_free(worker) }
+  }
+
+  prove @backlog.is_fresh(pool)
+}
+
+pub proof fn Job.keeps_holding_out(
+  self,
+  earlier: Pool,
+  pool: Pool,
+  delays: Delays,
+  now: MonotonicTime,
+) {
+  require pool.is_part_of(earlier)
+  claim if @is_holding_out(earlier, delays, now) { @is_holding_out(pool, delays, now) }
+
+  prove every worker: Text {
+    if pool.is_free(worker) { earlier.is_free(worker) }
+  }
+}
+
+pub proof fn Job.holds_out_if_no_offer(self, pool: Pool, delays: Delays, now: MonotonicTime) {
+  claim if @backlog.size() == 0 or not pool.has_free_worker() { @is_holding_out(pool, delays, now) }
+}
+
+pub proof fn Job.rests_after_round(
+  self,
+  earlier: Job,
+  pool: Pool,
+  delays: Delays,
+  now: MonotonicTime,
+) {
+  require @has_ended_round(earlier)
+  require earlier.is_ready(pool, delays, now), earlier.is_holding_out(pool, delays, now)
+  claim @is_at_rest(pool) and @is_holding_out(pool, delays, now)
+  claim if @backlog.has_offer(pool) { @wait == earlier.wait }
+}
