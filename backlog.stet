@@ -99,6 +99,7 @@ pub spec fn Backlog.could_be_closer(self, pool: Pool, task: Size, distance: Size
 }
 
 pub spec fn Backlog.has_offer(self, pool: Pool) -> Bool {
+  opaque
   any task: Size {
     any worker: Text {
       any distance: Size { @is_offered(pool, task, worker, distance) }
@@ -354,6 +355,7 @@ pub fn Backlog.best_match(self, pool: Pool, reach: Size, previous: Match? = none
 
 // Returns the least distance between a waiting task and a free worker that it may run on.
 pub fn Backlog.closest_offer(self, pool: Pool) -> Size? {
+  claim (result is not none) == @has_offer(pool)
   claim if result is some(distance) {
     any task: Size {
       any worker: Text { @is_offered(pool, task, worker, distance) }

@@ -71,8 +71,10 @@ pub spec fn Job.is_ready(self, pool: Pool, delays: Delays, now: MonotonicTime) -
 
 // The same between rounds, when workers may be freed, so that a search has to start over.
 pub spec fn Job.is_at_rest(self, pool: Pool) -> Bool {
-  @backlog.is_fresh(pool) and @last_taken is none
+  @backlog.is_fresh(pool) and @has_taken_nothing()
 }
+
+pub spec fn Job.has_taken_nothing(self) -> Bool { @last_taken is none }
 
 // Whether nothing has changed but how the waiting tasks are indexed.
 pub spec fn Job.is_same_as(self, earlier: Job) -> Bool {
@@ -86,11 +88,31 @@ pub spec fn Job.is_holding_out(self, pool: Pool, delays: Delays, now: MonotonicT
     and if @backlog.has_offer(pool) { @wait.since is not none and @last_taken is none }
 }
 
+// Whether the wait is as it was, or began now because the job had a worker to pass up.
+pub spec fn Job.has_timed(self, first: Job, first_pool: Pool, now: MonotonicTime) -> Bool {
+  @wait == first.wait
+    or (first.wait.since is none and @wait.since == now and first.backlog.has_offer(first_pool))
+}
+
 // Whether the job is as it was, except that a start in the round may have shortened its wait.
 pub spec fn Job.has_ended_round(self, earlier: Job) -> Bool {
   identical(self, Job { ..earlier, wait: @wait, last_taken: none })
     and (@wait == earlier.wait or earlier.last_taken is not none)
     and if @wait.since is some(since) { earlier.wait.since is some(began) and began <= since }
+}
+
+// Whether `call` is no later than any time by which the job has waited for this distance.
+pub spec fn Job.is_called_in_time(
+  self,
+  call: MonotonicTime?,
+  delays: Delays,
+  distance: Size,
+) -> Bool {
+  @wait.since is none or every later: MonotonicTime {
+    if delays.are_served(distance, @waited(later)) and @waited(later) > 0s {
+      call is some(time) and time <= later
+    }
+  }
 }
 
 pub fn Job.is_done(self) -> Bool { @backlog.size() == 0 and @share.running == 0 }
@@ -100,13 +122,15 @@ pub fn Job.is_done(self) -> Bool { @backlog.size() == 0 and @share.running == 0 
 pub fn Job.offer(edit self, pool: Pool, delays: Delays, now: MonotonicTime) -> Start? {
   proved require @is_ready(pool, delays, now)
   claim if result is some(start) { start.waited == (old self).waited(now) }
-  claim @waited(now) == (old self).waited(now)
+  claim @has_timed(old self, pool, now)
+  claim if result is not none { (old @backlog).has_offer(pool) }
   claim if result is some(Start { chosen: Match { task, tier, .. }, .. }) {
     tier.could_be_closer == @backlog.could_be_closer(pool, task, tier.distance)
   }
 
   claim @is_ready(pool, delays, now)
   claim if result is none { @is_holding_out(pool, delays, now) }
+  claim if result is none and (old self).has_taken_nothing() { @has_taken_nothing() }
   claim match result {
     some(start) => @backlog.differs_only_in(start.chosen.task, old @backlog)
     none => identical(@backlog, old @backlog)
@@ -134,6 +158,7 @@ pub fn Job.offer(edit self, pool: Pool, delays: Delays, now: MonotonicTime) -> S
     return none
   }
 
+  prove @backlog.is_offered(pool, chosen.task, chosen.worker, chosen.tier.distance)
   proof match_is_closest(@backlog, pool, delays.reach(waited), chosen)
   @backlog.remove(chosen.task)
   proof taking_keeps_resumption(old @backlog, @backlog, pool, delays.reach(waited), chosen)
@@ -174,6 +199,16 @@ pub fn Job.end_round(edit self, delays: Delays, now: MonotonicTime) {
 
 // Returns the time when the job will accept one of the free workers that it has passed up.
 pub fn Job.gives_in_at(self, pool: Pool, delays: Delays) -> MonotonicTime? {
+  claim every task: Size {
+    every worker: Text {
+      every distance: Size {
+        if @backlog.is_offered(pool, task, worker, distance) {
+          @is_called_in_time(result, delays, distance)
+        }
+      }
+    }
+  }
+
   if @backlog.size() == 0 { return none }
   @wait.time_of(delays.at(try @backlog.closest_offer(pool)))
 }

@@ -14,7 +14,10 @@ import ./places { Place, Places }
 import ./pool { Pool }
 import ./problem
 import ./report
-import ./round { are_closest, are_separate, is_all_that_changed, is_possible, is_truthful }
+import ./round {
+  are_closest, are_separate, is_all_that_changed, is_possible, is_timed_fairly, has_job,
+  is_truthful,
+}
 import ./zones
 
 pub type Assignment = assignment.Assignment
@@ -169,6 +172,14 @@ pub fn Scheduler.assign(edit self, now: MonotonicTime) -> Round fails Problem {
     every _, job in @jobs { job.is_holding_out(@pool, @delays, now) }
   }
 
+  claim if succeeds {
+    every name, job in @jobs {
+      (old @jobs).get(name) is some(first)
+        and is_timed_fairly(job, first, has_job(result.assignments, name), @pool, old @pool, now)
+    }
+  }
+
+  claim if succeeds { @is_called_in_time(result.call_again_at) }
   claim if succeeds { are_separate(result.assignments) }
 
   if now < @last_round { fail :time_went_backward }
@@ -184,7 +195,23 @@ pub fn Scheduler.assign(edit self, now: MonotonicTime) -> Round fails Problem {
   Round { assignments, call_again_at: @next_change_of_mind() }
 }
 
+spec fn Scheduler.is_called_in_time(self, call: MonotonicTime?) -> Bool {
+  every _, job in @jobs {
+    every task: Size {
+      every worker: Text {
+        every distance: Size {
+          if job.backlog.is_offered(@pool, task, worker, distance) {
+            job.is_called_in_time(call, @delays, distance)
+          }
+        }
+      }
+    }
+  }
+}
+
 fn Scheduler.next_change_of_mind(self) -> MonotonicTime? {
+  claim @is_called_in_time(result)
+
   if not @pool.has_free_worker() { return none }
   @jobs.filter_map((_, job) => job.gives_in_at(@pool, @delays)).min()
 }

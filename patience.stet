@@ -68,6 +68,13 @@ pub fn Wait.cut(edit self, limit: Duration, now: MonotonicTime) {
 // Returns the time when the wait will be this long. That's none if it hasn't begun, or if the
 // clock can't count that far.
 pub fn Wait.time_of(self, length: Duration) -> MonotonicTime? {
+  claim if result is some(time) { @length(time) == length }
+  claim every later: MonotonicTime {
+    if @since is not none and @length(later) >= length >= 0s {
+      result is some(time) and time <= later
+    }
+  }
+
   time = (try @since) + length
   if @length(time) == length { time } else { none }
 }

@@ -25,6 +25,11 @@ pub fn play(
   claim every _, job in jobs { job.is_holding_out(pool, delays, now) }
   claim identical(pool.lineages, (old pool).lineages)
   claim is_all_that_changed(result, old jobs, old pool, jobs, pool)
+  claim every name, job in jobs {
+    (old jobs).get(name) is some(first)
+      and is_timed_fairly(job, first, has_job(result, name), pool, old pool, now)
+  }
+
   claim are_closest(result, old jobs, old pool)
   claim every each in result { is_truthful(each, old jobs, old pool, now) }
   claim every each in result {
@@ -47,11 +52,22 @@ pub fn play(
     invariant is_all_that_changed(assignments, old jobs, old pool, jobs, pool)
     invariant has_everyone(line.items(), jobs, pool, delays, now)
     invariant are_closest(assignments, old jobs, old pool)
-    invariant every name, job in jobs { job.waited(now) == (old jobs)[name].waited(now) }
+    invariant every name, job in jobs { job.has_timed((old jobs)[name], old pool, now) }
+    invariant every name, job in jobs {
+      job.has_taken_nothing()
+        or (has_job(assignments, name) and (old jobs)[name].backlog.has_offer(old pool))
+    }
+
     invariant every each in assignments { is_truthful(each, old jobs, old pool, now) }
 
     spec earlier_jobs = jobs
     turn = line.pop(comes_first) else break
+    prove every name, each in jobs {
+      if each.backlog.has_offer(pool) { (old jobs)[name].backlog.has_offer(old pool) }
+    } by {
+      each.backlog.was_offered(pool, (old jobs)[name].backlog, old pool)
+    }
+
     edit job = jobs.value_at(turn.position)
     start = job.offer(pool, delays, now) else continue
     line.push(Turn { ..turn, share: job.share }, comes_first)
@@ -171,6 +187,33 @@ pub spec fn is_closest(
           }
         })
   }
+}
+
+// Whether a job's wait is right after a round, given what it was at first.
+pub spec fn is_timed_fairly(
+  job: Job,
+  first: Job,
+  has_started: Bool,
+  pool: Pool,
+  first_pool: Pool,
+  now: MonotonicTime,
+) -> Bool {
+  began = first.wait.since else now
+  if job.backlog.has_offer(pool) {
+    // A job that's leaving a worker idle goes on waiting, whatever else it has started.
+    job.wait.since == began
+  } else if job.wait == first.wait {
+    true
+  } else {
+    // A wait is never backdated, begins only with a worker to pass up, and is cut only by a start.
+    first.backlog.has_offer(first_pool)
+      and (has_started or job.wait.since == began)
+      and if job.wait.since is some(since) { since >= began }
+  }
+}
+
+pub spec fn has_job(assignments: [Assignment], job: Str) -> Bool {
+  any each in assignments { each.job == job }
 }
 
 pub spec fn has_task(assignments: [Assignment], job: Str, task: Size) -> Bool {

@@ -95,3 +95,18 @@ pub proof fn taking_keeps_resumption(
     }
   }
 }
+
+pub proof fn Backlog.was_offered(self, pool: Pool, first: Backlog, first_pool: Pool) {
+  require @is_part_of(first), pool.is_part_of(first_pool)
+  claim if @has_offer(pool) { first.has_offer(first_pool) }
+
+  prove every task: Size {
+    every worker: Text {
+      every distance: Size {
+        if @is_offered(pool, task, worker, distance) {
+          first.is_offered(first_pool, task, worker, distance)
+        }
+      }
+    }
+  }
+}

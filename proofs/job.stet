@@ -42,5 +42,5 @@ pub proof fn Job.rests_after_round(
   require @has_ended_round(earlier)
   require earlier.is_ready(pool, delays, now), earlier.is_holding_out(pool, delays, now)
   claim @is_at_rest(pool) and @is_holding_out(pool, delays, now)
-  claim if @backlog.has_offer(pool) { @wait == earlier.wait }
+  claim if @backlog.has_offer(pool) { @wait == earlier.wait and @wait.since is not none }
 }
