@@ -39,66 +39,36 @@ pub fn play(
   claim every each in result { is_possible(each, old jobs, old pool) }
   claim are_separate(result)
 
+  assignments = deal(edit jobs, edit pool, delays, now, first_number)
+  end_round(edit jobs, delays, now)
+  assignments
+}
+
+fn deal(
+  edit jobs: Map<Text, Job>,
+  edit pool: Pool,
+  delays: Delays,
+  now: MonotonicTime,
+  first_number: Size,
+) -> List<Assignment> {
+  proved require every _, job in jobs { job.is_at_rest(pool) }
+  claim is_right_so_far(result, old jobs, old pool, jobs, pool, delays, now)
+  claim every _, job in jobs { job.is_holding_out(pool, delays, now) }
+
   var line = line_up(jobs), assignments = List<Assignment>()
-  prove every _, job in jobs {
-    job.backlog.size() > 0 or job.is_holding_out(pool, delays, now)
-  } by {
-    job.holds_out_if_no_offer(pool, delays, now)
-  }
-
   while pool.has_free_worker() {
-    invariant is_sound_so_far(assignments, old jobs, old pool, jobs, pool)
-    invariant every _, job in jobs { job.is_ready(pool, delays, now) }
-    invariant is_all_that_changed(assignments, old jobs, old pool, jobs, pool)
+    invariant is_right_so_far(assignments, old jobs, old pool, jobs, pool, delays, now)
     invariant has_everyone(line.items(), jobs, pool, delays, now)
-    invariant are_closest(assignments, old jobs, old pool)
-    invariant every name, job in jobs { job.has_timed((old jobs)[name], old pool, now) }
-    invariant every name, job in jobs {
-      job.has_taken_nothing()
-        or (has_job(assignments, name) and (old jobs)[name].backlog.has_offer(old pool))
-    }
-
-    invariant every each in assignments { is_truthful(each, old jobs, old pool, now) }
 
     spec earlier_jobs = jobs
     turn = line.pop(comes_first) else break
-    prove every name, each in jobs {
-      if each.backlog.has_offer(pool) { (old jobs)[name].backlog.has_offer(old pool) }
-    } by {
-      each.backlog.was_offered(pool, (old jobs)[name].backlog, old pool)
-    }
-
     edit job = jobs.value_at(turn.position)
     start = job.offer(pool, delays, now) else continue
     line.push(Turn { ..turn, share: job.share }, comes_first)
     started = assignment_for(start, jobs.key_at(turn.position), first_number + assignments.size)
     proof start_is_closest(started, assignments, old jobs, old pool, earlier_jobs, pool)
-    spec earlier_pool = pool
-    prove every _, each in jobs { each.is_ready(pool, delays, now) }
     pool.occupy(started.worker)
-    prove every _, each in jobs { each.is_ready(pool, delays, now) } by {
-      each.stays_ready(earlier_pool, pool, delays, now)
-    }
-
-    prove every _, each in jobs {
-      if each.is_holding_out(earlier_pool, delays, now) { each.is_holding_out(pool, delays, now) }
-    } by {
-      each.keeps_holding_out(earlier_pool, pool, delays, now)
-    }
-
     assignments.push(started)
-  }
-
-  prove every _, job in jobs { job.is_holding_out(pool, delays, now) } by {
-    job.holds_out_if_no_offer(pool, delays, now)
-  }
-
-  spec unended = jobs
-  end_round(edit jobs, delays, now)
-  prove every name, job in jobs {
-    job.is_at_rest(pool) and job.is_holding_out(pool, delays, now)
-  } by {
-    job.rests_after_round(unended[name], pool, delays, now)
   }
 
   assignments

@@ -97,7 +97,10 @@ pub proof fn taking_keeps_resumption(
 }
 
 pub proof fn Backlog.was_offered(self, pool: Pool, first: Backlog, first_pool: Pool) {
+  about @has_offer(pool), first.has_offer(first_pool)
+
   require @is_part_of(first), pool.is_part_of(first_pool)
+
   claim if @has_offer(pool) { first.has_offer(first_pool) }
 
   prove every task: Size {

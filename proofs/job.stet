@@ -3,7 +3,10 @@
 part of job
 
 pub proof fn Job.stays_ready(self, earlier: Pool, pool: Pool, delays: Delays, now: MonotonicTime) {
+  about @is_ready(earlier, delays, now), pool.is_part_of(earlier)
+
   require @is_ready(earlier, delays, now), pool.is_part_of(earlier)
+
   claim @is_ready(pool, delays, now)
 
   prove every worker: Text {
@@ -20,7 +23,10 @@ pub proof fn Job.keeps_holding_out(
   delays: Delays,
   now: MonotonicTime,
 ) {
+  about @is_holding_out(earlier, delays, now), pool.is_part_of(earlier)
+
   require pool.is_part_of(earlier)
+
   claim if @is_holding_out(earlier, delays, now) { @is_holding_out(pool, delays, now) }
 
   prove every worker: Text {
@@ -29,6 +35,7 @@ pub proof fn Job.keeps_holding_out(
 }
 
 pub proof fn Job.holds_out_if_no_offer(self, pool: Pool, delays: Delays, now: MonotonicTime) {
+  about @is_holding_out(pool, delays, now)
   claim if @backlog.size() == 0 or not pool.has_free_worker() { @is_holding_out(pool, delays, now) }
 }
 
@@ -39,8 +46,11 @@ pub proof fn Job.rests_after_round(
   delays: Delays,
   now: MonotonicTime,
 ) {
+  about @has_ended_round(earlier), earlier.is_ready(pool, delays, now)
+
   require @has_ended_round(earlier)
   require earlier.is_ready(pool, delays, now), earlier.is_holding_out(pool, delays, now)
+
   claim @is_at_rest(pool) and @is_holding_out(pool, delays, now)
   claim if @backlog.has_offer(pool) { @wait == earlier.wait and @wait.since is not none }
 }

@@ -2,6 +2,30 @@
 
 part of round
 
+spec fn is_right_so_far(
+  assignments: [Assignment],
+  first_jobs: Map<Text, Job>,
+  first_pool: Pool,
+  jobs: Map<Text, Job>,
+  pool: Pool,
+  delays: Delays,
+  now: MonotonicTime,
+) -> Bool {
+  is_sound_so_far(assignments, first_jobs, first_pool, jobs, pool)
+    and (every _, job in jobs { job.is_ready(pool, delays, now) })
+    and is_all_that_changed(assignments, first_jobs, first_pool, jobs, pool)
+    and are_closest(assignments, first_jobs, first_pool)
+    and (every name, job in jobs { job.has_timed(first_jobs[name], first_pool, now) })
+    and (every name, job in jobs {
+      job.has_taken_nothing()
+        or (has_job(assignments, name) and first_jobs[name].backlog.has_offer(first_pool))
+    })
+    and (every each in assignments { is_truthful(each, first_jobs, first_pool, now) })
+    and every each in assignments {
+      if each.could_be_closer { delays.are_served(each.distance, each.job_waited) }
+    }
+}
+
 // Workers and tasks have only been used up since the round began, and the assignments' are gone.
 spec fn is_sound_so_far(
   assignments: [Assignment],
