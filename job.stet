@@ -115,6 +115,15 @@ pub spec fn Job.is_called_in_time(
   }
 }
 
+// Whether this is the same job as an earlier one, with this many more tasks running.
+pub spec fn Job.has_started(self, earlier: Job, count: Int) -> Bool {
+  @share.running == earlier.share.running + count
+    and @share.weight == earlier.share.weight
+    and @share.arrival == earlier.share.arrival
+    and @is_canceled == earlier.is_canceled
+    and @backlog.is_part_of(earlier.backlog)
+}
+
 pub fn Job.is_done(self) -> Bool { @backlog.size() == 0 and @share.running == 0 }
 
 // Offers the job the free workers. It starts a task on one, or returns none if it will take none of
@@ -123,6 +132,7 @@ pub fn Job.offer(edit self, pool: Pool, delays: Delays, now: MonotonicTime) -> S
   proved require @is_ready(pool, delays, now)
   claim if result is some(start) { start.waited == (old self).waited(now) }
   claim @has_timed(old self, pool, now)
+  claim @has_started(old self, if result is none { 0 } else { 1 })
   claim if result is not none { (old @backlog).has_offer(pool) }
   claim if result is some(Start { chosen: Match { task, tier, .. }, .. }) {
     tier.could_be_closer == @backlog.could_be_closer(pool, task, tier.distance)

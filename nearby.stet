@@ -15,7 +15,7 @@ import ./pool { Pool }
 import ./problem
 import ./report
 import ./round {
-  are_closest, are_separate, is_all_that_changed, is_possible, is_timed_fairly, has_job,
+  are_closest, are_fair, are_separate, is_all_that_changed, is_possible, is_timed_fairly, has_job,
   is_truthful,
 }
 import ./zones
@@ -180,6 +180,10 @@ pub fn Scheduler.assign(edit self, now: MonotonicTime) -> Round fails Problem {
   }
 
   claim if succeeds { @is_called_in_time(result.call_again_at) }
+  claim if succeeds {
+    are_fair(result.assignments, old @jobs, old @pool, @delays, now)
+  }
+
   claim if succeeds { are_separate(result.assignments) }
 
   if now < @last_round { fail :time_went_backward }

@@ -31,6 +31,8 @@ pub fn play(
   }
 
   claim are_closest(result, old jobs, old pool)
+  claim are_fair(result, old jobs, old pool, delays, now)
+  claim every name, job in jobs { job.has_started((old jobs)[name], count_for(result, name)) }
   claim every each in result { is_truthful(each, old jobs, old pool, now) }
   claim every each in result {
     if each.could_be_closer { delays.are_served(each.distance, each.job_waited) }
@@ -59,14 +61,31 @@ fn deal(
   while pool.has_free_worker() {
     invariant is_right_so_far(assignments, old jobs, old pool, jobs, pool, delays, now)
     invariant has_everyone(line.items(), jobs, pool, delays, now)
+    invariant is_in_order(line.items(), jobs)
 
     spec earlier_jobs = jobs
+    spec earlier_line = line.items()
+    proof turns_are_ordered(line.items())
     turn = line.pop(comes_first) else break
+    prove every other in line.items() { other.position != turn.position }
     edit job = jobs.value_at(turn.position)
     start = job.offer(pool, delays, now) else continue
+    proof turns_are_ordered(line.items() + [Turn { ..turn, share: job.share }])
     line.push(Turn { ..turn, share: job.share }, comes_first)
     started = assignment_for(start, jobs.key_at(turn.position), first_number + assignments.size)
     proof start_is_closest(started, assignments, old jobs, old pool, earlier_jobs, pool)
+    proof start_is_fair(
+      started,
+      turn,
+      earlier_line,
+      assignments,
+      old jobs,
+      old pool,
+      earlier_jobs,
+      pool,
+      delays,
+      now,
+    )
     pool.occupy(started.worker)
     assignments.push(started)
   }
@@ -82,16 +101,24 @@ fn end_round(edit jobs: Map<Text, Job>, delays: Delays, now: MonotonicTime) {
 }
 
 fn line_up(jobs: Map<Text, Job>) -> Heap<Turn> {
+  claim is_in_order(result.items(), jobs)
   claim every position in 0..jobs.size {
     jobs.value_at(position).backlog.size() == 0 or is_in_line(position, result.items())
   }
 
   var turns = List<Turn>()
   for position in 0..jobs.size {
+    invariant every turn in turns {
+      turn.position < position
+        and turn.share == jobs.value_at(turn.position).share
+        and turns.count_of(turn) == 1
+    }
+
     job = jobs.value_at(position)
     if job.backlog.size() > 0 { turns.push(Turn { share: job.share, position }) }
   }
 
+  proof turns_are_ordered(turns)
   Heap.of(turns, comes_first)
 }
 
@@ -157,6 +184,74 @@ pub spec fn is_closest(
           }
         })
   }
+}
+
+// Whether each worker went to the most underserved job that would take it.
+pub spec fn are_fair(
+  assignments: [Assignment],
+  jobs: Map<Text, Job>,
+  pool: Pool,
+  delays: Delays,
+  now: MonotonicTime,
+) -> Bool {
+  opaque
+  every i, each in assignments { is_fair(each, assignments[..i], jobs, pool, delays, now) }
+}
+
+spec fn is_fair(
+  started: Assignment,
+  earlier: [Assignment],
+  jobs: Map<Text, Job>,
+  pool: Pool,
+  delays: Delays,
+  now: MonotonicTime,
+) -> Bool {
+  opaque
+  jobs.get(started.job) is some(taker) and every name, job in jobs {
+    if is_ahead(job.share, count_for(earlier, name), taker.share, count_for(earlier, started.job)) {
+      must_pass_up(name, job, started.worker, earlier, pool, delays, now)
+    }
+  }
+}
+
+// Compares two jobs, once each has started some more tasks.
+spec fn is_ahead(a: Share, a_started: Int, b: Share, b_started: Int) -> Bool {
+  opaque
+  ours = (a.running + a_started) * b.weight
+  theirs = (b.running + b_started) * a.weight
+  ours < theirs or (ours == theirs and a.arrival < b.arrival)
+}
+
+// Whether, of the job's tasks that are left, the closest to the worker still has to wait.
+spec fn must_pass_up(
+  name: Str,
+  job: Job,
+  worker: Str,
+  earlier: [Assignment],
+  pool: Pool,
+  delays: Delays,
+  now: MonotonicTime,
+) -> Bool {
+  opaque
+  every task: Size {
+    every distance: Size {
+      if job.backlog.is_offered(pool, task, worker, distance)
+          and not has_task(earlier, name, task) {
+        not delays.are_served(distance, job.waited(now))
+          and (job.backlog.could_be_closer(pool, task, distance) or any other: Size {
+            any less: Size {
+              less < distance
+                and job.backlog.is_offered(pool, other, worker, less)
+                and not has_task(earlier, name, other)
+            }
+          })
+      }
+    }
+  }
+}
+
+pub spec fn count_for(assignments: [Assignment], job: Str) -> Int {
+  assignments.count(each => each.job == job)
 }
 
 // Whether a job's wait is right after a round, given what it was at first.

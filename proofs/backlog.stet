@@ -113,3 +113,16 @@ pub proof fn Backlog.was_offered(self, pool: Pool, first: Backlog, first_pool: P
     }
   }
 }
+
+pub proof fn Backlog.closer_task_is_offered(self, pool: Pool, worker: Str, distance: Size) {
+  require pool.is_free(worker), @has_task_closer(pool, worker, distance)
+  claim any task: Size {
+    any less: Size { less < distance and @is_offered(pool, task, worker, less) }
+  }
+
+  prove every task, _ in @nearest {
+    every zone in @zones[task] {
+      if pool.is_in(worker, zone.place) { @is_offered(pool, task, worker, zone.distance) }
+    }
+  }
+}
