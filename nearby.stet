@@ -18,7 +18,7 @@ import ./round {
   are_closest, are_fair, are_separate, is_all_that_changed, is_possible, is_timed_fairly, has_job,
   is_truthful,
 }
-import ./zones
+import ./zones { describes }
 
 pub type Assignment = assignment.Assignment
 pub type Level = patience.Level
@@ -60,7 +60,49 @@ pub type Scheduler {
 }
   // Every waiting task knows how near its nearest worker is, as workers join and leave.
   claim every _, job in @jobs { job.is_at_rest(@pool) }
+  claim every _, lineage in @pool.lineages {
+    lineage.last() is some(machine) and @places.is_lineage_of(machine, lineage)
+  }
   claim every pub method { @delays.levels == (old @delays).levels }
+
+  // A worker stays on its machine and a job keeps its tasks, whatever places are added.
+  claim every pub method { @keeps_machines(old self) }
+  claim every pub method { @keeps_tasks(old self) }
+
+  // Only a round changes a job's wait.
+  claim every pub method except [assign] {
+    every name, job in @jobs { job.wait.since == (old @jobs).get(name)?.wait.since }
+  }
+
+// Whether the pool has the worker in this machine, and in just the places around it.
+spec fn Scheduler.is_on(self, worker: Str, machine: Str) -> Bool {
+  @pool.lineages.get(worker) is some(lineage)
+    and @places.at(machine) is some(place)
+    and @places.is_lineage_of(place, lineage)
+}
+
+// Whether the job's zones are those of these tasks, in this order.
+spec fn Scheduler.has_tasks(self, name: Str, tasks: [Task]) -> Bool {
+  @jobs.get(name) is some(job)
+    and job.backlog.zones.size == tasks.size
+    and every i, task in tasks { describes(@places, task, job.backlog.zones[i]) }
+}
+
+spec fn Scheduler.keeps_machines(self, earlier: Scheduler) -> Bool {
+  every worker, _ in @pool.lineages {
+    every machine: Text {
+      if earlier.is_on(worker, machine) { @is_on(worker, machine) }
+    }
+  }
+}
+
+spec fn Scheduler.keeps_tasks(self, earlier: Scheduler) -> Bool {
+  every name, _ in @jobs {
+    every tasks: List<Task> {
+      if earlier.has_tasks(name, tasks) { @has_tasks(name, tasks) }
+    }
+  }
+}
 
 // The levels are what a task settles for, closest first, and the last is the whole cluster. With
 // the levels "rack", "site" and "anywhere", a machine has a path such as "east/rack1/m1".
@@ -75,11 +117,21 @@ pub fn Scheduler.new(levels: [Level]) -> Scheduler fails Problem {
 }
 
 // Adds a place that tasks can name although it has no worker yet.
-pub fn Scheduler.add_place(edit self, path: Str) fails Problem { _ = @places.add(path) }
+pub fn Scheduler.add_place(edit self, path: Str) fails Problem {
+  claim if fails { identical(self, old self) }
+
+  _ = @places.add(path)
+}
 
 // Adds a free worker, and its machine if that's new. A worker runs one task at a time, so give a
 // machine one for each task that it can run at once.
 pub fn Scheduler.add_worker(edit self, name: Str, machine: Str) fails Problem {
+  claim if succeeds {
+    @is_on(name, machine) and @pool.is_free(name) and @pool.differs_only_in(name, old @pool)
+  }
+
+  claim if fails { identical(self, old self) }
+
   if @pool.has(name) { fail :duplicate_worker(name) }
   if machine.split('/').count() != @delays.levels.size { fail :not_a_machine(machine) }
 
@@ -115,6 +167,18 @@ fn refresh_jobs(edit jobs: Map<Text, Job>, changed: [Place], pool: Pool) {
 // Adds a job. One with twice the weight is entitled to twice the workers. The name can be used
 // again once the job's last task has ended.
 pub fn Scheduler.submit(edit self, name: Str, tasks: [Task], weight: Int = 1) fails Problem {
+  claim if succeeds and tasks.size > 0 {
+    @has_tasks(name, tasks)
+      and @jobs[name].share.weight == weight
+      and every task: Size { @jobs[name].backlog.is_waiting(task) == (task < tasks.size) }
+  }
+
+  claim every other: Text {
+    other == name or identical(@jobs.get(other), (old @jobs).get(other))
+  }
+
+  claim if fails { identical(self, old self) }
+
   if @jobs.has(name) { fail :duplicate_job(name) }
   checked_weight = Weight.of(weight) else fail :bad_weight(weight)
   task_zones = tasks.map(task => zones.of_task(@places, task))

@@ -20,6 +20,8 @@ pub type Places {
     place.number < @lineages.size and lineage.has(place) and lineage.has(@cluster)
   }
 
+  claim every place, lineage in @lineages { lineage.last() == place }
+
   // Whatever contains a place contains all that's in it.
   claim every _, lineage in @lineages {
     every outer in lineage {
@@ -46,6 +48,28 @@ pub spec fn Places.is_within(self, distance: Int, home: Place, machine: Place) -
   }
 }
 
+pub spec fn Places.has(self, place: Place) -> Bool { @lineages.has(place) }
+
+// Whether a worker with this lineage is in `machine`, and in just the places around it.
+pub spec fn Places.is_lineage_of(self, machine: Place, lineage: [Place]) -> Bool {
+  @lineages.get(machine) is some(known) and known == lineage
+}
+
+// Whether places have only been added since `earlier`. As far as the earlier places can tell, each
+// new one is where one of them was.
+pub spec fn Places.grew_from(self, earlier: Places) -> Bool {
+  @cluster == earlier.cluster
+    and (every path, place in earlier.by_path { @at(path) == place })
+    and (every place, lineage in earlier.lineages { @is_lineage_of(place, lineage) })
+    and every inner, _ in @lineages {
+      any anchor, _ in earlier.lineages { @is_anchored(inner, anchor, earlier) }
+    }
+}
+
+pub spec fn Places.is_anchored(self, inner: Place, anchor: Place, earlier: Places) -> Bool {
+  every outer, _ in earlier.lineages { @encloses(outer, inner) == earlier.encloses(outer, anchor) }
+}
+
 pub spec fn Places.at(self, path: Str) -> Place? { @by_path.get(path) }
 
 spec fn is_in(lineages: Map<Place, List<Place>>, outer: Place, inner: Place) -> Bool {
@@ -60,21 +84,33 @@ pub fn Places.new(depth: Size) -> Places {
 
 // Adds the place at a path such as "east/rack1", and those around it, unless they're known already.
 pub fn Places.add(edit self, path: Str) -> Place fails Problem {
+  claim if succeeds {
+    @at(path) == result and @grew_from(old self)
+  } else {
+    identical(self, old self)
+  }
+
   parts = path.split('/').list()
   if parts.size > @cluster.height or parts.has("") { fail :bad_path(path) }
 
   var place = @cluster
-  for count in 1..=parts.size {
-    prefix = parts[..count].join("/")
+  for i in 0..parts.size {
+    invariant @has(place) and @grew_from(old self)
+    invariant i == 0 or @at(parts[..i].join("/")) == place
+
+    prefix = parts[..i + 1].join("/")
     place = @by_path.get(prefix) else @add_inside(place)
     @by_path[prefix] = place
   }
 
+  proof parts_rejoin(path, parts, "/")
+  prove parts[..parts.size].join("/") == path
   place
 }
 
 fn Places.add_inside(edit self, parent: Place) -> Place {
   require @lineages.has(parent)
+  claim @grew_from(old self) and @has(result) and identical(@by_path, old @by_path)
 
   place = Place { height: parent.height - 1, number: @lineages.size }
   @lineages[place] = @lineages[parent] + [place]

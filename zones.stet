@@ -28,23 +28,7 @@ pub spec fn is_closest_first(zones: [Zone]) -> Bool {
 
 // Returns the task's zones, closest first.
 pub fn of_task(places: Places, task: Task) -> List<Zone> fails Problem {
-  // The zones reach just the machines that the task's requirement allows, at their true distances.
-  claim if succeeds {
-    every zone in result {
-      every machine: Place {
-        if places.encloses(zone.place, machine) { suits(places, task, machine, zone.distance) }
-      }
-    }
-  }
-
-  claim if succeeds {
-    every machine: Place {
-      every distance: Size {
-        if suits(places, task, machine, distance) { reaches(places, result, machine, distance) }
-      }
-    }
-  }
-
+  claim if succeeds { describes(places, task, result) }
   claim if succeeds { is_closest_first(result) }
 
   // Reading an empty list as "anywhere" would relax a requirement that no place happened to meet.
@@ -84,6 +68,7 @@ fn around(places: Places, preferred: [Place], allowed: [Place]) -> List<Zone> {
   }
 
   claim has_every_overlap(places, preferred, allowed, result)
+  claim every zone in result { places.has(zone.place) }
 
   var zones = List<Zone>()
   for home in preferred {
@@ -96,6 +81,27 @@ fn around(places: Places, preferred: [Place], allowed: [Place]) -> List<Zone> {
   }
 
   zones
+}
+
+// Whether the zones reach just the machines that the task's requirement allows, at their true
+// distances.
+pub spec fn describes(places: Places, task: Task, zones: [Zone]) -> Bool {
+  opaque
+  (every path in task.prefers { places.at(path) is not none })
+    and (if task.only_in is some(paths) {
+      every path in paths { places.at(path) is not none }
+    })
+    and (every zone in zones { places.has(zone.place) })
+    and (every zone in zones {
+      every machine: Place {
+        if places.encloses(zone.place, machine) { suits(places, task, machine, zone.distance) }
+      }
+    })
+    and every machine: Place {
+      every distance: Size {
+        if suits(places, task, machine, distance) { reaches(places, zones, machine, distance) }
+      }
+    }
 }
 
 // Whether the task may run on a machine, and is then within this distance of a place that it

@@ -39,3 +39,50 @@ proof fn overlaps_reach(
   ) else return
   prove places.overlap(outer, limit) is some(place) and places.encloses(place, machine)
 }
+
+// A task's zones stay right when places are added, even inside them.
+pub proof fn zones_outlast_growth(earlier: Places, places: Places, task: Task, zones: [Zone]) {
+  about describes(earlier, task, zones), places.grew_from(earlier)
+
+  require describes(earlier, task, zones), places.grew_from(earlier)
+
+  claim describes(places, task, zones)
+
+  prove every machine: Place {
+    if places.has(machine) { is_described(places, task, zones, machine) }
+  } by {
+    prove any anchor: Place {
+      earlier.has(anchor) and places.is_anchored(machine, anchor, earlier)
+    }
+
+    prove every anchor: Place {
+      if earlier.has(anchor) and places.is_anchored(machine, anchor, earlier) {
+        is_described(places, task, zones, machine)
+      }
+    } by {
+      prove every distance: Size {
+        suits(places, task, machine, distance) == suits(earlier, task, anchor, distance)
+      } by {
+        prove is_allowed(places, task, machine) == is_allowed(earlier, task, anchor)
+        prove every home: Place {
+          if earlier.has(home) {
+            places.is_within(distance, home, machine) == earlier.is_within(distance, home, anchor)
+          }
+        }
+      }
+
+      prove every zone in zones {
+        places.encloses(zone.place, machine) == earlier.encloses(zone.place, anchor)
+      }
+    }
+  }
+}
+
+spec fn is_described(places: Places, task: Task, zones: [Zone], machine: Place) -> Bool {
+  (every zone in zones {
+    if places.encloses(zone.place, machine) { suits(places, task, machine, zone.distance) }
+  })
+    and every distance: Size {
+      if suits(places, task, machine, distance) { reaches(places, zones, machine, distance) }
+    }
+}
