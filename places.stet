@@ -1,5 +1,7 @@
 // The tree of nested places, such as machines within racks within sites.
 
+part proofs/places
+
 import ./problem { Problem }
 
 // A machine's height is 0, its rack's is 1, and so on up to the whole cluster. The height comes
@@ -21,6 +23,8 @@ pub type Places {
   }
 
   claim every place, lineage in @lineages { lineage.last() == place }
+  claim are_layered(@lineages, @cluster)
+  claim are_named(@by_path, @lineages)
 
   // Whatever contains a place contains all that's in it.
   claim every _, lineage in @lineages {
@@ -76,6 +80,39 @@ spec fn is_in(lineages: Map<Place, List<Place>>, outer: Place, inner: Place) -> 
   lineages.get(inner) is some(lineage) and lineage.has(outer)
 }
 
+// Whether two paths begin with the same `count` parts.
+pub spec fn share_parts(a: Str, b: Str, count: Int) -> Bool {
+  count <= a.parts('/').size
+    and count <= b.parts('/').size
+    and every i in 0..count { a.parts('/')[i] == b.parts('/')[i] }
+}
+
+// Whether "east/r1/m1" is inside "east/r1", for example. A path is inside itself.
+pub spec fn is_inside(path: Str, outer: Str) -> Bool {
+  share_parts(path, outer, outer.parts('/').size)
+}
+
+// The tree of places says just what their paths do.
+pub proof fn Places.follow_paths(self, home: Str, machine: Str, distance: Size) {
+  require @at(home) is not none, @at(machine) is not none
+  claim if @at(home) is some(outer) and @at(machine) is some(inner) {
+    @encloses(outer, inner) == is_inside(machine, home)
+      and @is_within(distance, outer, inner)
+        == (is_inside(machine, home) or share_parts(machine, home, @cluster.height - distance))
+  }
+
+  outer = @by_path[home]
+  inner = @by_path[machine]
+  prove agree(home, @lineages[outer], machine, @lineages[inner])
+  prove every k, each in @lineages[outer] {
+    @encloses(each, inner) == share_parts(machine, home, k)
+  }
+
+  prove @lineages[outer][home.parts('/').size] == outer
+  shared = max(@cluster.height - distance, 0)
+  if share_parts(machine, home, shared) { prove @encloses(@lineages[outer][shared], inner) }
+}
+
 // `depth` is the number of parts in a machine's path.
 pub fn Places.new(depth: Size) -> Places {
   cluster = Place { height: depth, number: 0 }
@@ -96,11 +133,15 @@ pub fn Places.add(edit self, path: Str) -> Place fails Problem {
   var place = @cluster
   for i in 0..parts.size {
     invariant @has(place) and @grew_from(old self)
-    invariant i == 0 or @at(parts[..i].join("/")) == place
+    invariant if i == 0 { place == @cluster } else { @at(parts[..i].join("/")) == place }
 
     prefix = parts[..i + 1].join("/")
-    place = @by_path.get(prefix) else @add_inside(place)
-    @by_path[prefix] = place
+    proof joined_prefix_has_parts(path, parts, i + 1)
+    prove if i > 0 { parts[..i].join("/").parts('/') == parts[..i] } by {
+      joined_prefix_has_parts(path, parts, i)
+    }
+
+    place = @by_path.get(prefix) else @add_inside(place, prefix)
   }
 
   proof parts_rejoin(path, parts, "/")
@@ -108,12 +149,15 @@ pub fn Places.add(edit self, path: Str) -> Place fails Problem {
   place
 }
 
-fn Places.add_inside(edit self, parent: Place) -> Place {
+fn Places.add_inside(edit self, parent: Place, path: Str) -> Place {
   require @lineages.has(parent)
-  claim @grew_from(old self) and @has(result) and identical(@by_path, old @by_path)
+  proved require not @by_path.has(path) and is_parent(parent, path, @by_path, @cluster)
+  claim @grew_from(old self) and @at(path) == result
 
   place = Place { height: parent.height - 1, number: @lineages.size }
   @lineages[place] = @lineages[parent] + [place]
+  @by_path[path] = place
+  proof new_place_is_named(old self, @by_path, @lineages, parent, path, place)
   place
 }
 

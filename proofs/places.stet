@@ -1,0 +1,149 @@
+// Why the tree of places has the shape that their paths describe.
+
+part of places
+
+// Each lineage goes down from the cluster, one level at a time.
+spec fn are_layered(lineages: Map<Place, List<Place>>, cluster: Place) -> Bool {
+  lineages.get(cluster) is some([_]) and every _, lineage in lineages {
+    lineage.first() == cluster and every k, outer in lineage { outer.height == cluster.height - k }
+  }
+}
+
+// A path has a place for each of its parts, and each of those has a path too.
+spec fn are_named(by_path: Map<Text, Place>, lineages: Map<Place, List<Place>>) -> Bool {
+  opaque
+  (every path, place in by_path {
+    lineages.get(place) is some(lineage) and lineage.size == path.parts('/').size + 1
+  })
+    and (every path, _ in by_path { has_outer_paths(path, by_path) })
+    and every a, place in by_path {
+      every b, other in by_path { agree(a, lineages[place], b, lineages[other]) }
+    }
+}
+
+spec fn has_outer_paths(path: Str, by_path: Map<Text, Place>) -> Bool {
+  every count in 1..=path.parts('/').size {
+    any outer, _ in by_path {
+      outer.parts('/').size == count and share_parts(path, outer, count)
+    }
+  }
+}
+
+// Whether two lineages are the same for just as long as their paths are.
+spec fn agree(a: Str, a_lineage: [Place], b: Str, b_lineage: [Place]) -> Bool {
+  opaque
+  every k in 0..min(a_lineage.size, b_lineage.size) {
+    (a_lineage[k] == b_lineage[k]) == share_parts(a, b, k)
+  }
+}
+
+spec fn is_parent(parent: Place, path: Str, by_path: Map<Text, Place>, cluster: Place) -> Bool {
+  count = path.parts('/').size - 1
+  if count == 0 { return parent == cluster }
+  any outer, place in by_path {
+    place == parent and outer.parts('/').size == count and share_parts(path, outer, count)
+  }
+}
+
+proof fn joined_prefix_has_parts(path: Str, parts: [[u8]], count: Int) {
+  require parts == path.parts('/'), 1 <= count <= parts.size
+  claim parts[..count].join("/").parts('/') == parts[..count]
+
+  parts_one(parts[count - 1], '/')
+  if count > 1 {
+    joined_prefix_has_parts(path, parts, count - 1)
+    prove parts[..count].join("/") == parts[..count - 1].join("/") + ['/'] + parts[count - 1]
+    parts_join(parts[..count - 1].join("/"), '/', parts[count - 1])
+  }
+}
+
+proof fn same_parts_make_same_path(a: Str, b: Str) {
+  require a.parts('/').size == b.parts('/').size, is_inside(a, b)
+  claim a == b
+
+  prove a.parts('/') == b.parts('/')
+
+  parts_rejoin(a, a.parts('/'), "/")
+  parts_rejoin(b, b.parts('/'), "/")
+}
+
+// No known path is inside a new one, and the others share with it what they do with its parent.
+proof fn new_place_agrees(earlier: Places, parent: Place, path: Str, place: Place, other: Str) {
+  require earlier.has(parent), not earlier.has(place), earlier.by_path.has(other)
+  require not earlier.by_path.has(path), is_parent(parent, path, earlier.by_path, earlier.cluster)
+  claim agree(
+    path,
+    earlier.lineages[parent] + [place],
+    other,
+    earlier.lineages[earlier.by_path[other]],
+  )
+  claim agree(
+    other,
+    earlier.lineages[earlier.by_path[other]],
+    path,
+    earlier.lineages[parent] + [place],
+  )
+
+  count = path.parts('/').size
+  prove earlier.lineages[parent].size == count
+  prove every outer, _ in earlier.by_path {
+    not (outer.parts('/').size == count and share_parts(path, outer, count))
+  } by {
+    if outer.parts('/').size == count and share_parts(path, outer, count) {
+      same_parts_make_same_path(path, outer)
+    }
+  }
+
+  prove has_outer_paths(other, earlier.by_path)
+  prove not share_parts(path, other, count)
+  lineage = earlier.lineages[earlier.by_path[other]]
+  prove not lineage.has(place)
+  prove every outer, known in earlier.by_path {
+    if known == parent and share_parts(path, outer, count - 1) {
+      every k in 0..min(count, lineage.size) {
+        (earlier.lineages[parent][k] == lineage[k]) == share_parts(path, other, k)
+      }
+    }
+  } by {
+    prove agree(outer, earlier.lineages[parent], other, lineage)
+    prove every k in 0..count { share_parts(path, other, k) == share_parts(outer, other, k) }
+  }
+
+  prove every k in 0..min(count, lineage.size) {
+    (earlier.lineages[parent][k] == lineage[k]) == share_parts(path, other, k)
+  }
+}
+
+proof fn new_place_is_named(
+  earlier: Places,
+  by_path: Map<Text, Place>,
+  lineages: Map<Place, List<Place>>,
+  parent: Place,
+  path: Str,
+  place: Place,
+) {
+  require earlier.has(parent), not earlier.has(place)
+  require not earlier.by_path.has(path), is_parent(parent, path, earlier.by_path, earlier.cluster)
+  require every each: Text {
+    by_path.get(each) == if each == path { place } else { earlier.by_path.get(each) }
+  }
+
+  require every each: Place {
+    each == place or lineages.get(each) == earlier.lineages.get(each)
+  }
+
+  require lineages.get(place) is some(lineage) and lineage == earlier.lineages[parent] + [place]
+  claim are_named(by_path, lineages)
+
+  prove lineages[place].size == path.parts('/').size + 1
+  prove by_path.has(path)
+  prove has_outer_paths(path, by_path)
+  prove every other, _ in earlier.by_path { has_outer_paths(other, by_path) }
+  prove agree(path, lineages[place], path, lineages[place])
+  prove every other, known in earlier.by_path {
+    agree(path, lineages[place], other, lineages[known])
+      and agree(other, lineages[known], path, lineages[place])
+  } by {
+    new_place_agrees(earlier, parent, path, place, other)
+  }
+}
