@@ -6,6 +6,8 @@
 
 pub module
 
+part proofs/nearby
+
 import ./assignment
 import ./backlog { Backlog }
 import ./job { Job, Weight }
@@ -63,6 +65,7 @@ pub type Scheduler {
   claim every _, lineage in @pool.lineages {
     lineage.last() is some(machine) and @places.is_lineage_of(machine, lineage)
   }
+  claim @places.cluster.height == @delays.levels.size
   claim every pub method { @delays.levels == (old @delays).levels }
 
   // A worker stays on its machine and a job keeps its tasks, whatever places are added.
@@ -101,6 +104,48 @@ spec fn Scheduler.keeps_tasks(self, earlier: Scheduler) -> Bool {
     every tasks: List<Task> {
       if earlier.has_tasks(name, tasks) { @has_tasks(name, tasks) }
     }
+  }
+}
+
+// Whether the worker's machine meets the task's requirement, and is at just the stated distance.
+spec fn Scheduler.is_placed_as_asked(self, started: Assignment) -> Bool {
+  opaque
+  every tasks: List<Task> {
+    every machine: Text {
+      if @has_tasks(started.job, tasks) and @is_on(started.worker, machine) {
+        tasks.get(started.task) is some(task)
+          and task.may_run_on(machine)
+          and task.is_within(started.distance, machine, @delays.levels.size)
+          and (started.distance == 0
+            or not task.is_within(started.distance - 1, machine, @delays.levels.size))
+      }
+    }
+  }
+}
+
+// The other claims about a round say which workers a task's zones permit, and at what distances.
+// This is what that means, in terms of the tasks and the paths that the caller gave.
+pub proof fn Scheduler.permits_what_was_asked(
+  self,
+  job: Str,
+  tasks: [Task],
+  task: Size,
+  worker: Str,
+  machine: Str,
+  distance: Size,
+) {
+  require @has_tasks(job, tasks), task < tasks.size, @is_on(worker, machine)
+  claim (any least: Size {
+    least <= distance and @jobs[job].backlog.permits(@pool, task, worker, least)
+  })
+    == (tasks[task].may_run_on(machine)
+      and tasks[task].is_within(distance, machine, @delays.levels.size))
+
+  place = @places.at(machine) else return
+  backlog = @jobs[job].backlog
+  zones.zones_follow_paths(@places, tasks[task], backlog.zones[task], machine, place, distance)
+  prove every zone in backlog.zones[task] {
+    if @places.encloses(zone.place, place) { backlog.permits(@pool, task, worker, zone.distance) }
   }
 }
 
@@ -213,6 +258,11 @@ pub fn Scheduler.cancel(edit self, name: Str) -> List<Assignment> fails Problem 
 // been passed up by all of them. Call it after any change, and at the last round's `call_again_at`.
 pub fn Scheduler.assign(edit self, now: MonotonicTime) -> Round fails Problem {
   claim fails == (now < old @last_round)
+  claim if fails { identical(self, old self) }
+  claim if succeeds {
+    every each in result.assignments { (old self).is_placed_as_asked(each) }
+  }
+
   claim if succeeds {
     every each in result.assignments {
       if each.could_be_closer { (old @delays).are_served(each.distance, each.job_waited) }
@@ -254,6 +304,7 @@ pub fn Scheduler.assign(edit self, now: MonotonicTime) -> Round fails Problem {
   @last_round = now
 
   assignments = round.play(edit @jobs, edit @pool, @delays, now, @assignments_made)
+  proof assignments_follow_paths(old self, assignments)
   @assignments_made += assignments.size
   for started in assignments {
     @running[started.worker] = started

@@ -4,7 +4,7 @@
 
 part proofs/zones
 
-import ./places { Place, Places }
+import ./places { Place, Places, is_inside, share_parts }
 import ./problem { Problem }
 
 // Both fields hold paths of places, at any level.
@@ -13,6 +13,20 @@ pub data Task {
   prefers: List<Text> = [],
   // A hard requirement: the task runs inside one of these places, or not at all.
   only_in: List<Text>? = none,
+}
+
+// Whether the task's requirement allows the machine at this path.
+pub spec fn Task.may_run_on(self, machine: Str) -> Bool {
+  paths = @only_in else return true
+  any path in paths { is_inside(machine, path) }
+}
+
+// Whether the machine is no farther than `distance` from the task's data, in a cluster with this
+// many levels.
+pub spec fn Task.is_within(self, distance: Int, machine: Str, levels: Int) -> Bool {
+  @prefers.is_empty() or any home in @prefers {
+    is_inside(machine, home) or share_parts(machine, home, levels - distance)
+  }
 }
 
 // The task may run anywhere in `place`, and is then at most `distance` from its data.

@@ -239,3 +239,22 @@ proof fn holdout_passes_up(
     job.backlog.closer_task_is_offered(pool, worker, distance)
   }
 }
+
+// A worker may be in several of a task's zones, and the assignment has the closest.
+pub proof fn distance_is_least(
+  assignments: [Assignment],
+  i: Int,
+  jobs: Map<Text, Job>,
+  pool: Pool,
+) {
+  require 0 <= i < assignments.size, is_possible(assignments[i], jobs, pool)
+  require are_closest(assignments, jobs, pool), are_separate(assignments)
+  claim every less: Size {
+    started = assignments[i]
+    less >= started.distance
+      or not jobs[started.job].backlog.permits(pool, started.task, started.worker, less)
+  }
+
+  prove is_closest(assignments[i], assignments[..i], jobs, pool)
+  prove not has_worker(assignments[..i], assignments[i].worker)
+}

@@ -86,3 +86,33 @@ spec fn is_described(places: Places, task: Task, zones: [Zone], machine: Place) 
       if suits(places, task, machine, distance) { reaches(places, zones, machine, distance) }
     }
 }
+
+pub proof fn zones_follow_paths(
+  places: Places,
+  task: Task,
+  zones: [Zone],
+  machine: Str,
+  place: Place,
+  distance: Size,
+) {
+  require describes(places, task, zones), places.at(machine) == place
+  claim (any zone in zones {
+    zone.distance <= distance and places.encloses(zone.place, place)
+  }) == (task.may_run_on(machine) and task.is_within(distance, machine, places.cluster.height))
+
+  prove is_described(places, task, zones, place)
+  prove reaches(places, zones, place, distance) == suits(places, task, place, distance)
+  prove every path in task.prefers + (task.only_in else []) {
+    places.at(path) is some(outer)
+      and places.encloses(outer, place) == is_inside(machine, path)
+      and places.is_within(distance, outer, place)
+        == (is_inside(machine, path)
+          or share_parts(machine, path, places.cluster.height - distance))
+  } by {
+    places.follow_paths(path, machine, distance)
+  }
+
+  prove is_allowed(places, task, place) == task.may_run_on(machine)
+  prove is_near(places, task, place, distance)
+    == task.is_within(distance, machine, places.cluster.height)
+}

@@ -1,0 +1,43 @@
+// Why what a round knows of zones holds of the caller's own tasks and paths.
+
+part of nearby
+
+proof fn assignments_follow_paths(scheduler: Scheduler, assignments: [Assignment]) {
+  require every each in assignments { is_possible(each, scheduler.jobs, scheduler.pool) }
+  require are_closest(assignments, scheduler.jobs, scheduler.pool), are_separate(assignments)
+  claim every each in assignments { scheduler.is_placed_as_asked(each) }
+
+  prove every i, each in assignments { scheduler.is_placed_as_asked(each) } by {
+    round.distance_is_least(assignments, i, scheduler.jobs, scheduler.pool)
+    assignment_follows_paths(scheduler, each)
+  }
+}
+
+proof fn assignment_follows_paths(scheduler: Scheduler, started: Assignment) {
+  require is_possible(started, scheduler.jobs, scheduler.pool)
+  require every less: Size {
+    less >= started.distance
+      or not scheduler.jobs[started.job].backlog.permits(
+        scheduler.pool, started.task, started.worker, less,
+      )
+  }
+
+  claim scheduler.is_placed_as_asked(started)
+
+  Assignment { job, task, worker, distance, .. } = started
+  levels = scheduler.delays.levels.size
+  prove every tasks: List<Task> {
+    every machine: Text {
+      if scheduler.has_tasks(job, tasks) and scheduler.is_on(worker, machine) {
+        tasks[task].may_run_on(machine)
+          and tasks[task].is_within(distance, machine, levels)
+          and (distance == 0 or not tasks[task].is_within(distance - 1, machine, levels))
+      }
+    }
+  } by {
+    scheduler.permits_what_was_asked(job, tasks, task, worker, machine, distance)
+    if distance > 0 {
+      scheduler.permits_what_was_asked(job, tasks, task, worker, machine, distance - 1)
+    }
+  }
+}
