@@ -133,11 +133,13 @@ pub spec fn Backlog.must_pass_up_all(self, pool: Pool, reach: Size) -> Bool {
 
 // Whether each waiting task knows its distance from the nearest of this pool's workers.
 pub spec fn Backlog.is_fresh(self, pool: Pool) -> Bool {
+  opaque
   every task, closest in @nearest { is_nearest(closest, @zones[task], pool) }
 }
 
 // The same, except for tasks that have one of these places as a zone.
 pub spec fn Backlog.is_fresh_outside(self, changed: [Place], pool: Pool) -> Bool {
+  opaque
   every task, closest in @nearest {
     is_nearest(closest, @zones[task], pool) or any zone in @zones[task] { changed.has(zone.place) }
   }

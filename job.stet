@@ -39,7 +39,7 @@ pub type Job {
   pub readonly backlog: Backlog,
   // For each task, whether it prefers any place.
   has_preference: List<Bool>,
-  is_canceled: Bool = false,
+  pub readonly is_canceled: Bool = false,
   pub readonly wait: Wait = Wait.new(),
   // The last match that the job took in this round, unless it has since passed up a worker.
   last_taken: Match? = none,
@@ -227,6 +227,16 @@ pub fn Job.finish_task(edit self) { @share.running -= 1 }
 
 // Puts a running task back among the waiting ones, unless the job was canceled.
 pub fn Job.requeue(edit self, task: Size, pool: Pool) {
+  claim identical(self, Job { ..old self, share: @share, backlog: @backlog })
+  claim @share == Share { ..old @share, running: @share.running }
+    and @share.running == old @share.running - 1
+  claim if (old @backlog).is_fresh(pool) { @backlog.is_fresh(pool) }
+  claim identical(@backlog.zones, (old @backlog).zones)
+  claim every other: Size {
+    @backlog.is_waiting(other)
+      == ((old @backlog).is_waiting(other) or (other == task and not @is_canceled))
+  }
+
   @share.running -= 1
   if not @is_canceled { @backlog.add(task, pool) }
 }

@@ -17,8 +17,8 @@ import ./pool { Pool }
 import ./problem
 import ./report
 import ./round {
-  are_closest, are_fair, are_separate, is_all_that_changed, is_possible, is_timed_fairly, has_job,
-  is_truthful,
+  count_for, are_closest, are_fair, are_separate, is_all_that_changed, is_possible, is_timed_fairly,
+  has_job, is_truthful,
 }
 import ./zones { describes }
 
@@ -65,17 +65,81 @@ pub type Scheduler {
   claim every _, lineage in @pool.lineages {
     lineage.last() is some(machine) and @places.is_lineage_of(machine, lineage)
   }
+
+  // No worker has two tasks, no task has two workers, and each job's share is what it's running.
+  claim are_busy(@running, @pool)
+  claim are_accounted_for(@running, @jobs)
   claim @places.cluster.height == @delays.levels.size
   claim every pub method { @delays.levels == (old @delays).levels }
 
   // A worker stays on its machine and a job keeps its tasks, whatever places are added.
+  claim every pub method except [add_worker, remove_worker] {
+    identical(@pool.lineages, (old @pool).lineages)
+  }
   claim every pub method { @keeps_machines(old self) }
   claim every pub method { @keeps_tasks(old self) }
+
+  // A job keeps its weight and its turn in a tie, and only `cancel` cancels it.
+  claim every _, job in @jobs { job.share.arrival < @jobs_submitted }
+  claim every pub method except [submit] {
+    every name, job in @jobs {
+      (old @jobs).get(name) is some(earlier)
+        and job.share.weight == earlier.share.weight
+        and job.share.arrival == earlier.share.arrival
+    }
+  }
+
+  claim every pub method except [cancel] {
+    every name, job in @jobs {
+      job.is_canceled == ((old @jobs).get(name)?.is_canceled else false)
+    }
+  }
 
   // Only a round changes a job's wait.
   claim every pub method except [assign] {
     every name, job in @jobs { job.wait.since == (old @jobs).get(name)?.wait.since }
   }
+
+// Whether the workers that aren't free are just those that have an assignment.
+spec fn are_busy(running: Map<Text, Assignment>, pool: Pool) -> Bool {
+  (every worker, each in running { each.worker == worker and pool.has(worker) })
+    and every worker, _ in pool.lineages { pool.is_free(worker) != running.has(worker) }
+}
+
+spec fn are_accounted_for(running: Map<Text, Assignment>, jobs: Map<Text, Job>) -> Bool {
+  (every _, each in running {
+    jobs.get(each.job) is some(job) and not job.backlog.is_waiting(each.task)
+  })
+    and (every worker, a in running {
+      every other, b in running { worker == other or a.job != b.job or a.task != b.task }
+    })
+    and every name, job in jobs { job.share.running == count_for(running.values(), name) }
+}
+
+spec fn Scheduler.is_waiting(self, job: Str, task: Size) -> Bool {
+  @jobs.get(job) is some(found) and found.backlog.is_waiting(task)
+}
+
+// Whether just the same tasks are waiting as earlier, plus any that's been put back.
+spec fn Scheduler.has_same_waiting(self, earlier: Scheduler, put_back: Assignment?) -> Bool {
+  every job: Text {
+    every task: Size {
+      @is_waiting(job, task)
+        == (earlier.is_waiting(job, task)
+          or (put_back is some(each)
+            and each.job == job
+            and each.task == task
+            and not (earlier.jobs.get(job)?.is_canceled else true)))
+    }
+  }
+}
+
+// Whether just the same assignments are running as earlier, less any that this worker had.
+spec fn Scheduler.has_freed(self, worker: Str, earlier: Scheduler) -> Bool {
+  every other: Text {
+    @running.get(other) == if other == worker { none } else { earlier.running.get(other) }
+  }
+}
 
 // Whether the pool has the worker in this machine, and in just the places around it.
 spec fn Scheduler.is_on(self, worker: Str, machine: Str) -> Bool {
@@ -163,7 +227,8 @@ pub fn Scheduler.new(levels: [Level]) -> Scheduler fails Problem {
 
 // Adds a place that tasks can name although it has no worker yet.
 pub fn Scheduler.add_place(edit self, path: Str) fails Problem {
-  claim if fails { identical(self, old self) }
+  claim identical(self, Scheduler { ..old self, places: @places })
+  claim if succeeds { @places.at(path) is not none } else { identical(self, old self) }
 
   _ = @places.add(path)
 }
@@ -176,6 +241,7 @@ pub fn Scheduler.add_worker(edit self, name: Str, machine: Str) fails Problem {
   }
 
   claim if fails { identical(self, old self) }
+  claim @has_same_waiting(old self, none) and identical(@running, old @running)
 
   if @pool.has(name) { fail :duplicate_worker(name) }
   if machine.split('/').count() != @delays.levels.size { fail :not_a_machine(machine) }
@@ -188,6 +254,18 @@ pub fn Scheduler.add_worker(edit self, name: Str, machine: Str) fails Problem {
 // Removes a worker, so that no job waits for it. If it was running a task, that task waits again,
 // and the result is the assignment that was cut short.
 pub fn Scheduler.remove_worker(edit self, name: Str) -> Assignment? fails Problem {
+  claim fails == not (old @pool).has(name)
+  claim if fails { identical(self, old self) }
+  claim if succeeds {
+    not @pool.has(name) and @pool.differs_only_in(name, old @pool)
+  }
+
+  claim if succeeds {
+    result == (old @running).get(name)
+      and @has_freed(name, old self)
+      and @has_same_waiting(old self, result)
+  }
+
   if not @pool.has(name) { fail :unknown_worker(name) }
 
   interrupted = @running.get(name)
@@ -215,9 +293,11 @@ pub fn Scheduler.submit(edit self, name: Str, tasks: [Task], weight: Int = 1) fa
   claim if succeeds and tasks.size > 0 {
     @has_tasks(name, tasks)
       and @jobs[name].share.weight == weight
+      and @jobs[name].share.arrival == old @jobs_submitted
       and every task: Size { @jobs[name].backlog.is_waiting(task) == (task < tasks.size) }
   }
 
+  claim identical(@running, old @running)
   claim every other: Text {
     other == name or identical(@jobs.get(other), (old @jobs).get(other))
   }
@@ -248,6 +328,19 @@ pub fn Scheduler.status(self, name: Str) -> Status? {
 // Drops a job's waiting tasks, and returns its running ones for the caller to stop. Each of those
 // keeps its worker until it's passed to `finish`, and is never retried.
 pub fn Scheduler.cancel(edit self, name: Str) -> List<Assignment> fails Problem {
+  claim fails == not (old @jobs).has(name)
+  claim if fails { identical(self, old self) }
+  claim identical(@running, old @running)
+  claim every other, job in @jobs {
+    job.is_canceled == (other == name or (old @jobs)[other].is_canceled)
+  }
+
+  claim every other: Text {
+    every task: Size {
+      @is_waiting(other, task) == (other != name and (old self).is_waiting(other, task))
+    }
+  }
+
   edit job = @jobs.get(name) else fail :unknown_job(name)
   job.cancel()
   @forget_if_done(name)
@@ -298,6 +391,7 @@ pub fn Scheduler.assign(edit self, now: MonotonicTime) -> Round fails Problem {
     are_fair(result.assignments, old @jobs, old @pool, @delays, now)
   }
 
+  claim if succeeds { has_added(@running, old @running, result.assignments) }
   claim if succeeds { are_separate(result.assignments) }
 
   if now < @last_round { fail :time_went_backward }
@@ -306,12 +400,40 @@ pub fn Scheduler.assign(edit self, now: MonotonicTime) -> Round fails Problem {
   assignments = round.play(edit @jobs, edit @pool, @delays, now, @assignments_made)
   proof assignments_follow_paths(old self, assignments)
   @assignments_made += assignments.size
-  for started in assignments {
-    @running[started.worker] = started
-    report.record(edit @report, started)
-  }
+  proof workers_were_idle(old self, assignments)
+  mark_running(edit @running, assignments)
+  proof round_is_accounted_for(old self, assignments, @running, @jobs, @pool)
+  for started in assignments { report.record(edit @report, started) }
 
   Round { assignments, call_again_at: @next_change_of_mind() }
+}
+
+fn mark_running(edit running: Map<Text, Assignment>, assignments: [Assignment]) {
+  proved require are_separate(assignments)
+    and every each in assignments { not running.has(each.worker) }
+  claim has_added(running, old running, assignments)
+
+  for i, started in assignments {
+    invariant has_added(running, old running, assignments[..i])
+
+    running[started.worker] = started
+  }
+}
+
+spec fn has_added(
+  running: Map<Text, Assignment>,
+  earlier: Map<Text, Assignment>,
+  assignments: [Assignment],
+) -> Bool {
+  (every each in assignments { running.get(each.worker) == each })
+    and (every worker, each in earlier { running.get(worker) == each })
+    and (every worker, each in running {
+      earlier.has(worker) or (assignments.has(each) and each.worker == worker)
+    })
+    and every job: Text {
+      count_for(running.values(), job)
+        == count_for(earlier.values(), job) + count_for(assignments, job)
+    }
 }
 
 spec fn Scheduler.is_called_in_time(self, call: MonotonicTime?) -> Bool {
@@ -339,8 +461,11 @@ fn Scheduler.next_change_of_mind(self) -> MonotonicTime? {
 pub fn Scheduler.finish(edit self, ended: Assignment) fails Problem {
   claim fails == ((old @running).get(ended.worker) != ended)
   claim if fails { identical(self, old self) }
+  claim if succeeds {
+    @has_freed(ended.worker, old self) and @has_same_waiting(old self, none)
+  }
 
-  @free_worker(ended)
+  free_worker(edit @running, edit @pool, ended)
   @jobs[ended.job].finish_task()
   @forget_if_done(ended.job)
 }
@@ -349,20 +474,32 @@ pub fn Scheduler.finish(edit self, ended: Assignment) fails Problem {
 pub fn Scheduler.retry(edit self, ended: Assignment) fails Problem {
   claim fails == ((old @running).get(ended.worker) != ended)
   claim if fails { identical(self, old self) }
+  claim if succeeds {
+    @has_freed(ended.worker, old self) and @has_same_waiting(old self, ended)
+  }
 
-  @free_worker(ended)
+  free_worker(edit @running, edit @pool, ended)
   @jobs[ended.job].requeue(ended.task, @pool)
   @forget_if_done(ended.job)
 }
 
-fn Scheduler.free_worker(edit self, ended: Assignment) fails Problem {
+fn free_worker(edit running: Map<Text, Assignment>, edit pool: Pool, ended: Assignment)
+    fails Problem {
   // A late or repeated message mustn't free a worker that has gone on to another task.
-  if @running.get(ended.worker) != ended { fail :not_running }
+  if running.get(ended.worker) != ended { fail :not_running }
 
-  @running.swap_remove(ended.worker)
-  @pool.release(ended.worker)
+  running.swap_remove(ended.worker)
+  pool.release(ended.worker)
 }
 
 fn Scheduler.forget_if_done(edit self, job: Str) {
+  claim identical(self, Scheduler { ..old self, jobs: @jobs })
+  claim every name: Text {
+    identical(@jobs.get(name), (old @jobs).get(name))
+      or (name == job
+        and not @jobs.has(name)
+        and every task: Size { not (old self).is_waiting(name, task) })
+  }
+
   if @jobs[job].is_done() { @jobs.swap_remove(job) }
 }

@@ -34,6 +34,7 @@ pub spec fn Pool.is_in(self, worker: Str, place: Place) -> Bool {
 
 // Whether the place has a worker, busy or free.
 pub spec fn Pool.is_staffed(self, place: Place) -> Bool {
+  opaque
   any _, lineage in @lineages { lineage.has(place) }
 }
 

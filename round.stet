@@ -23,7 +23,6 @@ pub fn play(
   proved require every _, job in jobs { job.is_at_rest(pool) }
   claim every _, job in jobs { job.is_at_rest(pool) }
   claim every _, job in jobs { job.is_holding_out(pool, delays, now) }
-  claim identical(pool.lineages, (old pool).lineages)
   claim is_all_that_changed(result, old jobs, old pool, jobs, pool)
   claim every name, job in jobs {
     (old jobs).get(name) is some(first)
@@ -38,8 +37,7 @@ pub fn play(
     if each.could_be_closer { delays.are_served(each.distance, each.job_waited) }
   }
 
-  claim every each in result { is_possible(each, old jobs, old pool) }
-  claim are_separate(result)
+  claim is_sound_so_far(result, old jobs, old pool, jobs, pool)
 
   assignments = deal(edit jobs, edit pool, delays, now, first_number)
   end_round(edit jobs, delays, now)

@@ -126,3 +126,24 @@ pub proof fn Backlog.closer_task_is_offered(self, pool: Pool, worker: Str, dista
     }
   }
 }
+
+// Busy workers count as much as free ones.
+proof fn Backlog.stays_fresh(self, earlier: Pool, pool: Pool) {
+  about @is_fresh(earlier), @is_fresh(pool)
+
+  require identical(pool.lineages, earlier.lineages)
+
+  claim @is_fresh(earlier) == @is_fresh(pool)
+}
+
+// A task's nearest worker can change only if one of its zones gains its first or loses its last.
+proof fn Backlog.stays_fresh_outside(self, changed: [Place], earlier: Pool, pool: Pool) {
+  about @is_fresh_outside(changed, pool), @is_fresh(earlier)
+
+  require @is_fresh(earlier)
+  require every place: Place {
+    changed.has(place) == (pool.is_staffed(place) != earlier.is_staffed(place))
+  }
+
+  claim @is_fresh_outside(changed, pool)
+}

@@ -41,3 +41,30 @@ proof fn assignment_follows_paths(scheduler: Scheduler, started: Assignment) {
     }
   }
 }
+
+proof fn workers_were_idle(scheduler: Scheduler, assignments: [Assignment]) {
+  require every each in assignments { is_possible(each, scheduler.jobs, scheduler.pool) }
+  claim every each in assignments { not scheduler.running.has(each.worker) }
+}
+
+proof fn round_is_accounted_for(
+  before: Scheduler,
+  assignments: [Assignment],
+  running: Map<Text, Assignment>,
+  jobs: Map<Text, Job>,
+  pool: Pool,
+) {
+  require has_added(running, before.running, assignments)
+  require round.is_sound_so_far(assignments, before.jobs, before.pool, jobs, pool)
+  require is_all_that_changed(assignments, before.jobs, before.pool, jobs, pool)
+  require every name, job in jobs {
+    job.has_started(before.jobs[name], count_for(assignments, name))
+  }
+
+  claim are_busy(running, pool)
+  claim are_accounted_for(running, jobs)
+
+  prove every a in assignments {
+    every b in assignments { a == b or a.job != b.job or a.task != b.task }
+  }
+}

@@ -31,7 +31,7 @@ spec fn is_right_so_far(
 }
 
 // Workers and tasks have only been used up since the round began, and the assignments' are gone.
-spec fn is_sound_so_far(
+pub spec fn is_sound_so_far(
   assignments: [Assignment],
   first_jobs: Map<Text, Job>,
   first_pool: Pool,
