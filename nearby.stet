@@ -12,7 +12,7 @@ import ./assignment
 import ./backlog { Backlog }
 import ./job { Job, Weight }
 import ./patience { Delays }
-import ./places { Place, Places }
+import ./places { has_empty_part }
 import ./pool { Pool }
 import ./problem
 import ./report
@@ -21,6 +21,10 @@ import ./round {
   has_job, is_truthful,
 }
 import ./zones { describes }
+
+pub type Place = places.Place
+
+pub type Places = places.Places
 
 pub type Assignment = assignment.Assignment
 pub type Level = patience.Level
@@ -216,7 +220,11 @@ pub proof fn Scheduler.permits_what_was_asked(
 // The levels are what a task settles for, closest first, and the last is the whole cluster. With
 // the levels "rack", "site" and "anywhere", a machine has a path such as "east/rack1/m1".
 pub fn Scheduler.new(levels: [Level]) -> Scheduler fails Problem {
+  claim succeeds == patience.are_valid(levels)
   claim if succeeds { result.delays.levels == levels }
+  claim if succeeds {
+    result.jobs.is_empty() and result.pool.lineages.is_empty() and result.report.rows.is_empty()
+  }
 
   Scheduler {
     report: report.empty(levels),
@@ -227,6 +235,7 @@ pub fn Scheduler.new(levels: [Level]) -> Scheduler fails Problem {
 
 // Adds a place that tasks can name although it has no worker yet.
 pub fn Scheduler.add_place(edit self, path: Str) fails Problem {
+  claim fails == (path.parts('/').size > @delays.levels.size or has_empty_part(path))
   claim identical(self, Scheduler { ..old self, places: @places })
   claim if succeeds { @places.at(path) is not none } else { identical(self, old self) }
 
@@ -236,6 +245,10 @@ pub fn Scheduler.add_place(edit self, path: Str) fails Problem {
 // Adds a free worker, and its machine if that's new. A worker runs one task at a time, so give a
 // machine one for each task that it can run at once.
 pub fn Scheduler.add_worker(edit self, name: Str, machine: Str) fails Problem {
+  claim fails
+    == ((old @pool).has(name)
+      or machine.parts('/').size != @delays.levels.size
+      or has_empty_part(machine))
   claim if succeeds {
     @is_on(name, machine) and @pool.is_free(name) and @pool.differs_only_in(name, old @pool)
   }
@@ -290,6 +303,10 @@ fn refresh_jobs(edit jobs: Map<Text, Job>, changed: [Place], pool: Pool) {
 // Adds a job. One with twice the weight is entitled to twice the workers. The name can be used
 // again once the job's last task has ended.
 pub fn Scheduler.submit(edit self, name: Str, tasks: [Task], weight: Int = 1) fails Problem {
+  claim succeeds
+    == (not (old @jobs).has(name)
+      and weight >= 1
+      and every task in tasks { task.is_valid(old @places) })
   claim if succeeds and tasks.size > 0 {
     @has_tasks(name, tasks)
       and @jobs[name].share.weight == weight

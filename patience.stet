@@ -10,7 +10,14 @@ pub data Level { name: Text, delay: Duration }
 pub type Delays { pub readonly levels: List<Level> }
   claim every level in @levels { level.delay >= 0s }
 
+pub spec fn are_valid(levels: [Level]) -> Bool {
+  levels.size > 0
+    and levels[0].delay >= 0s
+    and every i in 1..levels.size { levels[i - 1].delay <= levels[i].delay }
+}
+
 pub fn Delays.new(levels: [Level]) -> Delays fails Problem {
+  claim succeeds == are_valid(levels)
   claim if succeeds { result.levels == levels }
 
   if levels.is_empty() { fail :no_levels }

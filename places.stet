@@ -80,6 +80,10 @@ spec fn is_in(lineages: Map<Place, List<Place>>, outer: Place, inner: Place) -> 
   lineages.get(inner) is some(lineage) and lineage.has(outer)
 }
 
+pub spec fn has_empty_part(path: Str) -> Bool {
+  any piece in path.parts('/') { piece.size == 0 }
+}
+
 // Whether two paths begin with the same `count` parts.
 pub spec fn share_parts(a: Str, b: Str, count: Int) -> Bool {
   count <= a.parts('/').size
@@ -121,6 +125,7 @@ pub fn Places.new(depth: Size) -> Places {
 
 // Adds the place at a path such as "east/rack1", and those around it, unless they're known already.
 pub fn Places.add(edit self, path: Str) -> Place fails Problem {
+  claim fails == (path.parts('/').size > old @cluster.height or has_empty_part(path))
   claim if succeeds {
     @at(path) == result and @grew_from(old self)
   } else {

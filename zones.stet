@@ -29,6 +29,14 @@ pub spec fn Task.is_within(self, distance: Int, machine: Str, levels: Int) -> Bo
   }
 }
 
+// Whether the task names only known places, and its requirement has at least one.
+pub spec fn Task.is_valid(self, places: Places) -> Bool {
+  (every path in @prefers { places.at(path) is not none })
+    and if @only_in is some(paths) {
+      paths.size > 0 and every path in paths { places.at(path) is not none }
+    }
+}
+
 // The task may run anywhere in `place`, and is then at most `distance` from its data.
 pub data Zone { distance: Size, place: Place }
 
@@ -42,6 +50,7 @@ pub spec fn is_closest_first(zones: [Zone]) -> Bool {
 
 // Returns the task's zones, closest first.
 pub fn of_task(places: Places, task: Task) -> List<Zone> fails Problem {
+  claim succeeds == task.is_valid(places)
   claim if succeeds { describes(places, task, result) }
   claim if succeeds { is_closest_first(result) }
 
@@ -101,10 +110,7 @@ fn around(places: Places, preferred: [Place], allowed: [Place]) -> List<Zone> {
 // distances.
 pub spec fn describes(places: Places, task: Task, zones: [Zone]) -> Bool {
   opaque
-  (every path in task.prefers { places.at(path) is not none })
-    and (if task.only_in is some(paths) {
-      every path in paths { places.at(path) is not none }
-    })
+  task.is_valid(places)
     and (every zone in zones { places.has(zone.place) })
     and (every zone in zones {
       every machine: Place {
