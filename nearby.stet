@@ -99,7 +99,10 @@ pub type Scheduler {
     }
   }
 
-  // Only a round changes a job's wait.
+  // Only a round changes the report, the time or a job's wait.
+  claim every pub method except [assign] {
+    identical(@report, old @report) and @last_round == old @last_round
+  }
   claim every pub method except [assign] {
     every name, job in @jobs { job.wait.since == (old @jobs).get(name)?.wait.since }
   }
@@ -368,7 +371,7 @@ pub fn Scheduler.cancel(edit self, name: Str) -> List<Assignment> fails Problem 
 // been passed up by all of them. Call it after any change, and at the last round's `call_again_at`.
 pub fn Scheduler.assign(edit self, now: MonotonicTime) -> Round fails Problem {
   claim fails == (now < old @last_round)
-  claim if fails { identical(self, old self) }
+  claim if succeeds { @last_round == now } else { identical(self, old self) }
   claim if succeeds {
     every each in result.assignments { (old self).is_placed_as_asked(each) }
   }
@@ -409,6 +412,7 @@ pub fn Scheduler.assign(edit self, now: MonotonicTime) -> Round fails Problem {
   }
 
   claim if succeeds { has_added(@running, old @running, result.assignments) }
+  claim if succeeds { @report.has_counted(result.assignments, old @report) }
   claim if succeeds { are_separate(result.assignments) }
 
   if now < @last_round { fail :time_went_backward }
@@ -420,7 +424,7 @@ pub fn Scheduler.assign(edit self, now: MonotonicTime) -> Round fails Problem {
   proof workers_were_idle(old self, assignments)
   mark_running(edit @running, assignments)
   proof round_is_accounted_for(old self, assignments, @running, @jobs, @pool)
-  for started in assignments { report.record(edit @report, started) }
+  report.record_all(edit @report, assignments)
 
   Round { assignments, call_again_at: @next_change_of_mind() }
 }

@@ -42,10 +42,35 @@ pub fn empty(levels: [Level]) -> Report {
   Report { names }
 }
 
-pub fn record(edit report: Report, started: Assignment) {
+pub fn record_all(edit report: Report, assignments: [Assignment]) {
+  claim report.has_counted(assignments, old report)
+
+  for i, started in assignments {
+    invariant report.has_counted(assignments[..i], old report)
+
+    record(edit report, started)
+  }
+}
+
+// Whether this is an earlier report, with each of these assignments counted once.
+pub spec fn Report.has_counted(self, assignments: [Assignment], earlier: Report) -> Bool {
+  @without_preference
+      == earlier.without_preference + assignments.count(each => not each.has_preference)
+    and every distance: Int {
+      count_at(@rows, distance)
+        == count_at(earlier.rows, distance)
+          + assignments.count(each => each.has_preference and each.distance == distance)
+    }
+}
+
+spec fn count_at(rows: [Row], distance: Int) -> Int {
+  rows.sum(row => if row.distance == distance { row.tasks } else { 0 })
+}
+
+fn record(edit report: Report, started: Assignment) {
   claim every distance: Int {
-    report.tasks_at(distance)
-      == (old report).tasks_at(distance)
+    count_at(report.rows, distance)
+      == count_at((old report).rows, distance)
         + if started.has_preference and started.distance == distance { 1 } else { 0 }
   }
 
@@ -93,6 +118,8 @@ pub fn record(edit report: Report, started: Assignment) {
 
 // Counts the tasks with a preference that ran at this distance.
 pub fn Report.tasks_at(self, distance: Int) -> Int {
+  claim result == count_at(@rows, distance)
+
   @rows.sum(row => if row.distance == distance { row.tasks } else { 0 })
 }
 
