@@ -12,7 +12,7 @@ import ./assignment
 import ./backlog { Backlog }
 import ./job { Job, Weight }
 import ./patience { Delays }
-import ./places { has_empty_part }
+import ./places { Place, Places, has_empty_part }
 import ./pool { Pool }
 import ./problem
 import ./report
@@ -21,10 +21,6 @@ import ./round {
   has_job, is_truthful,
 }
 import ./zones { describes }
-
-pub type Place = places.Place
-
-pub type Places = places.Places
 
 pub type Assignment = assignment.Assignment
 pub type Level = patience.Level
@@ -101,7 +97,9 @@ pub type Scheduler {
 
   // Only a round changes the report, the time or a job's wait.
   claim every pub method except [assign] {
-    identical(@report, old @report) and @last_round == old @last_round
+    identical(@report, old @report)
+      and @last_round == old @last_round
+      and @assignments_made == old @assignments_made
   }
   claim every pub method except [assign] {
     every name, job in @jobs { job.wait.since == (old @jobs).get(name)?.wait.since }
@@ -185,10 +183,10 @@ spec fn Scheduler.is_placed_as_asked(self, started: Assignment) -> Bool {
     every machine: Text {
       if @has_tasks(started.job, tasks) and @is_on(started.worker, machine) {
         tasks.get(started.task) is some(task)
-          and task.may_run_on(machine)
-          and task.is_within(started.distance, machine, @delays.levels.size)
+          and zones.may_run_on(task, machine)
+          and zones.is_within(task, started.distance, machine, @delays.levels.size)
           and (started.distance == 0
-            or not task.is_within(started.distance - 1, machine, @delays.levels.size))
+            or not zones.is_within(task, started.distance - 1, machine, @delays.levels.size))
       }
     }
   }
@@ -196,7 +194,7 @@ spec fn Scheduler.is_placed_as_asked(self, started: Assignment) -> Bool {
 
 // The other claims about a round say which workers a task's zones permit, and at what distances.
 // This is what that means, in terms of the tasks and the paths that the caller gave.
-pub proof fn Scheduler.permits_what_was_asked(
+proof fn Scheduler.permits_what_was_asked(
   self,
   job: Str,
   tasks: [Task],
@@ -209,8 +207,8 @@ pub proof fn Scheduler.permits_what_was_asked(
   claim (any least: Size {
     least <= distance and @jobs[job].backlog.permits(@pool, task, worker, least)
   })
-    == (tasks[task].may_run_on(machine)
-      and tasks[task].is_within(distance, machine, @delays.levels.size))
+    == (zones.may_run_on(tasks[task], machine)
+      and zones.is_within(tasks[task], distance, machine, @delays.levels.size))
 
   place = @places.at(machine) else return
   backlog = @jobs[job].backlog
@@ -309,7 +307,7 @@ pub fn Scheduler.submit(edit self, name: Str, tasks: [Task], weight: Int = 1) fa
   claim succeeds
     == (not (old @jobs).has(name)
       and weight >= 1
-      and every task in tasks { task.is_valid(old @places) })
+      and every task in tasks { zones.is_valid(task, old @places) })
   claim if succeeds and tasks.size > 0 {
     @has_tasks(name, tasks)
       and @jobs[name].share.weight == weight
@@ -412,7 +410,12 @@ pub fn Scheduler.assign(edit self, now: MonotonicTime) -> Round fails Problem {
   }
 
   claim if succeeds { has_added(@running, old @running, result.assignments) }
-  claim if succeeds { @report.has_counted(result.assignments, old @report) }
+  claim if succeeds { report.has_counted(@report, result.assignments, old @report) }
+  claim if succeeds {
+    @assignments_made == old @assignments_made + result.assignments.size
+      and every i, each in result.assignments { each.number == old @assignments_made + i }
+  }
+
   claim if succeeds { are_separate(result.assignments) }
 
   if now < @last_round { fail :time_went_backward }

@@ -119,6 +119,14 @@ test "workers are shared by weight, and a tie goes to the older job" {
   expect scheduler.assign(at(0s)).assignments.map(each => each.job).join("") == "abbabb"
 }
 
+test "the greatest weights are compared exactly" {
+  var scheduler = with_workers([])
+  for n in 0..6 { scheduler.add_worker("w{n}", home) }
+  scheduler.submit("a", at_home(9), weight: Int.max_value() - 1)
+  scheduler.submit("b", at_home(9), weight: Int.max_value())
+  expect scheduler.assign(at(0s)).assignments.map(each => each.job).join("") == "abbaba"
+}
+
 test "a job's name is free again once its tasks are over" {
   var scheduler = with_workers([home])
   scheduler.submit("scan", [])

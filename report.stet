@@ -43,21 +43,21 @@ pub fn empty(levels: [Level]) -> Report {
 }
 
 pub fn record_all(edit report: Report, assignments: [Assignment]) {
-  claim report.has_counted(assignments, old report)
+  claim has_counted(report, assignments, old report)
 
   for i, started in assignments {
-    invariant report.has_counted(assignments[..i], old report)
+    invariant has_counted(report, assignments[..i], old report)
 
     record(edit report, started)
   }
 }
 
 // Whether this is an earlier report, with each of these assignments counted once.
-pub spec fn Report.has_counted(self, assignments: [Assignment], earlier: Report) -> Bool {
-  @without_preference
+pub spec fn has_counted(report: Report, assignments: [Assignment], earlier: Report) -> Bool {
+  report.without_preference
       == earlier.without_preference + assignments.count(each => not each.has_preference)
     and every distance: Int {
-      count_at(@rows, distance)
+      count_at(report.rows, distance)
         == count_at(earlier.rows, distance)
           + assignments.count(each => each.has_preference and each.distance == distance)
     }

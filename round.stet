@@ -21,6 +21,7 @@ pub fn play(
   first_number: Size,
 ) -> List<Assignment> {
   proved require every _, job in jobs { job.is_at_rest(pool) }
+  claim every i, each in result { each.number == first_number + i }
   claim every _, job in jobs { job.is_at_rest(pool) }
   claim every _, job in jobs { job.is_holding_out(pool, delays, now) }
   claim is_all_that_changed(result, old jobs, old pool, jobs, pool)
@@ -52,12 +53,14 @@ fn deal(
   first_number: Size,
 ) -> List<Assignment> {
   proved require every _, job in jobs { job.is_at_rest(pool) }
+  claim every i, each in result { each.number == first_number + i }
   claim is_right_so_far(result, old jobs, old pool, jobs, pool, delays, now)
   claim every _, job in jobs { job.is_holding_out(pool, delays, now) }
 
   var line = line_up(jobs), assignments = List<Assignment>()
   while pool.has_free_worker() {
     invariant is_right_so_far(assignments, old jobs, old pool, jobs, pool, delays, now)
+    invariant every i, each in assignments { each.number == first_number + i }
     invariant has_everyone(line.items(), jobs, pool, delays, now)
     invariant is_in_order(line.items(), jobs)
 

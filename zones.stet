@@ -16,23 +16,23 @@ pub data Task {
 }
 
 // Whether the task's requirement allows the machine at this path.
-pub spec fn Task.may_run_on(self, machine: Str) -> Bool {
-  paths = @only_in else return true
+pub spec fn may_run_on(task: Task, machine: Str) -> Bool {
+  paths = task.only_in else return true
   any path in paths { is_inside(machine, path) }
 }
 
 // Whether the machine is no farther than `distance` from the task's data, in a cluster with this
 // many levels.
-pub spec fn Task.is_within(self, distance: Int, machine: Str, levels: Int) -> Bool {
-  @prefers.is_empty() or any home in @prefers {
+pub spec fn is_within(task: Task, distance: Int, machine: Str, levels: Int) -> Bool {
+  task.prefers.is_empty() or any home in task.prefers {
     is_inside(machine, home) or share_parts(machine, home, levels - distance)
   }
 }
 
 // Whether the task names only known places, and its requirement has at least one.
-pub spec fn Task.is_valid(self, places: Places) -> Bool {
-  (every path in @prefers { places.at(path) is not none })
-    and if @only_in is some(paths) {
+pub spec fn is_valid(task: Task, places: Places) -> Bool {
+  (every path in task.prefers { places.at(path) is not none })
+    and if task.only_in is some(paths) {
       paths.size > 0 and every path in paths { places.at(path) is not none }
     }
 }
@@ -50,7 +50,7 @@ pub spec fn is_closest_first(zones: [Zone]) -> Bool {
 
 // Returns the task's zones, closest first.
 pub fn of_task(places: Places, task: Task) -> List<Zone> fails Problem {
-  claim succeeds == task.is_valid(places)
+  claim succeeds == is_valid(task, places)
   claim if succeeds { describes(places, task, result) }
   claim if succeeds { is_closest_first(result) }
 
@@ -110,7 +110,7 @@ fn around(places: Places, preferred: [Place], allowed: [Place]) -> List<Zone> {
 // distances.
 pub spec fn describes(places: Places, task: Task, zones: [Zone]) -> Bool {
   opaque
-  task.is_valid(places)
+  is_valid(task, places)
     and (every zone in zones { places.has(zone.place) })
     and (every zone in zones {
       every machine: Place {

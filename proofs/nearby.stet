@@ -29,9 +29,9 @@ proof fn assignment_follows_paths(scheduler: Scheduler, started: Assignment) {
   prove every tasks: List<Task> {
     every machine: Text {
       if scheduler.has_tasks(job, tasks) and scheduler.is_on(worker, machine) {
-        tasks[task].may_run_on(machine)
-          and tasks[task].is_within(distance, machine, levels)
-          and (distance == 0 or not tasks[task].is_within(distance - 1, machine, levels))
+        zones.may_run_on(tasks[task], machine)
+          and zones.is_within(tasks[task], distance, machine, levels)
+          and (distance == 0 or not zones.is_within(tasks[task], distance - 1, machine, levels))
       }
     }
   } by {

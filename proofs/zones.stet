@@ -98,7 +98,7 @@ pub proof fn zones_follow_paths(
   require describes(places, task, zones), places.at(machine) == place
   claim (any zone in zones {
     zone.distance <= distance and places.encloses(zone.place, place)
-  }) == (task.may_run_on(machine) and task.is_within(distance, machine, places.cluster.height))
+  }) == (may_run_on(task, machine) and is_within(task, distance, machine, places.cluster.height))
 
   prove is_described(places, task, zones, place)
   prove reaches(places, zones, place, distance) == suits(places, task, place, distance)
@@ -112,7 +112,7 @@ pub proof fn zones_follow_paths(
     places.follow_paths(path, machine, distance)
   }
 
-  prove is_allowed(places, task, place) == task.may_run_on(machine)
+  prove is_allowed(places, task, place) == may_run_on(task, machine)
   prove is_near(places, task, place, distance)
-    == task.is_within(distance, machine, places.cluster.height)
+    == is_within(task, distance, machine, places.cluster.height)
 }

@@ -116,7 +116,11 @@ fn Game.repeat_old_news(edit self) {
 fn Game.assign(edit self) -> MonotonicTime? {
   round = @scheduler.assign(@now)
   @referee.judge(round, @now)
-  @history.extend(round.assignments)
+  for started in round.assignments {
+    expect started.number == @history.size
+    @history.push(started)
+  }
+
   round.call_again_at
 }
 
