@@ -1,6 +1,6 @@
 // One job: its claim to the next free worker, and its choice of whether to take it.
 
-part proofs/job
+part terms/job, proofs/job
 
 import ./assignment { Pause }
 import ./backlog { Backlog, Match, match_is_closest, taking_keeps_resumption }
@@ -61,105 +61,15 @@ pub fn Job.new(
   Job { share: Share { running: 0, weight, arrival }, backlog, has_preference }
 }
 
-pub spec fn Job.waited(self, now: MonotonicTime) -> Duration { @wait.length(now) }
-
-// Whether the job's index is up to date, and its search can resume where it left off.
-pub spec fn Job.is_ready(self, pool: Pool, delays: Delays, now: MonotonicTime) -> Bool {
-  opaque
-  @backlog.is_fresh(pool) and @backlog.can_resume(pool, delays.reach(@waited(now)), @last_taken)
-}
-
-// The same between rounds, when workers may be freed, so that a search has to start over.
-pub spec fn Job.is_at_rest(self, pool: Pool) -> Bool {
-  @backlog.is_fresh(pool) and @has_taken_nothing()
-}
-
-pub spec fn Job.has_taken_nothing(self) -> Bool { @last_taken is none }
-
-// Whether nothing has changed but how the waiting tasks are indexed.
-pub spec fn Job.is_same_as(self, earlier: Job) -> Bool {
-  @backlog.has_same_tasks(earlier.backlog) and identical(self, Job { ..earlier, backlog: @backlog })
-}
-
-// Whether the job has passed up every free worker that it could use, and was right to.
-pub spec fn Job.is_holding_out(self, pool: Pool, delays: Delays, now: MonotonicTime) -> Bool {
-  opaque
-  @backlog.must_pass_up_all(pool, delays.reach(@waited(now)))
-    and if @backlog.has_offer(pool) { @wait.since is not none and @last_taken is none }
-}
-
-// Whether the wait is as it was, or began now because the job had a worker to pass up.
-pub spec fn Job.has_timed(self, first: Job, first_pool: Pool, now: MonotonicTime) -> Bool {
-  @wait == first.wait
-    or (first.wait.since is none and @wait.since == now and first.backlog.has_offer(first_pool))
-}
-
-// Whether the job is as it was, except that a start in the round may have shortened its wait.
-pub spec fn Job.has_ended_round(self, earlier: Job) -> Bool {
-  identical(self, Job { ..earlier, wait: @wait, last_taken: none })
-    and (@wait == earlier.wait or earlier.last_taken is not none)
-    and if @wait.since is some(since) { earlier.wait.since is some(began) and began <= since }
-}
-
-// Whether `call` is no later than any time by which the job has waited for this distance.
-pub spec fn Job.is_called_in_time(
-  self,
-  call: MonotonicTime?,
-  delays: Delays,
-  distance: Size,
-) -> Bool {
-  @wait.since is none or every later: MonotonicTime {
-    if delays.are_served(distance, @waited(later)) and @waited(later) > 0s {
-      call is some(time) and time <= later
-    }
-  }
-}
-
-// Whether this is the same job as an earlier one, with this many more tasks running.
-pub spec fn Job.has_started(self, earlier: Job, count: Int) -> Bool {
-  @share.running == earlier.share.running + count
-    and @share.weight == earlier.share.weight
-    and @share.arrival == earlier.share.arrival
-    and @is_canceled == earlier.is_canceled
-    and @backlog.is_part_of(earlier.backlog)
-}
-
 pub fn Job.is_done(self) -> Bool { @backlog.size() == 0 and @share.running == 0 }
 
 // Offers the job the free workers. It starts a task on one, or returns none if it will take none of
 // them in this round.
 pub fn Job.offer(edit self, pool: Pool, delays: Delays, now: MonotonicTime) -> Start? {
   proved require @is_ready(pool, delays, now)
-  claim if result is some(start) { start.waited == (old self).waited(now) }
-  claim @has_timed(old self, pool, now)
-  claim @has_started(old self, if result is none { 0 } else { 1 })
-  claim if result is not none { (old @backlog).has_offer(pool) }
-  claim if result is some(Start { chosen: Match { task, tier, .. }, .. }) {
-    tier.could_be_closer == @backlog.could_be_closer(pool, task, tier.distance)
-  }
-
-  claim @is_ready(pool, delays, now)
-  claim if result is none { @is_holding_out(pool, delays, now) }
-  claim if result is none and (old self).has_taken_nothing() { @has_taken_nothing() }
   claim match result {
-    some(start) => @backlog.differs_only_in(start.chosen.task, old @backlog)
-    none => identical(@backlog, old @backlog)
-  }
-
-  claim if result is some(Start { chosen: Match { task, worker, tier, .. }, .. }) {
-    (old @backlog).is_closest(pool, task, worker, tier.distance)
-  }
-
-  claim if result is some(start) and start.chosen.tier.could_be_closer {
-    delays.are_served(start.chosen.tier.distance, start.waited)
-  }
-
-  claim @backlog.is_part_of(old @backlog)
-  claim if result is some(Start { chosen: Match { task, worker, tier, .. }, .. }) {
-    (old @backlog).is_waiting(task)
-      and not @backlog.is_waiting(task)
-      and pool.is_free(worker)
-      and @backlog.permits(pool, task, worker, tier.distance)
+    some(start) => @has_taken(start, old self, pool, delays, now)
+    none => @has_declined(old self, pool, delays, now)
   }
 
   waited = @wait.length(now)

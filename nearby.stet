@@ -6,7 +6,7 @@
 
 pub module
 
-part proofs/nearby
+part terms/nearby, proofs/nearby
 
 import ./assignment
 import ./backlog { Backlog }
@@ -17,8 +17,8 @@ import ./pool { Pool }
 import ./problem
 import ./report
 import ./round {
-  count_for, are_closest, are_fair, are_separate, is_all_that_changed, is_possible, is_timed_fairly,
-  has_job, is_truthful,
+  are_closest, are_fair, are_separate, count_for, has_job, is_all_that_changed, is_possible,
+  is_sound_so_far, is_timed_fairly, is_truthful,
 }
 import ./zones { describes }
 
@@ -60,19 +60,20 @@ pub type Scheduler {
   assignments_made: Size = 0,
   last_round: MonotonicTime = MonotonicTime.distant_past(),
 }
+  claim @places.cluster.height == @delays.levels.size
+  claim every pub method { @delays.levels == (old @delays).levels }
+
   // Every waiting task knows how near its nearest worker is, as workers join and leave.
   claim every _, job in @jobs { job.is_at_rest(@pool) }
-  claim every _, lineage in @pool.lineages {
-    lineage.last() is some(machine) and @places.is_lineage_of(machine, lineage)
-  }
 
   // No worker has two tasks, no task has two workers, and each job's share is what it's running.
   claim are_busy(@running, @pool)
   claim are_accounted_for(@running, @jobs)
-  claim @places.cluster.height == @delays.levels.size
-  claim every pub method { @delays.levels == (old @delays).levels }
 
   // A worker stays on its machine and a job keeps its tasks, whatever places are added.
+  claim every _, lineage in @pool.lineages {
+    lineage.last() is some(machine) and @places.is_lineage_of(machine, lineage)
+  }
   claim every pub method except [add_worker, remove_worker] {
     identical(@pool.lineages, (old @pool).lineages)
   }
@@ -95,7 +96,7 @@ pub type Scheduler {
     }
   }
 
-  // Only a round changes the report, the time or a job's wait.
+  // Only a round changes the report, the time, the next number or a job's wait.
   claim every pub method except [assign] {
     identical(@report, old @report)
       and @last_round == old @last_round
@@ -104,119 +105,6 @@ pub type Scheduler {
   claim every pub method except [assign] {
     every name, job in @jobs { job.wait.since == (old @jobs).get(name)?.wait.since }
   }
-
-// Whether the workers that aren't free are just those that have an assignment.
-spec fn are_busy(running: Map<Text, Assignment>, pool: Pool) -> Bool {
-  (every worker, each in running { each.worker == worker and pool.has(worker) })
-    and every worker, _ in pool.lineages { pool.is_free(worker) != running.has(worker) }
-}
-
-spec fn are_accounted_for(running: Map<Text, Assignment>, jobs: Map<Text, Job>) -> Bool {
-  (every _, each in running {
-    jobs.get(each.job) is some(job) and not job.backlog.is_waiting(each.task)
-  })
-    and (every worker, a in running {
-      every other, b in running { worker == other or a.job != b.job or a.task != b.task }
-    })
-    and every name, job in jobs { job.share.running == count_for(running.values(), name) }
-}
-
-spec fn Scheduler.is_waiting(self, job: Str, task: Size) -> Bool {
-  @jobs.get(job) is some(found) and found.backlog.is_waiting(task)
-}
-
-// Whether just the same tasks are waiting as earlier, plus any that's been put back.
-spec fn Scheduler.has_same_waiting(self, earlier: Scheduler, put_back: Assignment?) -> Bool {
-  every job: Text {
-    every task: Size {
-      @is_waiting(job, task)
-        == (earlier.is_waiting(job, task)
-          or (put_back is some(each)
-            and each.job == job
-            and each.task == task
-            and not (earlier.jobs.get(job)?.is_canceled else true)))
-    }
-  }
-}
-
-// Whether just the same assignments are running as earlier, less any that this worker had.
-spec fn Scheduler.has_freed(self, worker: Str, earlier: Scheduler) -> Bool {
-  every other: Text {
-    @running.get(other) == if other == worker { none } else { earlier.running.get(other) }
-  }
-}
-
-// Whether the pool has the worker in this machine, and in just the places around it.
-spec fn Scheduler.is_on(self, worker: Str, machine: Str) -> Bool {
-  @pool.lineages.get(worker) is some(lineage)
-    and @places.at(machine) is some(place)
-    and @places.is_lineage_of(place, lineage)
-}
-
-// Whether the job's zones are those of these tasks, in this order.
-spec fn Scheduler.has_tasks(self, name: Str, tasks: [Task]) -> Bool {
-  @jobs.get(name) is some(job)
-    and job.backlog.zones.size == tasks.size
-    and every i, task in tasks { describes(@places, task, job.backlog.zones[i]) }
-}
-
-spec fn Scheduler.keeps_machines(self, earlier: Scheduler) -> Bool {
-  every worker, _ in @pool.lineages {
-    every machine: Text {
-      if earlier.is_on(worker, machine) { @is_on(worker, machine) }
-    }
-  }
-}
-
-spec fn Scheduler.keeps_tasks(self, earlier: Scheduler) -> Bool {
-  every name, _ in @jobs {
-    every tasks: List<Task> {
-      if earlier.has_tasks(name, tasks) { @has_tasks(name, tasks) }
-    }
-  }
-}
-
-// Whether the worker's machine meets the task's requirement, and is at just the stated distance.
-spec fn Scheduler.is_placed_as_asked(self, started: Assignment) -> Bool {
-  opaque
-  every tasks: List<Task> {
-    every machine: Text {
-      if @has_tasks(started.job, tasks) and @is_on(started.worker, machine) {
-        tasks.get(started.task) is some(task)
-          and zones.may_run_on(task, machine)
-          and zones.is_within(task, started.distance, machine, @delays.levels.size)
-          and (started.distance == 0
-            or not zones.is_within(task, started.distance - 1, machine, @delays.levels.size))
-      }
-    }
-  }
-}
-
-// The other claims about a round say which workers a task's zones permit, and at what distances.
-// This is what that means, in terms of the tasks and the paths that the caller gave.
-proof fn Scheduler.permits_what_was_asked(
-  self,
-  job: Str,
-  tasks: [Task],
-  task: Size,
-  worker: Str,
-  machine: Str,
-  distance: Size,
-) {
-  require @has_tasks(job, tasks), task < tasks.size, @is_on(worker, machine)
-  claim (any least: Size {
-    least <= distance and @jobs[job].backlog.permits(@pool, task, worker, least)
-  })
-    == (zones.may_run_on(tasks[task], machine)
-      and zones.is_within(tasks[task], distance, machine, @delays.levels.size))
-
-  place = @places.at(machine) else return
-  backlog = @jobs[job].backlog
-  zones.zones_follow_paths(@places, tasks[task], backlog.zones[task], machine, place, distance)
-  prove every zone in backlog.zones[task] {
-    if @places.encloses(zone.place, place) { backlog.permits(@pool, task, worker, zone.distance) }
-  }
-}
 
 // The levels are what a task settles for, closest first, and the last is the whole cluster. With
 // the levels "rack", "site" and "anywhere", a machine has a path such as "east/rack1/m1".
@@ -370,31 +258,18 @@ pub fn Scheduler.cancel(edit self, name: Str) -> List<Assignment> fails Problem 
 pub fn Scheduler.assign(edit self, now: MonotonicTime) -> Round fails Problem {
   claim fails == (now < old @last_round)
   claim if succeeds { @last_round == now } else { identical(self, old self) }
+
+  // Rule 1 of NOTES.md: a requirement is never relaxed.
   claim if succeeds {
     every each in result.assignments { (old self).is_placed_as_asked(each) }
   }
 
+  // Rule 2: a task goes farther only after its delay, or when no closer worker exists.
   claim if succeeds {
     every each in result.assignments {
-      if each.could_be_closer { (old @delays).are_served(each.distance, each.job_waited) }
+      is_truthful(each, old @jobs, old @pool, now)
+        and if each.could_be_closer { (old @delays).are_served(each.distance, each.job_waited) }
     }
-  }
-
-  claim if succeeds {
-    every each in result.assignments { is_possible(each, old @jobs, old @pool) }
-  }
-
-  claim if succeeds {
-    every each in result.assignments { is_truthful(each, old @jobs, old @pool, now) }
-  }
-
-  claim if succeeds { are_closest(result.assignments, old @jobs, old @pool) }
-  claim if succeeds {
-    is_all_that_changed(result.assignments, old @jobs, old @pool, @jobs, @pool)
-  }
-
-  claim if succeeds {
-    every _, job in @jobs { job.is_holding_out(@pool, @delays, now) }
   }
 
   claim if succeeds {
@@ -404,19 +279,38 @@ pub fn Scheduler.assign(edit self, now: MonotonicTime) -> Round fails Problem {
     }
   }
 
-  claim if succeeds { @is_called_in_time(result.call_again_at) }
+  // Rule 3: a job uses its closest task, on that task's closest free worker.
+  claim if succeeds { are_closest(result.assignments, old @jobs, old @pool) }
+
+  // Rule 4: a worker goes to the most underserved job that will take it.
   claim if succeeds {
     are_fair(result.assignments, old @jobs, old @pool, @delays, now)
   }
 
+  // Toward rule 5: a worker is left free only if every job has to pass it up for now.
+  claim if succeeds {
+    every _, job in @jobs { job.is_holding_out(@pool, @delays, now) }
+  }
+
+  claim if succeeds { @is_called_in_time(result.call_again_at) }
+
+  // Rule 6: the assigned tasks go from waiting to running, and no other task is touched.
+  claim if succeeds {
+    is_sound_so_far(result.assignments, old @jobs, old @pool, @jobs, @pool)
+  }
+
+  claim if succeeds {
+    is_all_that_changed(result.assignments, old @jobs, old @pool, @jobs, @pool)
+  }
+
   claim if succeeds { has_added(@running, old @running, result.assignments) }
-  claim if succeeds { report.has_counted(@report, result.assignments, old @report) }
   claim if succeeds {
     @assignments_made == old @assignments_made + result.assignments.size
       and every i, each in result.assignments { each.number == old @assignments_made + i }
   }
 
-  claim if succeeds { are_separate(result.assignments) }
+  // Rule 7: the report counts each assignment once.
+  claim if succeeds { report.has_counted(@report, result.assignments, old @report) }
 
   if now < @last_round { fail :time_went_backward }
   @last_round = now
@@ -441,36 +335,6 @@ fn mark_running(edit running: Map<Text, Assignment>, assignments: [Assignment]) 
     invariant has_added(running, old running, assignments[..i])
 
     running[started.worker] = started
-  }
-}
-
-spec fn has_added(
-  running: Map<Text, Assignment>,
-  earlier: Map<Text, Assignment>,
-  assignments: [Assignment],
-) -> Bool {
-  (every each in assignments { running.get(each.worker) == each })
-    and (every worker, each in earlier { running.get(worker) == each })
-    and (every worker, each in running {
-      earlier.has(worker) or (assignments.has(each) and each.worker == worker)
-    })
-    and every job: Text {
-      count_for(running.values(), job)
-        == count_for(earlier.values(), job) + count_for(assignments, job)
-    }
-}
-
-spec fn Scheduler.is_called_in_time(self, call: MonotonicTime?) -> Bool {
-  every _, job in @jobs {
-    every task: Size {
-      every worker: Text {
-        every distance: Size {
-          if job.backlog.is_offered(@pool, task, worker, distance) {
-            job.is_called_in_time(call, @delays, distance)
-          }
-        }
-      }
-    }
   }
 }
 

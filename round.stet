@@ -1,6 +1,6 @@
 // One round: the free workers are offered to the jobs, most underserved first.
 
-part proofs/round
+part terms/round, proofs/round
 
 import ./assignment { Assignment }
 import ./job { Job, Share, Start }
@@ -58,36 +58,29 @@ fn deal(
   claim every _, job in jobs { job.is_holding_out(pool, delays, now) }
 
   var line = line_up(jobs), assignments = List<Assignment>()
+  spec first = Stage { line: line.items(), jobs, pool }
   while pool.has_free_worker() {
     invariant is_right_so_far(assignments, old jobs, old pool, jobs, pool, delays, now)
     invariant every i, each in assignments { each.number == first_number + i }
     invariant has_everyone(line.items(), jobs, pool, delays, now)
-    invariant is_in_order(line.items(), jobs)
+    invariant is_in_order(line.items(), jobs) and is_heap(line.items(), comes_first)
 
-    spec earlier_jobs = jobs
-    spec earlier_line = line.items()
-    proof turns_are_ordered(line.items())
-    turn = line.pop(comes_first) else break
-    prove every other in line.items() { other.position != turn.position }
+    spec before = Stage { line: line.items(), jobs, pool }
+    turn = next_in_line(edit line) else break
     edit job = jobs.value_at(turn.position)
-    start = job.offer(pool, delays, now) else continue
-    proof turns_are_ordered(line.items() + [Turn { ..turn, share: job.share }])
-    line.push(Turn { ..turn, share: job.share }, comes_first)
+    start = job.offer(pool, delays, now) else {
+      spec after = Stage { line: line.items(), jobs, pool }
+      proof refusal_is_right(turn, assignments, first, before, after, delays, now)
+      continue
+    }
+
+    spec rest = line.items()
+    rejoin_line(edit line, Turn { ..turn, share: job.share })
     started = assignment_for(start, jobs.key_at(turn.position), first_number + assignments.size)
-    proof start_is_closest(started, assignments, old jobs, old pool, earlier_jobs, pool)
-    proof start_is_fair(
-      started,
-      turn,
-      earlier_line,
-      assignments,
-      old jobs,
-      old pool,
-      earlier_jobs,
-      pool,
-      delays,
-      now,
-    )
     pool.occupy(started.worker)
+    spec after = Stage { line: line.items(), jobs, pool }
+    proof start_is_right(turn, start, started, assignments, first, before, after, delays, now)
+    proof taker_stays_in_line(turn, rest, before, after, delays, now)
     assignments.push(started)
   }
 
@@ -102,7 +95,7 @@ fn end_round(edit jobs: Map<Text, Job>, delays: Delays, now: MonotonicTime) {
 }
 
 fn line_up(jobs: Map<Text, Job>) -> Heap<Turn> {
-  claim is_in_order(result.items(), jobs)
+  claim is_in_order(result.items(), jobs) and is_heap(result.items(), comes_first)
   claim every position in 0..jobs.size {
     jobs.value_at(position).backlog.size() == 0 or is_in_line(position, result.items())
   }
@@ -123,6 +116,26 @@ fn line_up(jobs: Map<Text, Job>) -> Heap<Turn> {
   Heap.of(turns, comes_first)
 }
 
+fn next_in_line(edit line: Heap<Turn>) -> Turn? {
+  proved require is_heap(line.items(), comes_first)
+  claim is_heap(line.items(), comes_first)
+  claim match result {
+    some(turn) => is_first(turn, (old line).items(), line.items())
+    none => (old line).items().is_empty() and identical(line, old line)
+  }
+
+  proof turns_are_ordered(line.items())
+  line.pop(comes_first)
+}
+
+fn rejoin_line(edit line: Heap<Turn>, turn: Turn) {
+  proved require is_heap(line.items(), comes_first)
+  claim is_heap(line.items(), comes_first) and has_one_more(turn, line.items(), (old line).items())
+
+  proof turns_are_ordered(line.items() + [turn])
+  line.push(turn, comes_first)
+}
+
 fn assignment_for(start: Start, job: Str, number: Size) -> Assignment {
   Start { chosen, waited, has_preference, pause } = start
   Assignment {
@@ -135,166 +148,5 @@ fn assignment_for(start: Start, job: Str, number: Size) -> Assignment {
     job_waited: waited,
     has_preference,
     pause,
-  }
-}
-
-// Whether the task was waiting and the worker was free, and one of the task's zones has the worker.
-pub spec fn is_possible(started: Assignment, jobs: Map<Text, Job>, pool: Pool) -> Bool {
-  jobs.get(started.job) is some(job)
-    and job.backlog.is_waiting(started.task)
-    and pool.is_free(started.worker)
-    and job.backlog.permits(pool, started.task, started.worker, started.distance)
-}
-
-// Whether the assignment is right about its job's wait, and about there being a closer worker.
-pub spec fn is_truthful(
-  started: Assignment,
-  jobs: Map<Text, Job>,
-  pool: Pool,
-  now: MonotonicTime,
-) -> Bool {
-  jobs.get(started.job) is some(job)
-    and started.job_waited == job.waited(now)
-    and started.could_be_closer == job.backlog.could_be_closer(pool, started.task, started.distance)
-}
-
-pub spec fn are_closest(assignments: [Assignment], jobs: Map<Text, Job>, pool: Pool) -> Bool {
-  opaque
-  every i, each in assignments { is_closest(each, assignments[..i], jobs, pool) }
-}
-
-// Whether each closer pair with the assignment's task or its worker was used up earlier in the
-// round.
-pub spec fn is_closest(
-  started: Assignment,
-  earlier: [Assignment],
-  jobs: Map<Text, Job>,
-  pool: Pool,
-) -> Bool {
-  opaque
-  jobs.get(started.job) is some(job) and every less: Size {
-    less >= started.distance
-      or ((every task: Size {
-        if job.backlog.is_offered(pool, task, started.worker, less) {
-          has_task(earlier, started.job, task)
-        }
-      })
-        and every worker: Text {
-          if job.backlog.is_offered(pool, started.task, worker, less) {
-            has_worker(earlier, worker)
-          }
-        })
-  }
-}
-
-// Whether each worker went to the most underserved job that would take it.
-pub spec fn are_fair(
-  assignments: [Assignment],
-  jobs: Map<Text, Job>,
-  pool: Pool,
-  delays: Delays,
-  now: MonotonicTime,
-) -> Bool {
-  opaque
-  every i, each in assignments { is_fair(each, assignments[..i], jobs, pool, delays, now) }
-}
-
-spec fn is_fair(
-  started: Assignment,
-  earlier: [Assignment],
-  jobs: Map<Text, Job>,
-  pool: Pool,
-  delays: Delays,
-  now: MonotonicTime,
-) -> Bool {
-  opaque
-  jobs.get(started.job) is some(taker) and every name, job in jobs {
-    if is_ahead(job.share, count_for(earlier, name), taker.share, count_for(earlier, started.job)) {
-      must_pass_up(name, job, started.worker, earlier, pool, delays, now)
-    }
-  }
-}
-
-// Compares two jobs, once each has started some more tasks.
-spec fn is_ahead(a: Share, a_started: Int, b: Share, b_started: Int) -> Bool {
-  opaque
-  ours = (a.running + a_started) * b.weight
-  theirs = (b.running + b_started) * a.weight
-  ours < theirs or (ours == theirs and a.arrival < b.arrival)
-}
-
-// Whether, of the job's tasks that are left, the closest to the worker still has to wait.
-spec fn must_pass_up(
-  name: Str,
-  job: Job,
-  worker: Str,
-  earlier: [Assignment],
-  pool: Pool,
-  delays: Delays,
-  now: MonotonicTime,
-) -> Bool {
-  opaque
-  every task: Size {
-    every distance: Size {
-      if job.backlog.is_offered(pool, task, worker, distance)
-          and not has_task(earlier, name, task) {
-        not delays.are_served(distance, job.waited(now))
-          and (job.backlog.could_be_closer(pool, task, distance) or any other: Size {
-            any less: Size {
-              less < distance
-                and job.backlog.is_offered(pool, other, worker, less)
-                and not has_task(earlier, name, other)
-            }
-          })
-      }
-    }
-  }
-}
-
-pub spec fn count_for(assignments: [Assignment], job: Str) -> Int {
-  assignments.count(each => each.job == job)
-}
-
-// Whether a job's wait is right after a round, given what it was at first.
-pub spec fn is_timed_fairly(
-  job: Job,
-  first: Job,
-  has_started: Bool,
-  pool: Pool,
-  first_pool: Pool,
-  now: MonotonicTime,
-) -> Bool {
-  began = first.wait.since else now
-  if job.backlog.has_offer(pool) {
-    // A job that's leaving a worker idle goes on waiting, whatever else it has started.
-    job.wait.since == began
-  } else if job.wait == first.wait {
-    true
-  } else {
-    // A wait is never backdated, begins only with a worker to pass up, and is cut only by a start.
-    first.backlog.has_offer(first_pool)
-      and (has_started or job.wait.since == began)
-      and if job.wait.since is some(since) { since >= began }
-  }
-}
-
-pub spec fn has_job(assignments: [Assignment], job: Str) -> Bool {
-  any each in assignments { each.job == job }
-}
-
-pub spec fn has_task(assignments: [Assignment], job: Str, task: Size) -> Bool {
-  any each in assignments { each.job == job and each.task == task }
-}
-
-pub spec fn has_worker(assignments: [Assignment], worker: Str) -> Bool {
-  any each in assignments { each.worker == worker }
-}
-
-// Whether no two assignments have the same worker, or the same task.
-pub spec fn are_separate(assignments: [Assignment]) -> Bool {
-  every i, a in assignments {
-    every b in assignments[..i] {
-      a.worker != b.worker and (a.job != b.job or a.task != b.task)
-    }
   }
 }

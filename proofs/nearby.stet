@@ -55,7 +55,7 @@ proof fn round_is_accounted_for(
   pool: Pool,
 ) {
   require has_added(running, before.running, assignments)
-  require round.is_sound_so_far(assignments, before.jobs, before.pool, jobs, pool)
+  require is_sound_so_far(assignments, before.jobs, before.pool, jobs, pool)
   require is_all_that_changed(assignments, before.jobs, before.pool, jobs, pool)
   require every name, job in jobs {
     job.has_started(before.jobs[name], count_for(assignments, name))

@@ -11,6 +11,7 @@ spec fn is_right_so_far(
   delays: Delays,
   now: MonotonicTime,
 ) -> Bool {
+  opaque
   is_sound_so_far(assignments, first_jobs, first_pool, jobs, pool)
     and (every _, job in jobs { job.is_ready(pool, delays, now) })
     and is_all_that_changed(assignments, first_jobs, first_pool, jobs, pool)
@@ -27,46 +28,6 @@ spec fn is_right_so_far(
     and (every each in assignments { is_truthful(each, first_jobs, first_pool, now) })
     and every each in assignments {
       if each.could_be_closer { delays.are_served(each.distance, each.job_waited) }
-    }
-}
-
-// Workers and tasks have only been used up since the round began, and the assignments' are gone.
-pub spec fn is_sound_so_far(
-  assignments: [Assignment],
-  first_jobs: Map<Text, Job>,
-  first_pool: Pool,
-  jobs: Map<Text, Job>,
-  pool: Pool,
-) -> Bool {
-  pool.is_part_of(first_pool)
-    and (every name, job in jobs {
-      first_jobs.get(name) is some(earlier) and job.backlog.is_part_of(earlier.backlog)
-    })
-    and (every each in assignments { is_possible(each, first_jobs, first_pool) })
-    and (every each in assignments { not pool.is_free(each.worker) })
-    and (every each in assignments {
-      jobs.get(each.job) is some(job) and not job.backlog.is_waiting(each.task)
-    })
-    and are_separate(assignments)
-}
-
-// A task stops waiting, and a worker stops being free, only by being assigned.
-pub spec fn is_all_that_changed(
-  assignments: [Assignment],
-  first_jobs: Map<Text, Job>,
-  first_pool: Pool,
-  jobs: Map<Text, Job>,
-  pool: Pool,
-) -> Bool {
-  (every worker: Text {
-    if first_pool.is_free(worker) { pool.is_free(worker) or has_worker(assignments, worker) }
-  })
-    and every name, first in first_jobs {
-      jobs.get(name) is some(job) and every task: Size {
-        if first.backlog.is_waiting(task) {
-          job.backlog.is_waiting(task) or has_task(assignments, name, task)
-        }
-      }
     }
 }
 
@@ -107,14 +68,16 @@ spec fn has_everyone(
   delays: Delays,
   now: MonotonicTime,
 ) -> Bool {
+  opaque
   every position in 0..jobs.size {
     is_in_line(position, line) or jobs.value_at(position).is_holding_out(pool, delays, now)
   }
 }
 
-// The line is a heap that has each job at most once, with its present share.
+// The line has each job at most once, with its present share.
 spec fn is_in_order(line: [Turn], jobs: Map<Text, Job>) -> Bool {
-  is_heap(line, comes_first) and every turn in line {
+  opaque
+  every turn in line {
     turn.position < jobs.size
       and turn.share == jobs.value_at(turn.position).share
       and line.count_of(turn) == 1
@@ -257,4 +220,138 @@ pub proof fn distance_is_least(
 
   prove is_closest(assignments[i], assignments[..i], jobs, pool)
   prove not has_worker(assignments[..i], assignments[i].worker)
+}
+
+// How things stand between two turns.
+spec data Stage { line: List<Turn>, jobs: Map<Text, Job>, pool: Pool }
+
+spec fn has_one_more(turn: Turn, line: [Turn], rest: [Turn]) -> Bool {
+  opaque
+  every each: Turn {
+    line.count_of(each) == rest.count_of(each) + if each == turn { 1 } else { 0 }
+  }
+}
+
+spec fn is_first(turn: Turn, line: [Turn], rest: [Turn]) -> Bool {
+  line.has(turn) and is_minimum(turn, line, comes_first) and has_one_more(turn, line, rest)
+}
+
+// Whether only the job at this position has changed.
+spec fn differ_only_at(position: Int, before: Map<Text, Job>, after: Map<Text, Job>) -> Bool {
+  before.size == after.size and position < before.size and every other in 0..before.size {
+    before.key_at(other) == after.key_at(other)
+      and (other == position or identical(before.value_at(other), after.value_at(other)))
+  }
+}
+
+proof fn others_are_unchanged(position: Size, before: Map<Text, Job>, after: Map<Text, Job>) {
+  require differ_only_at(position, before, after)
+  claim every name: Text {
+    name == before.key_at(position) or identical(before.get(name), after.get(name))
+  }
+}
+
+proof fn refusal_is_right(
+  turn: Turn,
+  earlier: [Assignment],
+  first: Stage,
+  before: Stage,
+  after: Stage,
+  delays: Delays,
+  now: MonotonicTime,
+) {
+  require is_right_so_far(earlier, first.jobs, first.pool, before.jobs, before.pool, delays, now)
+  require has_everyone(before.line, before.jobs, before.pool, delays, now),
+    is_in_order(before.line, before.jobs)
+  require is_first(turn, before.line, after.line), identical(after.pool, before.pool)
+  require differ_only_at(turn.position, before.jobs, after.jobs)
+  require after.jobs.value_at(turn.position)
+    .has_declined(before.jobs.value_at(turn.position), before.pool, delays, now)
+  claim is_right_so_far(earlier, first.jobs, first.pool, after.jobs, after.pool, delays, now)
+  claim has_everyone(after.line, after.jobs, after.pool, delays, now)
+  claim is_in_order(after.line, after.jobs)
+
+  others_are_unchanged(turn.position, before.jobs, after.jobs)
+  only_first_leaves(turn, before, after.line)
+}
+
+proof fn only_first_leaves(turn: Turn, before: Stage, rest: [Turn]) {
+  require is_in_order(before.line, before.jobs), is_first(turn, before.line, rest)
+  claim is_in_order(rest, before.jobs) and not is_in_line(turn.position, rest)
+  claim every each in before.line { each == turn or rest.has(each) }
+}
+
+proof fn start_is_right(
+  turn: Turn,
+  start: Start,
+  started: Assignment,
+  earlier: [Assignment],
+  first: Stage,
+  before: Stage,
+  after: Stage,
+  delays: Delays,
+  now: MonotonicTime,
+) {
+  require is_right_so_far(earlier, first.jobs, first.pool, before.jobs, before.pool, delays, now)
+  require has_everyone(before.line, before.jobs, before.pool, delays, now),
+    is_in_order(before.line, before.jobs)
+  require before.line.has(turn), is_minimum(turn, before.line, comes_first)
+  require differ_only_at(turn.position, before.jobs, after.jobs)
+  require after.jobs.value_at(turn.position)
+    .has_taken(start, before.jobs.value_at(turn.position), before.pool, delays, now)
+  require started == assignment_for(start, before.jobs.key_at(turn.position), started.number)
+  require after.pool.is_part_of(before.pool),
+    after.pool.differs_only_in(started.worker, before.pool),
+    not after.pool.is_free(started.worker)
+  claim is_right_so_far(
+    earlier + [started],
+    first.jobs,
+    first.pool,
+    after.jobs,
+    after.pool,
+    delays,
+    now,
+  )
+
+  others_are_unchanged(turn.position, before.jobs, after.jobs)
+  start_is_closest(started, earlier, first.jobs, first.pool, before.jobs, before.pool)
+  start_is_fair(
+    started, turn, before.line, earlier, first.jobs, first.pool, before.jobs, before.pool, delays,
+    now,
+  )
+  all = earlier + [started]
+  prove before.jobs[started.job].backlog.is_offered(
+    before.pool, started.task, started.worker, started.distance,
+  )
+  prove first.jobs[started.job].backlog.is_offered(
+    first.pool, started.task, started.worker, started.distance,
+  )
+  prove is_sound_so_far(all, first.jobs, first.pool, after.jobs, after.pool)
+  prove is_all_that_changed(all, first.jobs, first.pool, after.jobs, after.pool)
+  prove is_truthful(started, first.jobs, first.pool, now)
+}
+
+proof fn taker_stays_in_line(
+  turn: Turn,
+  rest: [Turn],
+  before: Stage,
+  after: Stage,
+  delays: Delays,
+  now: MonotonicTime,
+) {
+  require has_everyone(before.line, before.jobs, before.pool, delays, now),
+    is_in_order(before.line, before.jobs)
+  require is_first(turn, before.line, rest), differ_only_at(turn.position, before.jobs, after.jobs)
+  require has_one_more(
+    Turn { ..turn, share: after.jobs.value_at(turn.position).share },
+    after.line,
+    rest,
+  )
+  require after.pool.is_part_of(before.pool)
+  claim has_everyone(after.line, after.jobs, after.pool, delays, now)
+  claim is_in_order(after.line, after.jobs)
+
+  only_first_leaves(turn, before, rest)
+  prove every each in rest { after.line.has(each) }
+  prove after.line.has(Turn { ..turn, share: after.jobs.value_at(turn.position).share })
 }
