@@ -53,11 +53,21 @@ pub proof fn match_is_closest(backlog: Backlog, pool: Pool, reach: Size, found: 
   require not backlog.has_task_closer(pool, found.worker, found.tier.distance)
   claim backlog.is_closest(pool, found.task, found.worker, found.tier.distance)
 
-  prove every other: Text {
-    every zone in backlog.zones[found.task] {
+  closest = backlog.nearest[found.task]
+  prove is_nearest(closest, backlog.zones[found.task], pool)
+  prove every zone in backlog.zones[found.task] {
+    every other: Text {
       if pool.is_free(other) and pool.is_in(other, zone.place) {
         zone.distance >= found.tier.distance
       }
+    }
+  } by {
+    entry = entry_for(found.task, zone, closest)
+    prove backlog.index.has(entry)
+    prove backlog.is_pair(pool, entry, other) and pool.is_staffed(zone.place)
+    if zone.distance < found.tier.distance {
+      prove backlog.must_pass_up(pool, reach, entry.tier, other)
+      prove found.tier.could_be_closer
     }
   }
 }
