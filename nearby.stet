@@ -318,7 +318,6 @@ pub fn Scheduler.assign(edit self, now: MonotonicTime) -> Round fails Problem {
   assignments = round.play(edit @jobs, edit @pool, @delays, now, @assignments_made)
   proof assignments_follow_paths(old self, assignments)
   @assignments_made += assignments.size
-  proof workers_were_idle(old self, assignments)
   mark_running(edit @running, assignments)
   proof round_is_accounted_for(old self, assignments, @running, @jobs, @pool)
   report.record_all(edit @report, assignments)

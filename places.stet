@@ -107,14 +107,9 @@ pub proof fn Places.follow_paths(self, home: Str, machine: Str, distance: Size) 
 
   outer = @by_path[home]
   inner = @by_path[machine]
-  prove agree(home, @lineages[outer], machine, @lineages[inner])
   prove every k, each in @lineages[outer] {
     @encloses(each, inner) == share_parts(machine, home, k)
   }
-
-  prove @lineages[outer][home.parts('/').size] == outer
-  shared = max(@cluster.height - distance, 0)
-  if share_parts(machine, home, shared) { prove @encloses(@lineages[outer][shared], inner) }
 }
 
 // `depth` is the number of parts in a machine's path.

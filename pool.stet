@@ -137,7 +137,6 @@ pub fn Pool.occupy(edit self, worker: Str) {
   claim @differs_only_in(worker, old self)
 
   for i, place in @lineages[worker] {
-    invariant @free.is_valid()
     invariant every entry in @free.entries() {
       (old @free).has(entry.key)
         and not (entry.key.1 == worker and @lineages[worker][..i].has(entry.key.0))
@@ -174,12 +173,6 @@ pub fn Pool.next_free_place(self, from: Place) -> Place? {
       if @is_free(worker) and @is_in(worker, place) and place >= from {
         result is some(first) and first <= place
       }
-    }
-  }
-
-  prove every worker: Text {
-    every place: Place {
-      if @is_free(worker) and @is_in(worker, place) { @free.has((place, worker)) }
     }
   }
 

@@ -45,11 +45,7 @@ pub fn empty(levels: [Level]) -> Report {
 pub fn record_all(edit report: Report, assignments: [Assignment]) {
   claim has_counted(report, assignments, old report)
 
-  for i, started in assignments {
-    invariant has_counted(report, assignments[..i], old report)
-
-    record(edit report, started)
-  }
+  for started in assignments { record(edit report, started) }
 }
 
 // Whether this is an earlier report, with each of these assignments counted once.

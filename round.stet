@@ -60,10 +60,10 @@ fn deal(
   var line = line_up(jobs), assignments = List<Assignment>()
   spec first = Stage { line: line.items(), jobs, pool }
   while pool.has_free_worker() {
+    // The assignments so far keep every rule, and each job is either in line or holding out.
     invariant is_right_so_far(assignments, old jobs, old pool, jobs, pool, delays, now)
-    invariant every i, each in assignments { each.number == first_number + i }
-    invariant has_everyone(line.items(), jobs, pool, delays, now)
-    invariant is_in_order(line.items(), jobs) and is_heap(line.items(), comes_first)
+      and has_everyone(line.items(), jobs, pool, delays, now)
+      and is_in_order(line.items(), jobs)
 
     spec before = Stage { line: line.items(), jobs, pool }
     turn = next_in_line(edit line) else break
@@ -112,7 +112,6 @@ fn line_up(jobs: Map<Text, Job>) -> Heap<Turn> {
     if job.backlog.size() > 0 { turns.push(Turn { share: job.share, position }) }
   }
 
-  proof turns_are_ordered(turns)
   Heap.of(turns, comes_first)
 }
 
@@ -124,7 +123,6 @@ fn next_in_line(edit line: Heap<Turn>) -> Turn? {
     none => (old line).items().is_empty() and identical(line, old line)
   }
 
-  proof turns_are_ordered(line.items())
   line.pop(comes_first)
 }
 
@@ -132,7 +130,6 @@ fn rejoin_line(edit line: Heap<Turn>, turn: Turn) {
   proved require is_heap(line.items(), comes_first)
   claim is_heap(line.items(), comes_first) and has_one_more(turn, line.items(), (old line).items())
 
-  proof turns_are_ordered(line.items() + [turn])
   line.push(turn, comes_first)
 }
 

@@ -62,10 +62,10 @@ pub proof fn match_is_closest(backlog: Backlog, pool: Pool, reach: Size, found: 
       }
     }
   } by {
-    entry = entry_for(found.task, zone, closest)
-    prove backlog.index.has(entry)
-    prove backlog.is_pair(pool, entry, other) and pool.is_staffed(zone.place)
+    // A closer free worker would have been passed over, and this task would have had to wait too.
     if zone.distance < found.tier.distance {
+      entry = entry_for(found.task, zone, closest)
+      prove backlog.is_pair(pool, entry, other)
       prove backlog.must_pass_up(pool, reach, entry.tier, other)
       prove found.tier.could_be_closer
     }
@@ -112,28 +112,12 @@ pub proof fn Backlog.was_offered(self, pool: Pool, first: Backlog, first_pool: P
   require @is_part_of(first), pool.is_part_of(first_pool)
 
   claim if @has_offer(pool) { first.has_offer(first_pool) }
-
-  prove every task: Size {
-    every worker: Text {
-      every distance: Size {
-        if @is_offered(pool, task, worker, distance) {
-          first.is_offered(first_pool, task, worker, distance)
-        }
-      }
-    }
-  }
 }
 
 pub proof fn Backlog.closer_task_is_offered(self, pool: Pool, worker: Str, distance: Size) {
   require pool.is_free(worker), @has_task_closer(pool, worker, distance)
   claim any task: Size {
     any less: Size { less < distance and @is_offered(pool, task, worker, less) }
-  }
-
-  prove every task, _ in @nearest {
-    every zone in @zones[task] {
-      if pool.is_in(worker, zone.place) { @is_offered(pool, task, worker, zone.distance) }
-    }
   }
 }
 

@@ -42,11 +42,6 @@ proof fn assignment_follows_paths(scheduler: Scheduler, started: Assignment) {
   }
 }
 
-proof fn workers_were_idle(scheduler: Scheduler, assignments: [Assignment]) {
-  require every each in assignments { is_possible(each, scheduler.jobs, scheduler.pool) }
-  claim every each in assignments { not scheduler.running.has(each.worker) }
-}
-
 proof fn round_is_accounted_for(
   before: Scheduler,
   assignments: [Assignment],

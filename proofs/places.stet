@@ -49,19 +49,12 @@ proof fn joined_prefix_has_parts(path: Str, parts: [[u8]], count: Int) {
   require parts == path.parts('/'), 1 <= count <= parts.size
   claim parts[..count].join("/").parts('/') == parts[..count]
 
-  parts_one(parts[count - 1], '/')
-  if count > 1 {
-    joined_prefix_has_parts(path, parts, count - 1)
-    prove parts[..count].join("/") == parts[..count - 1].join("/") + ['/'] + parts[count - 1]
-    parts_join(parts[..count - 1].join("/"), '/', parts[count - 1])
-  }
+  if count > 1 { joined_prefix_has_parts(path, parts, count - 1) }
 }
 
 proof fn same_parts_make_same_path(a: Str, b: Str) {
   require a.parts('/').size == b.parts('/').size, is_inside(a, b)
   claim a == b
-
-  prove a.parts('/') == b.parts('/')
 
   parts_rejoin(a, a.parts('/'), "/")
   parts_rejoin(b, b.parts('/'), "/")
@@ -95,9 +88,7 @@ proof fn new_place_agrees(earlier: Places, parent: Place, path: Str, place: Plac
   }
 
   prove has_outer_paths(other, earlier.by_path)
-  prove not share_parts(path, other, count)
   lineage = earlier.lineages[earlier.by_path[other]]
-  prove not lineage.has(place)
   prove every outer, known in earlier.by_path {
     if known == parent and share_parts(path, outer, count - 1) {
       every k in 0..min(count, lineage.size) {
@@ -106,11 +97,6 @@ proof fn new_place_agrees(earlier: Places, parent: Place, path: Str, place: Plac
     }
   } by {
     prove agree(outer, earlier.lineages[parent], other, lineage)
-    prove every k in 0..count { share_parts(path, other, k) == share_parts(outer, other, k) }
-  }
-
-  prove every k in 0..min(count, lineage.size) {
-    (earlier.lineages[parent][k] == lineage[k]) == share_parts(path, other, k)
   }
 }
 
@@ -139,7 +125,6 @@ proof fn new_place_is_named(
   prove by_path.has(path)
   prove has_outer_paths(path, by_path)
   prove every other, _ in earlier.by_path { has_outer_paths(other, by_path) }
-  prove agree(path, lineages[place], path, lineages[place])
   prove every other, known in earlier.by_path {
     agree(path, lineages[place], other, lineages[known])
       and agree(other, lineages[known], path, lineages[place])

@@ -84,8 +84,6 @@ spec fn is_in_order(line: [Turn], jobs: Map<Text, Job>) -> Bool {
   }
 }
 
-proof fn turns_are_ordered(line: [Turn]) { claim is_strict_weak_order(line, comes_first) }
-
 proof fn start_is_fair(
   started: Assignment,
   turn: Turn,
@@ -123,10 +121,6 @@ proof fn start_is_fair(
   }
 
   prove is_fair(started, earlier, first_jobs, first_pool, delays, now)
-  all = earlier + [started]
-  prove every i, each in all { is_fair(each, all[..i], first_jobs, first_pool, delays, now) } by {
-    prove identical(all[..i], earlier[..i])
-  }
 }
 
 proof fn ahead_is_underserved(
@@ -155,9 +149,6 @@ proof fn only_holdouts_are_ahead(
   require is_minimum(turn, line, comes_first)
   require jobs.get(name) is some(job) and job.share.is_more_underserved_than(turn.share)
   claim jobs[name].is_holding_out(pool, delays, now)
-
-  position = jobs.keys().find(name) else return
-  prove not is_in_line(position, line)
 }
 
 proof fn holdout_passes_up(
@@ -219,7 +210,6 @@ pub proof fn distance_is_least(
   }
 
   prove is_closest(assignments[i], assignments[..i], jobs, pool)
-  prove not has_worker(assignments[..i], assignments[i].worker)
 }
 
 // How things stand between two turns.

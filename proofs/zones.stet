@@ -51,10 +51,6 @@ pub proof fn zones_outlast_growth(earlier: Places, places: Places, task: Task, z
   prove every machine: Place {
     if places.has(machine) { is_described(places, task, zones, machine) }
   } by {
-    prove any anchor: Place {
-      earlier.has(anchor) and places.is_anchored(machine, anchor, earlier)
-    }
-
     prove every anchor: Place {
       if earlier.has(anchor) and places.is_anchored(machine, anchor, earlier) {
         is_described(places, task, zones, machine)
@@ -69,10 +65,6 @@ pub proof fn zones_outlast_growth(earlier: Places, places: Places, task: Task, z
             places.is_within(distance, home, machine) == earlier.is_within(distance, home, anchor)
           }
         }
-      }
-
-      prove every zone in zones {
-        places.encloses(zone.place, machine) == earlier.encloses(zone.place, anchor)
       }
     }
   }
@@ -113,6 +105,4 @@ pub proof fn zones_follow_paths(
   }
 
   prove is_allowed(places, task, place) == may_run_on(task, machine)
-  prove is_near(places, task, place, distance)
-    == is_within(task, distance, machine, places.cluster.height)
 }
