@@ -189,11 +189,15 @@ fn entry_for(task: Size, zone: Zone, nearest: Size?) -> Entry {
 // that can have become a match, since no worker is freed during a round. Starting over would make
 // a round's time quadratic in the number of workers.
 pub fn Backlog.best_match(self, pool: Pool, reach: Size, previous: Match? = none) -> Match? {
-  proved require @is_fresh(pool) and @can_resume(pool, reach, previous)
-  claim if result is none { @must_pass_up_all(pool, reach) }
+  proved require @is_fresh(pool)
+  spec is_resumable = @can_resume(pool, reach, previous)
+
+  claim if is_resumable {
+    if result is none { @must_pass_up_all(pool, reach) } else { @can_resume(pool, reach, result) }
+  }
+
   claim if result is some(found) {
-    @can_resume(pool, reach, found)
-      and @index.has(found.entry())
+    @index.has(found.entry())
       and pool.is_in(found.worker, found.place)
       and not @has_task_closer(pool, found.worker, found.tier.distance)
   }
@@ -210,7 +214,7 @@ pub fn Backlog.best_match(self, pool: Pool, reach: Size, previous: Match? = none
   }
 
   for i, tier in @tiers() {
-    invariant @must_pass_up_below(pool, reach, i)
+    invariant if is_resumable { @must_pass_up_below(pool, reach, i) }
 
     if previous is some(last) and tier < last.tier { continue }
     if tier.could_be_closer and tier.distance > reach { continue }

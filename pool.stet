@@ -167,7 +167,10 @@ pub fn Pool.release(edit self, worker: Str) {
 
 // Returns the first place that has a free worker, among those that sort at or after `from`.
 pub fn Pool.next_free_place(self, from: Place) -> Place? {
-  claim if result is some(place) { place >= from }
+  claim if result is some(place) {
+    place >= from and any entry in @free.entries() { entry.key.0 == place }
+  }
+
   claim every worker: Text {
     every place: Place {
       if @is_free(worker) and @is_in(worker, place) and place >= from {
