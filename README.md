@@ -81,11 +81,20 @@ rack delay  preferred  rack  site  anywhere  wait per task  time per job
 Tasks are indexed by place, so a round's time grows with the number of jobs, and hardly with their size. With 40,000 workers and a round after every task, bench/main.stet took about 15 µs a task for one job of 500,000 tasks, 40 µs for 100 jobs, and 100 to 200 µs for 1,000 or 2,000. A task with three preferred machines takes about 1 KB. Places are never forgotten.
 
 ## What's proved, and what's tested
-Proved:
-- A task that's accepted is turned into a list of zones, which cover just the machines that its requirement allows, at their true distances. Each assignment is to a worker in one of its task's zones, and has that zone's distance. Reading paths into the tree of places, and storing the right zones for each task and the right machine for each worker, are only tested.
-- An assignment that says a closer worker exists is made only once its job's wait has reached that level's delay. Knowing whether one exists, and timing the wait, are only tested.
-- A round assigns only waiting tasks to free workers, and none of either twice. Keeping track of them between rounds is only tested.
-- The order of jobs is consistent, and no weight puts a job that has a worker ahead of one that has none. That a round follows this order is only tested.
-- Adding an assignment to the report changes the counts at each distance, and the levels gained, by just its own. The total of the time waited is only tested.
+The proofs cover any sequence of calls. They're about calls that return or are refused: that none panics or loops for ever is only tested. The numbers are those of the rules in NOTES.md.
 
-Only tested: that a job uses its closest task, that no worker is left idle beyond the longest delay, that no task is lost, that `call_again_at` is exact, and that no call panics. tests/ plays random histories of joins, losses, retries and cancellations in front of a slow referee, which checks the seven rules in NOTES.md and shares no code with the scheduler.
+| Rule | Proved | Only tested |
+|-|-|-|
+| 1. Requirements | A task goes only to a worker whose machine its `only_in` allows, and the assignment has its true distance. That's in terms of the paths given to `submit` and `add_worker`, whatever places and workers come later. | |
+| 2. Delays | A task goes farther than some worker that it could use, busy or free, only once its job has waited that level's delay. `could_be_closer` and `job_waited` are true. A wait begins only in a round that has a free worker for the job, and is never backdated. | That starting a task cuts the wait back, and by how much. That a wait begins when the worker that was passed up goes to another job. |
+| 3. Closest task | When a task is assigned, its job has no waiting task that's closer to the worker, and no free worker is closer to the task. | Which pair is first when several qualify. |
+| 4. Fair order | A job gets a worker only if each job that's more underserved has to pass that worker up. Shares count the tasks that really are running. | |
+| 5. Idle workers | A round leaves a worker free only if every job has to pass it up: it has no task for it, or its closest one has a closer worker and hasn't waited enough. In that second case the job's wait keeps running, and `call_again_at` is no later than its end. | The bound on idleness over many rounds, and that `call_again_at` isn't early. |
+| 6. No task lost | No worker has two tasks, and no task has two workers. A submitted task waits until it's assigned or canceled, and waits again if it's retried or its worker leaves, unless its job was canceled. `finish` and `retry` accept only what equals a running assignment, and no two assignments have the same number. | What `status` and `cancel` return, and that a finished job's name is free again. |
+| 7. The report | A round counts each assignment once, at its distance or as having no preference. Recording one adds its pause to its own row and to no other, and changes the levels gained by just its own. | An assignment's `pause` and `has_preference`, the total of the time waited, and the printed table. |
+
+It's also proved just when each call is refused, and that a refused call changes nothing. Which `Problem` it gives is only tested.
+
+The claims are on `Scheduler` and its calls in nearby.stet. terms/ defines their words, and proofs/ has the lemmas.
+
+tests/ plays random histories of joins, losses, retries and cancellations in front of a slow referee, which checks the seven rules and shares no code with the scheduler. Speed isn't proved: test/large_round.stet checks that a round's search doesn't turn quadratic (`stet test --scripts`).
