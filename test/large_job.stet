@@ -1,15 +1,19 @@
-// Checks that asking for a job's status takes no longer when the job is large. A caller may ask
-// after every task.
+// Checks that nothing that a caller may do once for each task takes longer when the job is large,
+// since the whole job's time would then be quadratic.
 
 import nearby { Level, Scheduler, Task }
 
 const small = 1000
 const large = 200_000
 const repeats = 500
+const now = MonotonicTime.distant_past()
 
 // A call that visits every task takes up to 200 times as long for the large job.
 const allowed_ratio = 10
 
+type Action = ask_status | finish_task | retry_task | join_and_leave | cancel_other_job
+
+// Each round starts a task at home, and passes up the other worker.
 fn with_job(size: Size) -> Scheduler {
   var scheduler = Scheduler.new([Level { name: "anywhere", delay: 1s }])
   for machine in ["home", "away"] { scheduler.add_worker(machine, machine) }
@@ -17,22 +21,42 @@ fn with_job(size: Size) -> Scheduler {
   scheduler
 }
 
-fn time(scheduler: Scheduler) -> Duration {
-  began = Clock.monotonic()
-  for _ in 0..repeats {
-    if scheduler.status("job")?.stranded != 0 { panic("every task has a worker") }
+fn act(edit scheduler: Scheduler, action: Action) {
+  match action {
+    :ask_status => if scheduler.status("job")?.stranded != 0 { panic("every task has a worker") }
+    :finish_task => scheduler.finish(scheduler.assign(now).assignments[0])
+    :retry_task => scheduler.retry(scheduler.assign(now).assignments[0])
+    :join_and_leave => {
+      scheduler.add_worker("second", "home")
+      _ = scheduler.remove_worker("second")
+    }
+    :cancel_other_job => {
+      scheduler.submit("other", [Task {}])
+      _ = scheduler.cancel("other")
+    }
   }
+}
 
-  max(Clock.monotonic() - began, 10us)
+fn time(edit scheduler: Scheduler, action: Action) -> Duration {
+  began = Clock.monotonic()
+  for _ in 0..repeats { act(edit scheduler, action) }
+
+  // A shorter time is mostly the clock's rounding.
+  max(Clock.monotonic() - began, 20us)
 }
 
 // The machine may be busy, so one good try of three is enough.
-fn main() -> u8 {
+fn is_fast(action: Action) -> Bool {
   for _ in 0..3 {
-    (short, long) = (time(with_job(small)), time(with_job(large)))
-    Console.print("status: {short} with a small job, and {long} with a large one")
-    if long <= short * allowed_ratio { return 0 }
+    var with_small = with_job(small), with_large = with_job(large)
+    (short, long) = (time(edit with_small, action), time(edit with_large, action))
+    Console.print("{action.name}: {short} with a small job, and {long} with a large one")
+    if long <= short * allowed_ratio { return true }
   }
 
-  1
+  false
+}
+
+fn main() -> u8 {
+  if Action.all.count(action => not is_fast(action)) == 0 { 0 } else { 1 }
 }
