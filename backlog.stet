@@ -30,8 +30,11 @@ pub type Backlog {
   farthest: Size,
   // For each waiting task, its distance from the nearest worker, or none if it has nowhere to run.
   nearest: Map<Size, Size?>,
+  // How many of the waiting tasks have a requirement that no worker meets.
+  pub readonly stranded: Size = 0,
   index: SortedMap<Entry, ()>,
 }
+  claim @stranded == @nearest.values().count(closest => closest is none)
   claim @index.is_valid()
   claim every item in @index.entries() { is_current(item.key, @zones, @nearest) }
   claim every task, closest in @nearest { is_indexed(task, closest, @zones, @index) }
@@ -60,9 +63,6 @@ pub fn Backlog.new(take zones: List<List<Zone>>, pool: Pool) -> Backlog {
 
 pub fn Backlog.size(self) -> Size { @nearest.size }
 
-// Counts the waiting tasks whose requirement no worker meets.
-pub fn Backlog.stranded(self) -> Size { @nearest.count((_, distance) => distance is none) }
-
 pub fn Backlog.add(edit self, task: Size, pool: Pool) {
   require not @nearest.has(task)
   claim @differs_only_in(task, old self)
@@ -70,6 +70,7 @@ pub fn Backlog.add(edit self, task: Size, pool: Pool) {
 
   nearest = nearest_distance(@zones[task], pool)
   @nearest[task] = nearest
+  if nearest is none { @stranded += 1 }
   for i, zone in @zones[task] {
     invariant @index.is_valid()
     invariant every item in @index.entries() { is_current(item.key, @zones, @nearest) }
@@ -88,6 +89,7 @@ pub fn Backlog.remove(edit self, task: Size) {
   claim @differs_only_in(task, old self)
 
   nearest = @nearest.swap_remove(task) else panic("only a waiting task is removed")
+  if nearest is none { @stranded -= 1 }
   for i, zone in @zones[task] {
     invariant @index.is_valid()
     invariant every item in @index.entries() {
@@ -107,6 +109,7 @@ pub fn Backlog.clear(edit self) {
   claim identical(@zones, old @zones) and every task: Size { not @is_waiting(task) }
 
   @nearest.clear()
+  @stranded = 0
   @index.clear()
 }
 

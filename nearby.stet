@@ -224,11 +224,7 @@ pub fn Scheduler.submit(edit self, name: Str, tasks: [Task], weight: Int = 1) fa
 // Returns none once all of the job's tasks are over.
 pub fn Scheduler.status(self, name: Str) -> Status? {
   job = try @jobs.get(name)
-  Status {
-    waiting: job.backlog.size(),
-    running: job.share.running,
-    stranded: job.backlog.stranded(),
-  }
+  Status { waiting: job.backlog.size(), running: job.share.running, stranded: job.backlog.stranded }
 }
 
 // Drops a job's waiting tasks, and returns its running ones for the caller to stop. Each of those
