@@ -1,38 +1,50 @@
-// Checks that a task's preferences and its requirement cost their sum to submit, and not their
-// product.
+// Checks that submitting a task takes time in proportion to the places that it names, however its
+// preferences and its requirement overlap.
 
 import nearby { Level, Scheduler, Task }
 
 const size = 2000
 
-// Trying each preference with each requirement takes about a thousand times as long.
-const allowed_ratio = 20
+// The same places, shared out among many tasks, measure the machine. Trying each preference with
+// each requirement takes hundreds of times as long as that.
+const allowed_ratio = 10
 
-fn machines() -> List<Text> {
-  List.filled_by(size, n => "site{n / 1000}/rack{n / 40}/m{n}")
+type Shape = machines | their_racks | one_site | other_sites
+
+fn paths(shape: Shape) -> List<Text> {
+  List.filled_by(size, n => match shape {
+    :machines => "east/rack{n}/m"
+    :their_racks => "east/rack{n}"
+    :one_site => "east"
+    :other_sites => "site{n}"
+  })
 }
 
-fn time(edit scheduler: Scheduler, task: Task) -> Duration {
+fn time(edit scheduler: Scheduler, tasks: [Task]) -> Duration {
   began = Clock.monotonic()
-  scheduler.submit("job", [task])
+  scheduler.submit("job", tasks)
   _ = scheduler.cancel("job")
   Clock.monotonic() - began
 }
 
 // The machine may be busy, so one good try of three is enough.
-fn is_fast(title: Str, prefers: [Text], only_in: [Text]) -> Bool {
+fn is_fast(preferred: Shape, allowed: Shape) -> Bool {
   var scheduler = Scheduler.new(["rack", "site", "anywhere"].map(name => Level { name, delay: 1s }))
+  (prefers, only_in) = (paths(preferred), paths(allowed))
   for path in prefers + only_in { scheduler.add_place(path) }
+
+  shared_out = List.filled_by(size, n => Task { prefers: [prefers[n]], only_in: [only_in[n]] })
   for _ in 0..3 {
-    apart = time(edit scheduler, Task { prefers }) + time(edit scheduler, Task { only_in })
-    together = time(edit scheduler, Task { prefers, only_in })
-    Console.print("{title}: {apart} apart, and {together} together")
-    if together <= apart * allowed_ratio { return true }
+    many = time(edit scheduler, shared_out)
+    one = time(edit scheduler, [Task { prefers, only_in }])
+    Console.print("{preferred.name} in {allowed.name}: {many} as many tasks, and {one} as one")
+    if one <= many * allowed_ratio { return true }
   }
 
   false
 }
 
 fn main() -> u8 {
-  if is_fast("machines", machines(), machines()) { 0 } else { 1 }
+  slow = Shape.all.sum(preferred => Shape.all.count(allowed => not is_fast(preferred, allowed)))
+  if slow == 0 { 0 } else { 1 }
 }
