@@ -166,16 +166,3 @@ pub fn Places.find(self, path: Str) -> Place fails Problem {
 }
 
 pub fn Places.lineage(self, place: Place) -> [Place] { @lineages[place] }
-
-// A place contains itself.
-pub fn Places.contains(self, outer: Place, inner: Place) -> Bool { @lineage(inner).has(outer) }
-
-// Returns what two places have in common. Since places nest, that's one of them or nothing.
-pub fn Places.overlap(self, a: Place, b: Place) -> Place? {
-  claim every inner: Place {
-    (result is some(both) and @encloses(both, inner))
-      == (@encloses(a, inner) and @encloses(b, inner))
-  }
-
-  if @contains(a, b) { b } else if @contains(b, a) { a } else { none }
-}

@@ -11,17 +11,8 @@ test "places with the same name in different sites are different" {
   var places = Places.new(3)
   east_rack = places.add("east/r1")
   west_machine = places.add("west/r1/m1")
-  expect not places.contains(east_rack, west_machine)
-  expect places.contains(places.find("west/r1"), west_machine)
-}
-
-test "two places overlap in the narrower one, or not at all" {
-  var places = Places.new(3)
-  site = places.add("east")
-  rack = places.add("east/r1")
-  expect places.overlap(site, rack) == rack and places.overlap(rack, site) == rack
-  expect places.overlap(rack, rack) == rack
-  expect places.overlap(rack, places.add("east/r10")) is none
+  expect not places.lineage(west_machine).has(east_rack)
+  expect places.lineage(west_machine).has(places.find("west/r1"))
 }
 
 test "a bad path adds nothing" {

@@ -79,7 +79,35 @@ fn find_or_cluster(places: Places, paths: [Text]) -> List<Place> fails Problem {
   if paths.is_empty() { [places.cluster] } else { paths.map(path => places.find(path)) }
 }
 
-// Widens each preferred place a level at a time, and keeps the parts that are allowed.
+// Returns each place that contains a preferred one, and the distance that it stands for.
+fn widen(places: Places, preferred: [Place]) -> Map<Place, Size> {
+  claim every outer, distance in result {
+    (distance == 0 and preferred.has(outer))
+      or (distance == outer.height and any home in preferred { places.encloses(outer, home) })
+  }
+
+  claim has_lineages(places, preferred, result)
+  claim every home in preferred { result.get(home) == 0 }
+
+  var widened = Map<Place, Size>()
+  for i, home in preferred {
+    invariant has_lineages(places, preferred[..i], widened)
+
+    for outer in places.lineage(home) { widened[outer] = outer.height }
+  }
+
+  for i, home in preferred {
+    invariant has_lineages(places, preferred, widened)
+    invariant every done in preferred[..i] { widened.get(done) == 0 }
+
+    widened[home] = 0
+  }
+
+  widened
+}
+
+// Widens the preferred places, and keeps the parts that are allowed. Places nest, so each part is a
+// whole widened place or a whole allowed one, and there's no need to try every pair.
 fn around(places: Places, preferred: [Place], allowed: [Place]) -> List<Zone> {
   claim every zone in result {
     every machine: Place {
@@ -93,13 +121,40 @@ fn around(places: Places, preferred: [Place], allowed: [Place]) -> List<Zone> {
   claim has_every_overlap(places, preferred, allowed, result)
   claim every zone in result { places.has(zone.place) }
 
+  widened = widen(places, preferred)
+  widened_in_allowed(places, widened, allowed) + allowed_in_widened(places, widened, allowed)
+}
+
+fn widened_in_allowed(places: Places, widened: Map<Place, Size>, allowed: [Place]) -> List<Zone> {
+  claim every zone: Zone {
+    result.has(zone)
+      == (widened.get(zone.place) == zone.distance
+        and any limit in allowed { places.encloses(limit, zone.place) })
+  }
+
+  limits = Set.of(allowed)
+  widened.keys()
+    .filter(place => places.lineage(place).any(outer => limits.has(outer)))
+    .map(place => Zone { distance: widened[place], place })
+}
+
+fn allowed_in_widened(places: Places, widened: Map<Place, Size>, allowed: [Place]) -> List<Zone> {
+  claim every zone in result {
+    allowed.has(zone.place) and any outer, distance in widened {
+      distance == zone.distance and places.encloses(outer, zone.place)
+    }
+  }
+
+  claim every place in allowed {
+    every outer in places.lineage(place) {
+      if widened.get(outer) is some(distance) { result.has(Zone { distance, place }) }
+    }
+  }
+
   var zones = List<Zone>()
-  for home in preferred {
-    for outer in places.lineage(home) {
-      distance = if outer == home { 0 } else { outer.height }
-      for limit in allowed {
-        if places.overlap(outer, limit) is some(place) { zones.push(Zone { distance, place }) }
-      }
+  for place in allowed {
+    for outer in places.lineage(place) {
+      if widened.get(outer) is some(distance) { zones.push(Zone { distance, place }) }
     }
   }
 

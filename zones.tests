@@ -11,8 +11,8 @@ fn distances(task: Task) -> List<Int?> {
   places = two_sites()
   zones = of_task(places, task)
   machines.map(path => {
-    machine = places.find(path)
-    zones.first_where(zone => places.contains(zone.place, machine)).map(zone => Int(zone.distance))
+    lineage = places.lineage(places.find(path))
+    zones.first_where(zone => lineage.has(zone.place)).map(zone => Int(zone.distance))
   })
 }
 

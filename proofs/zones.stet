@@ -2,6 +2,12 @@
 
 part of zones
 
+spec fn has_lineages(places: Places, homes: [Place], widened: Map<Place, Size>) -> Bool {
+  every home in homes {
+    places.has(home) and every outer in places.lineage(home) { widened.has(outer) }
+  }
+}
+
 spec fn has_every_overlap(
   places: Places,
   preferred: [Place],
@@ -11,9 +17,9 @@ spec fn has_every_overlap(
   every home in preferred {
     every outer in places.lineage(home) {
       every limit in allowed {
-        if places.overlap(outer, limit) is some(place) {
-          zones.has(Zone { distance: if outer == home { 0 } else { outer.height }, place })
-        }
+        distance = if preferred.has(outer) { 0 } else { outer.height }
+        (if places.encloses(limit, outer) { zones.has(Zone { distance, place: outer }) })
+          and if places.encloses(outer, limit) { zones.has(Zone { distance, place: limit }) }
       }
     }
   }
@@ -37,7 +43,7 @@ proof fn overlaps_reach(
   outer = places.lineage(home).first_where(
     each => (each == home or each.height <= distance) and places.encloses(each, machine)
   ) else return
-  prove places.overlap(outer, limit) is some(place) and places.encloses(place, machine)
+  prove places.encloses(limit, outer) or places.encloses(outer, limit)
 }
 
 // A task's zones stay right when places are added, even inside them.

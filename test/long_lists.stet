@@ -34,9 +34,10 @@ fn is_fast(preferred: Shape, allowed: Shape) -> Bool {
   for path in prefers + only_in { scheduler.add_place(path) }
 
   shared_out = List.filled_by(size, n => Task { prefers: [prefers[n]], only_in: [only_in[n]] })
+  whole = [Task { prefers, only_in }]
   for _ in 0..3 {
     many = time(edit scheduler, shared_out)
-    one = time(edit scheduler, [Task { prefers, only_in }])
+    one = time(edit scheduler, whole)
     Console.print("{preferred.name} in {allowed.name}: {many} as many tasks, and {one} as one")
     if one <= many * allowed_ratio { return true }
   }
