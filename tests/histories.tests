@@ -25,8 +25,10 @@ fn Game.new(seed: Int) -> Game {
   for level in 0..depth { delays.push(delays[level] + 1s * rng.below(5)) }
 
   var scheduler = Scheduler.new(delays[1..].map(delay => Level { name: "level", delay }))
-  for machine in paths(depth) { scheduler.add_place(machine) }
-  Game { scheduler, referee: Referee { delays }, rng, depth }
+  var machines = paths(depth)
+  rng.shuffle(edit machines)
+  for machine in machines { scheduler.add_place(machine) }
+  Game { scheduler, referee: Referee { delays, machines }, rng, depth }
 }
 
 fn Game.some_path(edit self, parts: Int) -> Text {

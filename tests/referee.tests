@@ -24,6 +24,8 @@ pub data Job {
 pub data Referee {
   // The delay for each distance, starting with 0.
   delays: List<Duration>,
+  // In the order that they were added.
+  machines: List<Text>,
   workers: Map<Text, Worker> = Map(),
   // In the order that they were submitted.
   jobs: List<Job> = [],
@@ -52,6 +54,18 @@ fn distance_between(task: Task, machine: Str) -> Int {
   })
 
   distances.min() else 0
+}
+
+// Returns the parts of the narrowest path that the task asks for, of those that have this machine.
+fn meeting_place(task: Task, machine: Str) -> List<Text> {
+  parts: List<Text> = machine.split('/').map(part => "{part}")
+  distance = distance_between(task, machine)
+  var count = if distance == 0 { 0 } else { parts.size - distance }
+  for place in task.prefers + (task.only_in else []) {
+    if is_inside(machine, place) { count = max(count, place.split('/').count()) }
+  }
+
+  parts[..count]
 }
 
 fn Job.waited(self, now: MonotonicTime) -> Duration { now - (@waiting_since else now) }
@@ -94,6 +108,16 @@ fn Referee.acceptable(self, job: Job, now: MonotonicTime) -> List<Option> {
   })
 }
 
+// The closest option, with ties broken as NOTES.md says.
+fn Referee.first_choice(self, job: Job, options: [Option]) -> Option? {
+  options.min_by(option => {
+    Option { task, worker, distance, could_be_closer } = option
+    place = meeting_place(job.tasks[task], @workers[worker].machine)
+    added = @machines.find_where(machine => is_inside(machine, place.join("/"))) else 0
+    (distance, could_be_closer, -place.size, added, task, worker)
+  })
+}
+
 // Rule 4: returns the most underserved job that will take a worker. Those before it have passed up
 // any that they could use.
 fn Referee.next_taker(edit self, now: MonotonicTime) -> Int? {
@@ -120,8 +144,7 @@ fn Referee.judge_start(edit self, started: Assignment, now: MonotonicTime) {
 
   Assignment { task, worker, distance, could_be_closer, .. } = started
   acceptable = @acceptable(@jobs[i], now)
-  expect acceptable.has(Option { task, worker, distance, could_be_closer })
-  expect acceptable.all(option => option.distance >= distance)
+  expect @first_choice(@jobs[i], acceptable) == Option { task, worker, distance, could_be_closer }
   expect @options(@jobs[i]).all(option => option.task != task or option.distance >= distance)
 
   edit job = @jobs[i]
