@@ -317,6 +317,33 @@ test "a wait that ends farther away is reported as a loss, and only once" {
   ]
 }
 
+// The first task waits in vain for home, and ends up on the worker that it passed up. Meanwhile the
+// others run one after another, just where they would with no delays.
+fn report_of_vain_wait(passed_up: Str, other: Task) -> Report {
+  var scheduler = with_workers([home, passed_up, far_away])
+  scheduler.add_place("lost")
+  _ = scheduler.block(home)
+  scheduler.submit("scan", at_home(1) + List.filled(3, other))
+  for time in [0s, 1s, 2s] {
+    [started] = scheduler.assign(at(time)).assignments else panic("one worker is passed up")
+    expect started.worker == far_away
+    scheduler.finish(started)
+  }
+
+  expect scheduler.assign(at(8s)).assignments.map(each => each.worker) == [passed_up]
+  scheduler.report
+}
+
+test "a task that can run in only one place gains nothing from another's wait" {
+  report = report_of_vain_wait(same_site, Task { prefers: [far_away], only_in: [far_away] })
+  expect (report.waited(), report.levels_gained()) == (8s, 0)
+}
+
+test "a task that's far from every worker loses nothing by another's wait" {
+  report = report_of_vain_wait(same_rack, Task { prefers: ["lost"] })
+  expect (report.waited(), report.levels_gained()) == (8s, 0)
+}
+
 test "a refusal says what was wrong" {
   var scheduler = with_workers([])
   message = {
