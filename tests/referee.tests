@@ -16,6 +16,8 @@ pub data Job {
   wait_left: Duration? = none,
   // When the job's pause began, and the distance that it passed up.
   paused: (MonotonicTime, Int)? = none,
+  // For each waiting task, its own distances from the workers that the job has passed up.
+  passed_up: Map<Int, Set<Int>> = Map(),
   // For each worker that the job could use, the first of an unbroken run of rounds that left it
   // idle.
   idle_since: Map<Text, MonotonicTime> = Map(),
@@ -128,8 +130,13 @@ fn Referee.next_taker(edit self, now: MonotonicTime) -> Int? {
     .sorted_by(i => F64(@running(@jobs[i].name).size) / F64(@jobs[i].weight))
   for i in line {
     if not @acceptable(@jobs[i], now).is_empty() { return i }
-    offered = @options(@jobs[i]).map(option => option.distance).min() else continue
+    options = @options(@jobs[i])
+    offered = options.map(option => option.distance).min() else continue
     edit job = @jobs[i]
+    for option in options {
+      job.passed_up.get_or_insert(option.task, Set()).add(option.distance)
+    }
+
     job.waiting_since = job.waiting_since else now
     job.paused = job.paused else (now, offered)
     job.wait_left = none
@@ -155,6 +162,11 @@ fn Referee.judge_start(edit self, started: Assignment, now: MonotonicTime) {
   } else {
     expect started.pause is none
   }
+
+  // However pauses are counted, a task gains or loses only against a distance that it could have
+  // had itself.
+  could_have_had = job.passed_up.swap_remove(task) else Set()
+  if started.pause is some(pause) { expect could_have_had.has(pause.passed_up) }
 
   job.waiting.swap_remove(task)
   job.wait_left = if could_be_closer and job.waiting.size > 0 { @delays[distance] } else { 0s }
