@@ -25,4 +25,5 @@
 - A running task is never moved or stopped to make the shares fair.
 - `assign` refuses a time that's earlier than the last one. If a delay is longer than the clock can count, it never asks to be called for it.
 - Finishing or retrying an assignment that has already ended is refused, even if its worker has been given the same task again. So is one that differs in any field from the running one. A scheduler has no identity, so another scheduler's assignment is accepted if it's equal in every field.
-- A pause that's cut short by `cancel` isn't in the report.
+- If several pauses hold back the same task, their lengths are added, and its gain is measured from the first.
+- A pause isn't in the report if its task is canceled before it starts.

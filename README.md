@@ -66,7 +66,7 @@ A call that's refused fails with a `Problem`, and changes nothing.
 
 **Distance** is 0 inside a place that the task prefers, which may be a machine, a rack or a site. Otherwise it's the first level at which the worker shares a place with one of them: above, 1 is the same rack, 2 the same site and 3 anywhere. `only_in` is a hard requirement.
 
-**The report** measures pauses. One runs from a job's passing up a worker until it next starts a task, and its gain is how many levels closer that task ran than the worker that was passed up. That leaves out what a job's other tasks gained, so to choose delays, compare whole runs, as demo/main.stet does. It simulates a busy cluster of 120 workers (`stet run demo/main.stet`):
+**The report** measures pauses. One runs from a job's passing up a worker until it next starts a task, and belongs to the task that the job would have started. Its gain is how many levels closer that task ran in the end than it could have then, and it's counted when that task starts. That leaves out what a job's other tasks gained or lost, so to choose delays, compare whole runs, as demo/main.stet does. It simulates a busy cluster of 120 workers (`stet run demo/main.stet`):
 ```
 rack delay  preferred  rack  site  anywhere  wait per task  time per job
         0s        13%   30%   43%       14%          0.00s         56.4s

@@ -13,15 +13,15 @@ pub data Assignment {
   job_waited: Duration,
   // A task without one is at distance 0 from every worker.
   has_preference: Bool,
-  // The pause that this task ended, if its job was in one.
+  // The pauses that held this task back, taken together.
   pause: Pause?,
 }
 
 // The time from a job's passing up a worker until it next starts a task that has a preference.
-// Several tasks may rely on one long wait, but a pause belongs to just one, so pauses can be added
-// up.
+// Several tasks may rely on one long wait, but a pause belongs just to the one that the job would
+// have started, so pauses can be added up.
 pub data Pause {
-  // The distance that the job could have had at once.
+  // The distance that the task could have had when it was first held back.
   passed_up: Size,
   length: Duration,
 }

@@ -237,19 +237,19 @@ pub fn Backlog.best_match(self, pool: Pool, reach: Size, previous: Match? = none
   none
 }
 
-// Returns the least distance between a waiting task and a free worker that it may run on.
-pub fn Backlog.closest_offer(self, pool: Pool) -> Size? {
+// Returns the match that a job would take if it had no delays.
+pub fn Backlog.closest_offer(self, pool: Pool) -> Match? {
   claim (result is not none) == @has_offer(pool)
-  claim if result is some(distance) {
-    any task: Size {
-      any worker: Text { @is_offered(pool, task, worker, distance) }
-    }
+  claim if result is some(found) {
+    @is_offered(pool, found.task, found.worker, found.tier.distance)
   }
 
   claim every task: Size {
     every worker: Text {
       every distance: Size {
-        if @is_offered(pool, task, worker, distance) { result is some(least) and least <= distance }
+        if @is_offered(pool, task, worker, distance) {
+          result is some(found) and found.tier.distance <= distance
+        }
       }
     }
   }
@@ -261,7 +261,7 @@ pub fn Backlog.closest_offer(self, pool: Pool) -> Size? {
       }
     }
 
-    if @find_match(tier, pool, none, _ => true) is not none { return tier.distance }
+    if @find_match(tier, pool, none, _ => true) is some(found) { return found }
   }
 
   none

@@ -26,7 +26,7 @@ test "the closest pair of a task and a free worker comes first" {
 
 test "a worker beyond reach is offered, but isn't a match" {
   (backlog, pool) = set_up(["r2/m1"], ["r1/m1"], [near("r1/m1")])
-  expect backlog.best_match(pool, 1) is none and backlog.closest_offer(pool) == 2
+  expect backlog.best_match(pool, 1) is none and backlog.closest_offer(pool)?.tier.distance == 2
   expect backlog.best_match(pool, 2)?.tier == Tier { distance: 2, could_be_closer: true }
 }
 

@@ -45,9 +45,12 @@ pub type Job {
   last_taken: Match? = none,
   // The refusal that began the job's pause, if it's in one.
   first_refusal: Refusal? = none,
+  // The pauses that are over, by the waiting task that they held back.
+  pauses: Map<Size, Pause> = Map(),
 }
 
-data Refusal { distance: Size, time: MonotonicTime }
+// The task that a job would have started, and at what distance.
+data Refusal { task: Size, distance: Size, time: MonotonicTime }
 
 // A task that a job has chosen to start, and how long the job had waited.
 pub data Start { chosen: Match, waited: Duration, has_preference: Bool, pause: Pause? }
@@ -74,7 +77,7 @@ pub fn Job.offer(edit self, pool: Pool, delays: Delays, now: MonotonicTime) -> S
 
   waited = @wait.length(now)
   chosen = @backlog.best_match(pool, delays.reach(waited), @last_taken) else {
-    if @backlog.closest_offer(pool) is some(distance) { @pass_up(distance, now) }
+    if @backlog.closest_offer(pool) is some(offered) { @pass_up(offered, now) }
     return none
   }
 
@@ -85,21 +88,23 @@ pub fn Job.offer(edit self, pool: Pool, delays: Delays, now: MonotonicTime) -> S
   @share.running += 1
   @last_taken = chosen
   has_preference = @has_preference[chosen.task]
-  Start {
-    chosen,
-    waited,
-    has_preference,
-    pause: if has_preference { @end_pause(now) } else { none },
+  if has_preference { @end_pause(now) }
+  Start { chosen, waited, has_preference, pause: @pauses.swap_remove(chosen.task) }
+}
+
+// The pause is kept for the task that it held back. The task that ends it may be another, whose
+// distance says nothing of what the wait bought.
+fn Job.end_pause(edit self, now: MonotonicTime) {
+  Refusal { task, distance, time } = @first_refusal.take() else return
+  edit pause = @pauses.get_or_insert(task, Pause { passed_up: distance, length: 0s })
+  pause.length += now - time
+}
+
+fn Job.pass_up(edit self, offered: Match, now: MonotonicTime) {
+  if @first_refusal is none {
+    @first_refusal = Refusal { task: offered.task, distance: offered.tier.distance, time: now }
   }
-}
 
-fn Job.end_pause(edit self, now: MonotonicTime) -> Pause? {
-  refusal = try @first_refusal.take()
-  Pause { passed_up: refusal.distance, length: now - refusal.time }
-}
-
-fn Job.pass_up(edit self, distance: Size, now: MonotonicTime) {
-  if @first_refusal is none { @first_refusal = Refusal { distance, time: now } }
   @wait.begin(now)
 
   // If each start on one busy machine renewed the job's patience, it could leave the rest of the
@@ -130,7 +135,8 @@ pub fn Job.gives_in_at(self, pool: Pool, delays: Delays) -> MonotonicTime? {
   }
 
   if @backlog.size() == 0 { return none }
-  @wait.time_of(delays.at(try @backlog.closest_offer(pool)))
+  offered = try @backlog.closest_offer(pool)
+  @wait.time_of(delays.at(offered.tier.distance))
 }
 
 pub fn Job.finish_task(edit self) { @share.running -= 1 }

@@ -4,9 +4,9 @@ import unicode
 import ./assignment { Assignment }
 import ./patience { Level }
 
-// The tasks that ran at one distance, after their job had passed up a worker at another.
+// The tasks that ran at one distance, after they were held back from a worker at another.
 pub data Row {
-  // None for tasks that took the first worker that they were offered.
+  // None for tasks that have no pause of their own.
   passed_up: Size?,
   distance: Size,
   tasks: Size,

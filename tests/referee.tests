@@ -14,8 +14,10 @@ pub data Job {
   waiting_since: MonotonicTime? = none,
   // What will be left of the wait after this round.
   wait_left: Duration? = none,
-  // When the job's pause began, and the distance that it passed up.
-  paused: (MonotonicTime, Int)? = none,
+  // When the job's pause began, and what it would have started then.
+  paused: (MonotonicTime, Option)? = none,
+  // The length of each pause that's over, until the task that it held back starts.
+  past_pauses: List<(Duration, Option)> = [],
   // For each waiting task, its own distances from the workers that the job has passed up.
   passed_up: Map<Int, Set<Int>> = Map(),
   // For each worker that the job could use, the first of an unbroken run of rounds that left it
@@ -34,7 +36,7 @@ pub data Referee {
 }
 
 // A waiting task on a free worker.
-data Option { task: Int, worker: Text, distance: Int, could_be_closer: Bool }
+pub data Option { task: Int, worker: Text, distance: Int, could_be_closer: Bool }
 
 fn is_inside(machine: Str, place: Str) -> Bool { "{machine}/".starts_with("{place}/") }
 
@@ -131,7 +133,7 @@ fn Referee.next_taker(edit self, now: MonotonicTime) -> Int? {
   for i in line {
     if not @acceptable(@jobs[i], now).is_empty() { return i }
     options = @options(@jobs[i])
-    offered = options.map(option => option.distance).min() else continue
+    offered = @first_choice(@jobs[i], options) else continue
     edit job = @jobs[i]
     for option in options {
       job.passed_up.get_or_insert(option.task, Set()).add(option.distance)
@@ -157,20 +159,28 @@ fn Referee.judge_start(edit self, started: Assignment, now: MonotonicTime) {
   edit job = @jobs[i]
   expect started.job_waited == job.waited(now)
   expect started.has_preference == (job.tasks[task].prefers.size > 0)
-  if started.has_preference and job.paused.take() is some((since, passed_up)) {
-    expect started.pause == Pause { passed_up, length: now - since }
-  } else {
-    expect started.pause is none
-  }
-
-  // However pauses are counted, a task gains or loses only against a distance that it could have
-  // had itself.
-  could_have_had = job.passed_up.swap_remove(task) else Set()
-  if started.pause is some(pause) { expect could_have_had.has(pause.passed_up) }
+  job.judge_pause(started, now)
 
   job.waiting.swap_remove(task)
   job.wait_left = if could_be_closer and job.waiting.size > 0 { @delays[distance] } else { 0s }
   @workers[worker].task = started
+}
+
+fn Job.judge_pause(edit self, started: Assignment, now: MonotonicTime) {
+  if started.has_preference and @paused.take() is some((since, held_back)) {
+    @past_pauses.push((now - since, held_back))
+  }
+
+  own = @past_pauses.filter(((_, held_back)) => held_back.task == started.task)
+  @past_pauses.retain(((_, held_back)) => held_back.task != started.task)
+  length = 1us * own.sum(((each, _)) => each.micros())
+  expect started.pause
+    == own.first().map(((_, first)) => Pause { passed_up: first.distance, length })
+
+  // However pauses are counted, a task gains or loses only against a distance that it could have
+  // had itself.
+  could_have_had = @passed_up.swap_remove(started.task) else Set()
+  if started.pause is some(pause) { expect could_have_had.has(pause.passed_up) }
 }
 
 pub fn Referee.judge(edit self, round: Round, now: MonotonicTime) {
