@@ -80,6 +80,13 @@ pub type Scheduler {
   claim every pub method { @keeps_machines(old self) }
   claim every pub method { @keeps_tasks(old self) }
 
+  // A place that tasks could name stays known, even once it has no worker.
+  claim every pub method {
+    every path: Text {
+      if (old @places).at(path) is not none { @places.at(path) is not none }
+    }
+  }
+
   // A job keeps its weight and its turn in a tie, and only `cancel` cancels it.
   claim every _, job in @jobs { job.share.arrival < @jobs_submitted }
   claim every pub method except [submit] {
@@ -233,6 +240,12 @@ pub fn Scheduler.cancel(edit self, name: Str) -> List<Assignment> fails Problem 
   claim fails == not (old @jobs).has(name)
   claim if fails { identical(self, old self) }
   claim identical(@running, old @running)
+  claim if succeeds {
+    every each: Assignment {
+      result.has(each) == (each.job == name and @running.get(each.worker) == each)
+    }
+  }
+
   claim every other, job in @jobs {
     job.is_canceled == (other == name or (old @jobs)[other].is_canceled)
   }

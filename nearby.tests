@@ -144,11 +144,13 @@ test "a call that's refused changes nothing" {
   var scheduler = with_workers([home])
   _ = scheduler.assign(at(5s))
   before = copy scheduler
-  expect scheduler.add_worker(home, "north/r1/m1") fails :duplicate_worker(_)
+  expect scheduler.add_worker(home, "north/r1/m1") fails :duplicate_worker("east/r1/m1")
   expect scheduler.add_worker("w", "north/r1") fails :not_a_machine("north/r1")
   expect scheduler.add_worker("w", "north//m1") fails :bad_path("north//m1")
   expect scheduler.submit("scan", at_home(1), weight: 0) fails :bad_weight(0)
-  expect scheduler.submit("scan", [Task {}, Task { prefers: ["north"] }]) fails :unknown_place(_)
+  expect scheduler.submit("scan", [Task {}, Task { prefers: ["north"] }]) fails :unknown_place(
+    "north"
+  )
   expect scheduler.remove_worker("w") fails :unknown_worker("w")
   expect scheduler.cancel("scan") fails :unknown_job("scan")
   expect scheduler.assign(at(4s)) fails :time_went_backward
