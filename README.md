@@ -78,7 +78,11 @@ rack delay  preferred  rack  site  anywhere  wait per task  time per job
 ```
 
 ## Speed
-Tasks are indexed by place, so a round's time grows with the number of jobs, and hardly with their size. With 40,000 workers and a round after every task, bench/main.stet took about 15 µs a task for one job of 500,000 tasks, 40 µs for 100 jobs, and 100 to 200 µs for 1,000 or 2,000. A task with three preferred machines takes about 1 KB. Places are never forgotten.
+Tasks are indexed by place, so a round's time grows with the number of jobs, and usually hardly with their size. With 40,000 workers and a round after every task, bench/main.stet took about 15 µs a task for one job of 500,000 tasks, 40 µs for 100 jobs, and 100 to 200 µs for 1,000 or 2,000. A task with three preferred machines takes about 1 KB. Places are never forgotten, and each takes about 200 bytes.
+
+Two things cost more:
+- Each round looks again at the free workers that a job is passing up, unless it can skip them by place. In the benchmark's two bad cases, with about 20,000 workers left idle, a round takes 10 and 60 ms. If rounds fall behind, report all that has happened and then call `assign` once.
+- When a place gains its first worker or loses its last, the waiting tasks with data in it are indexed again, at about 1 µs each.
 
 ## What's proved, and what's tested
 The proofs cover any sequence of calls. They're about calls that return or are refused: that none panics or loops for ever is only tested. The numbers are those of the rules in NOTES.md.

@@ -68,10 +68,37 @@ fn lose_a_site() {
   )
   started = scheduler.assign(now).assignments.size
   Console.print("a round that starts {started} tasks from a lost site: {Clock.monotonic() - now}")
+  repeat_round(edit scheduler, now, "while that job holds out")
+}
+
+// The data is on every other machine, and just those are busy, so no search can skip ahead.
+fn alternate_machines() {
+  var scheduler = cluster()
+  now = Clock.monotonic()
+  homes = List.filled_by(machine_count / 2, n => machine(2 * n))
+  for slot in 0..slots {
+    scheduler.submit("blocker {slot}", homes.map(home => Task { only_in: [home] }))
+  }
+
+  _ = scheduler.assign(now)
+
+  for n in 0..100 {
+    scheduler.submit("job {n}", homes.map(home => Task { prefers: [home] }))
+  }
+
+  _ = scheduler.assign(now)
+  repeat_round(edit scheduler, now, "while 100 jobs pass up every other machine")
+}
+
+fn repeat_round(edit scheduler: Scheduler, now: MonotonicTime, title: Str) {
+  began = Clock.monotonic()
+  if scheduler.assign(now).assignments.size > 0 { panic("nothing has changed") }
+  Console.print("each further round {title}: {Clock.monotonic() - began}")
 }
 
 fn main() {
   lose_a_site()
+  alternate_machines()
   run("1 job of 500,000 tasks", 1, 500_000)
   run("100 jobs of 2,000 tasks", 100, 2000)
   run("2,000 jobs of 50 tasks", 2000, 50)
