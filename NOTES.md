@@ -2,9 +2,11 @@
 
 ## Open questions about the spec
 - **What if a job's closest task has to wait, and a farther one needn't?** A farther task with no closer worker could go at once, but "a job always uses its closest waiting task". That sentence wins: the job passes the worker up. This lasts no longer than the closer task's delay.
-- **When does a job's wait begin and end?** It begins when the job first passes up a worker, and not when it's submitted. Otherwise a job in a busy cluster would spend its delays in the queue. Starting a task cuts the wait back to the delay of the level that the task went to, or ends it if no closer worker exists. That doesn't happen if the job passes up another worker in the same round, since one busy machine could then keep the rest idle for ever.
+- **When does a job's wait begin and end?** It begins when the job first passes up a worker, and not when it's submitted. Otherwise a job in a busy cluster would spend its delays in the queue. Once it has begun, it runs on even while no worker is free. Starting a task cuts the wait back to the delay of the level that the task went to, or ends it if no closer worker exists. That doesn't happen if the job passes up another worker in the same round, since one busy machine could then keep the rest idle for ever.
 - **Does a busy worker "exist"?** Yes, since it's what a job waits for. One that the task's requirement rules out doesn't.
 - **Which job is "most underserved"?** The one with the fewest running tasks for its weight. Of two that tie, the one that was submitted first.
+- **What counts as closeness that waiting bought?** Only what the task that was held back gained, against the worker that it could have had. Other tasks gain too, and so does a cluster whose tasks end sooner: at the demo's 3s the report shows 413 levels, and a comparison with no delays shows about 3,000. Measuring that takes a second, simulated run.
+- **Should a canceled task's waiting be in the report?** It isn't, since a pause is counted when its task starts. So if jobs are canceled for being slow, waiting looks cheaper than it was. The report could have a line for that time.
 
 ## Rules that must always hold
 1. A task never runs outside the places that it requires, however long it has waited.
@@ -26,4 +28,3 @@
 - `assign` refuses a time that's earlier than the last one. If a delay is longer than the clock can count, it never asks to be called for it.
 - Finishing or retrying an assignment that has already ended is refused, even if its worker has been given the same task again. So is one that differs in any field from the running one. A scheduler has no identity, so another scheduler's assignment is accepted if it's equal in every field.
 - If several pauses hold back the same task, their lengths are added, and its gain is measured from the first.
-- A pause isn't in the report if its task is canceled before it starts.

@@ -95,10 +95,10 @@ The proofs cover any sequence of calls. They're about calls that return or are r
 | 4. Fair order | A job gets a worker only if each job that's more underserved has to pass that worker up. Shares count the tasks that really are running. | |
 | 5. Idle workers | A round leaves a worker free only if every job has to pass it up: it has no task for it, or its closest one has a closer worker and hasn't waited enough. In that second case the job's wait keeps running, and `call_again_at` is no later than its end. | The bound on idleness over many rounds, and that `call_again_at` isn't early. |
 | 6. No task lost | No worker has two tasks, and no task has two workers. A submitted task waits until it's assigned or canceled, and waits again if it's retried or its worker leaves, unless its job was canceled. `finish` and `retry` accept only what equals a running assignment, and no two assignments have the same number. `cancel` returns just the job's running assignments. | What `status` returns, and that a finished job's name is free again. |
-| 7. The report | A round counts each assignment once, at its distance or as having no preference. Recording one adds its pause to its own row and to no other, and changes the levels gained by just its own. | An assignment's `pause` and `has_preference`, the total of the time waited, and the printed table. |
+| 7. The report | A round counts each assignment once, at its distance or as having no preference. Recording one adds its pause to its own row and to no other, and changes the levels gained by just its own. | An assignment's `pause` and `has_preference`, the totals of the time waited and the levels gained, and the printed table. |
 
 It's also proved just when each call is refused, and that a refused call changes nothing. A place that's been added is never refused as unknown. That one which wasn't added is refused, and which `Problem` a call gives, are only tested.
 
 The claims are on `Scheduler` and its calls in nearby.stet. terms/ defines their words, and proofs/ has the lemmas.
 
-tests/ plays random histories of joins, losses, retries and cancellations in front of a slow referee, which checks the seven rules and shares no code with the scheduler. Speed isn't proved: test/large_round.stet checks that a round's search doesn't turn quadratic (`stet test --scripts`).
+tests/ plays random histories of joins, losses, retries and cancellations in front of a slow referee, which checks the seven rules and shares no code with the scheduler. Speed isn't proved: the scripts in test/ check that a large round, a large job and a task with long lists of places don't take quadratic time (`stet test --scripts`).
