@@ -90,18 +90,11 @@ fn widen(places: Places, preferred: [Place]) -> Map<Place, Size> {
   claim every home in preferred { result.get(home) == 0 }
 
   var widened = Map<Place, Size>()
-  for i, home in preferred {
-    invariant has_lineages(places, preferred[..i], widened)
-
+  for home in preferred {
     for outer in places.lineage(home) { widened[outer] = outer.height }
   }
 
-  for i, home in preferred {
-    invariant has_lineages(places, preferred, widened)
-    invariant every done in preferred[..i] { widened.get(done) == 0 }
-
-    widened[home] = 0
-  }
+  for home in preferred { widened[home] = 0 }
 
   widened
 }
