@@ -149,6 +149,10 @@ pub fn Backlog.refresh(edit self, changed: [Place], pool: Pool) {
       @remove(task)
       @add(task, pool)
     }
+
+    // Without these steps, the proof needs a long search.
+    prove is_nearest(@nearest[task], @zones[task], pool)
+    prove every other in affected[i..] { other == task or affected[i + 1..].has(other) }
   }
 }
 
