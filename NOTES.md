@@ -15,7 +15,7 @@
 4. A free worker goes to the most underserved job that will take it.
 5. No worker is left idle for longer than the longest delay while a task that may run on it is waiting.
 6. No worker has two tasks, no task runs on two workers, and no task is lost.
-7. The report counts each assignment once, and each moment of a job's waiting at most once.
+7. The report counts each assignment once, and never counts a moment of a job's waiting twice. Once every job has finished or been canceled, and a round has followed, its time waited is the length of all the pauses that there were.
 
 ## Other rules
 - A task with no preference is at distance 0 from every worker that it may use, so it never waits for a closer one. It doesn't end a pause, and the report counts it apart.

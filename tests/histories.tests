@@ -118,6 +118,7 @@ fn Game.repeat_old_news(edit self) {
 fn Game.assign(edit self) -> MonotonicTime? {
   round = @scheduler.assign(@now)
   @referee.judge(round, @now)
+  @referee.judge_time_waited(@scheduler.report.waited(), @now)
   for started in round.assignments {
     expect started.number == @history.size
     @history.push(started)
@@ -194,5 +195,7 @@ test "the rules hold through a random history" (seed: Int) {
   for _ in 0..game.rng.below(12) { game.add_or_remove_worker() }
   for _ in 0..300 { game.step() }
   game.drain()
+  _ = game.assign()
+  expect game.scheduler.report.waited() == game.referee.time_paused
   game.compare_report()
 }

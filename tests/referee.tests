@@ -33,6 +33,10 @@ pub data Referee {
   workers: Map<Text, Worker> = Map(),
   // In the order that they were submitted.
   jobs: List<Job> = [],
+  last_round: MonotonicTime = MonotonicTime.distant_past(),
+  // How many pauses that round left open, and the length of all that there had been by then.
+  open_pauses: Int = 0,
+  time_paused: Duration = 0s,
 }
 
 // A waiting task on a free worker.
@@ -201,6 +205,28 @@ pub fn Referee.judge(edit self, round: Round, now: MonotonicTime) {
   }
 
   @judge_idleness(now)
+}
+
+// Rule 7, after each round: every moment of a pause is in the report, or else belongs to a task
+// that's still waiting. The total is taken from the clock, whatever has become of the tasks.
+pub fn Referee.judge_time_waited(edit self, reported: Duration, now: MonotonicTime) {
+  @time_paused += (now - @last_round) * @open_pauses
+  @last_round = now
+  @open_pauses = 0
+
+  var to_come = 0s
+  for job in @jobs {
+    for (length, held_back) in job.past_pauses {
+      if job.waiting.has(held_back.task) { to_come += length }
+    }
+
+    if job.paused is some((since, held_back)) and job.waiting.has(held_back.task) {
+      to_come += now - since
+      @open_pauses += 1
+    }
+  }
+
+  expect reported + to_come == @time_paused
 }
 
 // Rule 5, which makes no use of how a job's wait is counted.
