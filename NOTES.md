@@ -6,7 +6,6 @@
 - **Does a busy worker "exist"?** Yes, since it's what a job waits for. One that the task's requirement rules out doesn't.
 - **Which job is "most underserved"?** The one with the fewest running tasks for its weight. Of two that tie, the one that was submitted first.
 - **What counts as closeness that waiting bought?** Only what the task that was held back gained, against the worker that it could have had. Other tasks gain too, and so does a cluster whose tasks end sooner: at the demo's 3s the report shows 413 levels, and a comparison with no delays shows about 3,000. Measuring that takes a second, simulated run.
-- **Should a canceled task's waiting be in the report?** It isn't, since a pause is counted when its task starts. So if jobs are canceled for being slow, waiting looks cheaper than it was. The report could have a line for that time.
 
 ## Rules that must always hold
 1. A task never runs outside the places that it requires, however long it has waited.
@@ -28,3 +27,4 @@
 - `assign` refuses a time that's earlier than the last one. If a delay is longer than the clock can count, it never asks to be called for it.
 - Finishing or retrying an assignment that has already ended is refused, even if its worker has been given the same task again. So is one that differs in any field from the running one. A scheduler has no identity, so another scheduler's assignment is accepted if it's equal in every field.
 - If several pauses hold back the same task, their lengths are added, and its gain is measured from the first.
+- The report counts a canceled task once, however many pauses it had, and even if their length is 0. One with no pause since it last started isn't counted as canceled. One that ran, was retried and was held back again is counted both in its row and as canceled.

@@ -60,7 +60,7 @@ total                     2      3s              0
 | `finish(assignment)`, `retry(assignment)` | Frees the worker. `retry` has the task wait again. |
 | `cancel(name)` | Drops a job's waiting tasks, and returns the running ones for you to stop and `finish`. |
 | `status(name)` | Counts a job's tasks, including those whose requirement no worker meets. |
-| `report` | How much waiting bought how much closeness. Print it, or read its `rows` and totals. |
+| `report` | How much waiting bought how much closeness. Print it, or read its `rows`, `canceled` and totals. |
 
 A call that's refused fails with a `Problem`, and changes nothing.
 
@@ -76,6 +76,8 @@ rack delay  preferred  rack  site  anywhere  wait per task  time per job
        30s        96%    3%    1%        0%          1.32s         17.7s
       120s        98%    2%    0%        0%          2.69s         25.3s
 ```
+
+**A canceled task's pauses** bought nothing, and count toward the time waited. `report.canceled` has the number of `tasks` that were held back and then canceled before they could start, and how long they `waited`. They're in no row and at no distance. If there are any, they're printed as a line `canceled` just above `total`, which includes them. `cancel` isn't told the time, so they reach the report in the next round that isn't refused, and a pause that was open ends then. A late round makes that pause look longer, so call `assign` soon after you cancel, even if no job is left.
 
 ## Speed
 Tasks are indexed by place, so a round's time grows with the number of jobs, and usually hardly with their size. With 40,000 workers and a round after every task, bench/main.stet took about 15 µs a task for one job of 500,000 tasks, 40 µs for 100 jobs, and 100 to 200 µs for 1,000 or 2,000. A task with three preferred machines takes about 1 KB. Places are never forgotten, and each takes about 200 bytes.

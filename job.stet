@@ -55,6 +55,16 @@ data Refusal { task: Size, distance: Size, time: MonotonicTime }
 // A task that a job has chosen to start, and how long the job had waited.
 pub data Start { chosen: Match, waited: Duration, has_preference: Bool, pause: Pause? }
 
+// The pauses of the tasks that were waiting when their job was canceled.
+pub data CanceledPauses {
+  // How many tasks they held back.
+  tasks: Size,
+  // The total length of those that were over.
+  length: Duration,
+  // When the one that was still open began, if there was one.
+  open_since: MonotonicTime?,
+}
+
 pub fn Job.new(
   take backlog: Backlog,
   take has_preference: List<Bool>,
@@ -157,9 +167,19 @@ pub fn Job.requeue(edit self, task: Size, pool: Pool) {
   if not @is_canceled { @backlog.add(task, pool) }
 }
 
-pub fn Job.cancel(edit self) {
+// Drops the waiting tasks, and hands over their pauses.
+pub fn Job.cancel(edit self) -> CanceledPauses {
   @is_canceled = true
   @backlog.clear()
+
+  // The open pause's task is counted with the others, but only the next round can tell its length.
+  open_since = @first_refusal?.time
+  if open_since is some(since) { @end_pause(since) }
+
+  pauses = replace(edit @pauses, Map())
+  var length = 0s
+  for _, pause in pauses { length += pause.length }
+  CanceledPauses { tasks: pauses.size, length, open_since }
 }
 
 pub fn Job.refresh(edit self, changed: [Place], pool: Pool) {

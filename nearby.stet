@@ -10,7 +10,7 @@ part terms/nearby, proofs/nearby
 
 import ./assignment
 import ./backlog { Backlog }
-import ./job { Job, Weight }
+import ./job { CanceledPauses, Job, Weight }
 import ./patience { Delays }
 import ./places { Place, Places, has_empty_part }
 import ./pool { Pool }
@@ -23,6 +23,7 @@ import ./round {
 import ./zones { describes }
 
 pub type Assignment = assignment.Assignment
+pub type Canceled = report.Canceled
 pub type Level = patience.Level
 pub type Pause = assignment.Pause
 pub type Problem = problem.Problem
@@ -47,7 +48,7 @@ pub data Status {
 }
 
 pub type Scheduler {
-  // How much waiting has bought how much closeness, over all the assignments so far.
+  // How much waiting has bought how much closeness, as of the last round.
   pub readonly report: Report,
   delays: Delays,
   places: Places,
@@ -56,6 +57,8 @@ pub type Scheduler {
   jobs: Map<Text, Job> = Map(),
   // What each busy worker is doing.
   running: Map<Text, Assignment> = Map(),
+  // What the next round has to report of canceled jobs, which may be gone by then.
+  unreported: List<CanceledPauses> = [],
   jobs_submitted: Size = 0,
   assignments_made: Size = 0,
   last_round: MonotonicTime = MonotonicTime.distant_past(),
@@ -235,7 +238,8 @@ pub fn Scheduler.status(self, name: Str) -> Status? {
 }
 
 // Drops a job's waiting tasks, and returns its running ones for the caller to stop. Each of those
-// keeps its worker until it's passed to `finish`, and is never retried.
+// keeps its worker until it's passed to `finish`, and is never retried. The dropped tasks' pauses
+// reach the report in the next round.
 pub fn Scheduler.cancel(edit self, name: Str) -> List<Assignment> fails Problem {
   claim fails == not (old @jobs).has(name)
   claim if fails { identical(self, old self) }
@@ -257,7 +261,8 @@ pub fn Scheduler.cancel(edit self, name: Str) -> List<Assignment> fails Problem 
   }
 
   edit job = @jobs.get(name) else fail :unknown_job(name)
-  job.cancel()
+  pauses = job.cancel()
+  if pauses.tasks > 0 { @unreported.push(pauses) }
   @forget_if_done(name)
   @running.filter_map((_, each) => if each.job == name { each } else { none })
 }
@@ -330,6 +335,8 @@ pub fn Scheduler.assign(edit self, now: MonotonicTime) -> Round fails Problem {
   mark_running(edit @running, assignments)
   proof round_is_accounted_for(old self, assignments, @running, @jobs, @pool)
   report.record_all(edit @report, assignments)
+  for pauses in @unreported { report.record_canceled(edit @report, pauses, now) }
+  @unreported.clear()
 
   Round { assignments, call_again_at: @next_change_of_mind() }
 }

@@ -2,6 +2,7 @@
 
 import unicode
 import ./assignment { Assignment }
+import ./job { CanceledPauses }
 import ./patience { Level }
 
 // The tasks that ran at one distance, after they were held back from a worker at another.
@@ -14,10 +15,15 @@ pub data Row {
   waited: Duration,
 }
 
+// The tasks that were canceled with a pause that hadn't been counted, and the total length of those
+// pauses. They bought nothing, and the tasks are at no distance.
+pub data Canceled { tasks: Size, waited: Duration }
+
 pub type Report {
   // The name of each distance.
   names: List<Text>,
   pub readonly rows: List<Row> = [],
+  pub readonly canceled: Canceled = Canceled { tasks: 0, waited: 0s },
   // These tasks are in no row, since they'd make any schedule look close.
   pub readonly without_preference: Size = 0,
 }
@@ -112,6 +118,13 @@ fn record(edit report: Report, started: Assignment) {
   }
 }
 
+// Counts a canceled job's pauses. One that's still open ends now.
+pub fn record_canceled(edit report: Report, pauses: CanceledPauses, now: MonotonicTime) {
+  report.canceled.tasks += pauses.tasks
+  report.canceled.waited += pauses.length
+  if pauses.open_since is some(since) { report.canceled.waited += now - since }
+}
+
 // Counts the tasks with a preference that ran at this distance.
 pub fn Report.tasks_at(self, distance: Int) -> Int {
   claim result == count_at(@rows, distance)
@@ -119,9 +132,9 @@ pub fn Report.tasks_at(self, distance: Int) -> Int {
   @rows.sum(row => if row.distance == distance { row.tasks } else { 0 })
 }
 
-// What the jobs paid: the time from passing up a worker to starting a task, in all.
+// What the jobs paid: the length of all the pauses, including those of canceled tasks.
 pub fn Report.waited(self) -> Duration {
-  var total = 0s
+  var total = @canceled.waited
   for row in @rows { total += row.waited }
   total
 }
@@ -146,7 +159,12 @@ pub Report is Shown {
       ])
     }
 
-    lines.push(["total", "", "{@rows.sum(row => row.tasks)}", "{@waited()}", "{@levels_gained()}"])
+    if @canceled.tasks > 0 {
+      lines.push(["canceled", "", "{@canceled.tasks}", "{@canceled.waited}", "0"])
+    }
+
+    tasks = @rows.sum(row => row.tasks) + @canceled.tasks
+    lines.push(["total", "", "{tasks}", "{@waited()}", "{@levels_gained()}"])
     if @without_preference > 0 { lines.push(["no preference", "", "{@without_preference}"]) }
     unicode.format_table(lines, [:left, :left, :right, :right, :right])
   }

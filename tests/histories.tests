@@ -67,6 +67,7 @@ fn Game.cancel(edit self) {
   name = @rng.choice(@referee.jobs.map(job => job.name)) else return
   expect Set.of(@scheduler.cancel(name)) == Set.of(@referee.running(name))
   edit job = @referee.jobs.first_where(job => job.name == name) else panic("it was chosen")
+  @referee.just_canceled.push(job)
   job.is_canceled = true
   job.waiting.clear()
 }
@@ -119,6 +120,7 @@ fn Game.assign(edit self) -> MonotonicTime? {
   round = @scheduler.assign(@now)
   @referee.judge(round, @now)
   @referee.judge_time_waited(@scheduler.report.waited(), @now)
+  expect @scheduler.report.canceled == @referee.canceled
   for started in round.assignments {
     expect started.number == @history.size
     @history.push(started)
@@ -158,7 +160,8 @@ fn Game.compare_report(self) {
     expect row.waited.micros() == own.sum(each => (each.pause?.length else 0s).micros())
   }
 
-  expect report.waited().micros() == @history.sum(each => (each.pause?.length else 0s).micros())
+  expect (report.waited() - @referee.canceled.waited).micros()
+    == @history.sum(each => (each.pause?.length else 0s).micros())
   expect report.levels_gained()
     == @history.sum(each => (each.pause?.passed_up else each.distance) - each.distance)
 }

@@ -1,7 +1,7 @@
 // A slow, plain statement of the rules in NOTES.md, which judges each round that a scheduler plays.
 // It compares paths as text and tries every task on every worker, and shares no code with it.
 
-import nearby { Assignment, Pause, Round, Task }
+import nearby { Assignment, Canceled, Pause, Round, Task }
 
 pub data Worker { machine: Text, task: Assignment? = none }
 
@@ -33,6 +33,10 @@ pub data Referee {
   workers: Map<Text, Worker> = Map(),
   // In the order that they were submitted.
   jobs: List<Job> = [],
+  // The jobs that have been canceled since the last round, as they were just before.
+  just_canceled: List<Job> = [],
+  // What the report should say of those that were canceled earlier.
+  canceled: Canceled = Canceled { tasks: 0, waited: 0s },
   last_round: MonotonicTime = MonotonicTime.distant_past(),
   // How many pauses that round left open, and the length of all that there had been by then.
   open_pauses: Int = 0,
@@ -187,7 +191,20 @@ fn Job.judge_pause(edit self, started: Assignment, now: MonotonicTime) {
   if started.pause is some(pause) { expect could_have_had.has(pause.passed_up) }
 }
 
+fn Referee.count_canceled(edit self, now: MonotonicTime) {
+  for job in replace(edit @just_canceled, []) {
+    var pauses = copy job.past_pauses
+    if job.paused is some((since, held_back)) { pauses.push((now - since, held_back)) }
+    for task in job.waiting {
+      own = pauses.filter(((_, held_back)) => held_back.task == task)
+      if own.size > 0 { @canceled.tasks += 1 }
+      for (length, _) in own { @canceled.waited += length }
+    }
+  }
+}
+
 pub fn Referee.judge(edit self, round: Round, now: MonotonicTime) {
+  @count_canceled(now)
   for started in round.assignments { @judge_start(started, now) }
   expect @next_taker(now) is none
 
