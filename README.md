@@ -97,7 +97,7 @@ The proofs cover any sequence of calls. They're about calls that return or are r
 | 4. Fair order | A job gets a worker only if each job that's more underserved has to pass that worker up. Shares count the tasks that really are running. | |
 | 5. Idle workers | A round leaves a worker free only if every job has to pass it up: it has no task for it, or its closest one has a closer worker and hasn't waited enough. In that second case the job's wait keeps running, and `call_again_at` is no later than its end. | The bound on idleness over many rounds, and that `call_again_at` isn't early. |
 | 6. No task lost | No worker has two tasks, and no task has two workers. A submitted task waits until it's assigned or canceled, and waits again if it's retried or its worker leaves, unless its job was canceled. `finish` and `retry` accept only what equals a running assignment, and no two assignments have the same number. `cancel` returns just the job's running assignments. | What `status` returns, and that a finished job's name is free again. |
-| 7. The report | A round counts each assignment once, at its distance or as having no preference. Recording one adds its pause to its own row and to no other, and changes the levels gained by just its own. | An assignment's `pause` and `has_preference`, the totals of the time waited and the levels gained, and the printed table. |
+| 7. The report | A round counts each assignment once, at its distance or as having no preference. Recording one adds its pause to its own row and to no other, and changes the levels gained by just its own. `cancel` leaves a job with no pause, and the next round counts each task that had one as canceled, once and at no distance. | Which task a pause belongs to, and its length, whether the task starts or is canceled. That no waiting is missing or counted twice. An assignment's `has_preference`, the totals of the time waited and the levels gained, and the printed table. |
 
 It's also proved just when each call is refused, and that a refused call changes nothing. A place that's been added is never refused as unknown. That one which wasn't added is refused, and which `Problem` a call gives, are only tested.
 

@@ -116,6 +116,9 @@ pub type Scheduler {
     every name, job in @jobs { job.wait.since == (old @jobs).get(name)?.wait.since }
   }
 
+  // A canceled job's pauses are kept for the next round, whatever becomes of the job or its name.
+  claim every pub method except [assign, cancel] { @unreported == old @unreported }
+
 // The levels are what a task settles for, closest first, and the last is the whole cluster. With
 // the levels "rack", "site" and "anywhere", a machine has a path such as "east/rack1/m1".
 pub fn Scheduler.new(levels: [Level]) -> Scheduler fails Problem {
@@ -260,6 +263,13 @@ pub fn Scheduler.cancel(edit self, name: Str) -> List<Assignment> fails Problem 
     }
   }
 
+  // Rule 7: the job hands over each task that it held back, and keeps no pause to count again.
+  claim if succeeds {
+    @tasks_unreported() == (old self).tasks_unreported() + (old @jobs)[name].tasks_held_back()
+  }
+
+  claim if @jobs.get(name) is some(job) { job.tasks_held_back() == 0 }
+
   edit job = @jobs.get(name) else fail :unknown_job(name)
   pauses = job.cancel()
   if pauses.tasks > 0 { @unreported.push(pauses) }
@@ -323,8 +333,12 @@ pub fn Scheduler.assign(edit self, now: MonotonicTime) -> Round fails Problem {
       and every i, each in result.assignments { each.number == old @assignments_made + i }
   }
 
-  // Rule 7: the report counts each assignment once.
+  // Rule 7: the report counts each assignment once, and each canceled task that was held back.
   claim if succeeds { report.has_counted(@report, result.assignments, old @report) }
+  claim if succeeds {
+    @report.canceled.tasks == old @report.canceled.tasks + (old self).tasks_unreported()
+      and @unreported.is_empty()
+  }
 
   if now < @last_round { fail :time_went_backward }
   @last_round = now

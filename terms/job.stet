@@ -20,6 +20,11 @@ pub spec fn Job.is_at_rest(self, pool: Pool) -> Bool {
 
 pub spec fn Job.has_taken_nothing(self) -> Bool { @last_taken is none }
 
+// How many tasks have a pause that hasn't been counted, whether it's open or over.
+pub spec fn Job.tasks_held_back(self) -> Int {
+  @pauses.size + if @first_refusal is some(open) and not @pauses.has(open.task) { 1 } else { 0 }
+}
+
 // Whether nothing has changed but how the waiting tasks are indexed.
 pub spec fn Job.is_same_as(self, earlier: Job) -> Bool {
   @backlog.has_same_tasks(earlier.backlog) and identical(self, Job { ..earlier, backlog: @backlog })
