@@ -1,11 +1,7 @@
 # Notes
 
 ## Open questions about the spec
-- **What if a job's closest task has to wait, and a farther one needn't?** A farther task with no closer worker could go at once, but "a job always uses its closest waiting task". That sentence wins: the job passes the worker up. This lasts no longer than the closer task's delay.
-- **When does a job's wait begin and end?** It begins when the job first passes up a worker, and not when it's submitted. Otherwise a job in a busy cluster would spend its delays in the queue. Once it has begun, it runs on even while no worker is free. Starting a task cuts the wait back to the delay of the level that the task went to, or ends it if no closer worker exists. That doesn't happen if the job passes up another worker in the same round, since one busy machine could then keep the rest idle for ever.
-- **Does a busy worker "exist"?** Yes, since it's what a job waits for. One that the task's requirement rules out doesn't.
-- **Which job is "most underserved"?** The one with the fewest running tasks for its weight. Of two that tie, the one that was submitted first.
-- **What counts as closeness that waiting bought?** Only what the task that was held back gained, against the worker that it could have had. Other tasks gain too, and so does a cluster whose tasks end sooner: at the demo's 3s the report shows 413 levels, and a comparison with no delays shows about 3,000. Measuring that takes a second, simulated run.
+None.
 
 ## Rules that must always hold
 1. A task never runs outside the places that it requires, however long it has waited.
@@ -17,6 +13,12 @@
 7. The report counts each assignment once, and never counts a moment of a job's waiting twice. Once every job has finished or been canceled, and a round has followed, its time waited is the length of all the pauses that there were.
 
 ## Other rules
+- If a job's closest task has to wait, the job passes the worker up, even if a farther task has no closer worker and could go at once. This lasts no longer than the closer task's delay.
+- A job's wait begins when it first passes up a worker, and not when it's submitted. Once it has begun, it runs on even while no worker is free.
+- Starting a task cuts the wait back to the delay of the level that the task went to, or ends it if no closer worker exists. That doesn't happen if the job passes up another worker in the same round.
+- A busy worker counts as a closer worker that exists. One that the task's requirement rules out doesn't.
+- The most underserved job is the one with the fewest running tasks for its weight. Of two that tie, it's the one that was submitted first.
+- The closeness that waiting bought is only what the task that was held back gained, against the worker that it could have had.
 - A task with no preference is at distance 0 from every worker that it may use, so it never waits for a closer one. It doesn't end a pause, and the report counts it apart.
 - When several workers are free, a job takes its closest pair first. Of equally close pairs, it first takes a task that couldn't do better, and then the narrower place, the place that was added first, the earlier task and the worker whose name sorts first. It doesn't look ahead for the best matching overall.
 - A job's wait also ends when it has no waiting task left, so a task that's retried after that starts afresh.
