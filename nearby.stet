@@ -10,8 +10,9 @@ part terms/nearby, proofs/nearby
 
 import ./assignment
 import ./backlog { Backlog }
+import ./classes { Classes }
 import ./job { CanceledPauses, Job, Weight }
-import ./patience { Delays }
+import ./patience
 import ./places { Place, Places, has_empty_part }
 import ./pool { Pool }
 import ./problem
@@ -24,6 +25,7 @@ import ./zones { describes }
 
 pub type Assignment = assignment.Assignment
 pub type Canceled = report.Canceled
+pub type Class = classes.Class
 pub type Level = patience.Level
 pub type Pause = assignment.Pause
 pub type Problem = problem.Problem
@@ -50,7 +52,7 @@ pub data Status {
 pub type Scheduler {
   // How much waiting has bought how much closeness, as of the last round.
   pub readonly report: Report,
-  delays: Delays,
+  classes: Classes,
   places: Places,
   pool: Pool = Pool.new(),
   // The unfinished jobs, by name.
@@ -63,8 +65,8 @@ pub type Scheduler {
   assignments_made: Size = 0,
   last_round: MonotonicTime = MonotonicTime.distant_past(),
 }
-  claim @places.cluster.height == @delays.levels.size
-  claim every pub method { @delays.levels == (old @delays).levels }
+  claim @places.cluster.height == @classes.level_names.size
+  claim every pub method { @classes.level_names == (old @classes).level_names }
 
   // Every waiting task knows how near its nearest worker is, as workers join and leave.
   claim every _, job in @jobs { job.is_at_rest(@pool) }
@@ -123,21 +125,24 @@ pub type Scheduler {
 // the levels "rack", "site" and "anywhere", a machine has a path such as "east/rack1/m1".
 pub fn Scheduler.new(levels: [Level]) -> Scheduler fails Problem {
   claim succeeds == patience.are_valid(levels)
-  claim if succeeds { result.delays.levels == levels }
+  claim if succeeds {
+    result.classes.by_name.size == 1 and result.classes.delays(0).levels == levels
+  }
+
   claim if succeeds {
     result.jobs.is_empty() and result.pool.lineages.is_empty() and result.report.rows.is_empty()
   }
 
   Scheduler {
     report: report.empty(levels),
-    delays: Delays.new(levels),
+    classes: Classes.new(levels),
     places: Places.new(levels.size),
   }
 }
 
 // Adds a place that tasks can name although it has no worker yet.
 pub fn Scheduler.add_place(edit self, path: Str) fails Problem {
-  claim fails == (path.parts('/').size > @delays.levels.size or has_empty_part(path))
+  claim fails == (path.parts('/').size > @classes.level_names.size or has_empty_part(path))
   claim identical(self, Scheduler { ..old self, places: @places })
   claim if succeeds { @places.at(path) is not none } else { identical(self, old self) }
 
@@ -149,7 +154,7 @@ pub fn Scheduler.add_place(edit self, path: Str) fails Problem {
 pub fn Scheduler.add_worker(edit self, name: Str, machine: Str) fails Problem {
   claim fails
     == ((old @pool).has(name)
-      or machine.parts('/').size != @delays.levels.size
+      or machine.parts('/').size != @classes.level_names.size
       or has_empty_part(machine))
   claim if succeeds {
     @is_on(name, machine) and @pool.is_free(name) and @pool.differs_only_in(name, old @pool)
@@ -159,7 +164,7 @@ pub fn Scheduler.add_worker(edit self, name: Str, machine: Str) fails Problem {
   claim @has_same_waiting(old self, none) and identical(@running, old @running)
 
   if @pool.has(name) { fail :duplicate_worker(name) }
-  if machine.split('/').count() != @delays.levels.size { fail :not_a_machine(machine) }
+  if machine.split('/').count() != @classes.level_names.size { fail :not_a_machine(machine) }
 
   place = @places.add(machine)
   opened = @pool.add(name, @places.lineage(place))
@@ -201,6 +206,19 @@ fn refresh_jobs(edit jobs: Map<Text, Job>, changed: [Place], pool: Pool) {
   if changed.is_empty() { return }
   for _, edit job in jobs { job.refresh(changed, pool) }
 }
+
+// Adds a class of jobs, with one delay for each level, closest first.
+pub fn Scheduler.add_class(edit self, name: Str, delays: [Duration]) fails Problem {
+  @classes.add(name, delays)
+}
+
+// Replaces a class's delays for all of its jobs, from the next round. They keep their waits.
+pub fn Scheduler.set_delays(edit self, class: Str, delays: [Duration]) fails Problem {
+  @classes.set_delays(class, delays)
+}
+
+// Returns the classes in the order that they were added, starting with "default".
+pub fn Scheduler.list_classes(self) -> List<Class> { @classes.list() }
 
 // Adds a job. One with twice the weight is entitled to twice the workers. The name can be used
 // again once the job's last task has ended.
@@ -292,7 +310,9 @@ pub fn Scheduler.assign(edit self, now: MonotonicTime) -> Round fails Problem {
   claim if succeeds {
     every each in result.assignments {
       is_truthful(each, old @jobs, old @pool, now)
-        and if each.could_be_closer { (old @delays).are_served(each.distance, each.job_waited) }
+        and if each.could_be_closer {
+          (old @classes).delays(0).are_served(each.distance, each.job_waited)
+        }
     }
   }
 
@@ -308,12 +328,12 @@ pub fn Scheduler.assign(edit self, now: MonotonicTime) -> Round fails Problem {
 
   // Rule 4: a worker goes to the most underserved job that will take it.
   claim if succeeds {
-    are_fair(result.assignments, old @jobs, old @pool, @delays, now)
+    are_fair(result.assignments, old @jobs, old @pool, @classes.delays(0), now)
   }
 
   // Toward rule 5: a worker is left free only if every job has to pass it up for now.
   claim if succeeds {
-    every _, job in @jobs { job.is_holding_out(@pool, @delays, now) }
+    every _, job in @jobs { job.is_holding_out(@pool, @classes.delays(0), now) }
   }
 
   claim if succeeds { @is_called_in_time(result.call_again_at) }
@@ -343,7 +363,7 @@ pub fn Scheduler.assign(edit self, now: MonotonicTime) -> Round fails Problem {
   if now < @last_round { fail :time_went_backward }
   @last_round = now
 
-  assignments = round.play(edit @jobs, edit @pool, @delays, now, @assignments_made)
+  assignments = round.play(edit @jobs, edit @pool, @classes.delays(0), now, @assignments_made)
   proof assignments_follow_paths(old self, assignments)
   @assignments_made += assignments.size
   mark_running(edit @running, assignments)
@@ -371,7 +391,7 @@ fn Scheduler.next_change_of_mind(self) -> MonotonicTime? {
   claim @is_called_in_time(result)
 
   if not @pool.has_free_worker() { return none }
-  @jobs.filter_map((_, job) => job.gives_in_at(@pool, @delays)).min()
+  @jobs.filter_map((_, job) => job.gives_in_at(@pool, @classes.delays(0))).min()
 }
 
 // Records that a task is over, and frees its worker.

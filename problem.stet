@@ -13,6 +13,9 @@ pub type Problem =
   | time_went_backward
   | unknown_worker(Text)
   | unknown_job(Text)
+  | duplicate_class(Text)
+  | unknown_class(Text)
+  | wrong_delay_count(Size)
 
 pub Problem is Shown {
   fn text(self) -> Text {
@@ -30,6 +33,9 @@ pub Problem is Shown {
       :time_went_backward => "the time is earlier than that of the last round"
       :unknown_worker(name) => "there's no worker named \"{name}\""
       :unknown_job(name) => "there's no unfinished job named \"{name}\""
+      :duplicate_class(name) => "there's already a class named \"{name}\""
+      :unknown_class(name) => "there's no class named \"{name}\""
+      :wrong_delay_count(count) => "a class needs one delay for each level, and not {count} in all"
     }
   }
 }

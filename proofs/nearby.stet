@@ -25,7 +25,7 @@ proof fn assignment_follows_paths(scheduler: Scheduler, started: Assignment) {
   claim scheduler.is_placed_as_asked(started)
 
   Assignment { job, task, worker, distance, .. } = started
-  levels = scheduler.delays.levels.size
+  levels = scheduler.classes.level_names.size
   prove every tasks: List<Task> {
     every machine: Text {
       if scheduler.has_tasks(job, tasks) and scheduler.is_on(worker, machine) {

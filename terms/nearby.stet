@@ -83,9 +83,9 @@ spec fn Scheduler.is_placed_as_asked(self, started: Assignment) -> Bool {
       if @has_tasks(started.job, tasks) and @is_on(started.worker, machine) {
         tasks.get(started.task) is some(task)
           and zones.may_run_on(task, machine)
-          and zones.is_within(task, started.distance, machine, @delays.levels.size)
+          and zones.is_within(task, started.distance, machine, @classes.level_names.size)
           and (started.distance == 0
-            or not zones.is_within(task, started.distance - 1, machine, @delays.levels.size))
+            or not zones.is_within(task, started.distance - 1, machine, @classes.level_names.size))
       }
     }
   }
@@ -113,7 +113,7 @@ spec fn Scheduler.is_called_in_time(self, call: MonotonicTime?) -> Bool {
       every worker: Text {
         every distance: Size {
           if job.backlog.is_offered(@pool, task, worker, distance) {
-            job.is_called_in_time(call, @delays, distance)
+            job.is_called_in_time(call, @classes.delays(0), distance)
           }
         }
       }
@@ -137,7 +137,7 @@ proof fn Scheduler.permits_what_was_asked(
     least <= distance and @jobs[job].backlog.permits(@pool, task, worker, least)
   })
     == (zones.may_run_on(tasks[task], machine)
-      and zones.is_within(tasks[task], distance, machine, @delays.levels.size))
+      and zones.is_within(tasks[task], distance, machine, @classes.level_names.size))
 
   place = @places.at(machine) else return
   backlog = @jobs[job].backlog

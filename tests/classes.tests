@@ -1,0 +1,79 @@
+// Classes of job: their delays, moves between them and their reports.
+
+import nearby { Assignment, Class, Level, Round, Scheduler, Task }
+
+const near = Task { prefers: ["r/m1"] }
+
+fn at(time: Duration) -> MonotonicTime { MonotonicTime.distant_past() + time }
+
+// The assignment keeps ann busy, so a near task passes up bo.
+fn set_up() -> (Scheduler, Assignment) {
+  var scheduler =
+    Scheduler.new([Level { name: "rack", delay: 20s }, Level { name: "anywhere", delay: 30s }])
+
+  scheduler.add_class("quick", [2s, 5s])
+  scheduler.add_worker("ann", "r/m1")
+  scheduler.add_worker("bo", "r/m2")
+  scheduler.submit("long", [Task { only_in: ["r/m1"] }])
+  long = scheduler.assign(at(0s)).assignments[0]
+  (scheduler, long)
+}
+
+// A round that starts nothing, and asks for a call at this time.
+fn waits_until(time: Duration) -> Round { Round { assignments: [], call_again_at: at(time) } }
+
+// Plays a round that has to start just one task, on bo.
+fn start_on_bo(edit scheduler: Scheduler, time: Duration) -> Assignment {
+  [started] = scheduler.assign(at(time)).assignments else panic("one task should start")
+  expect started.worker == "bo"
+  started
+}
+
+test "classes are listed with their present delays, in the order that they were added" {
+  var (scheduler, _) = set_up()
+  scheduler.add_class("", [0s, 0s])
+  scheduler.add_class("long", [1h, 1h])
+  scheduler.set_delays("quick", [1s, 9s])
+  expect scheduler.list_classes() == [
+    Class { name: "default", delays: [20s, 30s] },
+    Class { name: "quick", delays: [1s, 9s] },
+    Class { name: "", delays: [0s, 0s] },
+    Class { name: "long", delays: [1h, 1h] },
+  ]
+}
+
+test "with no delays a job takes any worker at once, but its requirement holds" {
+  var (scheduler, _) = set_up()
+  scheduler.set_delays("default", [0s, 0s])
+  scheduler.submit("p", [Task { ..near, only_in: ["r/m1"] }])
+  expect scheduler.assign(at(0s)) == Round { assignments: [], call_again_at: none }
+
+  scheduler.submit("z", [near])
+  expect start_on_bo(edit scheduler, 1s) is Assignment { job: "z", pause: none, .. }
+}
+
+test "a change of delays that's undone before the next round has no effect" {
+  var (scheduler, _) = set_up()
+  scheduler.submit("p", [near])
+  expect scheduler.assign(at(0s)) == waits_until(20s)
+  scheduler.set_delays("default", [0s, 0s])
+  scheduler.set_delays("default", [20s, 30s])
+  expect scheduler.assign(at(9s)) == waits_until(20s)
+}
+
+test "each kind of refusal has its own reason, and changes nothing" {
+  var (scheduler, _) = set_up()
+  before = copy scheduler
+  expect scheduler.add_class("default", [1s, 2s]) fails :duplicate_class("default")
+  expect scheduler.add_class("quick", [1s, 2s]) fails :duplicate_class("quick")
+  expect scheduler.add_class("odd", [2s]) fails :wrong_delay_count(1)
+  expect scheduler.add_class("odd", []) fails :wrong_delay_count(0)
+  expect scheduler.add_class("odd", [-1s, 5s]) fails :bad_delay("rack")
+  expect scheduler.set_delays("quick", [5s, 2s]) fails :bad_delay("anywhere")
+  expect scheduler.set_delays("quick", [1s, 2s, 3s]) fails :wrong_delay_count(3)
+  expect scheduler.set_delays("odd", [1s, 2s]) fails :unknown_class("odd")
+
+  expect scheduler == before
+  expect scheduler.list_classes()
+    == [Class { name: "default", delays: [20s, 30s] }, Class { name: "quick", delays: [2s, 5s] }]
+}
