@@ -1,3 +1,5 @@
+import ./classes { default_class }
+
 // A task that the caller should start on a worker.
 pub data Assignment {
   // Counts the scheduler's assignments, so that two attempts at one task are never equal.
@@ -8,13 +10,15 @@ pub data Assignment {
   worker: Text,
   // 0 is inside a place that the task prefers, 1 is the first level, and so on.
   distance: Size,
-  // Whether a closer worker exists. If so, `job_waited` is at least the level's delay.
+  // Whether a closer worker exists. If so, `job_waited` is at least the level's delay in `class`.
   could_be_closer: Bool,
   job_waited: Duration,
   // A task without one is at distance 0 from every worker.
   has_preference: Bool,
   // The pauses that held this task back, taken together.
   pause: Pause?,
+  // The class that the job was in when the task started.
+  class: Text = default_class,
 }
 
 // The time from a job's passing up a worker until it next starts a task that has a preference.

@@ -4,6 +4,7 @@ part terms/job, proofs/job
 
 import ./assignment { Pause }
 import ./backlog { Backlog, Match, match_is_closest, taking_keeps_resumption }
+import ./classes { ClassId }
 import ./patience { Delays, Wait }
 import ./places { Place }
 import ./pool { Pool }
@@ -36,6 +37,7 @@ pub proof fn shares_are_ordered(a: Share, b: Share, c: Share) {
 
 pub type Job {
   pub readonly share: Share,
+  pub readonly class: ClassId,
   pub readonly backlog: Backlog,
   // For each task, whether it prefers any place.
   has_preference: List<Bool>,
@@ -53,7 +55,13 @@ pub type Job {
 data Refusal { task: Size, distance: Size, time: MonotonicTime }
 
 // A task that a job has chosen to start, and how long the job had waited.
-pub data Start { chosen: Match, waited: Duration, has_preference: Bool, pause: Pause? }
+pub data Start {
+  chosen: Match,
+  waited: Duration,
+  has_preference: Bool,
+  pause: Pause?,
+  class: ClassId,
+}
 
 // The pauses of the tasks that were waiting when their job was canceled.
 pub data CanceledPauses {
@@ -70,8 +78,9 @@ pub fn Job.new(
   take has_preference: List<Bool>,
   weight: Weight,
   arrival: Size,
+  class: ClassId,
 ) -> Job {
-  Job { share: Share { running: 0, weight, arrival }, backlog, has_preference }
+  Job { share: Share { running: 0, weight, arrival }, class, backlog, has_preference }
 }
 
 pub fn Job.is_done(self) -> Bool { @backlog.size() == 0 and @share.running == 0 }
@@ -99,7 +108,7 @@ pub fn Job.offer(edit self, pool: Pool, delays: Delays, now: MonotonicTime) -> S
   @last_taken = chosen
   has_preference = @has_preference[chosen.task]
   if has_preference { @end_pause(now) }
-  Start { chosen, waited, has_preference, pause: @pauses.swap_remove(chosen.task) }
+  Start { chosen, waited, has_preference, pause: @pauses.swap_remove(chosen.task), class: @class }
 }
 
 // The pause is kept for the task that it held back. The task that ends it may be another, whose

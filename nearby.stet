@@ -10,7 +10,7 @@ part terms/nearby, proofs/nearby
 
 import ./assignment
 import ./backlog { Backlog }
-import ./classes { Classes }
+import ./classes { Classes, default_class }
 import ./job { CanceledPauses, Job, Weight }
 import ./patience
 import ./places { Place, Places, has_empty_part }
@@ -18,8 +18,8 @@ import ./pool { Pool }
 import ./problem
 import ./report
 import ./round {
-  are_closest, are_fair, are_separate, count_for, has_job, is_all_that_changed, is_possible,
-  is_sound_so_far, is_timed_fairly, is_truthful,
+  are_closest, are_fair, are_separate, count_for, has_job, has_served_delay, is_all_that_changed,
+  is_possible, is_sound_so_far, is_timed_fairly, is_truthful,
 }
 import ./zones { describes }
 
@@ -41,12 +41,13 @@ pub data Round {
   call_again_at: MonotonicTime?,
 }
 
-// How many of a job's tasks are in each state.
+// How many of a job's tasks are in each state, and its present class.
 pub data Status {
   waiting: Size,
   running: Size,
   // Those of the waiting tasks that can't start until a worker joins that meets their requirement.
   stranded: Size,
+  class: Text = default_class,
 }
 
 pub type Scheduler {
@@ -222,14 +223,22 @@ pub fn Scheduler.list_classes(self) -> List<Class> { @classes.list() }
 
 // Adds a job. One with twice the weight is entitled to twice the workers. The name can be used
 // again once the job's last task has ended.
-pub fn Scheduler.submit(edit self, name: Str, tasks: [Task], weight: Int = 1) fails Problem {
+pub fn Scheduler.submit(
+  edit self,
+  name: Str,
+  tasks: [Task],
+  weight: Int = 1,
+  class: Str = default_class,
+) fails Problem {
   claim succeeds
     == (not (old @jobs).has(name)
       and weight >= 1
+      and (old @classes).by_name.has(class)
       and every task in tasks { zones.is_valid(task, old @places) })
   claim if succeeds and tasks.size > 0 {
     @has_tasks(name, tasks)
       and @jobs[name].share.weight == weight
+      and @classes.is_named(@jobs[name].class, class)
       and @jobs[name].share.arrival == old @jobs_submitted
       and every task: Size { @jobs[name].backlog.is_waiting(task) == (task < tasks.size) }
   }
@@ -243,11 +252,17 @@ pub fn Scheduler.submit(edit self, name: Str, tasks: [Task], weight: Int = 1) fa
 
   if @jobs.has(name) { fail :duplicate_job(name) }
   checked_weight = Weight.of(weight) else fail :bad_weight(weight)
+  class_id = @classes.find(class)
   task_zones = tasks.map(task => zones.of_task(@places, task))
 
   has_preference = tasks.map(task => not task.prefers.is_empty())
-  @jobs[name] =
-    Job.new(Backlog.new(task_zones, @pool), has_preference, checked_weight, @jobs_submitted)
+  @jobs[name] = Job.new(
+    Backlog.new(task_zones, @pool),
+    has_preference,
+    checked_weight,
+    @jobs_submitted,
+    class_id,
+  )
   @jobs_submitted += 1
   @forget_if_done(name)
 }
@@ -255,7 +270,12 @@ pub fn Scheduler.submit(edit self, name: Str, tasks: [Task], weight: Int = 1) fa
 // Returns none once all of the job's tasks are over.
 pub fn Scheduler.status(self, name: Str) -> Status? {
   job = try @jobs.get(name)
-  Status { waiting: job.backlog.size(), running: job.share.running, stranded: job.backlog.stranded }
+  Status {
+    waiting: job.backlog.size(),
+    running: job.share.running,
+    stranded: job.backlog.stranded,
+    class: @classes.name(job.class),
+  }
 }
 
 // Drops a job's waiting tasks, and returns its running ones for the caller to stop. Each of those
@@ -306,13 +326,10 @@ pub fn Scheduler.assign(edit self, now: MonotonicTime) -> Round fails Problem {
     every each in result.assignments { (old self).is_placed_as_asked(each) }
   }
 
-  // Rule 2: a task goes farther only after its delay, or when no closer worker exists.
+  // Rule 2: a task goes farther only after its class's delay, or when no closer worker exists.
   claim if succeeds {
     every each in result.assignments {
-      is_truthful(each, old @jobs, old @pool, now)
-        and if each.could_be_closer {
-          (old @classes).delays(0).are_served(each.distance, each.job_waited)
-        }
+      is_truthful(each, old @jobs, old @pool, now) and has_served_delay(each, old @jobs, @classes)
     }
   }
 
@@ -328,12 +345,14 @@ pub fn Scheduler.assign(edit self, now: MonotonicTime) -> Round fails Problem {
 
   // Rule 4: a worker goes to the most underserved job that will take it.
   claim if succeeds {
-    are_fair(result.assignments, old @jobs, old @pool, @classes.delays(0), now)
+    are_fair(result.assignments, old @jobs, old @pool, @classes, now)
   }
 
   // Toward rule 5: a worker is left free only if every job has to pass it up for now.
   claim if succeeds {
-    every _, job in @jobs { job.is_holding_out(@pool, @classes.delays(0), now) }
+    every _, job in @jobs {
+      job.is_holding_out(@pool, @classes.delays_of(job.class), now)
+    }
   }
 
   claim if succeeds { @is_called_in_time(result.call_again_at) }
@@ -363,7 +382,7 @@ pub fn Scheduler.assign(edit self, now: MonotonicTime) -> Round fails Problem {
   if now < @last_round { fail :time_went_backward }
   @last_round = now
 
-  assignments = round.play(edit @jobs, edit @pool, @classes.delays(0), now, @assignments_made)
+  assignments = round.play(edit @jobs, edit @pool, @classes, now, @assignments_made)
   proof assignments_follow_paths(old self, assignments)
   @assignments_made += assignments.size
   mark_running(edit @running, assignments)
@@ -391,7 +410,7 @@ fn Scheduler.next_change_of_mind(self) -> MonotonicTime? {
   claim @is_called_in_time(result)
 
   if not @pool.has_free_worker() { return none }
-  @jobs.filter_map((_, job) => job.gives_in_at(@pool, @classes.delays(0))).min()
+  @jobs.filter_map((_, job) => job.gives_in_at(@pool, @classes.delays(job.class))).min()
 }
 
 // Records that a task is over, and frees its worker.

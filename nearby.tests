@@ -219,6 +219,7 @@ test "an assignment that differs in any way from the running one is refused" {
     Assignment { ..own, job_waited: 1s },
     Assignment { ..own, has_preference: false },
     Assignment { ..own, pause: Pause { passed_up: 1, length: 0s } },
+    Assignment { ..own, class: "other" },
   )
 
   expect scheduler.finish(altered) fails :not_running

@@ -3,6 +3,7 @@
 part terms/round, proofs/round
 
 import ./assignment { Assignment }
+import ./classes { Classes }
 import ./job { Job, Share, Start }
 import ./patience { Delays }
 import ./pool { Pool }
@@ -16,14 +17,14 @@ fn comes_first(a: Turn, b: Turn) -> Bool { a.share.is_more_underserved_than(b.sh
 pub fn play(
   edit jobs: Map<Text, Job>,
   edit pool: Pool,
-  delays: Delays,
+  classes: Classes,
   now: MonotonicTime,
   first_number: Size,
 ) -> List<Assignment> {
   proved require every _, job in jobs { job.is_at_rest(pool) }
   claim every i, each in result { each.number == first_number + i }
   claim every _, job in jobs { job.is_at_rest(pool) }
-  claim every _, job in jobs { job.is_holding_out(pool, delays, now) }
+  claim every _, job in jobs { job.is_holding_out(pool, classes.delays_of(job.class), now) }
   claim is_all_that_changed(result, old jobs, old pool, jobs, pool)
   claim every name, job in jobs {
     (old jobs).get(name) is some(first)
@@ -31,67 +32,66 @@ pub fn play(
   }
 
   claim are_closest(result, old jobs, old pool)
-  claim are_fair(result, old jobs, old pool, delays, now)
+  claim are_fair(result, old jobs, old pool, classes, now)
   claim every name, job in jobs { job.has_started((old jobs)[name], count_for(result, name)) }
   claim every each in result { is_truthful(each, old jobs, old pool, now) }
-  claim every each in result {
-    if each.could_be_closer { delays.are_served(each.distance, each.job_waited) }
-  }
+  claim every each in result { has_served_delay(each, old jobs, classes) }
 
   claim is_sound_so_far(result, old jobs, old pool, jobs, pool)
 
-  assignments = deal(edit jobs, edit pool, delays, now, first_number)
-  end_round(edit jobs, delays, now)
+  assignments = deal(edit jobs, edit pool, classes, now, first_number)
+  end_round(edit jobs, classes, now)
   assignments
 }
 
 fn deal(
   edit jobs: Map<Text, Job>,
   edit pool: Pool,
-  delays: Delays,
+  classes: Classes,
   now: MonotonicTime,
   first_number: Size,
 ) -> List<Assignment> {
   proved require every _, job in jobs { job.is_at_rest(pool) }
   claim every i, each in result { each.number == first_number + i }
-  claim is_right_so_far(result, old jobs, old pool, jobs, pool, delays, now)
-  claim every _, job in jobs { job.is_holding_out(pool, delays, now) }
+  claim is_right_so_far(result, old jobs, old pool, jobs, pool, classes, now)
+  claim every _, job in jobs { job.is_holding_out(pool, classes.delays_of(job.class), now) }
 
   var line = line_up(jobs), assignments = List<Assignment>()
   spec first = Stage { line: line.items(), jobs, pool }
   while pool.has_free_worker() {
     // The assignments so far keep every rule, and each job is either in line or holding out.
-    invariant is_right_so_far(assignments, old jobs, old pool, jobs, pool, delays, now)
-      and has_everyone(line.items(), jobs, pool, delays, now)
+    invariant is_right_so_far(assignments, old jobs, old pool, jobs, pool, classes, now)
+      and has_everyone(line.items(), jobs, pool, classes, now)
       and is_in_order(line.items(), jobs)
 
     spec before = Stage { line: line.items(), jobs, pool }
     turn = next_in_line(edit line) else break
     edit job = jobs.value_at(turn.position)
-    start = job.offer(pool, delays, now) else {
+    start = job.offer(pool, classes.delays(job.class), now) else {
       spec after = Stage { line: line.items(), jobs, pool }
-      proof refusal_is_right(turn, assignments, first, before, after, delays, now)
+      proof refusal_is_right(turn, assignments, first, before, after, classes, now)
       continue
     }
 
     spec rest = line.items()
     rejoin_line(edit line, Turn { ..turn, share: job.share })
-    started = assignment_for(start, jobs.key_at(turn.position), first_number + assignments.size)
+    number = first_number + assignments.size
+    started = assignment_for(start, jobs.key_at(turn.position), number, classes)
     pool.occupy(started.worker)
     spec after = Stage { line: line.items(), jobs, pool }
-    proof start_is_right(turn, start, started, assignments, first, before, after, delays, now)
-    proof taker_stays_in_line(turn, rest, before, after, delays, now)
+    proof start_is_right(turn, start, started, assignments, first, before, after, classes, now)
+    proof taker_stays_in_line(turn, rest, before, after, classes, now)
     assignments.push(started)
   }
 
   assignments
 }
 
-fn end_round(edit jobs: Map<Text, Job>, delays: Delays, now: MonotonicTime) {
+fn end_round(edit jobs: Map<Text, Job>, classes: Classes, now: MonotonicTime) {
   claim every name: Text { jobs.has(name) == (old jobs).has(name) }
   claim every name, job in jobs { job.has_ended_round((old jobs)[name]) }
 
-  for _, edit job in jobs { job.end_round(delays, now) }
+  for _, edit job in jobs { job.end_round(classes.delays(job.class), now) }
 }
 
 fn line_up(jobs: Map<Text, Job>) -> Heap<Turn> {
@@ -133,8 +133,8 @@ fn rejoin_line(edit line: Heap<Turn>, turn: Turn) {
   line.push(turn, comes_first)
 }
 
-fn assignment_for(start: Start, job: Str, number: Size) -> Assignment {
-  Start { chosen, waited, has_preference, pause } = start
+fn assignment_for(start: Start, job: Str, number: Size, classes: Classes) -> Assignment {
+  Start { chosen, waited, has_preference, pause, class } = start
   Assignment {
     number,
     job,
@@ -145,5 +145,6 @@ fn assignment_for(start: Start, job: Str, number: Size) -> Assignment {
     job_waited: waited,
     has_preference,
     pause,
+    class: classes.name(class),
   }
 }

@@ -8,15 +8,15 @@ spec fn is_right_so_far(
   first_pool: Pool,
   jobs: Map<Text, Job>,
   pool: Pool,
-  delays: Delays,
+  classes: Classes,
   now: MonotonicTime,
 ) -> Bool {
   opaque
   is_sound_so_far(assignments, first_jobs, first_pool, jobs, pool)
-    and (every _, job in jobs { job.is_ready(pool, delays, now) })
+    and (every _, job in jobs { job.is_ready(pool, classes.delays_of(job.class), now) })
     and is_all_that_changed(assignments, first_jobs, first_pool, jobs, pool)
     and are_closest(assignments, first_jobs, first_pool)
-    and are_fair(assignments, first_jobs, first_pool, delays, now)
+    and are_fair(assignments, first_jobs, first_pool, classes, now)
     and (every name, job in jobs {
       job.has_started(first_jobs[name], count_for(assignments, name))
     })
@@ -26,9 +26,7 @@ spec fn is_right_so_far(
         or (has_job(assignments, name) and first_jobs[name].backlog.has_offer(first_pool))
     })
     and (every each in assignments { is_truthful(each, first_jobs, first_pool, now) })
-    and every each in assignments {
-      if each.could_be_closer { delays.are_served(each.distance, each.job_waited) }
-    }
+    and every each in assignments { has_served_delay(each, first_jobs, classes) }
 }
 
 proof fn start_is_closest(
@@ -65,12 +63,13 @@ spec fn has_everyone(
   line: [Turn],
   jobs: Map<Text, Job>,
   pool: Pool,
-  delays: Delays,
+  classes: Classes,
   now: MonotonicTime,
 ) -> Bool {
   opaque
   every position in 0..jobs.size {
-    is_in_line(position, line) or jobs.value_at(position).is_holding_out(pool, delays, now)
+    job = jobs.value_at(position)
+    is_in_line(position, line) or job.is_holding_out(pool, classes.delays_of(job.class), now)
   }
 }
 
@@ -93,19 +92,27 @@ proof fn start_is_fair(
   first_pool: Pool,
   jobs: Map<Text, Job>,
   pool: Pool,
-  delays: Delays,
+  classes: Classes,
   now: MonotonicTime,
 ) {
-  require is_right_so_far(earlier, first_jobs, first_pool, jobs, pool, delays, now)
-  require has_everyone(line, jobs, pool, delays, now), is_in_order(line, jobs)
+  require is_right_so_far(earlier, first_jobs, first_pool, jobs, pool, classes, now)
+  require has_everyone(line, jobs, pool, classes, now), is_in_order(line, jobs)
   require line.has(turn), is_minimum(turn, line, comes_first)
   require jobs.key_at(turn.position) == started.job, pool.is_free(started.worker)
-  claim are_fair(earlier + [started], first_jobs, first_pool, delays, now)
+  claim are_fair(earlier + [started], first_jobs, first_pool, classes, now)
 
   taker = first_jobs[started.job]
   prove every name, job in first_jobs {
     if is_ahead(job.share, count_for(earlier, name), taker.share, count_for(earlier, started.job)) {
-      must_pass_up(name, job, started.worker, earlier, first_pool, delays, now)
+      must_pass_up(
+        name,
+        job,
+        started.worker,
+        earlier,
+        first_pool,
+        classes.delays_of(job.class),
+        now,
+      )
     }
   } by {
     ahead_is_underserved(
@@ -116,11 +123,12 @@ proof fn start_is_fair(
       count_for(earlier, started.job),
       jobs[started.job],
     )
-    only_holdouts_are_ahead(name, turn, line, jobs, pool, delays, now)
+    only_holdouts_are_ahead(name, turn, line, jobs, pool, classes, now)
+    delays = classes.delays_of(job.class)
     holdout_passes_up(name, started.worker, earlier, job, first_pool, jobs[name], pool, delays, now)
   }
 
-  prove is_fair(started, earlier, first_jobs, first_pool, delays, now)
+  prove is_fair(started, earlier, first_jobs, first_pool, classes, now)
 }
 
 proof fn ahead_is_underserved(
@@ -142,13 +150,13 @@ proof fn only_holdouts_are_ahead(
   line: [Turn],
   jobs: Map<Text, Job>,
   pool: Pool,
-  delays: Delays,
+  classes: Classes,
   now: MonotonicTime,
 ) {
-  require has_everyone(line, jobs, pool, delays, now), is_in_order(line, jobs)
+  require has_everyone(line, jobs, pool, classes, now), is_in_order(line, jobs)
   require is_minimum(turn, line, comes_first)
   require jobs.get(name) is some(job) and job.share.is_more_underserved_than(turn.share)
-  claim jobs[name].is_holding_out(pool, delays, now)
+  claim jobs[name].is_holding_out(pool, classes.delays_of(jobs[name].class), now)
 }
 
 proof fn holdout_passes_up(
@@ -247,18 +255,22 @@ proof fn refusal_is_right(
   first: Stage,
   before: Stage,
   after: Stage,
-  delays: Delays,
+  classes: Classes,
   now: MonotonicTime,
 ) {
-  require is_right_so_far(earlier, first.jobs, first.pool, before.jobs, before.pool, delays, now)
-  require has_everyone(before.line, before.jobs, before.pool, delays, now),
+  require is_right_so_far(earlier, first.jobs, first.pool, before.jobs, before.pool, classes, now)
+  require has_everyone(before.line, before.jobs, before.pool, classes, now),
     is_in_order(before.line, before.jobs)
   require is_first(turn, before.line, after.line), identical(after.pool, before.pool)
   require differ_only_at(turn.position, before.jobs, after.jobs)
+
+  spec job = before.jobs.value_at(turn.position)
+
   require after.jobs.value_at(turn.position)
-    .has_declined(before.jobs.value_at(turn.position), before.pool, delays, now)
-  claim is_right_so_far(earlier, first.jobs, first.pool, after.jobs, after.pool, delays, now)
-  claim has_everyone(after.line, after.jobs, after.pool, delays, now)
+    .has_declined(job, before.pool, classes.delays_of(job.class), now)
+
+  claim is_right_so_far(earlier, first.jobs, first.pool, after.jobs, after.pool, classes, now)
+  claim has_everyone(after.line, after.jobs, after.pool, classes, now)
   claim is_in_order(after.line, after.jobs)
 
   others_are_unchanged(turn.position, before.jobs, after.jobs)
@@ -279,34 +291,39 @@ proof fn start_is_right(
   first: Stage,
   before: Stage,
   after: Stage,
-  delays: Delays,
+  classes: Classes,
   now: MonotonicTime,
 ) {
-  require is_right_so_far(earlier, first.jobs, first.pool, before.jobs, before.pool, delays, now)
-  require has_everyone(before.line, before.jobs, before.pool, delays, now),
+  require is_right_so_far(earlier, first.jobs, first.pool, before.jobs, before.pool, classes, now)
+  require has_everyone(before.line, before.jobs, before.pool, classes, now),
     is_in_order(before.line, before.jobs)
   require before.line.has(turn), is_minimum(turn, before.line, comes_first)
   require differ_only_at(turn.position, before.jobs, after.jobs)
+
+  spec job = before.jobs.value_at(turn.position)
+
   require after.jobs.value_at(turn.position)
-    .has_taken(start, before.jobs.value_at(turn.position), before.pool, delays, now)
-  require started == assignment_for(start, before.jobs.key_at(turn.position), started.number)
+    .has_taken(start, job, before.pool, classes.delays_of(job.class), now)
+  require started
+    == assignment_for(start, before.jobs.key_at(turn.position), started.number, classes)
   require after.pool.is_part_of(before.pool),
     after.pool.differs_only_in(started.worker, before.pool),
     not after.pool.is_free(started.worker)
+
   claim is_right_so_far(
     earlier + [started],
     first.jobs,
     first.pool,
     after.jobs,
     after.pool,
-    delays,
+    classes,
     now,
   )
 
   others_are_unchanged(turn.position, before.jobs, after.jobs)
   start_is_closest(started, earlier, first.jobs, first.pool, before.jobs, before.pool)
   start_is_fair(
-    started, turn, before.line, earlier, first.jobs, first.pool, before.jobs, before.pool, delays,
+    started, turn, before.line, earlier, first.jobs, first.pool, before.jobs, before.pool, classes,
     now,
   )
   all = earlier + [started]
@@ -326,10 +343,10 @@ proof fn taker_stays_in_line(
   rest: [Turn],
   before: Stage,
   after: Stage,
-  delays: Delays,
+  classes: Classes,
   now: MonotonicTime,
 ) {
-  require has_everyone(before.line, before.jobs, before.pool, delays, now),
+  require has_everyone(before.line, before.jobs, before.pool, classes, now),
     is_in_order(before.line, before.jobs)
   require is_first(turn, before.line, rest), differ_only_at(turn.position, before.jobs, after.jobs)
   require has_one_more(
@@ -338,7 +355,7 @@ proof fn taker_stays_in_line(
     rest,
   )
   require after.pool.is_part_of(before.pool)
-  claim has_everyone(after.line, after.jobs, after.pool, delays, now)
+  claim has_everyone(after.line, after.jobs, after.pool, classes, now)
   claim is_in_order(after.line, after.jobs)
 
   only_first_leaves(turn, before, rest)

@@ -69,6 +69,7 @@ pub spec fn Job.has_started(self, earlier: Job, count: Int) -> Bool {
   @share.running == earlier.share.running + count
     and @share.weight == earlier.share.weight
     and @share.arrival == earlier.share.arrival
+    and @class == earlier.class
     and @is_canceled == earlier.is_canceled
     and @backlog.is_part_of(earlier.backlog)
 }
@@ -87,6 +88,7 @@ pub spec fn Job.has_taken(
   earlier.backlog.is_offered(pool, task, worker, tier.distance)
     and earlier.backlog.is_closest(pool, task, worker, tier.distance)
     and start.waited == earlier.waited(now)
+    and start.class == earlier.class
     and tier.could_be_closer == earlier.backlog.could_be_closer(pool, task, tier.distance)
     and (not tier.could_be_closer or delays.are_served(tier.distance, start.waited))
     and @backlog.differs_only_in(task, earlier.backlog)

@@ -113,7 +113,7 @@ spec fn Scheduler.is_called_in_time(self, call: MonotonicTime?) -> Bool {
       every worker: Text {
         every distance: Size {
           if job.backlog.is_offered(@pool, task, worker, distance) {
-            job.is_called_in_time(call, @classes.delays(0), distance)
+            job.is_called_in_time(call, @classes.delays_of(job.class), distance)
           }
         }
       }

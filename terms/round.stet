@@ -23,6 +23,15 @@ pub spec fn is_truthful(
     and started.could_be_closer == job.backlog.could_be_closer(pool, started.task, started.distance)
 }
 
+// Whether the assignment names its job's class, and has waited that class's delay if it had to.
+pub spec fn has_served_delay(started: Assignment, jobs: Map<Text, Job>, classes: Classes) -> Bool {
+  jobs.get(started.job) is some(job)
+    and classes.is_named(job.class, started.class)
+    and if started.could_be_closer {
+      classes.delays_of(job.class).are_served(started.distance, started.job_waited)
+    }
+}
+
 pub spec fn are_closest(assignments: [Assignment], jobs: Map<Text, Job>, pool: Pool) -> Bool {
   opaque
   every i, each in assignments { is_closest(each, assignments[..i], jobs, pool) }
@@ -57,11 +66,11 @@ pub spec fn are_fair(
   assignments: [Assignment],
   jobs: Map<Text, Job>,
   pool: Pool,
-  delays: Delays,
+  classes: Classes,
   now: MonotonicTime,
 ) -> Bool {
   opaque
-  every i, each in assignments { is_fair(each, assignments[..i], jobs, pool, delays, now) }
+  every i, each in assignments { is_fair(each, assignments[..i], jobs, pool, classes, now) }
 }
 
 spec fn is_fair(
@@ -69,13 +78,13 @@ spec fn is_fair(
   earlier: [Assignment],
   jobs: Map<Text, Job>,
   pool: Pool,
-  delays: Delays,
+  classes: Classes,
   now: MonotonicTime,
 ) -> Bool {
   opaque
   jobs.get(started.job) is some(taker) and every name, job in jobs {
     if is_ahead(job.share, count_for(earlier, name), taker.share, count_for(earlier, started.job)) {
-      must_pass_up(name, job, started.worker, earlier, pool, delays, now)
+      must_pass_up(name, job, started.worker, earlier, pool, classes.delays_of(job.class), now)
     }
   }
 }

@@ -42,6 +42,38 @@ test "classes are listed with their present delays, in the order that they were 
   ]
 }
 
+test "each job waits for its own class's delay" {
+  var (scheduler, _) = set_up()
+  scheduler.submit("p", [near])
+  scheduler.submit("q", [near], class: "quick")
+  expect scheduler.status("p")?.class == "default" and scheduler.status("q")?.class == "quick"
+  expect scheduler.assign(at(0s)) == waits_until(2s)
+  first = start_on_bo(edit scheduler, 2s)
+  expect first is Assignment { job: "q", class: "quick", .. }
+
+  scheduler.finish(first)
+  expect scheduler.assign(at(6s)) == waits_until(20s)
+  expect start_on_bo(edit scheduler, 20s) is Assignment { job: "p", class: "default", .. }
+}
+
+test "a class gives no priority" {
+  var (scheduler, _) = set_up()
+  scheduler.submit("p", [near])
+  scheduler.submit("q", [near], class: "quick")
+  expect scheduler.assign(at(0s)) == waits_until(2s)
+  expect start_on_bo(edit scheduler, 20s).job == "p"
+}
+
+test "a job keeps its wait when its class's delays change" {
+  var (scheduler, _) = set_up()
+  scheduler.submit("q", [near], class: "quick")
+  expect scheduler.assign(at(0s)) == waits_until(2s)
+  scheduler.set_delays("quick", [10s, 15s])
+  expect scheduler.assign(at(2s)) == waits_until(10s)
+  scheduler.set_delays("quick", [1s, 15s])
+  expect start_on_bo(edit scheduler, 4s).job_waited == 4s
+}
+
 test "with no delays a job takes any worker at once, but its requirement holds" {
   var (scheduler, _) = set_up()
   scheduler.set_delays("default", [0s, 0s])
@@ -72,6 +104,8 @@ test "each kind of refusal has its own reason, and changes nothing" {
   expect scheduler.set_delays("quick", [5s, 2s]) fails :bad_delay("anywhere")
   expect scheduler.set_delays("quick", [1s, 2s, 3s]) fails :wrong_delay_count(3)
   expect scheduler.set_delays("odd", [1s, 2s]) fails :unknown_class("odd")
+  expect scheduler.submit("p", [near], class: "odd") fails :unknown_class("odd")
+  expect scheduler.submit("p", [], class: "odd") fails :unknown_class("odd")
 
   expect scheduler == before
   expect scheduler.list_classes()

@@ -1,6 +1,6 @@
 // Plays random histories through the package's public calls, in front of the referee.
 
-import nearby { Assignment, Level, Scheduler, Status, Task }
+import nearby { Assignment, Class, Level, Scheduler, Status, Task }
 import random { Rng }
 import ./referee { Job, Referee, Worker }
 
@@ -9,6 +9,8 @@ data Game {
   referee: Referee,
   rng: Rng,
   depth: Int,
+  // The chance of a change to the classes before each step. Some games have none.
+  class_changes: F64,
   now: MonotonicTime = MonotonicTime.distant_past(),
   history: List<Assignment> = [],
 }
@@ -19,16 +21,25 @@ fn paths(parts: Int) -> List<Text> {
   paths(parts - 1).flat_map(path => paths(1).map(name => "{path}/{name}"))
 }
 
-fn Game.new(seed: Int) -> Game {
-  var rng = random.new(seed), delays: List<Duration> = [0s]
-  depth = rng.between(1, 4)
+fn some_delays(edit rng: Rng, depth: Int) -> List<Duration> {
+  var delays: List<Duration> = [0s]
   for level in 0..depth { delays.push(delays[level] + 1s * rng.below(5)) }
+  delays[1..]
+}
 
-  var scheduler = Scheduler.new(delays[1..].map(delay => Level { name: "level", delay }))
+fn Game.new(seed: Int) -> Game {
+  var rng = random.new(seed)
+  depth = rng.between(1, 4)
+  delays = some_delays(edit rng, depth)
+
+  var scheduler = Scheduler.new(delays.map(delay => Level { name: "level", delay }))
   var machines = paths(depth)
   rng.shuffle(edit machines)
   for machine in machines { scheduler.add_place(machine) }
-  Game { scheduler, referee: Referee { delays, machines }, rng, depth }
+  var classes = Map<Text, List<Duration>>()
+  classes["default"] = delays
+  class_changes = 0.05 * F64(rng.below(4))
+  Game { scheduler, referee: Referee { classes, machines }, rng, depth, class_changes }
 }
 
 fn Game.some_path(edit self, parts: Int) -> Text {
@@ -49,18 +60,40 @@ fn Game.some_task(edit self) -> Task {
   Task { prefers, only_in: if allowed == 0 { none } else { @some_places(allowed) } }
 }
 
+fn Game.some_class(edit self) -> Text {
+  @rng.choice(@referee.classes.keys()) else panic("there's a default")
+}
+
+fn Game.add_or_change_class(edit self) {
+  name = if @rng.chance(0.25) { "default" } else { "class {@rng.below(3)}" }
+  delays = some_delays(edit @rng, @depth)
+  if @referee.classes.has(name) {
+    expect @scheduler.add_class(name, delays) fails :duplicate_class(_)
+    @scheduler.set_delays(name, delays)
+  } else {
+    expect @scheduler.set_delays(name, delays) fails :unknown_class(_)
+    @scheduler.add_class(name, delays)
+  }
+
+  @referee.classes[name] = delays
+  expect @scheduler.list_classes()
+    == @referee.classes.map((class, own) => Class { name: class, delays: own })
+}
+
 fn Game.submit(edit self) {
   name = "job {@rng.below(4)}"
   count = @rng.below(9)
   tasks = List.filled_by(count, _ => @some_task())
   weight = @rng.between(1, 3)
+  class = @some_class()
   if @referee.jobs.any(job => job.name == name) {
-    expect @scheduler.submit(name, tasks, weight) fails :duplicate_job(_)
+    expect @scheduler.submit(name, tasks, weight, class) fails :duplicate_job(_)
     return
   }
 
-  @scheduler.submit(name, tasks, weight)
-  @referee.jobs.push(Job { name, tasks, weight, waiting: Set.of(List.filled_by(count, i => i)) })
+  @scheduler.submit(name, tasks, weight, class)
+  waiting = Set.of(List.filled_by(count, i => i))
+  @referee.jobs.push(Job { name, tasks, weight, class, waiting })
 }
 
 fn Game.cancel(edit self) {
@@ -134,7 +167,7 @@ fn Game.compare_jobs(edit self) {
   for job in @referee.jobs {
     waiting = job.waiting.size
     running = @referee.running(job.name).size
-    status = Status { waiting, running, stranded: @referee.stranded(job) }
+    status = Status { waiting, running, stranded: @referee.stranded(job), class: job.class }
     expect @scheduler.status(job.name) == if waiting + running > 0 { some(status) } else { none }
   }
 
@@ -167,6 +200,7 @@ fn Game.compare_report(self) {
 }
 
 fn Game.step(edit self) {
+  if @rng.chance(@class_changes) { @add_or_change_class() }
   match @rng.below(30) {
     0..=3 => @submit()
     4 => @cancel()

@@ -9,6 +9,7 @@ pub data Job {
   name: Text,
   tasks: List<Task>,
   weight: Int,
+  class: Text,
   waiting: Set<Int>,
   is_canceled: Bool = false,
   waiting_since: MonotonicTime? = none,
@@ -26,8 +27,8 @@ pub data Job {
 }
 
 pub data Referee {
-  // The delay for each distance, starting with 0.
-  delays: List<Duration>,
+  // Each class's delays, in the order that the classes were added.
+  classes: Map<Text, List<Duration>>,
   // In the order that they were added.
   machines: List<Text>,
   workers: Map<Text, Worker> = Map(),
@@ -82,6 +83,10 @@ fn meeting_place(task: Task, machine: Str) -> List<Text> {
 
 fn Job.waited(self, now: MonotonicTime) -> Duration { now - (@waiting_since else now) }
 
+fn Referee.delay(self, job: Job, distance: Int) -> Duration {
+  if distance == 0 { 0s } else { @classes[job.class][distance - 1] }
+}
+
 pub fn Referee.running(self, job: Str) -> List<Assignment> {
   @workers.filter_map((_, worker) => if worker.task?.job == job { worker.task } else { none })
 }
@@ -113,7 +118,7 @@ fn Referee.options(self, job: Job) -> List<Option> {
 fn Referee.acceptable(self, job: Job, now: MonotonicTime) -> List<Option> {
   options = @options(job)
   options.filter(option => {
-    (job.waited(now) >= @delays[option.distance] or not option.could_be_closer)
+    (job.waited(now) >= @delay(job, option.distance) or not option.could_be_closer)
       and not options.any(
         other => other.worker == option.worker and other.distance < option.distance
       )
@@ -164,13 +169,15 @@ fn Referee.judge_start(edit self, started: Assignment, now: MonotonicTime) {
   expect @first_choice(@jobs[i], acceptable) == Option { task, worker, distance, could_be_closer }
   expect @options(@jobs[i]).all(option => option.task != task or option.distance >= distance)
 
+  delay = @delay(@jobs[i], distance)
   edit job = @jobs[i]
+  expect started.class == job.class
   expect started.job_waited == job.waited(now)
   expect started.has_preference == (job.tasks[task].prefers.size > 0)
   job.judge_pause(started, now)
 
   job.waiting.swap_remove(task)
-  job.wait_left = if could_be_closer and job.waiting.size > 0 { @delays[distance] } else { 0s }
+  job.wait_left = if could_be_closer and job.waiting.size > 0 { delay } else { 0s }
   @workers[worker].task = started
 }
 
@@ -221,7 +228,7 @@ pub fn Referee.judge(edit self, round: Round, now: MonotonicTime) {
     expect @jobs.all(job => @options(job).is_empty())
   }
 
-  @judge_idleness(now)
+  @judge_idleness(now, round.call_again_at)
 }
 
 // Rule 7, after each round: every moment of a pause is in the report, or else belongs to a task
@@ -246,12 +253,15 @@ pub fn Referee.judge_time_waited(edit self, reported: Duration, now: MonotonicTi
   expect reported + to_come == @time_paused
 }
 
-// Rule 5, which makes no use of how a job's wait is counted.
-fn Referee.judge_idleness(edit self, now: MonotonicTime) {
+// Rule 5, which makes no use of how a job's wait is counted. Each round keeps to the longest of the
+// delays that the job has then, and asks for the next in time, so no longer one is ever exceeded.
+fn Referee.judge_idleness(edit self, now: MonotonicTime, next_round: MonotonicTime?) {
   for i in 0..@jobs.size {
     usable = @options(@jobs[i]).map(option => option.worker)
+    longest = @classes[@jobs[i].class].max() else panic("there's a level")
     edit job = @jobs[i]
     job.idle_since = Map.of(usable, worker => (worker, job.idle_since.get(worker) else now))
-    expect job.idle_since.all((_, since) => now - since < @delays[@delays.size - 1])
+    expect job.idle_since.all((_, since) => now - since < longest)
+    expect job.idle_since.all((_, since) => next_round is some(time) and time - since <= longest)
   }
 }
