@@ -158,6 +158,8 @@ pub fn Job.gives_in_at(self, pool: Pool, delays: Delays) -> MonotonicTime? {
   @wait.time_of(delays.at(offered.tier.distance))
 }
 
+pub fn Job.move_to(edit self, class: ClassId) { @class = class }
+
 pub fn Job.finish_task(edit self) { @share.running -= 1 }
 
 // Puts a running task back among the waiting ones, unless the job was canceled.

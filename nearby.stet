@@ -267,6 +267,13 @@ pub fn Scheduler.submit(
   @forget_if_done(name)
 }
 
+// Moves an unfinished job to a class, from the next round. It keeps its wait, its pauses, its turn
+// in a tie and its running assignments.
+pub fn Scheduler.move_job(edit self, name: Str, class: Str) fails Problem {
+  edit job = @jobs.get(name) else fail :unknown_job(name)
+  job.move_to(@classes.find(class))
+}
+
 // Returns none once all of the job's tasks are over.
 pub fn Scheduler.status(self, name: Str) -> Status? {
   job = try @jobs.get(name)

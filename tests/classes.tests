@@ -74,6 +74,60 @@ test "a job keeps its wait when its class's delays change" {
   expect start_on_bo(edit scheduler, 4s).job_waited == 4s
 }
 
+test "a job that's moved keeps its wait and its running assignments" {
+  var (scheduler, _) = set_up()
+  scheduler.submit("p", [near])
+  expect scheduler.assign(at(0s)) == waits_until(20s)
+  scheduler.move_job("p", "quick")
+  expect scheduler.status("p")?.class == "quick"
+  expect scheduler.assign(at(1s)) == waits_until(2s)
+  started = start_on_bo(edit scheduler, 2s)
+  expect started.class == "quick"
+
+  scheduler.move_job("p", "default")
+  expect scheduler.finish(started) succeeds
+}
+
+test "a wait that was cut back in one class stays cut in the next" {
+  var (scheduler, _) = set_up()
+  scheduler.submit("q", [near, near], class: "quick")
+  expect scheduler.assign(at(0s)) == waits_until(2s)
+  first = start_on_bo(edit scheduler, 4s)
+  scheduler.move_job("q", "default")
+  scheduler.finish(first)
+  expect scheduler.assign(at(6s)) == waits_until(22s)
+  expect start_on_bo(edit scheduler, 22s).task == 1
+}
+
+test "a job that's moved keeps its turn in a tie" {
+  var (scheduler, _) = set_up()
+  for name in ["p", "q"] { scheduler.submit(name, [near]) }
+  expect scheduler.assign(at(0s)) == waits_until(20s)
+  scheduler.move_job(each("p", "q"), "quick")
+  expect start_on_bo(edit scheduler, 20s).job == "p"
+}
+
+test "moving a job back and forth can't keep a worker idle for longer than the longest delay" {
+  var (scheduler, _) = set_up()
+  scheduler.add_class("slow", [25s, 25s])
+  scheduler.submit("p", [near])
+  for second in 0..25 {
+    class = if second % 2 == 0 and second < 20 { "default" } else { "slow" }
+    scheduler.move_job("p", class)
+    expect scheduler.assign(at(1s * second)) == waits_until(if class == "slow" { 25s } else { 20s })
+  }
+
+  expect start_on_bo(edit scheduler, 25s).job_waited == 25s
+}
+
+test "a canceled job can be moved until its last task ends" {
+  var (scheduler, long) = set_up()
+  expect scheduler.cancel("long") == [long]
+  expect scheduler.move_job("long", "quick") succeeds
+  scheduler.finish(long)
+  expect scheduler.move_job("long", "quick") fails :unknown_job("long")
+}
+
 test "with no delays a job takes any worker at once, but its requirement holds" {
   var (scheduler, _) = set_up()
   scheduler.set_delays("default", [0s, 0s])
@@ -84,12 +138,16 @@ test "with no delays a job takes any worker at once, but its requirement holds" 
   expect start_on_bo(edit scheduler, 1s) is Assignment { job: "z", pause: none, .. }
 }
 
-test "a change of delays that's undone before the next round has no effect" {
+test "a change that's undone before the next round has no effect" {
   var (scheduler, _) = set_up()
   scheduler.submit("p", [near])
   expect scheduler.assign(at(0s)) == waits_until(20s)
+  before = copy scheduler
   scheduler.set_delays("default", [0s, 0s])
+  scheduler.move_job("p", "quick")
   scheduler.set_delays("default", [20s, 30s])
+  scheduler.move_job("p", "default")
+  expect scheduler == before
   expect scheduler.assign(at(9s)) == waits_until(20s)
 }
 
@@ -106,6 +164,8 @@ test "each kind of refusal has its own reason, and changes nothing" {
   expect scheduler.set_delays("odd", [1s, 2s]) fails :unknown_class("odd")
   expect scheduler.submit("p", [near], class: "odd") fails :unknown_class("odd")
   expect scheduler.submit("p", [], class: "odd") fails :unknown_class("odd")
+  expect scheduler.move_job("long", "odd") fails :unknown_class("odd")
+  expect scheduler.move_job("nobody", "quick") fails :unknown_job("nobody")
 
   expect scheduler == before
   expect scheduler.list_classes()

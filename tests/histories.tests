@@ -9,7 +9,7 @@ data Game {
   referee: Referee,
   rng: Rng,
   depth: Int,
-  // The chance of a change to the classes before each step. Some games have none.
+  // The chance, before each step, of a change to a class and of a move. Some games have none.
   class_changes: F64,
   now: MonotonicTime = MonotonicTime.distant_past(),
   history: List<Assignment> = [],
@@ -94,6 +94,14 @@ fn Game.submit(edit self) {
   @scheduler.submit(name, tasks, weight, class)
   waiting = Set.of(List.filled_by(count, i => i))
   @referee.jobs.push(Job { name, tasks, weight, class, waiting })
+}
+
+fn Game.move_job(edit self) {
+  name = @rng.choice(@referee.jobs.map(job => job.name)) else return
+  class = @some_class()
+  @scheduler.move_job(name, class)
+  edit job = @referee.jobs.first_where(job => job.name == name) else panic("it was chosen")
+  job.class = class
 }
 
 fn Game.cancel(edit self) {
@@ -201,6 +209,7 @@ fn Game.compare_report(self) {
 
 fn Game.step(edit self) {
   if @rng.chance(@class_changes) { @add_or_change_class() }
+  if @rng.chance(@class_changes) { @move_job() }
   match @rng.below(30) {
     0..=3 => @submit()
     4 => @cancel()
