@@ -19,6 +19,9 @@ pub data Assignment {
   pause: Pause?,
   // The class that the job was in when the task started.
   class: Text = default_class,
+  // The class whose report counts the task. That's the one that the job was in when the first of
+  // those pauses began, or `class` if there were none.
+  counted_in: Text = default_class,
 }
 
 // The time from a job's passing up a worker until it next starts a task that has a preference.

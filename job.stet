@@ -48,11 +48,14 @@ pub type Job {
   // The refusal that began the job's pause, if it's in one.
   first_refusal: Refusal? = none,
   // The pauses that are over, by the waiting task that they held back.
-  pauses: Map<Size, Pause> = Map(),
+  pauses: Map<Size, HeldBack> = Map(),
 }
 
-// The task that a job would have started, and at what distance.
-data Refusal { task: Size, distance: Size, time: MonotonicTime }
+// The task that a job would have started, at what distance, and the job's class then.
+data Refusal { task: Size, distance: Size, time: MonotonicTime, class: ClassId }
+
+// A task's pauses taken together, and the class that its job was in when the first began.
+data HeldBack { pause: Pause, class: ClassId }
 
 // A task that a job has chosen to start, and how long the job had waited.
 pub data Start {
@@ -61,16 +64,16 @@ pub data Start {
   has_preference: Bool,
   pause: Pause?,
   class: ClassId,
+  counted_in: ClassId,
 }
 
-// The pauses of the tasks that were waiting when their job was canceled.
+// The pauses of one task that was waiting when its job was canceled.
 pub data CanceledPauses {
-  // How many tasks they held back.
-  tasks: Size,
   // The total length of those that were over.
   length: Duration,
   // When the one that was still open began, if there was one.
   open_since: MonotonicTime?,
+  counted_in: ClassId,
 }
 
 pub fn Job.new(
@@ -108,20 +111,28 @@ pub fn Job.offer(edit self, pool: Pool, delays: Delays, now: MonotonicTime) -> S
   @last_taken = chosen
   has_preference = @has_preference[chosen.task]
   if has_preference { @end_pause(now) }
-  Start { chosen, waited, has_preference, pause: @pauses.swap_remove(chosen.task), class: @class }
+  held_back = @pauses.swap_remove(chosen.task)
+  counted_in = held_back?.class else @class
+  Start { chosen, waited, has_preference, pause: held_back?.pause, class: @class, counted_in }
 }
 
 // The pause is kept for the task that it held back. The task that ends it may be another, whose
 // distance says nothing of what the wait bought.
 fn Job.end_pause(edit self, now: MonotonicTime) {
-  Refusal { task, distance, time } = @first_refusal.take() else return
-  edit pause = @pauses.get_or_insert(task, Pause { passed_up: distance, length: 0s })
-  pause.length += now - time
+  Refusal { task, distance, time, class } = @first_refusal.take() else return
+  first = HeldBack { pause: Pause { passed_up: distance, length: 0s }, class }
+  edit held_back = @pauses.get_or_insert(task, first)
+  held_back.pause.length += now - time
 }
 
 fn Job.pass_up(edit self, offered: Match, now: MonotonicTime) {
   if @first_refusal is none {
-    @first_refusal = Refusal { task: offered.task, distance: offered.tier.distance, time: now }
+    @first_refusal = Refusal {
+      task: offered.task,
+      distance: offered.tier.distance,
+      time: now,
+      class: @class,
+    }
   }
 
   @wait.begin(now)
@@ -178,19 +189,21 @@ pub fn Job.requeue(edit self, task: Size, pool: Pool) {
   if not @is_canceled { @backlog.add(task, pool) }
 }
 
-// Drops the waiting tasks, and hands over their pauses.
-pub fn Job.cancel(edit self) -> CanceledPauses {
+// Drops the waiting tasks, and hands over the pauses of each that was held back.
+pub fn Job.cancel(edit self) -> List<CanceledPauses> {
   @is_canceled = true
   @backlog.clear()
 
   // The open pause's task is counted with the others, but only the next round can tell its length.
-  open_since = @first_refusal?.time
-  if open_since is some(since) { @end_pause(since) }
+  open = @first_refusal
+  if open is some(refusal) { @end_pause(refusal.time) }
 
   pauses = replace(edit @pauses, Map())
-  var length = 0s
-  for _, pause in pauses { length += pause.length }
-  CanceledPauses { tasks: pauses.size, length, open_since }
+  pauses.map((task, held_back) => CanceledPauses {
+    length: held_back.pause.length,
+    open_since: if open?.task == task { open?.time } else { none },
+    counted_in: held_back.class,
+  })
 }
 
 pub fn Job.refresh(edit self, changed: [Place], pool: Pool) {

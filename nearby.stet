@@ -53,6 +53,8 @@ pub data Status {
 pub type Scheduler {
   // How much waiting has bought how much closeness, as of the last round.
   pub readonly report: Report,
+  // The same for each class, by name.
+  class_reports: Map<Text, Report>,
   classes: Classes,
   places: Places,
   pool: Pool = Pool.new(),
@@ -60,7 +62,7 @@ pub type Scheduler {
   jobs: Map<Text, Job> = Map(),
   // What each busy worker is doing.
   running: Map<Text, Assignment> = Map(),
-  // What the next round has to report of canceled jobs, which may be gone by then.
+  // The canceled tasks that the next round has to report. Their jobs may be gone by then.
   unreported: List<CanceledPauses> = [],
   jobs_submitted: Size = 0,
   assignments_made: Size = 0,
@@ -134,11 +136,11 @@ pub fn Scheduler.new(levels: [Level]) -> Scheduler fails Problem {
     result.jobs.is_empty() and result.pool.lineages.is_empty() and result.report.rows.is_empty()
   }
 
-  Scheduler {
-    report: report.empty(levels),
-    classes: Classes.new(levels),
-    places: Places.new(levels.size),
-  }
+  just_default = Classes.new(levels)
+  blank = report.empty(just_default.level_names)
+  var class_reports = Map<Text, Report>()
+  class_reports[default_class] = blank
+  Scheduler { report: blank, class_reports, classes: just_default, places: Places.new(levels.size) }
 }
 
 // Adds a place that tasks can name although it has no worker yet.
@@ -211,6 +213,7 @@ fn refresh_jobs(edit jobs: Map<Text, Job>, changed: [Place], pool: Pool) {
 // Adds a class of jobs, with one delay for each level, closest first.
 pub fn Scheduler.add_class(edit self, name: Str, delays: [Duration]) fails Problem {
   @classes.add(name, delays)
+  @class_reports[name] = report.empty(@classes.level_names)
 }
 
 // Replaces a class's delays for all of its jobs, from the next round. They keep their waits.
@@ -220,6 +223,11 @@ pub fn Scheduler.set_delays(edit self, class: Str, delays: [Duration]) fails Pro
 
 // Returns the classes in the order that they were added, starting with "default".
 pub fn Scheduler.list_classes(self) -> List<Class> { @classes.list() }
+
+// Returns a class's part of `report`, or none if there's no such class. A task that was held back
+// is counted in the class that its job was in when its first pause began, and any other in the
+// class that it started in.
+pub fn Scheduler.class_report(self, class: Str) -> Report? { @class_reports.get(class) }
 
 // Adds a job. One with twice the weight is entitled to twice the workers. The name can be used
 // again once the job's last task has ended.
@@ -310,14 +318,13 @@ pub fn Scheduler.cancel(edit self, name: Str) -> List<Assignment> fails Problem 
 
   // Rule 7: the job hands over each task that it held back, and keeps no pause to count again.
   claim if succeeds {
-    @tasks_unreported() == (old self).tasks_unreported() + (old @jobs)[name].tasks_held_back()
+    @unreported.size == (old @unreported).size + (old @jobs)[name].tasks_held_back()
   }
 
   claim if @jobs.get(name) is some(job) { job.tasks_held_back() == 0 }
 
   edit job = @jobs.get(name) else fail :unknown_job(name)
-  pauses = job.cancel()
-  if pauses.tasks > 0 { @unreported.push(pauses) }
+  @unreported.append(job.cancel())
   @forget_if_done(name)
   @running.filter_map((_, each) => if each.job == name { each } else { none })
 }
@@ -382,7 +389,7 @@ pub fn Scheduler.assign(edit self, now: MonotonicTime) -> Round fails Problem {
   // Rule 7: the report counts each assignment once, and each canceled task that was held back.
   claim if succeeds { report.has_counted(@report, result.assignments, old @report) }
   claim if succeeds {
-    @report.canceled.tasks == old @report.canceled.tasks + (old self).tasks_unreported()
+    @report.canceled.tasks == old @report.canceled.tasks + (old @unreported).size
       and @unreported.is_empty()
   }
 
@@ -394,8 +401,8 @@ pub fn Scheduler.assign(edit self, now: MonotonicTime) -> Round fails Problem {
   @assignments_made += assignments.size
   mark_running(edit @running, assignments)
   proof round_is_accounted_for(old self, assignments, @running, @jobs, @pool)
-  report.record_all(edit @report, assignments)
-  for pauses in @unreported { report.record_canceled(edit @report, pauses, now) }
+  report.record_all(edit @report, edit @class_reports, assignments)
+  report.record_all_canceled(edit @report, edit @class_reports, @unreported, @classes, now)
   @unreported.clear()
 
   Round { assignments, call_again_at: @next_change_of_mind() }

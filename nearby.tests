@@ -220,6 +220,7 @@ test "an assignment that differs in any way from the running one is refused" {
     Assignment { ..own, has_preference: false },
     Assignment { ..own, pause: Pause { passed_up: 1, length: 0s } },
     Assignment { ..own, class: "other" },
+    Assignment { ..own, counted_in: "other" },
   )
 
   expect scheduler.finish(altered) fails :not_running

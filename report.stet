@@ -2,8 +2,8 @@
 
 import unicode
 import ./assignment { Assignment }
+import ./classes { Classes }
 import ./job { CanceledPauses }
-import ./patience { Level }
 
 // The tasks that ran at one distance, after they were held back from a worker at another.
 pub data Row {
@@ -42,16 +42,20 @@ spec fn Row.has_added(self, started: Assignment, earlier: Row?) -> Bool {
   before.is_for(started) and @tasks == before.tasks + 1 and @waited == before.waited + length
 }
 
-pub fn empty(levels: [Level]) -> Report {
+pub fn empty(level_names: [Text]) -> Report {
   var names: List<Text> = ["preferred"]
-  for level in levels { names.push(level.name) }
+  names.extend(level_names)
   Report { names }
 }
 
-pub fn record_all(edit report: Report, assignments: [Assignment]) {
-  claim has_counted(report, assignments, old report)
+// Counts each assignment in the whole report, and in one class's.
+pub fn record_all(edit whole: Report, edit by_class: Map<Text, Report>, assignments: [Assignment]) {
+  claim has_counted(whole, assignments, old whole)
 
-  for started in assignments { record(edit report, started) }
+  for started in assignments {
+    record(edit whole, started)
+    record(edit by_class[started.counted_in], started)
+  }
 }
 
 // Whether this is an earlier report, with each of these assignments counted once.
@@ -118,11 +122,25 @@ fn record(edit report: Report, started: Assignment) {
   }
 }
 
-// Counts a canceled job's pauses. One that's still open ends now.
-pub fn record_canceled(edit report: Report, pauses: CanceledPauses, now: MonotonicTime) {
-  report.canceled.tasks += pauses.tasks
-  report.canceled.waited += pauses.length
-  if pauses.open_since is some(since) { report.canceled.waited += now - since }
+// Counts each canceled task in the whole report, and in one class's. A pause that's still open ends
+// now.
+pub fn record_all_canceled(
+  edit whole: Report,
+  edit by_class: Map<Text, Report>,
+  tasks: [CanceledPauses],
+  classes: Classes,
+  now: MonotonicTime,
+) {
+  for pauses in tasks {
+    waited = pauses.length + (now - (pauses.open_since else now))
+    record_canceled(edit whole, waited)
+    record_canceled(edit by_class[classes.name(pauses.counted_in)], waited)
+  }
+}
+
+fn record_canceled(edit report: Report, waited: Duration) {
+  report.canceled.tasks += 1
+  report.canceled.waited += waited
 }
 
 // Counts the tasks with a preference that ran at this distance.

@@ -134,7 +134,7 @@ fn rejoin_line(edit line: Heap<Turn>, turn: Turn) {
 }
 
 fn assignment_for(start: Start, job: Str, number: Size, classes: Classes) -> Assignment {
-  Start { chosen, waited, has_preference, pause, class } = start
+  Start { chosen, waited, has_preference, pause, class, counted_in } = start
   Assignment {
     number,
     job,
@@ -146,5 +146,6 @@ fn assignment_for(start: Start, job: Str, number: Size, classes: Classes) -> Ass
     has_preference,
     pause,
     class: classes.name(class),
+    counted_in: classes.name(counted_in),
   }
 }

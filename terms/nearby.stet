@@ -22,8 +22,6 @@ spec fn Scheduler.is_waiting(self, job: Str, task: Size) -> Bool {
   @jobs.get(job) is some(found) and found.backlog.is_waiting(task)
 }
 
-spec fn Scheduler.tasks_unreported(self) -> Int { @unreported.sum(pauses => pauses.tasks) }
-
 // Whether just the same tasks are waiting as earlier, plus any that's been put back.
 spec fn Scheduler.has_same_waiting(self, earlier: Scheduler, put_back: Assignment?) -> Bool {
   every job: Text {

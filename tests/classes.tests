@@ -1,6 +1,6 @@
 // Classes of job: their delays, moves between them and their reports.
 
-import nearby { Assignment, Class, Level, Round, Scheduler, Task }
+import nearby { Assignment, Canceled, Class, Level, Report, Round, Row, Scheduler, Task }
 
 const near = Task { prefers: ["r/m1"] }
 
@@ -29,6 +29,15 @@ fn start_on_bo(edit scheduler: Scheduler, time: Duration) -> Assignment {
   started
 }
 
+fn report_for(scheduler: Scheduler, class: Str) -> Report {
+  scheduler.class_report(class) else panic("every class has a report")
+}
+
+// Tasks that passed up bo, and ran on it in the end.
+fn settled(tasks: Size, waited: Duration) -> Row {
+  Row { passed_up: 1, distance: 1, tasks, waited }
+}
+
 test "classes are listed with their present delays, in the order that they were added" {
   var (scheduler, _) = set_up()
   scheduler.add_class("", [0s, 0s])
@@ -54,6 +63,16 @@ test "each job waits for its own class's delay" {
   scheduler.finish(first)
   expect scheduler.assign(at(6s)) == waits_until(20s)
   expect start_on_bo(edit scheduler, 20s) is Assignment { job: "p", class: "default", .. }
+
+  expect scheduler.report.rows == [settled(2, 22s)]
+  expect "{report_for(scheduler, "quick")}".lines() == [
+    "passed up  ran at  tasks  waited  levels gained",
+    "rack       rack        1      2s              0",
+    "total                  1      2s              0",
+  ]
+
+  default = report_for(scheduler, "default")
+  expect default.rows == [settled(1, 20s)] and default.without_preference == 1
 }
 
 test "a class gives no priority" {
@@ -74,7 +93,7 @@ test "a job keeps its wait when its class's delays change" {
   expect start_on_bo(edit scheduler, 4s).job_waited == 4s
 }
 
-test "a job that's moved keeps its wait and its running assignments" {
+test "a job that's moved keeps its wait, its pause and its running assignments" {
   var (scheduler, _) = set_up()
   scheduler.submit("p", [near])
   expect scheduler.assign(at(0s)) == waits_until(20s)
@@ -82,7 +101,10 @@ test "a job that's moved keeps its wait and its running assignments" {
   expect scheduler.status("p")?.class == "quick"
   expect scheduler.assign(at(1s)) == waits_until(2s)
   started = start_on_bo(edit scheduler, 2s)
-  expect started.class == "quick"
+  expect started.class == "quick" and started.counted_in == "default"
+  expect report_for(scheduler, "default").rows == [settled(1, 2s)]
+  expect "{report_for(scheduler, "quick")}".lines()[1..]
+    == ["total                  0      0s              0"]
 
   scheduler.move_job("p", "default")
   expect scheduler.finish(started) succeeds
@@ -97,6 +119,10 @@ test "a wait that was cut back in one class stays cut in the next" {
   scheduler.finish(first)
   expect scheduler.assign(at(6s)) == waits_until(22s)
   expect start_on_bo(edit scheduler, 22s).task == 1
+
+  expect report_for(scheduler, "quick").rows == [settled(1, 4s)]
+  default = report_for(scheduler, "default")
+  expect default.rows == [settled(1, 16s)] and default.without_preference == 1
 }
 
 test "a job that's moved keeps its turn in a tie" {
@@ -126,6 +152,63 @@ test "a canceled job can be moved until its last task ends" {
   expect scheduler.move_job("long", "quick") succeeds
   scheduler.finish(long)
   expect scheduler.move_job("long", "quick") fails :unknown_job("long")
+}
+
+test "a canceled task is counted, with all of its pauses, in the class where the first began" {
+  var (scheduler, _) = set_up()
+  scheduler.add_worker("cy", "r/m3")
+  scheduler.submit("short", [Task { only_in: ["r/m3"] }])
+  short = scheduler.assign(at(0s)).assignments[0]
+  scheduler.submit("p", [near, Task { prefers: ["r/m3"] }])
+  expect scheduler.assign(at(0s)) == waits_until(20s)
+
+  scheduler.move_job("p", "quick")
+  scheduler.finish(short)
+  round = scheduler.assign(at(1s))
+  expect round.assignments is [Assignment { task: 1, worker: "cy", .. }]
+  expect round.call_again_at == at(2s)
+
+  _ = scheduler.cancel("p")
+  _ = scheduler.assign(at(12s))
+  expect report_for(scheduler, "default").canceled == Canceled { tasks: 1, waited: 12s }
+  quick = report_for(scheduler, "quick")
+  expect quick.rows == [Row { passed_up: none, distance: 0, tasks: 1, waited: 0s }]
+  expect quick.canceled == Canceled { tasks: 0, waited: 0s }
+}
+
+test "one job's canceled tasks may be counted in different classes" {
+  var (scheduler, _) = set_up()
+  for place in ["r/m3", "s/m1"] { scheduler.add_place(place) }
+  pinned = Task { prefers: ["s"], only_in: ["s"] }
+  scheduler.submit("p", [Task { ..near, only_in: ["r/m1", "r/m2"] }, near, pinned])
+  expect scheduler.assign(at(0s)) == waits_until(20s)
+
+  // That pause held back the first task. Only the second could have cy.
+  scheduler.move_job("p", "quick")
+  _ = scheduler.remove_worker("bo")
+  scheduler.add_worker("cy", "r/m3")
+  scheduler.add_worker("di", "s/m1")
+  expect scheduler.assign(at(1s)).assignments.map(each => each.worker) == ["di"]
+
+  scheduler.move_job("p", "default")
+  _ = scheduler.cancel("p")
+  _ = scheduler.assign(at(9s))
+  expect report_for(scheduler, "default").canceled == Canceled { tasks: 1, waited: 1s }
+  expect report_for(scheduler, "quick").canceled == Canceled { tasks: 1, waited: 8s }
+}
+
+test "a retried task is judged afresh, and what was counted stays where it is" {
+  var (scheduler, _) = set_up()
+  scheduler.submit("p", [near])
+  expect scheduler.assign(at(0s)) == waits_until(20s)
+  scheduler.move_job("p", "quick")
+  scheduler.retry(start_on_bo(edit scheduler, 3s))
+  expect scheduler.assign(at(4s)) == waits_until(6s)
+  _ = start_on_bo(edit scheduler, 6s)
+
+  scheduler.set_delays("default", [1s, 1s])
+  expect report_for(scheduler, "default").rows == [settled(1, 3s)]
+  expect report_for(scheduler, "quick").rows == [settled(1, 2s)]
 }
 
 test "with no delays a job takes any worker at once, but its requirement holds" {
@@ -168,6 +251,7 @@ test "each kind of refusal has its own reason, and changes nothing" {
   expect scheduler.move_job("nobody", "quick") fails :unknown_job("nobody")
 
   expect scheduler == before
+  expect scheduler.class_report("odd") is none
   expect scheduler.list_classes()
     == [Class { name: "default", delays: [20s, 30s] }, Class { name: "quick", delays: [2s, 5s] }]
 }

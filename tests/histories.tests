@@ -1,6 +1,6 @@
 // Plays random histories through the package's public calls, in front of the referee.
 
-import nearby { Assignment, Class, Level, Scheduler, Status, Task }
+import nearby { Assignment, Canceled, Class, Level, Report, Scheduler, Status, Task }
 import random { Rng }
 import ./referee { Job, Referee, Worker }
 
@@ -162,6 +162,7 @@ fn Game.assign(edit self) -> MonotonicTime? {
   @referee.judge(round, @now)
   @referee.judge_time_waited(@scheduler.report.waited(), @now)
   expect @scheduler.report.canceled == @referee.canceled
+  @add_up_reports()
   for started in round.assignments {
     expect started.number == @history.size
     @history.push(started)
@@ -183,16 +184,16 @@ fn Game.compare_jobs(edit self) {
 }
 
 // Rule 7.
-fn Game.compare_report(self) {
-  report = @scheduler.report
-  expect report.without_preference == @history.count(each => not each.has_preference)
+fn Game.compare_report(self, report: Report, history: [Assignment], canceled: Canceled) {
+  expect report.canceled == canceled
+  expect report.without_preference == history.count(each => not each.has_preference)
   for distance in 0..=@depth {
     expect report.tasks_at(distance)
-      == @history.count(each => each.has_preference and each.distance == distance)
+      == history.count(each => each.has_preference and each.distance == distance)
   }
 
   for row in report.rows {
-    own = @history.filter(each => {
+    own = history.filter(each => {
       each.has_preference
         and (each.pause?.passed_up, each.distance) == (row.passed_up, row.distance)
     })
@@ -201,10 +202,46 @@ fn Game.compare_report(self) {
     expect row.waited.micros() == own.sum(each => (each.pause?.length else 0s).micros())
   }
 
-  expect (report.waited() - @referee.canceled.waited).micros()
-    == @history.sum(each => (each.pause?.length else 0s).micros())
+  expect (report.waited() - canceled.waited).micros()
+    == history.sum(each => (each.pause?.length else 0s).micros())
   expect report.levels_gained()
-    == @history.sum(each => (each.pause?.passed_up else each.distance) - each.distance)
+    == history.sum(each => (each.pause?.passed_up else each.distance) - each.distance)
+}
+
+fn Game.class_report(self, class: Str) -> Report {
+  @scheduler.class_report(class) else panic("every class has a report")
+}
+
+fn Game.compare_reports(self) {
+  @compare_report(@scheduler.report, @history, @referee.canceled)
+  for class, _ in @referee.classes {
+    own = @referee.canceled_tasks.filter(((counted_in, _)) => counted_in == class)
+    canceled = Canceled { tasks: own.size, waited: 1us * own.sum(((_, length)) => length.micros()) }
+    @compare_report(
+      @class_report(class),
+      @history.filter(each => each.counted_in == class),
+      canceled,
+    )
+  }
+}
+
+// Rule 8, which makes no use of where a task should be counted.
+fn Game.add_up_reports(self) {
+  whole = @scheduler.report
+  parts = @referee.classes.map((class, _) => @class_report(class))
+  rows = parts.flat_map(part => part.rows)
+  expect rows.sum(row => row.tasks) == whole.rows.sum(row => row.tasks)
+  for row in whole.rows {
+    same = rows.filter(each => (each.passed_up, each.distance) == (row.passed_up, row.distance))
+    expect same.sum(each => each.tasks) == row.tasks
+    expect same.sum(each => each.waited.micros()) == row.waited.micros()
+  }
+
+  expect parts.sum(part => part.canceled.tasks) == whole.canceled.tasks
+  expect parts.sum(part => part.canceled.waited.micros()) == whole.canceled.waited.micros()
+  expect parts.sum(part => part.without_preference) == whole.without_preference
+  expect parts.sum(part => part.waited().micros()) == whole.waited().micros()
+  expect parts.sum(part => part.levels_gained()) == whole.levels_gained()
 }
 
 fn Game.step(edit self) {
@@ -243,5 +280,5 @@ test "the rules hold through a random history" (seed: Int) {
   game.drain()
   _ = game.assign()
   expect game.scheduler.report.waited() == game.referee.time_paused
-  game.compare_report()
+  game.compare_reports()
 }

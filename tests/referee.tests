@@ -19,6 +19,8 @@ pub data Job {
   paused: (MonotonicTime, Option)? = none,
   // The length of each pause that's over, until the task that it held back starts.
   past_pauses: List<(Duration, Option)> = [],
+  // For each waiting task that has been held back, the job's class when that first happened.
+  held_back_in: Map<Int, Text> = Map(),
   // For each waiting task, its own distances from the workers that the job has passed up.
   passed_up: Map<Int, Set<Int>> = Map(),
   // For each worker that the job could use, the first of an unbroken run of rounds that left it
@@ -38,6 +40,8 @@ pub data Referee {
   just_canceled: List<Job> = [],
   // What the report should say of those that were canceled earlier.
   canceled: Canceled = Canceled { tasks: 0, waited: 0s },
+  // Each of those tasks, with the class that should count it and the length of its pauses.
+  canceled_tasks: List<(Text, Duration)> = [],
   last_round: MonotonicTime = MonotonicTime.distant_past(),
   // How many pauses that round left open, and the length of all that there had been by then.
   open_pauses: Int = 0,
@@ -153,6 +157,10 @@ fn Referee.next_taker(edit self, now: MonotonicTime) -> Int? {
     }
 
     job.waiting_since = job.waiting_since else now
+    if job.paused is none and not job.held_back_in.has(offered.task) {
+      job.held_back_in[offered.task] = job.class
+    }
+
     job.paused = job.paused else (now, offered)
     job.wait_left = none
   }
@@ -191,6 +199,7 @@ fn Job.judge_pause(edit self, started: Assignment, now: MonotonicTime) {
   length = 1us * own.sum(((each, _)) => each.micros())
   expect started.pause
     == own.first().map(((_, first)) => Pause { passed_up: first.distance, length })
+  expect started.counted_in == (@held_back_in.swap_remove(started.task) else @class)
 
   // However pauses are counted, a task gains or loses only against a distance that it could have
   // had itself.
@@ -204,8 +213,11 @@ fn Referee.count_canceled(edit self, now: MonotonicTime) {
     if job.paused is some((since, held_back)) { pauses.push((now - since, held_back)) }
     for task in job.waiting {
       own = pauses.filter(((_, held_back)) => held_back.task == task)
-      if own.size > 0 { @canceled.tasks += 1 }
-      for (length, _) in own { @canceled.waited += length }
+      if own.is_empty() { continue }
+      length = 1us * own.sum(((each, _)) => each.micros())
+      @canceled.tasks += 1
+      @canceled.waited += length
+      @canceled_tasks.push((job.held_back_in[task], length))
     }
   }
 }
