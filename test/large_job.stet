@@ -11,12 +11,20 @@ const now = MonotonicTime.distant_past()
 // A call that visits every task takes up to 200 times as long for the large job.
 const allowed_ratio = 10
 
-type Action = ask_status | finish_task | retry_task | join_and_leave | cancel_other_job
+type Action =
+  | ask_status
+  | finish_task
+  | retry_task
+  | join_and_leave
+  | cancel_other_job
+  | move_job
+  | set_delays
 
 // Each round starts a task at home, and passes up the other worker.
 fn with_job(size: Size) -> Scheduler {
   var scheduler = Scheduler.new([Level { name: "anywhere", delay: 1s }])
   for machine in ["home", "away"] { scheduler.add_worker(machine, machine) }
+  scheduler.add_class("quick", [1ms])
   scheduler.submit("job", List.filled(size, Task { prefers: ["home"] }))
   scheduler
 }
@@ -34,6 +42,8 @@ fn act(edit scheduler: Scheduler, action: Action) {
       scheduler.submit("other", [Task {}])
       _ = scheduler.cancel("other")
     }
+    :move_job => for class in ["quick", "default"] { scheduler.move_job("job", class) }
+    :set_delays => scheduler.set_delays("default", [2s])
   }
 }
 
