@@ -1,5 +1,7 @@
 // The classes of job, each with its own delays.
 
+part terms/classes
+
 import ./patience { Delays, Level }
 import ./problem { Problem }
 
@@ -36,15 +38,6 @@ pub fn Classes.find(self, name: Str) -> ClassId fails Problem {
 pub fn Classes.name(self, class: ClassId) -> Str { @by_name.key_at(class) }
 
 pub fn Classes.delays(self, class: ClassId) -> read Delays { @by_name.value_at(class) }
-
-// The same two for claims, which need an answer even for an id that no job has.
-pub spec fn Classes.is_named(self, class: ClassId, name: Str) -> Bool {
-  class < @by_name.size and @by_name.key_at(class) == name
-}
-
-pub spec fn Classes.delays_of(self, class: ClassId) -> Delays {
-  @by_name.value_at(if class < @by_name.size { class } else { 0 })
-}
 
 pub fn Classes.list(self) -> List<Class> {
   @by_name.map((name, delays) => Class { name, delays: delays.levels.map(level => level.delay) })

@@ -154,15 +154,7 @@ pub fn Job.end_round(edit self, delays: Delays, now: MonotonicTime) {
 
 // Returns the time when the job will accept one of the free workers that it has passed up.
 pub fn Job.gives_in_at(self, pool: Pool, delays: Delays) -> MonotonicTime? {
-  claim every task: Size {
-    every worker: Text {
-      every distance: Size {
-        if @backlog.is_offered(pool, task, worker, distance) {
-          @is_called_in_time(result, delays, distance)
-        }
-      }
-    }
-  }
+  claim @is_called_for_offers(result, pool, delays)
 
   if @backlog.size() == 0 { return none }
   offered = try @backlog.closest_offer(pool)

@@ -70,6 +70,7 @@ pub type Scheduler {
 }
   claim @places.cluster.height == @classes.level_names.size
   claim every pub method { @classes.level_names == (old @classes).level_names }
+  claim every pub method except [add_class, set_delays] { identical(@classes, old @classes) }
 
   // Every waiting task knows how near its nearest worker is, as workers join and leave.
   claim every _, job in @jobs { job.is_at_rest(@pool) }
@@ -108,6 +109,14 @@ pub type Scheduler {
   claim every pub method except [cancel] {
     every name, job in @jobs {
       job.is_canceled == ((old @jobs).get(name)?.is_canceled else false)
+    }
+  }
+
+  // A job is always in a class, and only `move_job` changes which.
+  claim every _, job in @jobs { job.class < @classes.by_name.size }
+  claim every pub method except [move_job] {
+    every name, job in @jobs {
+      if (old @jobs).get(name) is some(earlier) { job.class == earlier.class }
     }
   }
 
@@ -212,17 +221,38 @@ fn refresh_jobs(edit jobs: Map<Text, Job>, changed: [Place], pool: Pool) {
 
 // Adds a class of jobs, with one delay for each level, closest first.
 pub fn Scheduler.add_class(edit self, name: Str, delays: [Duration]) fails Problem {
+  claim succeeds == (not (old @classes).by_name.has(name) and (old @classes).can_have(delays))
+  claim if fails { identical(self, old self) }
+  claim identical(self, Scheduler { ..old self, classes: @classes, class_reports: @class_reports })
+  claim if succeeds {
+    @classes.by_name.keys() == (old @classes).by_name.keys() + [name]
+      and @classes.has_given(name, delays, old @classes)
+  }
+
   @classes.add(name, delays)
   @class_reports[name] = report.empty(@classes.level_names)
 }
 
 // Replaces a class's delays for all of its jobs, from the next round. They keep their waits.
 pub fn Scheduler.set_delays(edit self, class: Str, delays: [Duration]) fails Problem {
+  claim succeeds == ((old @classes).by_name.has(class) and (old @classes).can_have(delays))
+  claim if fails { identical(self, old self) }
+  claim identical(self, Scheduler { ..old self, classes: @classes })
+  claim @classes.by_name.keys() == (old @classes).by_name.keys()
+  claim if succeeds { @classes.has_given(class, delays, old @classes) }
+
   @classes.set_delays(class, delays)
 }
 
 // Returns the classes in the order that they were added, starting with "default".
-pub fn Scheduler.list_classes(self) -> List<Class> { @classes.list() }
+pub fn Scheduler.list_classes(self) -> List<Class> {
+  claim result.size == @classes.by_name.size
+  claim every i, class in result {
+    @classes.by_name.key_at(i) == class.name and @classes.has(class.name, class.delays)
+  }
+
+  @classes.list()
+}
 
 // Returns a class's part of `report`, or none if there's no such class. A task that was held back
 // is counted in the class that its job was in when its first pause began, and any other in the
@@ -278,6 +308,19 @@ pub fn Scheduler.submit(
 // Moves an unfinished job to a class, from the next round. It keeps its wait, its pauses, its turn
 // in a tie and its running assignments.
 pub fn Scheduler.move_job(edit self, name: Str, class: Str) fails Problem {
+  claim succeeds == ((old @jobs).has(name) and (old @classes).by_name.has(class))
+  claim if fails { identical(self, old self) }
+  claim identical(self, Scheduler { ..old self, jobs: @jobs })
+  claim if succeeds {
+    @jobs.get(name) is some(job)
+      and @classes.is_named(job.class, class)
+      and job.differs_only_in_class((old @jobs)[name])
+  }
+
+  claim every other: Text {
+    other == name or identical(@jobs.get(other), (old @jobs).get(other))
+  }
+
   edit job = @jobs.get(name) else fail :unknown_job(name)
   job.move_to(@classes.find(class))
 }
@@ -424,7 +467,17 @@ fn Scheduler.next_change_of_mind(self) -> MonotonicTime? {
   claim @is_called_in_time(result)
 
   if not @pool.has_free_worker() { return none }
-  @jobs.filter_map((_, job) => job.gives_in_at(@pool, @classes.delays(job.class))).min()
+  var earliest: MonotonicTime? = none
+  for _, job in @jobs {
+    invariant every name, done in @jobs {
+      _rest.has(name) or done.is_called_for_offers(earliest, @pool, @classes.delays_of(done.class))
+    }
+
+    time = job.gives_in_at(@pool, @classes.delays(job.class)) else continue
+    earliest = min(earliest else time, time)
+  }
+
+  earliest
 }
 
 // Records that a task is over, and frees its worker.

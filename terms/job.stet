@@ -30,6 +30,10 @@ pub spec fn Job.is_same_as(self, earlier: Job) -> Bool {
   @backlog.has_same_tasks(earlier.backlog) and identical(self, Job { ..earlier, backlog: @backlog })
 }
 
+pub spec fn Job.differs_only_in_class(self, earlier: Job) -> Bool {
+  identical(self, Job { ..earlier, class: @class })
+}
+
 // Whether the job has passed up every free worker that it could use, and was right to.
 pub spec fn Job.is_holding_out(self, pool: Pool, delays: Delays, now: MonotonicTime) -> Bool {
   opaque
@@ -60,6 +64,24 @@ pub spec fn Job.is_called_in_time(
   @wait.since is none or every later: MonotonicTime {
     if delays.are_served(distance, @waited(later)) and @waited(later) > 0s {
       call is some(time) and time <= later
+    }
+  }
+}
+
+// The same for each distance at which the job could have a free worker.
+pub spec fn Job.is_called_for_offers(
+  self,
+  call: MonotonicTime?,
+  pool: Pool,
+  delays: Delays,
+) -> Bool {
+  every task: Size {
+    every worker: Text {
+      every distance: Size {
+        if @backlog.is_offered(pool, task, worker, distance) {
+          @is_called_in_time(call, delays, distance)
+        }
+      }
     }
   }
 }

@@ -107,15 +107,7 @@ spec fn has_added(
 
 spec fn Scheduler.is_called_in_time(self, call: MonotonicTime?) -> Bool {
   every _, job in @jobs {
-    every task: Size {
-      every worker: Text {
-        every distance: Size {
-          if job.backlog.is_offered(@pool, task, worker, distance) {
-            job.is_called_in_time(call, @classes.delays_of(job.class), distance)
-          }
-        }
-      }
-    }
+    job.is_called_for_offers(call, @pool, @classes.delays_of(job.class))
   }
 }
 
