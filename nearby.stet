@@ -120,6 +120,13 @@ pub type Scheduler {
     }
   }
 
+  // Rule 8: each class has a report, and those add up to the whole one.
+  claim every class: Text { @class_reports.has(class) == @classes.by_name.has(class) }
+  claim report.adds_up(@report, @class_reports)
+  claim every pub method except [assign, add_class] {
+    identical(@class_reports, old @class_reports)
+  }
+
   // Only a round changes the report, the time, the next number or a job's wait.
   claim every pub method except [assign] {
     identical(@report, old @report)
@@ -229,6 +236,10 @@ pub fn Scheduler.add_class(edit self, name: Str, delays: [Duration]) fails Probl
       and @classes.has_given(name, delays, old @classes)
   }
 
+  claim every other: Text {
+    other == name or identical(@class_reports.get(other), (old @class_reports).get(other))
+  }
+
   @classes.add(name, delays)
   @class_reports[name] = report.empty(@classes.level_names)
 }
@@ -257,7 +268,11 @@ pub fn Scheduler.list_classes(self) -> List<Class> {
 // Returns a class's part of `report`, or none if there's no such class. A task that was held back
 // is counted in the class that its job was in when its first pause began, and any other in the
 // class that it started in.
-pub fn Scheduler.class_report(self, class: Str) -> Report? { @class_reports.get(class) }
+pub fn Scheduler.class_report(self, class: Str) -> Report? {
+  claim identical(result, @class_reports.get(class))
+
+  @class_reports.get(class)
+}
 
 // Adds a job. One with twice the weight is entitled to twice the workers. The name can be used
 // again once the job's last task has ended.
@@ -431,6 +446,10 @@ pub fn Scheduler.assign(edit self, now: MonotonicTime) -> Round fails Problem {
 
   // Rule 7: the report counts each assignment once, and each canceled task that was held back.
   claim if succeeds { report.has_counted(@report, result.assignments, old @report) }
+  claim if succeeds {
+    report.each_has_counted(@class_reports, result.assignments, old @class_reports)
+  }
+
   claim if succeeds {
     @report.canceled.tasks == old @report.canceled.tasks + (old @unreported).size
       and @unreported.is_empty()

@@ -1,5 +1,7 @@
 // Adds up how much waiting bought how much closeness.
 
+part terms/report
+
 import unicode
 import ./assignment { Assignment }
 import ./classes { Classes }
@@ -27,6 +29,7 @@ pub type Report {
   // These tasks are in no row, since they'd make any schedule look close.
   pub readonly without_preference: Size = 0,
 }
+  claim @canceled.waited >= 0s and every row in @rows { row.waited >= 0s }
   claim every i, a in @rows {
     every b in @rows[..i] { a.passed_up != b.passed_up or a.distance != b.distance }
   }
@@ -50,9 +53,16 @@ pub fn empty(level_names: [Text]) -> Report {
 
 // Counts each assignment in the whole report, and in one class's.
 pub fn record_all(edit whole: Report, edit by_class: Map<Text, Report>, assignments: [Assignment]) {
-  claim has_counted(whole, assignments, old whole)
+  proved require adds_up(whole, by_class)
+  claim adds_up(whole, by_class)
+  claim has_counted(whole, assignments, old whole) and whole.canceled == (old whole).canceled
+  claim each_has_counted(by_class, assignments, old by_class)
 
-  for started in assignments {
+  for i, started in assignments {
+    invariant adds_up(whole, by_class)
+    invariant has_counted(whole, assignments[..i], old whole)
+    invariant each_has_counted(by_class, assignments[..i], old by_class)
+
     record(edit whole, started)
     record(edit by_class[started.counted_in], started)
   }
@@ -74,6 +84,8 @@ spec fn count_at(rows: [Row], distance: Int) -> Int {
 }
 
 fn record(edit report: Report, started: Assignment) {
+  // Time never goes backward. Without that, sums of Durations would depend on their order.
+  require (started.pause?.length else 0s) >= 0s
   claim every distance: Int {
     count_at(report.rows, distance)
       == count_at((old report).rows, distance)
@@ -105,6 +117,19 @@ fn record(edit report: Report, started: Assignment) {
     }
   }
 
+  // The same by line, which is how reports are added up.
+  claim every line: Line {
+    if line_for(started) == line {
+      report.tasks_on(line) == (old report).tasks_on(line) + 1
+        and report.waited_on(line)
+          == (old report).waited_on(line)
+            + (if started.has_preference { started.pause?.length else 0s } else { 0s })
+    } else {
+      report.tasks_on(line) == (old report).tasks_on(line)
+        and report.waited_on(line) == (old report).waited_on(line)
+    }
+  }
+
   if not started.has_preference {
     report.without_preference += 1
     return
@@ -131,7 +156,16 @@ pub fn record_all_canceled(
   classes: Classes,
   now: MonotonicTime,
 ) {
-  for pauses in tasks {
+  proved require adds_up(whole, by_class)
+  claim adds_up(whole, by_class)
+  claim whole.canceled.tasks == (old whole).canceled.tasks + tasks.size
+  claim each_has_counted(by_class, [], old by_class)
+
+  for i, pauses in tasks {
+    invariant adds_up(whole, by_class)
+    invariant whole.canceled.tasks == (old whole).canceled.tasks + i
+    invariant each_has_counted(by_class, [], old by_class)
+
     waited = pauses.length + (now - (pauses.open_since else now))
     record_canceled(edit whole, waited)
     record_canceled(edit by_class[classes.name(pauses.counted_in)], waited)
@@ -139,6 +173,8 @@ pub fn record_all_canceled(
 }
 
 fn record_canceled(edit report: Report, waited: Duration) {
+  require waited >= 0s
+
   report.canceled.tasks += 1
   report.canceled.waited += waited
 }
