@@ -84,7 +84,7 @@ spec fn count_at(rows: [Row], distance: Int) -> Int {
 }
 
 fn record(edit report: Report, started: Assignment) {
-  // Time never goes backward. Without that, sums of Durations would depend on their order.
+  // Durations are clamped, so with a negative one the reports might not add up.
   require (started.pause?.length else 0s) >= 0s
   claim every distance: Int {
     count_at(report.rows, distance)
