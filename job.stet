@@ -4,7 +4,7 @@ part terms/job, proofs/job
 
 import ./assignment { Pause }
 import ./backlog { Backlog, Match, match_is_closest, taking_keeps_resumption }
-import ./classes { ClassId }
+import ./classes { ClassId, Classes }
 import ./patience { Delays, Wait }
 import ./places { Place }
 import ./pool { Pool }
@@ -144,21 +144,23 @@ fn Job.pass_up(edit self, offered: Match, now: MonotonicTime) {
 
 // Cuts the wait back to what the job's last start needed. Doing that at each start would cost the
 // job the other free workers that it has waited for.
-pub fn Job.end_round(edit self, delays: Delays, now: MonotonicTime) {
+pub fn Job.end_round(edit self, classes: Classes, now: MonotonicTime) {
   claim @has_ended_round(old self)
 
+  // A round calls this for every job, so the delays are looked up only for one that needs them.
   last = @last_taken.take() else return
+  delays = classes.delays(@class)
   is_settling = last.tier.could_be_closer and @backlog.size() > 0
   @wait.cut(if is_settling { delays.at(last.tier.distance) } else { 0s }, now)
 }
 
 // Returns the time when the job will accept one of the free workers that it has passed up.
-pub fn Job.gives_in_at(self, pool: Pool, delays: Delays) -> MonotonicTime? {
-  claim @is_called_for_offers(result, pool, delays)
+pub fn Job.gives_in_at(self, pool: Pool, classes: Classes) -> MonotonicTime? {
+  claim @is_called_for_offers(result, pool, classes.delays_of(@class))
 
   if @backlog.size() == 0 { return none }
   offered = try @backlog.closest_offer(pool)
-  @wait.time_of(delays.at(offered.tier.distance))
+  @wait.time_of(classes.delays(@class).at(offered.tier.distance))
 }
 
 pub fn Job.move_to(edit self, class: ClassId) { @class = class }

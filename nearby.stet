@@ -492,7 +492,7 @@ fn Scheduler.next_change_of_mind(self) -> MonotonicTime? {
       _rest.has(name) or done.is_called_for_offers(earliest, @pool, @classes.delays_of(done.class))
     }
 
-    time = job.gives_in_at(@pool, @classes.delays(job.class)) else continue
+    time = job.gives_in_at(@pool, @classes) else continue
     earliest = min(earliest else time, time)
   }
 

@@ -91,7 +91,7 @@ fn end_round(edit jobs: Map<Text, Job>, classes: Classes, now: MonotonicTime) {
   claim every name: Text { jobs.has(name) == (old jobs).has(name) }
   claim every name, job in jobs { job.has_ended_round((old jobs)[name]) }
 
-  for _, edit job in jobs { job.end_round(classes.delays(job.class), now) }
+  for _, edit job in jobs { job.end_round(classes, now) }
 }
 
 fn line_up(jobs: Map<Text, Job>) -> Heap<Turn> {
