@@ -36,4 +36,4 @@
 - A canceled job is unfinished, and can be moved, until its last running task ends.
 - Any text can name a class, even the empty one or a job's name. Classes are never removed.
 - A task that was held back is counted, with all of its pauses, in the class that its job was in when the first of them began, whether it starts or is canceled. One with no pause is counted in the class that it starts in. A retried task is judged afresh, and nothing that's been counted ever moves.
-- If a call on classes has several faults, the one that's reported is in its earliest argument. The wrong number of delays comes before a bad delay, and `submit` checks the class before the tasks.
+- If a call has several faults, a taken or unknown name is reported before the wrong number of delays, and that before a bad delay. `move_job` checks the job before the class.

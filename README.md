@@ -55,12 +55,17 @@ total                     2      3s              0
 | `add_worker(name, machine)` | Adds a worker, which runs one task at a time. A machine may have several. |
 | `add_place(path)` | Adds a place that has no worker yet, so that tasks can name it. |
 | `remove_worker(name)` | Removes a worker. Its task waits again, and that assignment is returned. |
-| `submit(name, tasks, weight = 1)` | Adds a job. Twice the weight is entitled to twice the workers. |
+| `submit(name, tasks, weight = 1, class = "default")` | Adds a job. Twice the weight is entitled to twice the workers. |
 | `assign(now)` | Returns the tasks to start, and when to call again. Also call it after any change. |
 | `finish(assignment)`, `retry(assignment)` | Frees the worker. `retry` has the task wait again. |
 | `cancel(name)` | Drops a job's waiting tasks, and returns the running ones for you to stop and `finish`. |
-| `status(name)` | Counts a job's tasks, including those whose requirement no worker meets. |
+| `status(name)` | Counts a job's tasks, including those whose requirement no worker meets, and gives its class. |
 | `report` | How much waiting bought how much closeness. Print it, or read its `rows`, `canceled` and totals. |
+| `add_class(name, delays)` | Adds a class of jobs, with one delay for each level. |
+| `set_delays(class, delays)` | Replaces a class's delays, for all of its jobs. |
+| `move_job(name, class)` | Moves an unfinished job to another class. |
+| `list_classes()` | Lists the classes and their delays, in the order that they were added. |
+| `class_report(class)` | One class's part of `report`, or none for an unknown class. |
 
 A call that's refused fails with a `Problem`, and changes nothing.
 
@@ -79,8 +84,64 @@ rack delay  preferred  rack  site  anywhere  wait per task  time per job
 
 **A canceled task's pauses** bought nothing, and count toward the time waited. `report.canceled` has the number of `tasks` that were held back and then canceled before they could start, and how long they `waited`. They're in no row and at no distance. If there are any, they're printed as a line `canceled` just above `total`, which includes them. `cancel` isn't told the time, so they reach the report in the next round that isn't refused, and a pause that was open ends then. A late round makes that pause look longer, so call `assign` soon after you cancel, even if no job is left.
 
+## Classes
+A query with short tasks should hardly wait, while a scan with long ones should hold out. So each job is in a class, which has its own delays. The class "default" has the levels' delays to begin with. A class gives no priority, and relaxes no requirement.
+
+```stet
+import team/nearby { Level, Scheduler, Task }
+
+fn main() {
+  var scheduler =
+    Scheduler.new([Level { name: "rack", delay: 20s }, Level { name: "anywhere", delay: 30s }])
+
+  scheduler.add_class("query", [0s, 0s])
+  scheduler.add_worker("ann", "rack1/m1")
+  scheduler.add_worker("bo", "rack1/m2")
+  scheduler.add_worker("cy", "rack1/m3")
+  task = Task { prefers: ["rack1/m1"] }
+  scheduler.submit("scan", [task, task])
+  scheduler.submit("lookup", [task], class: "query")
+
+  // The scan gets ann and holds out against the others. The lookup takes one of them at once.
+  now = Clock.monotonic()
+  var started = scheduler.assign(now).assignments
+
+  // Five seconds later the scan is late, so hurry it.
+  scheduler.move_job("scan", "query")
+  started.extend(scheduler.assign(now + 5s).assignments)
+
+  for each in started {
+    Console.print("{each.job} on {each.worker} as {each.class}, counted in {each.counted_in}")
+  }
+
+  if scheduler.class_report("query") is some(report) { Console.print("{report}") }
+}
+```
+```
+scan on ann as default, counted in default
+lookup on bo as query, counted in query
+scan on cy as query, counted in default
+passed up  ran at  tasks  waited  levels gained
+nothing    rack        1      0s              0
+total                  1      0s              0
+```
+
+**`move_job` and `set_delays`** count from the next round, so call `assign` after them. The job keeps its wait, which is measured against the new delays, as well as its pauses, its turn in a tie and its running assignments.
+
+**The classes' reports** add up to the whole one. A task that was held back is counted, with all of its pauses, in the class that its job was in when the first began, whether it starts or is canceled. So hurrying the scan above doesn't add its 5 s to the queries' report. Any other task is counted in the class that it starts in. An assignment's `class` is the one that it started in, and `counted_in` is the one whose report has it.
+
+The demo also runs queries with 1 s tasks and scans with 20 s tasks together, on 60 workers:
+```
+rack delays  for queries  for scans  time per query  time per scan
+     shared           0s         0s            2.1s          48.9s
+     shared           1s         1s            2.7s          41.1s
+     shared           5s         5s            4.4s          40.8s
+     shared          20s        20s            6.1s          44.2s
+   separate           0s        20s            1.5s          42.3s
+```
+
 ## Speed
-Tasks are indexed by place, so a round's time grows with the number of jobs, and usually hardly with their size. With 40,000 workers and a round after every task, bench/main.stet took about 15 µs a task for one job of 500,000 tasks, 40 µs for 100 jobs, and 100 to 200 µs for 1,000 or 2,000. A task with three preferred machines takes about 1 KB. Places are never forgotten, and each takes about 200 bytes.
+Tasks are indexed by place, so a round's time grows with the number of jobs, and usually hardly with their size. With 40,000 workers and a round after every task, bench/main.stet took about 15 µs a task for one job of 500,000 tasks, 40 µs for 100 jobs, and 100 to 200 µs for 1,000 or 2,000. A task with three preferred machines takes about 1 KB. Places are never forgotten, and each takes about 200 bytes. Nor are classes, which take about 500 bytes each with three levels. Their number doesn't slow a round, and moving a job or replacing delays takes the same time however many tasks there are.
 
 Two things cost more:
 - Each round looks again at the free workers that a job is passing up, unless it can skip them by place. In the benchmark's two bad cases, with about 20,000 workers left idle, a round takes 10 and 60 ms. If rounds fall behind, report all that has happened and then call `assign` once.
@@ -92,15 +153,18 @@ The proofs cover any sequence of calls. They're about calls that return or are r
 | Rule | Proved | Only tested |
 |-|-|-|
 | 1. Requirements | A task goes only to a worker whose machine its `only_in` allows, and the assignment has its true distance. That's in terms of the paths given to `submit` and `add_worker`, whatever places and workers come later. | |
-| 2. Delays | A task goes farther than some worker that it could use, busy or free, only once its job has waited that level's delay. `could_be_closer` and `job_waited` are true. A wait begins only in a round that has a free worker for the job, and is never backdated. | That starting a task cuts the wait back, and by how much. That a wait begins when the worker that was passed up goes to another job. |
+| 2. Delays | A task goes farther than some worker that it could use, busy or free, only once its job has waited its present class's delay for that level. `could_be_closer`, `job_waited` and `class` are true. A wait begins only in a round that has a free worker for the job, and is never backdated. | That starting a task cuts the wait back, and by how much. That a wait begins when the worker that was passed up goes to another job. |
 | 3. Closest task | When a task is assigned, its job has no waiting task that's closer to the worker, and no free worker is closer to the task. | Which pair is first when several qualify. |
 | 4. Fair order | A job gets a worker only if each job that's more underserved has to pass that worker up. Shares count the tasks that really are running. | |
-| 5. Idle workers | A round leaves a worker free only if every job has to pass it up: it has no task for it, or its closest one has a closer worker and hasn't waited enough. In that second case the job's wait keeps running, and `call_again_at` is no later than its end. | The bound on idleness over many rounds, and that `call_again_at` isn't early. |
+| 5. Idle workers | A round leaves a worker free only if every job has to pass it up: it has no task for it, or its closest one has a closer worker and hasn't waited enough. In that second case the job's wait keeps running, and `call_again_at` is no later than its end. | The bound on idleness over many rounds, through moves and changes of delays, and that `call_again_at` isn't early. |
 | 6. No task lost | No worker has two tasks, and no task has two workers. A submitted task waits until it's assigned or canceled, and waits again if it's retried or its worker leaves, unless its job was canceled. `finish` and `retry` accept only what equals a running assignment, and no two assignments have the same number. `cancel` returns just the job's running assignments. | What `status` returns, and that a finished job's name is free again. |
 | 7. The report | A round counts each assignment once, at its distance or as having no preference. Recording one adds its pause to its own row and to no other, and changes the levels gained by just its own. `cancel` leaves a job with no pause, and the next round counts each task that had one as canceled, once and at no distance. | Which task a pause belongs to, and its length, whether the task starts or is canceled. That no waiting is missing or counted twice. An assignment's `has_preference`, the totals of the time waited and the levels gained, and the printed table. |
+| 8. Classes' reports | In each row, and for canceled tasks, the classes' tasks and time waited add up to the whole report's, until a time reaches the most that a `Duration` holds. So do the tasks with no preference. A round adds each assignment to the report of just the class in its `counted_in`. That no task's pauses have a negative length is checked as they're recorded. | That `counted_in` is the right class, and which class counts a canceled task. That the totals of the time waited and the levels gained add up. |
+
+It's proved that a job is in the class that it was submitted in or last moved to, and that a move changes nothing else. A class has the delays that it was last given, and replacing them changes nothing else. `list_classes` returns them all, in the order that they were added.
 
 It's also proved just when each call is refused, and that a refused call changes nothing. A place that's been added is never refused as unknown. That one which wasn't added is refused, and which `Problem` a call gives, are only tested.
 
 The claims are on `Scheduler` and its calls in nearby.stet. terms/ defines their words, and proofs/ has the lemmas.
 
-tests/ plays random histories of joins, losses, retries and cancellations in front of a slow referee, which checks the seven rules and shares no code with the scheduler. Speed isn't proved: the scripts in test/ check that a large round, a large job and a task with long lists of places don't take quadratic time (`stet test --scripts`).
+tests/ plays random histories of joins, losses, retries, cancellations, moves and changes of delays in front of a slow referee, which checks the eight rules and shares no code with the scheduler. Speed isn't proved: the scripts in test/ check that a large round, a large job and a task with long lists of places don't take quadratic time, and that 100,000 classes slow neither a round nor a call on one class (`stet test --scripts`).
