@@ -1,10 +1,10 @@
 # Notes
 
 ## Open questions about the spec
-- Is it acceptable that two kinds of old program need an edit to compile? The ticket on classes says that a program that doesn't use them runs as written, but it also adds to `Status`, `Assignment` and `Problem`. Stet refuses a pattern that lists every field of a record without `..`, and a `match` on every case without `else`, once there's a new one. The compiler points to each. The new fields default to "default", so code that builds or compares these records is unaffected, though printing one whole shows them.
+- Should a busy worker be able to move outside its running task's `only_in`? The ticket on moving workers has a busy one carry on, and doesn't mention requirements. But the task would then run where rule 1 and SPEC.md forbid, and a move may not stop it. So just that move is refused, with the new reason `breaks_requirement`. Allowing it would mean that a requirement says only where a task starts.
 
 ## Rules that must always hold
-1. A task never runs outside the places that it requires, however long it has waited.
+1. A task never runs outside the places that it requires, however long it has waited and wherever its worker is asked to move.
 2. A task goes to a farther level only after its job has waited its present class's delay for that level, or when no closer worker exists.
 3. A job always uses its closest waiting task, and never sends a task farther than a free worker that could have it.
 4. A free worker goes to the most underserved job that will take it, whatever its class.
@@ -12,6 +12,7 @@
 6. No worker has two tasks, no task runs on two workers, and no task is lost.
 7. The report counts each assignment once, and never counts a moment of a job's waiting twice. Once every job has finished or been canceled, and a round has followed, its time waited is the length of all the pauses that there were.
 8. The classes' reports add up to the whole report, in every row and total.
+9. Moving a worker never stops, repeats or loses a task. Each later assignment's distance, and whether a closer worker exists, go by where the workers are then. A refused move changes nothing, and adds no place.
 
 ## Other rules
 - A delay is always that of the job's class at that round, including when a wait is cut back and for the time to call again.
@@ -37,3 +38,6 @@
 - Any text can name a class, even the empty one or a job's name. Classes are never removed.
 - A task that was held back is counted, with all of its pauses, in the class that its job was in when the first of them began, whether it starts or is canceled. One with no pause is counted in the class that it starts in. A retried task is judged afresh, and nothing that's been counted ever moves.
 - If a call has several faults, a taken or unknown name is reported before the wrong number of delays, and that before a bad delay. `move_job` checks the job before the class.
+- A worker that moves is on its new machine alone, and stays as free or as busy as it was. Its assignment stays as it was given, including its distance. The old machine stays a known place, and waits, pauses and reports are kept. A move to its own machine changes nothing.
+- `move_worker` checks the worker, then the path as `add_worker` does, and then the running task's requirement. A canceled job's task keeps its requirement until its assignment ends. A waiting task's requirement never stops a move, even one that strands it.
+- A record may gain a field, and `Problem` a reason. A program that lists them all then needs an edit.
