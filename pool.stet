@@ -131,6 +131,23 @@ pub fn Pool.remove(edit self, worker: Str) -> List<Place> {
   lineage.filter(place => not @has_worker_in(place))
 }
 
+// Moves a worker, which stays as free or as busy as it was. Returns the places that lost their last
+// worker or got their first.
+pub fn Pool.move(edit self, worker: Str, lineage: [Place]) -> List<Place> {
+  require @has(worker)
+  proved require lineage.size > 0
+
+  if @lineages[worker] == lineage { return [] }
+
+  was_free = @free.has((@lineages[worker][0], worker))
+  emptied = @remove(worker)
+  opened = @add(worker, lineage)
+  if not was_free { @occupy(worker) }
+
+  // A place that contains both machines may be in both lists, and hasn't changed.
+  (emptied + opened).filter(place => emptied.has(place) != opened.has(place))
+}
+
 pub fn Pool.occupy(edit self, worker: Str) {
   require @has(worker)
   claim @is_part_of(old self) and not @is_free(worker)
