@@ -127,9 +127,7 @@ pub fn Places.add(edit self, path: Str) -> Place fails Problem {
     identical(self, old self)
   }
 
-  parts = path.split('/').list()
-  if parts.size > @cluster.height or parts.has("") { fail :bad_path(path) }
-
+  parts = split_path(path, @cluster.height)
   var place = @cluster
   for i in 0..parts.size {
     invariant @has(place) and @grew_from(old self)
@@ -149,6 +147,12 @@ pub fn Places.add(edit self, path: Str) -> Place fails Problem {
   place
 }
 
+fn split_path(path: Str, depth: Size) -> List<Str> fails Problem {
+  parts = path.split('/').list()
+  if parts.size > depth or parts.has("") { fail :bad_path(path) }
+  parts
+}
+
 fn Places.add_inside(edit self, parent: Place, path: Str) -> Place {
   require @lineages.has(parent)
   proved require not @by_path.has(path) and is_parent(parent, path, @by_path, @cluster)
@@ -163,6 +167,16 @@ fn Places.add_inside(edit self, parent: Place, path: Str) -> Place {
 
 pub fn Places.find(self, path: Str) -> Place fails Problem {
   @by_path.get(path) else fail :unknown_place(path)
+}
+
+// Returns the narrowest known place that a path is inside, which may be the whole cluster.
+pub fn Places.find_around(self, path: Str) -> Place fails Problem {
+  parts = split_path(path, @cluster.height)
+  for i in reverse 0..parts.size {
+    if @by_path.get(parts[..i + 1].join("/")) is some(place) { return place }
+  }
+
+  @cluster
 }
 
 pub fn Places.lineage(self, place: Place) -> [Place] { @lineages[place] }

@@ -19,5 +19,15 @@ test "a bad path adds nothing" {
   var places = Places.new(3)
   path = each("", "/east", "east/", "east//m1", "east/r1/m1/core1")
   expect places.add(path) fails :bad_path(_)
+  expect places.find_around(path) fails :bad_path(_)
   expect places.find("east") fails :unknown_place("east")
+}
+
+test "a path is traced as far as its places are known" {
+  var places = Places.new(3)
+  machine = places.add("east/r1/m1")
+  expect places.find_around("east/r1/m1") == machine
+  expect places.find_around("east/r1/m10") == places.find("east/r1")
+  expect places.find_around("east/r10/m1") == places.find("east")
+  expect places.find_around("west/r1/m1") == places.cluster
 }
