@@ -63,6 +63,11 @@ pub fn Backlog.new(take zones: List<List<Zone>>, pool: Pool) -> Backlog {
 
 pub fn Backlog.size(self) -> Size { @nearest.size }
 
+// Whether a task, waiting or not, may run on a worker with this lineage.
+pub fn Backlog.allows(self, task: Size, lineage: [Place]) -> Bool {
+  @zones[task].any(zone => lineage.has(zone.place))
+}
+
 pub fn Backlog.add(edit self, task: Size, pool: Pool) {
   require not @nearest.has(task)
   claim @differs_only_in(task, old self)

@@ -214,6 +214,22 @@ pub fn Scheduler.remove_worker(edit self, name: Str) -> Assignment? fails Proble
   interrupted
 }
 
+// Moves a worker to a machine, and adds the machine if that's new. A busy worker carries on with
+// its assignment, so it can't be moved outside the places that its task requires.
+pub fn Scheduler.move_worker(edit self, name: Str, machine: Str) fails Problem {
+  if not @pool.has(name) { fail :unknown_worker(name) }
+  if machine.split('/').count() != @classes.level_names.size { fail :not_a_machine(machine) }
+  if @running.get(name) is some(each) {
+    // A refused move mustn't add the machine. A task names only known places, so those decide.
+    known = @places.lineage(@places.find_around(machine))
+    if not @jobs[each.job].backlog.allows(each.task, known) { fail :breaks_requirement(machine) }
+  }
+
+  place = @places.add(machine)
+  changed = @pool.move(name, @places.lineage(place))
+  refresh_jobs(edit @jobs, changed, @pool)
+}
+
 fn refresh_jobs(edit jobs: Map<Text, Job>, changed: [Place], pool: Pool) {
   proved require every _, job in jobs { job.backlog.is_fresh_outside(changed, pool) }
   claim every _, job in jobs { job.backlog.is_fresh(pool) }

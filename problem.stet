@@ -16,6 +16,7 @@ pub type Problem =
   | duplicate_class(Text)
   | unknown_class(Text)
   | wrong_delay_count(Size)
+  | breaks_requirement(Text)
 
 pub Problem is Shown {
   fn text(self) -> Text {
@@ -36,6 +37,7 @@ pub Problem is Shown {
       :duplicate_class(name) => "there's already a class named \"{name}\""
       :unknown_class(name) => "there's no class named \"{name}\""
       :wrong_delay_count(count) => "a class needs one delay for each level, and not {count} in all"
+      :breaks_requirement(path) => "the worker is running a task whose only_in rules out \"{path}\""
     }
   }
 }
