@@ -11,6 +11,8 @@ data Game {
   depth: Int,
   // The chance, before each step, of a change to a class and of a move. Some games have none.
   class_changes: F64,
+  // The same for a worker's moving to another machine.
+  worker_moves: F64,
   now: MonotonicTime = MonotonicTime.distant_past(),
   history: List<Assignment> = [],
 }
@@ -39,7 +41,9 @@ fn Game.new(seed: Int) -> Game {
   var classes = Map<Text, List<Duration>>()
   classes["default"] = delays
   class_changes = 0.05 * F64(rng.below(4))
-  Game { scheduler, referee: Referee { classes, machines }, rng, depth, class_changes }
+  worker_moves = 0.1 * F64(rng.below(3))
+  referee = Referee { classes, machines }
+  Game { scheduler, referee, rng, depth, class_changes, worker_moves }
 }
 
 fn Game.some_path(edit self, parts: Int) -> Text {
@@ -126,6 +130,24 @@ fn Game.add_or_remove_worker(edit self) {
   } else {
     machine = @some_path(@depth)
     @add_worker(name, machine)
+  }
+}
+
+// Rule 9. No game begins with a place named "abc", so a path that has that part may be new.
+fn Game.move_worker(edit self) {
+  name = @rng.choice(@referee.workers.keys()) else return
+  parts: List<Text> =
+    List.filled_by(@depth, _ => if @rng.chance(0.1) { "abc" } else { @some_path(1) })
+  machine = parts.join("/")
+  if @referee.may_move(name, machine) {
+    @scheduler.move_worker(name, machine)
+    @referee.workers[name].machine = machine
+    @referee.machines.push_unique(machine)
+  } else {
+    expect @scheduler.move_worker(name, machine) fails :breaks_requirement(_)
+    if not @referee.machines.has(machine) {
+      expect @scheduler.submit("probe", [Task { prefers: [machine] }]) fails :unknown_place(_)
+    }
   }
 }
 
@@ -247,6 +269,7 @@ fn Game.add_up_reports(self) {
 fn Game.step(edit self) {
   if @rng.chance(@class_changes) { @add_or_change_class() }
   if @rng.chance(@class_changes) { @move_job() }
+  if @rng.chance(@worker_moves) { @move_worker() }
   match @rng.below(30) {
     0..=3 => @submit()
     4 => @cancel()

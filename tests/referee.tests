@@ -99,6 +99,13 @@ pub fn Referee.stranded(self, job: Job) -> Int {
   job.waiting.count(task => not @workers.any((_, each) => may_run(job.tasks[task], each.machine)))
 }
 
+// Rule 1: a worker takes its task with it.
+pub fn Referee.may_move(self, worker: Str, machine: Str) -> Bool {
+  running = @workers[worker].task else return true
+  job = @jobs.first_where(job => job.name == running.job) else panic("it's running")
+  may_run(job.tasks[running.task], machine)
+}
+
 // Rule 1: these are all that the job's requirements allow.
 fn Referee.options(self, job: Job) -> List<Option> {
   var options = List<Option>()
