@@ -79,14 +79,18 @@ pub type Scheduler {
   claim are_busy(@running, @pool)
   claim are_accounted_for(@running, @jobs)
 
-  // A worker stays on its machine and a job keeps its tasks, whatever places are added.
+  // Rule 1: a task's requirement holds for as long as it runs, and not just when it starts.
+  claim are_where_allowed(@running, @jobs, @pool)
+
+  // A worker stays on its machine until it's moved, and a job keeps its tasks, whatever places are
+  // added.
   claim every _, lineage in @pool.lineages {
     lineage.last() is some(machine) and @places.is_lineage_of(machine, lineage)
   }
-  claim every pub method except [add_worker, remove_worker] {
+  claim every pub method except [add_worker, remove_worker, move_worker] {
     identical(@pool.lineages, (old @pool).lineages)
   }
-  claim every pub method { @keeps_machines(old self) }
+  claim every pub method except [move_worker] { @keeps_machines(old self) }
   claim every pub method { @keeps_tasks(old self) }
 
   // A place that tasks could name stays known, even once it has no worker.
@@ -217,16 +221,48 @@ pub fn Scheduler.remove_worker(edit self, name: Str) -> Assignment? fails Proble
 // Moves a worker to a machine, and adds the machine if that's new. A busy worker carries on with
 // its assignment, so it can't be moved outside the places that its task requires.
 pub fn Scheduler.move_worker(edit self, name: Str, machine: Str) fails Problem {
+  spec is_machine =
+    machine.parts('/').size == (old @classes).level_names.size and not has_empty_part(machine)
+
+  claim if succeeds { (old @pool).has(name) and is_machine } else { identical(self, old self) }
+  claim if is_machine and (old @pool).is_free(name) { succeeds }
+  claim if is_machine and (old @running).get(name) is some(each) {
+    every tasks: List<Task> {
+      if (old self).has_tasks(each.job, tasks) {
+        tasks.get(each.task) is some(task) and succeeds == zones.may_run_on(task, machine)
+      }
+    }
+  }
+
+  claim if succeeds { @is_on(name, machine) }
+  claim if (old self).is_on(name, machine) { identical(self, old self) }
+  claim @pool.is_free(name) == (old @pool).is_free(name) and @pool.differs_only_in(name, old @pool)
+  claim every other: Text {
+    every path: Text {
+      if other != name and (old self).is_on(other, path) { @is_on(other, path) }
+    }
+  }
+
+  // Rule 9: the assignments, the waiting tasks, the waits, the pauses and the reports all stay.
+  claim identical(self, Scheduler { ..old self, places: @places, pool: @pool, jobs: @jobs })
+  claim every job: Text {
+    @jobs.has(job) == (old @jobs).has(job)
+      and if @jobs.get(job) is some(kept) { kept.is_same_as((old @jobs)[job]) }
+  }
+
   if not @pool.has(name) { fail :unknown_worker(name) }
   if machine.split('/').count() != @classes.level_names.size { fail :not_a_machine(machine) }
   if @running.get(name) is some(each) {
     // A refused move mustn't add the machine. A task names only known places, so those decide.
-    known = @places.lineage(@places.find_around(machine))
-    if not @jobs[each.job].backlog.allows(each.task, known) { fail :breaks_requirement(machine) }
+    around = @places.find_around(machine)
+    backlog = @jobs[each.job].backlog
+    proof allowed_as_asked(self, each, around, machine)
+    if not backlog.allows(each.task, @places.lineage(around)) { fail :breaks_requirement(machine) }
   }
 
   place = @places.add(machine)
   changed = @pool.move(name, @places.lineage(place))
+  proof workers_are_on_machines(old self, @places, @pool, name, place)
   refresh_jobs(edit @jobs, changed, @pool)
 }
 
@@ -237,6 +273,8 @@ fn refresh_jobs(edit jobs: Map<Text, Job>, changed: [Place], pool: Pool) {
     jobs.has(name) == (old jobs).has(name)
       and if jobs.get(name) is some(job) { job.is_same_as((old jobs)[name]) }
   }
+
+  claim if changed.is_empty() { identical(jobs, old jobs) }
 
   if changed.is_empty() { return }
   for _, edit job in jobs { job.refresh(changed, pool) }

@@ -74,6 +74,12 @@ pub spec fn Places.is_anchored(self, inner: Place, anchor: Place, earlier: Place
   every outer, _ in earlier.lineages { @encloses(outer, inner) == earlier.encloses(outer, anchor) }
 }
 
+// Whether a place is inside just the known places that a path is, even if the path is new.
+pub spec fn Places.stands_for(self, place: Place, path: Str) -> Bool {
+  (place == @cluster or any _, named in @by_path { named == place })
+    and every known, outer in @by_path { @encloses(outer, place) == is_inside(path, known) }
+}
+
 pub spec fn Places.at(self, path: Str) -> Place? { @by_path.get(path) }
 
 spec fn is_in(lineages: Map<Place, List<Place>>, outer: Place, inner: Place) -> Bool {
@@ -127,14 +133,18 @@ pub fn Places.add(edit self, path: Str) -> Place fails Problem {
     identical(self, old self)
   }
 
+  claim if (old self).at(path) is not none { identical(self, old self) }
+
   parts = split_path(path, @cluster.height)
   var place = @cluster
   for i in 0..parts.size {
     invariant @has(place) and @grew_from(old self)
     invariant if i == 0 { place == @cluster } else { @at(parts[..i].join("/")) == place }
+    invariant if (old self).at(path) is not none { identical(self, old self) }
 
     prefix = parts[..i + 1].join("/")
     proof joined_prefix_has_parts(path, parts, i + 1)
+    proof prefix_is_known(old self, path, prefix)
     prove if i > 0 { parts[..i].join("/").parts('/') == parts[..i] } by {
       joined_prefix_has_parts(path, parts, i)
     }
@@ -171,9 +181,22 @@ pub fn Places.find(self, path: Str) -> Place fails Problem {
 
 // Returns the narrowest known place that a path is inside, which may be the whole cluster.
 pub fn Places.find_around(self, path: Str) -> Place fails Problem {
+  claim fails == (path.parts('/').size > @cluster.height or has_empty_part(path))
+  claim if succeeds { @stands_for(result, path) }
+
   parts = split_path(path, @cluster.height)
   for i in reverse 0..parts.size {
-    if @by_path.get(parts[..i + 1].join("/")) is some(place) { return place }
+    invariant every known, _ in @by_path {
+      if is_inside(path, known) { known.parts('/').size <= i }
+    }
+
+    prefix = parts[..i + 1].join("/")
+    proof joined_prefix_has_parts(path, parts, i + 1)
+    proof prefix_is_unique(path, prefix)
+    if @by_path.get(prefix) is some(place) {
+      proof longest_prefix_stands_for(self, prefix, path)
+      return place
+    }
   }
 
   @cluster

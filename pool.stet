@@ -136,6 +136,13 @@ pub fn Pool.remove(edit self, worker: Str) -> List<Place> {
 pub fn Pool.move(edit self, worker: Str, lineage: [Place]) -> List<Place> {
   require @has(worker)
   proved require lineage.size > 0
+  claim @lineages.get(worker) == lineage and @is_free(worker) == (old self).is_free(worker)
+  claim @differs_only_in(worker, old self)
+  claim every place: Place {
+    result.has(place) == (@is_staffed(place) != (old self).is_staffed(place))
+  }
+
+  claim if (old @lineages)[worker] == lineage { identical(self, old self) and result.is_empty() }
 
   if @lineages[worker] == lineage { return [] }
 

@@ -1,4 +1,4 @@
-// Why what a round knows of zones holds of the caller's own tasks and paths.
+// Why what a round or a move knows of zones holds of the caller's own tasks and paths.
 
 part of nearby
 
@@ -39,6 +39,41 @@ proof fn assignment_follows_paths(scheduler: Scheduler, started: Assignment) {
     if distance > 0 {
       scheduler.permits_what_was_asked(job, tasks, task, worker, machine, distance - 1)
     }
+  }
+}
+
+proof fn allowed_as_asked(scheduler: Scheduler, running: Assignment, around: Place, machine: Str) {
+  require scheduler.jobs.has(running.job), scheduler.places.stands_for(around, machine)
+
+  spec task_zones = scheduler.jobs[running.job].backlog.zones
+
+  claim every tasks: List<Task> {
+    if scheduler.has_tasks(running.job, tasks) and running.task < tasks.size {
+      zones.may_run_on(tasks[running.task], machine)
+        == any zone in task_zones[running.task] { scheduler.places.encloses(zone.place, around) }
+    }
+  } by {
+    zones.zones_decide_new_paths(
+      scheduler.places,
+      tasks[running.task],
+      task_zones[running.task],
+      around,
+      machine,
+    )
+  }
+}
+
+proof fn workers_are_on_machines(
+  before: Scheduler,
+  tree: Places,
+  pool: Pool,
+  moved: Str,
+  place: Place,
+) {
+  require tree.grew_from(before.places), pool.differs_only_in(moved, before.pool)
+  require pool.lineages.get(moved) is some(lineage) and tree.is_lineage_of(place, lineage)
+  claim every _, lineage in pool.lineages {
+    lineage.last() is some(machine) and tree.is_lineage_of(machine, lineage)
   }
 }
 

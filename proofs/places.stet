@@ -60,6 +60,62 @@ proof fn same_parts_make_same_path(a: Str, b: Str) {
   parts_rejoin(b, b.parts('/'), "/")
 }
 
+proof fn prefix_is_unique(path: Str, prefix: Str) {
+  require is_inside(path, prefix)
+  claim every other: Text {
+    if is_inside(path, other) and other.parts('/').size == prefix.parts('/').size {
+      other == prefix
+    }
+  } by {
+    same_parts_make_same_path(other, prefix)
+  }
+}
+
+proof fn prefix_is_known(places: Places, path: Str, prefix: Str) {
+  require is_inside(path, prefix)
+  claim if places.by_path.has(path) { places.by_path.has(prefix) }
+
+  prefix_is_unique(path, prefix)
+  prove if places.by_path.has(path) { has_outer_paths(path, places.by_path) }
+}
+
+proof fn longest_prefix_stands_for(places: Places, prefix: Str, path: Str) {
+  require places.by_path.has(prefix), is_inside(path, prefix)
+  require every known, _ in places.by_path {
+    if is_inside(path, known) { known.parts('/').size <= prefix.parts('/').size }
+  }
+
+  claim places.stands_for(places.by_path[prefix], path)
+
+  prove every known, outer in places.by_path {
+    places.encloses(outer, places.by_path[prefix]) == is_inside(path, known)
+  } by {
+    places.follow_paths(known, prefix, 0)
+  }
+}
+
+// Once a path is added, it's inside all that the place which stood for it was.
+pub proof fn added_path_stays_inside(earlier: Places, places: Places, around: Place, path: Str) {
+  about earlier.stands_for(around, path), places.grew_from(earlier)
+
+  require earlier.stands_for(around, path), places.grew_from(earlier)
+
+  claim if places.at(path) is some(place) {
+    every outer: Place {
+      if earlier.encloses(outer, around) { places.encloses(outer, place) }
+    }
+  }
+
+  place = places.at(path) else return
+  prove every known, named in earlier.by_path {
+    if named == around { places.encloses(around, place) }
+  } by {
+    places.follow_paths(known, path, 0)
+  }
+
+  prove places.encloses(around, place)
+}
+
 // No known path is inside a new one, and the others share with it what they do with its parent.
 proof fn new_place_agrees(earlier: Places, parent: Place, path: Str, place: Place, other: Str) {
   require earlier.has(parent), not earlier.has(place), earlier.by_path.has(other)

@@ -112,3 +112,20 @@ pub proof fn zones_follow_paths(
 
   prove is_allowed(places, task, place) == may_run_on(task, machine)
 }
+
+// The zones say whether a task may run on a machine, even before the machine is added.
+pub proof fn zones_decide_new_paths(
+  places: Places,
+  task: Task,
+  zones: [Zone],
+  place: Place,
+  machine: Str,
+) {
+  require describes(places, task, zones), places.stands_for(place, machine)
+  claim (any zone in zones { places.encloses(zone.place, place) }) == may_run_on(task, machine)
+
+  prove is_described(places, task, zones, place)
+  prove is_allowed(places, task, place) == may_run_on(task, machine)
+  prove is_near(places, task, place, places.cluster.height)
+  prove if is_allowed(places, task, place) { reaches(places, zones, place, places.cluster.height) }
+}

@@ -18,6 +18,19 @@ spec fn are_accounted_for(running: Map<Text, Assignment>, jobs: Map<Text, Job>) 
     and every name, job in jobs { job.share.running == count_for(running.values(), name) }
 }
 
+// Whether each busy worker is in one of its task's zones.
+spec fn are_where_allowed(
+  running: Map<Text, Assignment>,
+  jobs: Map<Text, Job>,
+  pool: Pool,
+) -> Bool {
+  every worker, each in running {
+    jobs.get(each.job) is some(job)
+      and each.task < job.backlog.zones.size
+      and any zone in job.backlog.zones[each.task] { pool.is_in(worker, zone.place) }
+  }
+}
+
 spec fn Scheduler.is_waiting(self, job: Str, task: Size) -> Bool {
   @jobs.get(job) is some(found) and found.backlog.is_waiting(task)
 }
@@ -135,4 +148,16 @@ proof fn Scheduler.permits_what_was_asked(
   prove every zone in backlog.zones[task] {
     if @places.encloses(zone.place, place) { backlog.permits(@pool, task, worker, zone.distance) }
   }
+}
+
+// In the same terms, no running task is ever on a machine that its requirement rules out.
+pub proof fn Scheduler.runs_only_where_asked(self, worker: Str, tasks: [Task], machine: Str) {
+  require @running.has(worker), @has_tasks(@running[worker].job, tasks), @is_on(worker, machine)
+  claim tasks.get(@running[worker].task) is some(task) and zones.may_run_on(task, machine)
+
+  Assignment { job, task, .. } = @running[worker]
+  zone =
+    @jobs[job].backlog.zones[task].first_where(each => @pool.is_in(worker, each.place)) else return
+  prove @jobs[job].backlog.permits(@pool, task, worker, zone.distance)
+  @permits_what_was_asked(job, tasks, task, worker, machine, zone.distance)
 }
