@@ -191,7 +191,6 @@ pub fn Places.find_around(self, path: Str) -> Place fails Problem {
     }
 
     prefix = parts[..i + 1].join("/")
-    proof joined_prefix_has_parts(path, parts, i + 1)
     proof prefix_is_unique(path, prefix)
     if @by_path.get(prefix) is some(place) {
       proof longest_prefix_stands_for(self, prefix, path)

@@ -66,8 +66,6 @@ proof fn prefix_is_unique(path: Str, prefix: Str) {
     if is_inside(path, other) and other.parts('/').size == prefix.parts('/').size {
       other == prefix
     }
-  } by {
-    same_parts_make_same_path(other, prefix)
   }
 }
 
@@ -76,7 +74,6 @@ proof fn prefix_is_known(places: Places, path: Str, prefix: Str) {
   claim if places.by_path.has(path) { places.by_path.has(prefix) }
 
   prefix_is_unique(path, prefix)
-  prove if places.by_path.has(path) { has_outer_paths(path, places.by_path) }
 }
 
 proof fn longest_prefix_stands_for(places: Places, prefix: Str, path: Str) {

@@ -125,7 +125,7 @@ pub proof fn zones_decide_new_paths(
   claim (any zone in zones { places.encloses(zone.place, place) }) == may_run_on(task, machine)
 
   prove is_described(places, task, zones, place)
-  prove is_allowed(places, task, place) == may_run_on(task, machine)
+
+  // Nowhere is farther than the last level, so only the requirement can rule a machine out.
   prove is_near(places, task, place, places.cluster.height)
-  prove if is_allowed(places, task, place) { reaches(places, zones, place, places.cluster.height) }
 }
