@@ -65,7 +65,8 @@ pub fn Backlog.size(self) -> Size { @nearest.size }
 
 // Whether a task, waiting or not, may run on a worker with this lineage.
 pub fn Backlog.allows(self, task: Size, lineage: [Place]) -> Bool {
-  @zones[task].any(zone => lineage.has(zone.place))
+  // A task with no requirement has the whole cluster as its last zone, however many it has.
+  @zones[task].find_last_where(zone => lineage.has(zone.place)) is not none
 }
 
 pub fn Backlog.add(edit self, task: Size, pool: Pool) {
