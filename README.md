@@ -33,7 +33,7 @@ fn main() {
       Console.print("task {each.task} on {each.worker}: distance {each.distance} after {each.job_waited}")
     }
 
-    // It would sleep until this time, or until a task, a job or a worker comes or goes.
+    // It would sleep until this time, or until a task, a job or a worker comes, goes or moves.
     now = round.call_again_at else break
   }
 
@@ -55,6 +55,7 @@ total                     2      3s              0
 | `add_worker(name, machine)` | Adds a worker, which runs one task at a time. A machine may have several. |
 | `add_place(path)` | Adds a place that has no worker yet, so that tasks can name it. |
 | `remove_worker(name)` | Removes a worker. Its task waits again, and that assignment is returned. |
+| `move_worker(name, machine)` | Moves a worker, free or busy, to another machine. Its task carries on. |
 | `submit(name, tasks, weight = 1, class = "default")` | Adds a job. Twice the weight is entitled to twice the workers. |
 | `assign(now)` | Returns the tasks to start, and when to call again. Also call it after any change. |
 | `finish(assignment)`, `retry(assignment)` | Frees the worker. `retry` has the task wait again. |
@@ -83,6 +84,18 @@ rack delay  preferred  rack  site  anywhere  wait per task  time per job
 ```
 
 **A canceled task's pauses** bought nothing, and count toward the time waited. `report.canceled` has the number of `tasks` that were held back and then canceled before they could start, and how long they `waited`. They're in no row and at no distance. If there are any, they're printed as a line `canceled` just above `total`, which includes them. `cancel` isn't told the time, so they reach the report in the next round that isn't refused, and a pause that was open ends then. A late round makes that pause look longer, so call `assign` soon after you cancel, even if no job is left.
+
+## Moving a worker
+When a worker is migrated to another host without stopping, call `move_worker("ann", "east/rack2/m7")`, and then `assign`. The machine is added if it's new, and the old one stays a known place. Later rounds go by where the worker is then. Jobs keep their waits and pauses, and the reports stay as they are.
+
+A free worker stays free, and a busy one carries on. Its assignment stays just as it was given, including its distance, so pass that same one to `finish` or `retry`. A move to the worker's own machine changes nothing.
+
+A move is refused for the first of these that applies, and then adds no place:
+1. `unknown_worker`: there's no such worker.
+2. `not_a_machine` or `bad_path`: `add_worker` would refuse the path.
+3. `breaks_requirement`: the worker is running a task whose `only_in` rules the machine out, even if its job has been canceled.
+
+So call `move_worker` before you migrate, if you can. If a worker has to go where its task mustn't, or has already gone, stop the task and `retry` it, and then move the worker.
 
 ## Classes
 A query with short tasks should hardly wait, while a scan with long ones should hold out. So each job is in a class, which has its own delays. The class "default" has the levels' delays to begin with. A class gives no priority, and relaxes no requirement.
@@ -143,6 +156,8 @@ rack delays  for queries  for scans  time per query  time per scan
 ## Speed
 Tasks are indexed by place, so a round's time grows with the number of jobs, and usually hardly with their size. With 40,000 workers and a round after every task, bench/main.stet took about 15 µs a task for one job of 500,000 tasks, 40 µs for 100 jobs, and 100 to 200 µs for 1,000 or 2,000. A task with three preferred machines takes about 1 KB. Places are never forgotten, and each takes about 200 bytes. Nor are classes, which take about 500 bytes each with three levels. Their number doesn't slow a round, and moving a job or replacing delays takes the same time however many tasks there are.
 
+Moving a worker takes about as long as removing and adding it, or less: 2 to 3 µs among 400,000 workers, plus any indexing as below. A busy worker's move may also look through its task's `only_in`, at a few ns for each place.
+
 Two things cost more:
 - Each round looks again at the free workers that a job is passing up, unless it can skip them by place. In the benchmark's two bad cases, with about 20,000 workers left idle, a round takes 10 and 60 ms. If rounds fall behind, report all that has happened and then call `assign` once.
 - When a place gains its first worker or loses its last, the waiting tasks with data in it are indexed again, at about 1 µs each.
@@ -152,7 +167,7 @@ The proofs cover any sequence of calls. They're about calls that return or are r
 
 | Rule | Proved | Only tested |
 |-|-|-|
-| 1. Requirements | A task goes only to a worker whose machine its `only_in` allows, and the assignment has its true distance. That's in terms of the paths given to `submit` and `add_worker`, whatever places and workers come later. | |
+| 1. Requirements | A task goes only to a worker whose machine its `only_in` allows, and the assignment has its true distance as it starts. The worker stays on such machines until the assignment ends. That's in terms of the paths given to `submit`, `add_worker` and `move_worker`, whatever places and workers come later. | |
 | 2. Delays | A task goes farther than some worker that it could use, busy or free, only once its job has waited its present class's delay for that level. `could_be_closer`, `job_waited` and `class` are true. A wait begins only in a round that has a free worker for the job, and is never backdated. | That starting a task cuts the wait back, and by how much. That a wait begins when the worker that was passed up goes to another job. |
 | 3. Closest task | When a task is assigned, its job has no waiting task that's closer to the worker, and no free worker is closer to the task. | Which pair is first when several qualify. |
 | 4. Fair order | A job gets a worker only if each job that's more underserved has to pass that worker up. Shares count the tasks that really are running. | |
@@ -160,6 +175,7 @@ The proofs cover any sequence of calls. They're about calls that return or are r
 | 6. No task lost | No worker has two tasks, and no task has two workers. A submitted task waits until it's assigned or canceled, and waits again if it's retried or its worker leaves, unless its job was canceled. `finish` and `retry` accept only what equals a running assignment, and no two assignments have the same number. `cancel` returns just the job's running assignments. | What `status` returns, and that a finished job's name is free again. |
 | 7. The report | A round counts each assignment once, at its distance or as having no preference. Recording one adds its pause to its own row and to no other, and changes the levels gained by just its own. `cancel` leaves a job with no pause, and the next round counts each task that had one as canceled, once and at no distance. | Which task a pause belongs to, and its length, whether the task starts or is canceled. That no waiting is missing or counted twice. An assignment's `has_preference`, the totals of the time waited and the levels gained, and the printed table. |
 | 8. Classes' reports | In each row, and for canceled tasks, the classes' tasks and time waited add up to the whole report's, until a time reaches the most that a `Duration` holds. So do the tasks with no preference. A round adds each assignment to the report of just the class in its `counted_in`. That no task's pauses have a negative length is checked as they're recorded. | That `counted_in` is the right class, and which class counts a canceled task. That the totals of the time waited and the levels gained add up. |
+| 9. Moving a worker | The worker is then on the new machine alone, and is as free or as busy as it was. No other worker changes, and nor does any assignment, waiting task, wait, pause or report. What's proved above of later rounds goes by the new machine. A move to its own machine changes nothing. | |
 
 It's proved that a job is in the class that it was submitted in or last moved to, and that a move changes nothing else. A class has the delays that it was last given, and replacing them changes nothing else. `list_classes` returns them all, in the order that they were added.
 
@@ -167,4 +183,4 @@ It's also proved just when each call is refused, and that a refused call changes
 
 The claims are on `Scheduler` and its calls in nearby.stet. terms/ defines their words, and proofs/ has the lemmas.
 
-tests/ plays random histories of joins, losses, retries, cancellations, moves and changes of delays in front of a slow referee, which checks the eight rules and shares no code with the scheduler. Speed isn't proved: the scripts in test/ check that a large round, a large job and a task with long lists of places don't take quadratic time, and that 100,000 classes slow neither a round nor a call on one class (`stet test --scripts`).
+tests/ plays random histories of joins, losses, retries, cancellations, moves of jobs and of workers, and changes of delays in front of a slow referee, which checks the nine rules and shares no code with the scheduler. Speed isn't proved: the scripts in test/ check that a large round, a large job and a task with long lists of places don't take quadratic time, that moving a worker takes at most twice as long as removing and adding it, and that 100,000 classes slow neither a round nor a call on one class (`stet test --scripts`).
