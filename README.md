@@ -167,20 +167,25 @@ The proofs cover any sequence of calls. They're about calls that return or are r
 
 | Rule | Proved | Only tested |
 |-|-|-|
-| 1. Requirements | A task goes only to a worker whose machine its `only_in` allows, and the assignment has its true distance as it starts. The worker stays on such machines until the assignment ends. That's in terms of the paths given to `submit`, `add_worker` and `move_worker`, whatever places and workers come later. | |
-| 2. Delays | A task goes farther than some worker that it could use, busy or free, only once its job has waited its present class's delay for that level. `could_be_closer`, `job_waited` and `class` are true. A wait begins only in a round that has a free worker for the job, and is never backdated. | That starting a task cuts the wait back, and by how much. That a wait begins when the worker that was passed up goes to another job. |
-| 3. Closest task | When a task is assigned, its job has no waiting task that's closer to the worker, and no free worker is closer to the task. | Which pair is first when several qualify. |
-| 4. Fair order | A job gets a worker only if each job that's more underserved has to pass that worker up. Shares count the tasks that really are running. | |
-| 5. Idle workers | A round leaves a worker free only if every job has to pass it up: it has no task for it, or its closest one has a closer worker and hasn't waited enough. In that second case the job's wait keeps running, and `call_again_at` is no later than its end. | The bound on idleness over many rounds, through moves and changes of delays, and that `call_again_at` isn't early. |
-| 6. No task lost | No worker has two tasks, and no task has two workers. A submitted task waits until it's assigned or canceled, and waits again if it's retried or its worker leaves, unless its job was canceled. `finish` and `retry` accept only what equals a running assignment, and no two assignments have the same number. `cancel` returns just the job's running assignments. | What `status` returns, and that a finished job's name is free again. |
-| 7. The report | A round counts each assignment once, at its distance or as having no preference. Recording one adds its pause to its own row and to no other, and changes the levels gained by just its own. `cancel` leaves a job with no pause, and the next round counts each task that had one as canceled, once and at no distance. | Which task a pause belongs to, and its length, whether the task starts or is canceled. That no waiting is missing or counted twice. An assignment's `has_preference`, the totals of the time waited and the levels gained, and the printed table. |
-| 8. Classes' reports | In each row, and for canceled tasks, the classes' tasks and time waited add up to the whole report's, until a time reaches the most that a `Duration` holds. So do the tasks with no preference. A round adds each assignment to the report of just the class in its `counted_in`. That no task's pauses have a negative length is checked as they're recorded. | That `counted_in` is the right class, and which class counts a canceled task. That the totals of the time waited and the levels gained add up. |
-| 9. Moving a worker | The worker is then on the new machine alone, and is as free or as busy as it was. No other worker changes, and nor does any assignment, waiting task, wait, pause or report. What's proved above of later rounds goes by the new machine. A move to its own machine changes nothing. | |
+| 1. Requirements | A task starts only on a machine that its `only_in` allows, and its worker stays on such machines until the assignment ends. The assignment's `distance` is right as the task starts. | |
+| 2. Delays | A task goes farther than some worker that it could use, busy or free, only once its job's wait has reached its present class's delay for that level. The assignment gives that wait and class, and `could_be_closer` is right. A wait begins only in a round that has a free worker for the job, and is never backdated. | The rest of how a wait is counted: that it begins just when the job passes up a worker, and that starting a task cuts it back or ends it. So it isn't proved that a job which has waited once ever has to wait again. |
+| 3. Closest task | When a task is assigned, its job has no waiting task that's closer to the worker, and no free worker is closer to the task. | Which task and worker go first when several pairs qualify. |
+| 4. Fair order | A job gets a worker only if each job that's more underserved has to pass that worker up, as in rule 5. Shares count the tasks that really are running. | |
+| 5. Idle workers | A round leaves a worker free only if every job has to pass it up. Either the job has no task that may run there, or its closest task could have a closer worker and the delay isn't over. In that second case the job's wait keeps running, and `call_again_at` is no later than the end of the delay. | The limit on how long a worker stays idle over many rounds, as jobs change class and delays change. That `call_again_at` isn't early. |
+| 6. No task lost | No worker has two tasks, and no task has two workers. A submitted task waits until it's assigned or canceled. It waits again if it's retried or its worker leaves, unless its job was canceled. `finish` and `retry` accept only what equals a running assignment, and no two of a scheduler's assignments have the same number. `cancel` returns just the job's running assignments. | What `status` returns. |
+| 7. The report | Each assignment is counted once: at its distance, or as having no preference. After `cancel`, the next round counts as many canceled tasks as the job had recorded as held back. | Which tasks were held back, and for how long. The time waited, in each row and in all, and so that no waiting is missing or counted twice. The total of the levels gained, an assignment's `has_preference`, and the printed table. |
+| 8. Classes' reports | In each row, and for canceled tasks, the classes' tasks and time waited add up to the whole report's, until a time reaches the most that a `Duration` holds. The tasks with no preference add up too. Each assignment is counted in just the class that its `counted_in` names. This relies on no pause having a negative length, which is checked as each is counted. | That `counted_in` is the right class, and which class counts a canceled task. That the totals of the time waited and the levels gained add up. |
+| 9. Moving a worker | The worker is then on the new machine alone, and is as free or as busy as it was. Later rounds go by the new machine. No other worker changes, and nor does any assignment, waiting task, wait, pause or report. A move to its own machine changes nothing. | |
 
-It's proved that a job is in the class that it was submitted in or last moved to, and that a move changes nothing else. A class has the delays that it was last given, and replacing them changes nothing else. `list_classes` returns them all, in the order that they were added.
+**Classes.** It's proved that a job is in the class that it was submitted in or last moved to, and that a class has the delays that it was last given. `move_job` and `set_delays` change nothing else. `list_classes` returns all the classes, in the order that they were added.
 
-It's also proved just when each call is refused, and that a refused call changes nothing. A place that's been added is never refused as unknown. That one which wasn't added is refused, and which `Problem` a call gives, are only tested.
+**Refusals.** It's proved that a refused call changes nothing, and just when each call is refused, given the jobs and places that the scheduler knows. It never forgets a place or an unfinished job. It's only tested that it forgets a finished job, so that the name is free again, and that it refuses a place which was never added. So is which `Problem` a call gives.
 
 The claims are on `Scheduler` and its calls in nearby.stet. terms/ defines their words, and proofs/ has the lemmas.
 
-tests/ plays random histories of joins, losses, retries, cancellations, moves of jobs and of workers, and changes of delays in front of a slow referee, which checks the nine rules and shares no code with the scheduler. Speed isn't proved: the scripts in test/ check that a large round, a large job and a task with long lists of places don't take quadratic time, that moving a worker takes at most twice as long as removing and adding it, and that 100,000 classes slow neither a round nor a call on one class (`stet test --scripts`).
+tests/ plays random histories of joins, losses, retries, cancellations, moves of jobs and of workers, and changes of delays in front of a slow referee, which checks the nine rules and shares no code with the scheduler.
+
+Speed isn't proved. The scripts in test/ (`stet test --scripts`) check a few cases:
+- A large round, a large job and submitting a task with long lists of places don't take quadratic time.
+- Moving a worker takes at most twice as long as removing and adding it.
+- 100,000 classes slow neither a round nor a call on one class.
