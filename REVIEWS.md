@@ -28,3 +28,36 @@ README.md or NOTES.md allows each of these, but they could hurt a user. In 2 to 
 6. **The report can overstate what waiting cost.** p has two near tasks, and passes up bo at 0 s. Another job takes bo at 1 s, and no worker is free until ann is, at 1 h. The report says that 3600s of waiting bought 2 levels, although the delay is 30 s. Likewise, if p is canceled at 0 s and the next round is at 1 h, it reports 3600s.
 
 Also, `cancel` takes longer the more workers are busy, whatever the job's size, which README.md doesn't mention. Canceling 40,000 running jobs of one task takes 10 s, and 2,000 jobs of 20 tasks 0.5 s.
+
+## 2027-01-08, second review, at c3a2741
+Again no wrong assignment, lost task or panic turned up. Two new bugs did: one stops a user from shipping, and one is about speed. The code hasn't changed since the review above, so its findings stand.
+
+**Tried:**
+- 4,000 random histories of about 500 calls, against a separate model in Python. They had up to seven levels, places added along the way, odd names, the largest weights, many ties and 600,000 refused calls. Every assignment, time to call again, status, reason for a refusal and report agreed.
+- Releasing a program that imports the package, and sharing a scheduler among eight tasks that each report every finish twice.
+- Memory. README.md's sizes for tasks, places and classes are about right, and two million jobs and workers that come and go leave nothing behind.
+- Timing whole runs while changing one thing: the order in which workers join, idle workers, the number and size of jobs, and the number of levels.
+- The report's gain against the real difference between two runs, and a round after each finish against one after many.
+
+The levels and machines are those at the top of the review above. The times are from `stet build`, on a machine where three of the benchmark's loads took as long as README.md says. To "run" jobs is to use the loop in bench/main.stet: a round, then finish one running task at random, then add 1 ms.
+
+### Bugs
+1. **A program that uses the package can't be released, even README.md's first example.**
+   - Input: `stet new app tool`, and in it `stet add PATH_TO_THIS_FOLDER team/nearby`. Empty src/ and test/, and put README.md's first example in src/main.stet. Run `stet check --fix`, commit, and run `stet release`.
+   - Right: a release. SPEC.md asks for a package that other programs import, and these are README.md's own instructions.
+   - Seen: after 80 s, `release: FAILED: 2 claims aren't proved (deps/team.nearby/backlog.stet:48, deps/team.nearby/round.stet:99)`, and nothing is built. `stet prove --thorough` in that project names the same two. It's the same with an empty `STET_CACHE`, and with another caller.
+   - It's easy to miss. In the user's project, `stet run`, `stet build` and `stet prove deps` all pass, and so does a release whose main doesn't import the package. So does `stet release` in the package's own folder.
+2. **The same jobs on the same cluster take minutes in place of seconds, unless the workers joined site by site.**
+   - Input: add one worker on each of machines 0 to 1,999, in a shuffled order. Submit 100 jobs of 1,000 tasks, in which task i prefers machine i and has `only_in: ["site0"]`. Run them.
+   - Right: about 14 s, or 140 µs a task, which is what it takes if the workers joined in order. README.md says that a round looks again at idle workers "unless it can skip them by place". Here they're one whole site, which no task names or may use. Nothing says that the order of joining affects speed, and a real cluster's workers join in any order.
+   - Seen: 17 ms a task. It was stopped after 7 minutes, with 24,465 of the 100,000 tasks done. If the two sites' workers join by turns (0, 1,000, 1, 1,001 and so on), it's 32 ms a task.
+   - It doesn't need `only_in`. Without it, the run takes 3.5 s in order and 152 s by turns, and prints the same report.
+
+### For the owner to decide
+README.md or NOTES.md allows each of these, but they could hurt a user.
+
+1. **The report can say that waiting lost closeness when it bought a lot.** Machines 0 to 1,999 have one worker each, and there are 500 jobs of 50 tasks. Each task prefers three random machines and takes 5 to 15 whole seconds, with a round after each finish. Raising the delays from 0 to 1, 2 and 3 s brings the sum of the distances down from 41,632 to 32,608, a gain of 9,024 levels. The report's levels gained are **-928**, and four other seeds agree. README.md does say to compare whole runs, but not that the sign can be wrong, and SPEC.md wants the package to show what waiting bought.
+2. **One idle worker that no job may use makes a run 50 times as slow.** Machines 0 to 999 have eight workers each, and there are 2,000 jobs of 50 tasks, all with `only_in: ["site0"]`. Running them takes 1.3 s. With one more worker, on machine 1,000, it takes 68 s.
+3. **A round pays for jobs that have nothing waiting.** With 40,000 jobs of one task, all running, a round takes 1 to 9 ms. One job of 500,000 tasks on the same workers takes 14 µs a task.
+4. **A task that fails on a bad worker is sent back to it for ever.** A task prefers the machines of both ann and bo, who are free. Retried 1,000 times, it starts on ann every time. The caller has to spot that, and remove her.
+5. **A canceled job keeps much of its memory until its last task ends.** Twenty jobs of 100,000 tasks, each canceled before the next is submitted but with one task left running, peak at 874 MB. One hung task is enough to hold a job's share of that.
