@@ -1,0 +1,44 @@
+#!/bin/sh
+# Checks that programs which import the package can be released. Run it from the package's folder.
+#
+# A release proves the package's claims again for that program, and without proofs/found/, which
+# `stet add` doesn't copy. So a proof can pass here and fail there. Each takes a few minutes.
+
+set -eu
+package=$PWD
+work=$(mktemp -d)
+trap 'rm -rf "$work"' EXIT
+
+# Releases the program on standard input as a new user would, and leaves the shell in its project.
+release() {
+  export STET_CACHE="$work/$1.cache"
+  stet new "$work/$1/app" tool
+  cd "$work/$1/app"
+  stet add "$package" team/nearby
+  rm -rf src/* test/*
+  cat > src/main.stet
+  stet check --fix
+  git init --quiet
+  git add --all
+  git -c user.name=test -c user.email=test@example.com commit --quiet --message "Use nearby"
+  rm -rf "$STET_CACHE"
+  stet release
+}
+
+# Prints the block that's $2 after README.md's example number $1: 0 for its code, 1 for its output.
+readme_block() {
+  awk -v example="$1" -v offset="$2" '
+    /^```stet/ && ++examples == example { wanted = blocks + 1 + offset }
+    /^```/ { is_open = !is_open; blocks += is_open; next }
+    is_open && blocks == wanted
+  ' "$package/README.md"
+}
+
+for example in 1 2; do
+  readme_block $example 0 > "$work/main.stet"
+  release "example$example" < "$work/main.stet"
+  out/app > "$work/printed"
+  readme_block $example 1 | diff - "$work/printed"
+done
+
+echo "Every program was released."
