@@ -34,6 +34,36 @@ readme_block() {
   ' "$package/README.md"
 }
 
+# A release proves only what its program relies on, so this one makes every call.
+release every_call <<'END'
+import team/nearby { Level, Scheduler, Task }
+
+fn main() {
+  var scheduler = Scheduler.new([Level { name: "anywhere", delay: 1s }])
+  scheduler.add_place("m1")
+  scheduler.add_worker("ann", "m1")
+  scheduler.add_class("query", [0s])
+  scheduler.set_delays("query", [1ms])
+  scheduler.submit("scan", [Task { prefers: ["m1"] }])
+  scheduler.move_job("scan", "query")
+  for each in scheduler.assign(Clock.monotonic()).assignments { scheduler.retry(each) }
+  scheduler.move_worker("ann", "m2")
+  _ = scheduler.assign(Clock.monotonic())
+  for each in scheduler.cancel("scan") { scheduler.finish(each) }
+  _ = scheduler.remove_worker("ann")
+
+  if scheduler.status("scan") is not none { panic("the job is over") }
+  for class in scheduler.list_classes() {
+    report = scheduler.class_report(class.name) else panic("every class has a report")
+    Console.print("{report.tasks_at(0)} at home\n{report}")
+  }
+}
+END
+out/app
+
+# This covers the claims that no call relies on.
+stet prove deps
+
 for example in 1 2; do
   readme_block $example 0 > "$work/main.stet"
   release "example$example" < "$work/main.stet"
