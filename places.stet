@@ -172,6 +172,13 @@ fn Places.add_inside(edit self, parent: Place, path: Str) -> Place {
   @lineages[place] = @lineages[parent] + [place]
   @by_path[path] = place
   proof new_place_is_named(old self, @by_path, @lineages, parent, path, place)
+
+  // The new place is where its parent was, and each of the others is where it was itself.
+  prove every inner, _ in @lineages {
+    anchor = if inner == place { parent } else { inner }
+    (old self).has(anchor) and @is_anchored(inner, anchor, old self)
+  }
+
   place
 }
 

@@ -108,6 +108,11 @@ fn line_up(jobs: Map<Text, Job>) -> Heap<Turn> {
         and turns.count_of(turn) == 1
     }
 
+    // The prover can find this by itself here, but not in a project that imports the package.
+    invariant every done in 0..position {
+      jobs.value_at(done).backlog.size() == 0 or is_in_line(done, turns)
+    }
+
     job = jobs.value_at(position)
     if job.backlog.size() > 0 { turns.push(Turn { share: job.share, position }) }
   }

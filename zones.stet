@@ -72,6 +72,16 @@ pub fn of_task(places: Places, task: Task) -> List<Zone> fails Problem {
     overlaps_reach(places, preferred, allowed, zones, machine, distance)
   }
 
+  // Without this step, the proof needs the longest search, which an importer's release may not
+  // finish.
+  prove every zone in zones {
+    every machine: Place {
+      if places.encloses(zone.place, machine) { suits(places, task, machine, zone.distance) }
+    }
+  } by {
+    found_places_suit(places, task, preferred, allowed, machine, zone.distance)
+  }
+
   zones
 }
 

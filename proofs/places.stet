@@ -153,6 +153,27 @@ proof fn new_place_agrees(earlier: Places, parent: Place, path: Str, place: Plac
   }
 }
 
+// The paths around a new one are its own, and those around its parent's.
+proof fn new_path_has_outer_paths(
+  earlier: Places,
+  by_path: Map<Text, Place>,
+  parent: Place,
+  path: Str,
+) {
+  require is_parent(parent, path, earlier.by_path, earlier.cluster)
+  require by_path.has(path), every known, _ in earlier.by_path { by_path.has(known) }
+  claim has_outer_paths(path, by_path)
+
+  prove every known, _ in earlier.by_path { has_outer_paths(known, earlier.by_path) }
+  prove every count in 1..path.parts('/').size {
+    any outer, _ in earlier.by_path {
+      outer.parts('/').size == count and share_parts(path, outer, count)
+    }
+  }
+
+  prove share_parts(path, path, path.parts('/').size)
+}
+
 proof fn new_place_is_named(
   earlier: Places,
   by_path: Map<Text, Place>,
@@ -163,8 +184,9 @@ proof fn new_place_is_named(
 ) {
   require earlier.has(parent), not earlier.has(place)
   require not earlier.by_path.has(path), is_parent(parent, path, earlier.by_path, earlier.cluster)
+  require by_path.get(path) == place
   require every each: Text {
-    by_path.get(each) == if each == path { place } else { earlier.by_path.get(each) }
+    each == path or by_path.get(each) == earlier.by_path.get(each)
   }
 
   require every each: Place {
@@ -175,8 +197,8 @@ proof fn new_place_is_named(
   claim are_named(by_path, lineages)
 
   prove lineages[place].size == path.parts('/').size + 1
-  prove by_path.has(path)
-  prove has_outer_paths(path, by_path)
+
+  new_path_has_outer_paths(earlier, by_path, parent, path)
   prove every other, _ in earlier.by_path { has_outer_paths(other, by_path) }
   prove every other, known in earlier.by_path {
     agree(path, lineages[place], other, lineages[known])

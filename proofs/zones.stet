@@ -46,6 +46,32 @@ proof fn overlaps_reach(
   prove places.encloses(limit, outer) or places.encloses(outer, limit)
 }
 
+// Whether these are the places at the paths, or just the cluster if there are no paths.
+spec fn are_found(places: Places, paths: [Text], found: [Place]) -> Bool {
+  if paths.is_empty() { return found == [places.cluster] }
+  found.size == paths.size and every i, path in paths { places.at(path) == found[i] }
+}
+
+proof fn found_places_suit(
+  places: Places,
+  task: Task,
+  preferred: [Place],
+  allowed: [Place],
+  machine: Place,
+  distance: Size,
+) {
+  require is_valid(task, places)
+  require are_found(places, task.prefers, preferred),
+    are_found(places, task.only_in else [], allowed)
+  claim if any limit in allowed { places.encloses(limit, machine) } {
+    is_allowed(places, task, machine)
+  }
+
+  claim if any home in preferred { places.is_within(distance, home, machine) } {
+    is_near(places, task, machine, distance)
+  }
+}
+
 // A task's zones stay right when places are added, even inside them.
 pub proof fn zones_outlast_growth(earlier: Places, places: Places, task: Task, zones: [Zone]) {
   about describes(earlier, task, zones), places.grew_from(earlier)

@@ -59,7 +59,7 @@ fn main() {
   }
 }
 END
-out/app
+out/main
 
 # This covers the claims that no call relies on.
 stet prove deps
@@ -67,8 +67,10 @@ stet prove deps
 for example in 1 2; do
   readme_block $example 0 > "$work/main.stet"
   release "example$example" < "$work/main.stet"
-  out/app > "$work/printed"
-  readme_block $example 1 | diff - "$work/printed"
+  out/main > "$work/printed"
+
+  # A report ends with a newline, so printing one leaves a blank line that README.md doesn't show.
+  { readme_block $example 1; echo; } | diff - "$work/printed"
 done
 
 echo "Every program was released."
