@@ -1,0 +1,67 @@
+// The total distance, by which runs with different delays are compared.
+
+import nearby { Assignment, Level, Report, Scheduler, Task }
+
+const near = Task { prefers: ["r/m1"] }
+
+fn at(time: Duration) -> MonotonicTime { MonotonicTime.distant_past() + time }
+
+fn set_up() -> Scheduler {
+  var scheduler =
+    Scheduler.new([Level { name: "rack", delay: 20s }, Level { name: "anywhere", delay: 30s }])
+
+  scheduler.add_worker("ann", "r/m1")
+  scheduler.add_worker("bo", "s/m1")
+  scheduler
+}
+
+// Plays a round that has to start just one task, on bo.
+fn start_on_bo(edit scheduler: Scheduler, time: Duration) -> Assignment {
+  [started] = scheduler.assign(at(time)).assignments else panic("one task should start")
+  expect started.worker == "bo"
+  started
+}
+
+fn expect_total(report: Report, distance: Int) {
+  expect "{report}".lines().last() == "total distance: {distance}"
+}
+
+test "the printed report always ends with the total distance" {
+  var scheduler = set_up()
+  expect_total(scheduler.report, 0)
+
+  scheduler.submit("p", [near, near])
+  _ = scheduler.assign(at(0s))
+  _ = start_on_bo(edit scheduler, 30s)
+  expect "{scheduler.report}".lines() == [
+    "passed up  ran at     tasks  waited  levels gained",
+    "nothing    preferred      1      0s              0",
+    "anywhere   anywhere       1     30s              0",
+    "total                     2     30s              0",
+    "total distance: 2",
+  ]
+}
+
+test "each attempt adds its distance to the class that counts it, and a canceled task adds none" {
+  var scheduler = set_up()
+  scheduler.add_class("query", [0s, 0s])
+  scheduler.submit("p", [near, near])
+  _ = scheduler.assign(at(0s))
+  scheduler.move_job("p", "query")
+  scheduler.retry(start_on_bo(edit scheduler, 5s))
+  scheduler.finish(start_on_bo(edit scheduler, 6s))
+
+  scheduler.submit("q", [near])
+  expect scheduler.assign(at(7s)).assignments == []
+  _ = scheduler.cancel("q")
+  scheduler.submit("z", [Task {}])
+  _ = start_on_bo(edit scheduler, 8s)
+
+  expect_total(scheduler.report, 4)
+  for class in ["default", "query"] {
+    expect_total(scheduler.class_report(class) else panic("the class exists"), 2)
+  }
+
+  expect "{scheduler.report}".lines().last_items(2)
+    == ["no preference                 1", "total distance: 4"]
+}
