@@ -228,6 +228,7 @@ fn Game.compare_report(self, report: Report, history: [Assignment], canceled: Ca
     == history.sum(each => (each.pause?.length else 0s).micros())
   expect report.levels_gained()
     == history.sum(each => (each.pause?.passed_up else each.distance) - each.distance)
+  expect "{report}".lines().last() == "total distance: {history.sum(each => each.distance)}"
 }
 
 fn Game.class_report(self, class: Str) -> Report {
