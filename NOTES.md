@@ -10,7 +10,7 @@
 4. A free worker goes to the most underserved job that will take it, whatever its class.
 5. However often a job is moved or its delays change, it never leaves a worker that it could use idle for longer than the longest delay that it has had meanwhile.
 6. No worker has two tasks, no task runs on two workers, and no task is lost.
-7. The report counts each assignment once, and never counts a moment of a job's waiting twice. Once every job has finished or been canceled, and a round has followed, its time waited is the length of all the pauses that there were.
+7. The report counts each assignment once, and never counts a moment of a job's waiting twice. Once every job has finished or been canceled, and a round has followed, its time waited is the length of all the pauses that there were. Its total distance is the sum of the distances of all the assignments made.
 8. The classes' reports add up to the whole report, in every row and total.
 9. Moving a worker never stops, repeats or loses a task. Each later assignment's distance, and whether a closer worker exists, go by where the workers are then. A refused move changes nothing, and adds no place.
 

@@ -47,6 +47,7 @@ passed up  ran at     tasks  waited  levels gained
 nothing    preferred      1      0s              0
 rack       rack           1      3s              0
 total                     2      3s              0
+total distance: 1
 ```
 
 ## Calls
@@ -72,15 +73,17 @@ A call that's refused fails with a `Problem`, and changes nothing.
 
 **Distance** is 0 inside a place that the task prefers, which may be a machine, a rack or a site. Otherwise it's the first level at which the worker shares a place with one of them: above, 1 is the same rack, 2 the same site and 3 anywhere. `only_in` is a hard requirement.
 
-**The report** measures pauses. One runs from a job's passing up a worker until it next starts a task, and belongs to the task that the job would have started. Its gain is how many levels closer that task ran in the end than it could have then, and it's counted when that task starts. That leaves out what a job's other tasks gained or lost, so to choose delays, compare whole runs, as demo/main.stet does. It simulates a busy cluster of 120 workers (`stet run demo/main.stet`):
+**The report** measures pauses. One runs from a job's passing up a worker until it next starts a task, and belongs to the task that the job would have started. Its gain is how many levels closer that task ran in the end than it could have then, and it's counted when that task starts. That leaves out what a job's other tasks gained or lost, so the levels gained can be negative when waiting helped.
+
+**To choose delays,** run the same jobs with each, and compare the total distance and the time waited. `report.total_distance()` is the sum of the distances of the assignments that a report counts, including each attempt at a retried task, and it's the printed report's last line. `report.waited()` is the time waited. demo/main.stet compares such runs, on a simulated busy cluster of 120 workers (`stet run demo/main.stet`):
 ```
-rack delay  preferred  rack  site  anywhere  wait per task  time per job
-        0s        13%   30%   43%       14%          0.00s         56.4s
-        1s        55%   33%   11%        1%          0.23s         16.4s
-        3s        80%   16%    4%        0%          0.42s         14.8s
-       10s        94%    4%    2%        0%          0.78s         15.1s
-       30s        96%    3%    1%        0%          1.32s         17.7s
-      120s        98%    2%    0%        0%          2.69s         25.3s
+rack delay  preferred  rack  site  anywhere  total distance  wait per task  time per job
+        0s        13%   30%   43%       14%            3543          0.00s         56.4s
+        1s        55%   33%   11%        1%            1285          0.23s         16.4s
+        3s        80%   16%    4%        0%             547          0.42s         14.8s
+       10s        94%    4%    2%        0%             180          0.78s         15.1s
+       30s        96%    3%    1%        0%             103          1.32s         17.7s
+      120s        98%    2%    0%        0%              38          2.69s         25.3s
 ```
 
 **A canceled task's pauses** bought nothing, and count toward the time waited. `report.canceled` has the number of `tasks` that were held back and then canceled before they could start, and how long they `waited`. They're in no row and at no distance. If there are any, they're printed as a line `canceled` just above `total`, which includes them. `cancel` isn't told the time, so they reach the report in the next round that isn't refused, and a pause that was open ends then. A late round makes that pause look longer, so call `assign` soon after you cancel, even if no job is left.
@@ -137,6 +140,7 @@ scan on cy as query, counted in default
 passed up  ran at  tasks  waited  levels gained
 nothing    rack        1      0s              0
 total                  1      0s              0
+total distance: 1
 ```
 
 **`move_job` and `set_delays`** count from the next round, so call `assign` after them. The job keeps its wait, which is measured against the new delays, as well as its pauses, its turn in a tie and its running assignments.
@@ -173,8 +177,8 @@ The proofs cover any sequence of calls. They're about calls that return or are r
 | 4. Fair order | A job gets a worker only if each job that's more underserved has to pass that worker up, as in rule 5. Shares count the tasks that really are running. | |
 | 5. Idle workers | A round leaves a worker free only if every job has to pass it up. Either the job has no task that may run there, or its closest task could have a closer worker and the delay isn't over. In that second case the job's wait keeps running, and `call_again_at` is no later than the end of the delay. | The limit on how long a worker stays idle over many rounds, as jobs change class and delays change. That `call_again_at` isn't early. |
 | 6. No task lost | No worker has two tasks, and no task has two workers. A submitted task waits until it's assigned or canceled. It waits again if it's retried or its worker leaves, unless its job was canceled. `finish` and `retry` accept only what equals a running assignment, and no two of a scheduler's assignments have the same number. `cancel` returns just the job's running assignments. | What `status` returns. |
-| 7. The report | Each assignment is counted once: at its distance, or as having no preference. After `cancel`, the next round counts as many canceled tasks as the job had recorded as held back. | Which tasks were held back, and for how long. The time waited, in each row and in all, and so that no waiting is missing or counted twice. The total of the levels gained, an assignment's `has_preference`, and the printed table. |
-| 8. Classes' reports | In each row, and for canceled tasks, the classes' tasks and time waited add up to the whole report's, until a time reaches the most that a `Duration` holds. The tasks with no preference add up too. Each assignment is counted in just the class that its `counted_in` names. This relies on no pause having a negative length, which is checked as each is counted. | That `counted_in` is the right class, and which class counts a canceled task. That the totals of the time waited and the levels gained add up. |
+| 7. The report | Each assignment is counted once: at its distance, or as having no preference. The total distance is the sum of the distances of those that have a preference. After `cancel`, the next round counts as many canceled tasks as the job had recorded as held back. | Which tasks were held back, and for how long. The time waited, in each row and in all, and so that no waiting is missing or counted twice. The total of the levels gained, an assignment's `has_preference`, that one without a preference is at distance 0, and the printed table. |
+| 8. Classes' reports | In each row, and for canceled tasks, the classes' tasks and time waited add up to the whole report's, until a time reaches the most that a `Duration` holds. The tasks with no preference add up too, and so do the total distances. Each assignment is counted in just the class that its `counted_in` names. This relies on no pause having a negative length, which is checked as each is counted. | That `counted_in` is the right class, and which class counts a canceled task. That the totals of the time waited and the levels gained add up. |
 | 9. Moving a worker | The worker is then on the new machine alone, and is as free or as busy as it was. Later rounds go by the new machine. No other worker changes, and nor does any assignment, waiting task, wait, pause or report. A move to its own machine changes nothing. | |
 
 **Classes.** It's proved that a job is in the class that it was submitted in or last moved to, and that a class has the delays that it was last given. `move_job` and `set_delays` change nothing else. `list_classes` returns all the classes, in the order that they were added.

@@ -127,6 +127,7 @@ pub type Scheduler {
   // Rule 8: each class has a report, and those add up to the whole one.
   claim every class: Text { @class_reports.has(class) == @classes.by_name.has(class) }
   claim report.adds_up(@report, @class_reports)
+  claim report.distances_add_up(@report, @class_reports)
   claim every pub method except [assign, add_class] {
     identical(@class_reports, old @class_reports)
   }
@@ -500,6 +501,10 @@ pub fn Scheduler.assign(edit self, now: MonotonicTime) -> Round fails Problem {
 
   // Rule 7: the report counts each assignment once, and each canceled task that was held back.
   claim if succeeds { report.has_counted(@report, result.assignments, old @report) }
+  claim if succeeds {
+    report.has_added_distances(@report, result.assignments, old @report)
+  }
+
   claim if succeeds {
     report.each_has_counted(@class_reports, result.assignments, old @class_reports)
   }

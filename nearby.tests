@@ -280,6 +280,7 @@ test "the report sets what each pause cost beside what it bought" {
     "anywhere       anywhere       1     15s              0",
     "total                         3     20s              5",
     "no preference                 2",
+    "total distance: 4",
   ]
 }
 
@@ -318,6 +319,7 @@ test "a wait that ends farther away is reported as a loss, and only once" {
     "rack           anywhere      1     20s             -2",
     "total                        2     20s             -2",
     "no preference                1",
+    "total distance: 6",
   ]
 }
 

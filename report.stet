@@ -53,14 +53,16 @@ pub fn empty(level_names: [Text]) -> Report {
 
 // Counts each assignment in the whole report, and in one class's.
 pub fn record_all(edit whole: Report, edit by_class: Map<Text, Report>, assignments: [Assignment]) {
-  proved require adds_up(whole, by_class)
-  claim adds_up(whole, by_class)
+  proved require adds_up(whole, by_class) and distances_add_up(whole, by_class)
+  claim adds_up(whole, by_class) and distances_add_up(whole, by_class)
   claim has_counted(whole, assignments, old whole) and whole.canceled == (old whole).canceled
+  claim has_added_distances(whole, assignments, old whole)
   claim each_has_counted(by_class, assignments, old by_class)
 
   for i, started in assignments {
-    invariant adds_up(whole, by_class)
+    invariant adds_up(whole, by_class) and distances_add_up(whole, by_class)
     invariant has_counted(whole, assignments[..i], old whole)
+    invariant has_added_distances(whole, assignments[..i], old whole)
     invariant each_has_counted(by_class, assignments[..i], old by_class)
 
     record(edit whole, started)
@@ -79,6 +81,21 @@ pub spec fn has_counted(report: Report, assignments: [Assignment], earlier: Repo
     }
 }
 
+// Whether the total distance has grown by just these assignments' distances.
+pub spec fn has_added_distances(
+  report: Report,
+  assignments: [Assignment],
+  earlier: Report,
+) -> Bool {
+  distance_in(report.rows) == distance_in(earlier.rows) + assignments.sum(each => distance_of(each))
+}
+
+spec fn distance_in(rows: [Row]) -> Int { rows.sum(row => row.tasks * row.distance) }
+
+spec fn distance_of(started: Assignment) -> Int {
+  if started.has_preference { started.distance } else { 0 }
+}
+
 spec fn count_at(rows: [Row], distance: Int) -> Int {
   rows.sum(row => if row.distance == distance { row.tasks } else { 0 })
 }
@@ -92,6 +109,7 @@ fn record(edit report: Report, started: Assignment) {
         + if started.has_preference and started.distance == distance { 1 } else { 0 }
   }
 
+  claim distance_in(report.rows) == distance_in((old report).rows) + distance_of(started)
   claim report.levels_gained()
     == (old report).levels_gained()
       + if started.has_preference and started.pause is some(pause) {
@@ -156,13 +174,13 @@ pub fn record_all_canceled(
   classes: Classes,
   now: MonotonicTime,
 ) {
-  proved require adds_up(whole, by_class)
-  claim adds_up(whole, by_class)
+  proved require adds_up(whole, by_class) and distances_add_up(whole, by_class)
+  claim adds_up(whole, by_class) and distances_add_up(whole, by_class)
   claim whole.canceled.tasks == (old whole).canceled.tasks + tasks.size
   claim each_has_counted(by_class, [], old by_class)
 
   for i, pauses in tasks {
-    invariant adds_up(whole, by_class)
+    invariant adds_up(whole, by_class) and distances_add_up(whole, by_class)
     invariant whole.canceled.tasks == (old whole).canceled.tasks + i
     invariant each_has_counted(by_class, [], old by_class)
 
@@ -184,6 +202,14 @@ pub fn Report.tasks_at(self, distance: Int) -> Int {
   claim result == count_at(@rows, distance)
 
   @rows.sum(row => if row.distance == distance { row.tasks } else { 0 })
+}
+
+// The sum of the distances of the assignments that the report counts. Unlike the levels gained, it
+// can be compared between runs of the same jobs.
+pub fn Report.total_distance(self) -> Int {
+  claim result == distance_in(@rows)
+
+  @rows.sum(row => row.tasks * row.distance)
 }
 
 // What the jobs paid: the length of all the pauses, including those of canceled tasks.
@@ -221,5 +247,6 @@ pub Report is Shown {
     lines.push(["total", "", "{tasks}", "{@waited()}", "{@levels_gained()}"])
     if @without_preference > 0 { lines.push(["no preference", "", "{@without_preference}"]) }
     unicode.format_table(lines, [:left, :left, :right, :right, :right])
+      + "total distance: {@total_distance()}\n"
   }
 }

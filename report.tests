@@ -11,5 +11,6 @@ test "the table has its rows in order, and counts every task in a row" {
     "anywhere   preferred      3      5s              6",
     "anywhere   rack           4      7s              4",
     "total                     7     12s             10",
+    "total distance: 4",
   ]
 }

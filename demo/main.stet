@@ -127,6 +127,7 @@ fn summary(rack_delay: Duration, outcome: Outcome) -> List<Text> {
   total = F64(counts.sum())
   var cells: List<Text> = ["{rack_delay}"]
   for count in counts { cells.push("{(100.0 * F64(count) / total).to_fixed(0)}%") }
+  cells.push("{outcome.report.total_distance()}")
   cells.push("{(outcome.report.waited().float_seconds() / total).to_fixed(2)}s")
   cells.push(seconds(outcome.mean_job_time))
   cells
@@ -156,11 +157,14 @@ fn compare_classes() {
 
 fn main() {
   var lines: List<List<Text>> = [
-    ["rack delay", "preferred", "rack", "site", "anywhere", "wait per task", "time per job"],
+    [
+      "rack delay", "preferred", "rack", "site", "anywhere", "total distance", "wait per task",
+      "time per job",
+    ],
   ]
 
   for delay in [0s, 1s, 3s, 10s, 30s, 2m] { lines.push(summary(delay, simulate_with(delay))) }
-  Console.print(unicode.format_table(lines, List.filled(7, unicode.Align.right)))
+  Console.print(unicode.format_table(lines, List.filled(8, unicode.Align.right)))
   Console.print("The report for a rack delay of 3s:\n{simulate_with(3s).report}")
   compare_classes()
 }

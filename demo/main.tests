@@ -5,6 +5,7 @@ test "some patience beats none, and too much is worse than some" {
   stubborn = simulate_with(2m)
   expect eager.report.waited() == 0s and eager.report.levels_gained() == 0
   expect eager.report.tasks_at(0) < patient.report.tasks_at(0) < stubborn.report.tasks_at(0)
+  expect eager.report.total_distance() > patient.report.total_distance()
   expect patient.mean_job_time < min(eager.mean_job_time, stubborn.mean_job_time)
 }
 

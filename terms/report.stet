@@ -56,6 +56,11 @@ pub spec fn adds_up(whole: Report, by_class: Map<Text, Report>) -> Bool {
   }
 }
 
+pub spec fn distances_add_up(whole: Report, by_class: Map<Text, Report>) -> Bool {
+  opaque
+  distance_in(whole.rows) == by_class.values().sum(part => distance_in(part.rows))
+}
+
 // Whether each class's report has gained just the assignments that name it, each on its own line.
 pub spec fn each_has_counted(
   by_class: Map<Text, Report>,

@@ -44,6 +44,7 @@ test "a canceled task's pause ends at the next round, and is reported as buying 
     "canceled                   1     19s              0",
     "total                      1     19s              0",
     "no preference              1",
+    "total distance: 0",
   ]
 }
 
@@ -119,6 +120,7 @@ test "a new job with a canceled job's name has its own pause" {
     "canceled                      1     19s              0",
     "total                         2     23s              1",
     "no preference                 1",
+    "total distance: 0",
   ]
 }
 

@@ -69,6 +69,7 @@ test "each job waits for its own class's delay" {
     "passed up  ran at  tasks  waited  levels gained",
     "rack       rack        1      2s              0",
     "total                  1      2s              0",
+    "total distance: 1",
   ]
 
   default = report_for(scheduler, "default")
@@ -104,7 +105,7 @@ test "a job that's moved keeps its wait, its pause and its running assignments" 
   expect started.class == "quick" and started.counted_in == "default"
   expect report_for(scheduler, "default").rows == [settled(1, 2s)]
   expect "{report_for(scheduler, "quick")}".lines()[1..]
-    == ["total                  0      0s              0"]
+    == ["total                  0      0s              0", "total distance: 0"]
 
   scheduler.move_job("p", "default")
   expect scheduler.finish(started) succeeds

@@ -228,7 +228,8 @@ fn Game.compare_report(self, report: Report, history: [Assignment], canceled: Ca
     == history.sum(each => (each.pause?.length else 0s).micros())
   expect report.levels_gained()
     == history.sum(each => (each.pause?.passed_up else each.distance) - each.distance)
-  expect "{report}".lines().last() == "total distance: {history.sum(each => each.distance)}"
+  expect report.total_distance() == history.sum(each => each.distance)
+  expect "{report}".lines().last() == "total distance: {report.total_distance()}"
 }
 
 fn Game.class_report(self, class: Str) -> Report {
@@ -265,6 +266,7 @@ fn Game.add_up_reports(self) {
   expect parts.sum(part => part.without_preference) == whole.without_preference
   expect parts.sum(part => part.waited().micros()) == whole.waited().micros()
   expect parts.sum(part => part.levels_gained()) == whole.levels_gained()
+  expect parts.sum(part => part.total_distance()) == whole.total_distance()
 }
 
 fn Game.step(edit self) {

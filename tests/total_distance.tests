@@ -23,6 +23,7 @@ fn start_on_bo(edit scheduler: Scheduler, time: Duration) -> Assignment {
 }
 
 fn expect_total(report: Report, distance: Int) {
+  expect report.total_distance() == distance
   expect "{report}".lines().last() == "total distance: {distance}"
 }
 
