@@ -1,3 +1,5 @@
+import random
+
 test "adding a machine adds the places around it, once" {
   var places = Places.new(3)
   machine = places.add("east/r1/m1")
@@ -30,4 +32,23 @@ test "a path is traced as far as its places are known" {
   expect places.find_around("east/r1/m10") == places.find("east/r1")
   expect places.find_around("east/r10/m1") == places.find("east")
   expect places.find_around("west/r1/m1") == places.cluster
+}
+
+// A search skips a whole site or rack in one step only if no other's places are sorted among its.
+test "the places inside another sort together, whichever order they're added in" (seed: Int) {
+  var rng = random.new(seed)
+  depth = rng.between(1, 8)
+  var places = Places.new(depth), added = List<Place>()
+  for _ in 0..60 {
+    parts = List.filled_by(rng.between(1, depth), _ => "p{rng.below(4)}")
+    added.push(places.add(parts.join("/")))
+  }
+
+  for same_height in added.sorted().chunks_by(place => place.height) {
+    for level in 0..depth - same_height[0].height {
+      var around = same_height.map(place => places.lineage(place)[level])
+      around.dedup()
+      expect around.size == Set.of(around).size
+    }
+  }
 }
