@@ -23,7 +23,8 @@
 - The most underserved job is the one with the fewest running tasks for its weight. Of two that tie, it's the one that was submitted first.
 - The closeness that waiting bought is only what the task that was held back gained, against the worker that it could have had.
 - A task with no preference is at distance 0 from every worker that it may use, so it never waits for a closer one. It doesn't end a pause, and the report counts it apart.
-- When several workers are free, a job takes its closest pair first. Of equally close pairs, it first takes a task that couldn't do better, and then the narrower place, the place that was added first, the earlier task and the worker whose name sorts first. It doesn't look ahead for the best matching overall.
+- When several workers are free, a job takes its closest pair first. Of equally close pairs, it first takes a task that couldn't do better, and then the narrower place, the place that comes first in the tree, the earlier task and the worker whose name sorts first. It doesn't look ahead for the best matching overall.
+- The tree's order goes from the widest level down: of two machines, the first is the one whose site was added first, or else whose rack was, or else that was added first itself. That holds for places that the tree has room for, which is any in 1,000 sites of 1,000 racks of 10,000 machines, or in 50 levels with one place each (numbering.stet has the sizes). One that doesn't fit comes after all that do, in the order that they were added.
 - A job's wait also ends when it has no waiting task left, so a task that's retried after that starts afresh.
 - Delays that are negative or shrink from one level to the next are refused. They may be 0, or equal. A class needs just one for each level.
 - A task that names an unknown place is refused with its whole job, and so is one whose `only_in` is an empty list. One whose requirement no worker meets waits until such a worker joins.

@@ -163,7 +163,7 @@ Tasks are indexed by place, so a round's time grows with the number of jobs, and
 Moving a worker takes about as long as removing and adding it, or less: 2 to 3 µs among 400,000 workers, plus any indexing as below. A busy worker's move may also look through its task's `only_in`, at a few ns for each place.
 
 Two things cost more:
-- Each round looks again at the free workers that a job is passing up, unless it can skip them by place. In the benchmark's two bad cases, with about 20,000 workers left idle, a round takes 10 and 60 ms. If rounds fall behind, report all that has happened and then call `assign` once.
+- Each round looks again at the free workers that a job is passing up, unless it can skip them by place. It skips a rack or a site with none of the job's data in one step, whichever order the workers joined in. In the benchmark's two bad cases, with about 20,000 workers left idle, a round takes 10 and 60 ms. If rounds fall behind, report all that has happened and then call `assign` once.
 - When a place gains its first worker or loses its last, the waiting tasks with data in it are indexed again, at about 1 µs each.
 
 ## What's proved, and what's tested
@@ -191,5 +191,6 @@ tests/ plays random histories of joins, losses, retries, cancellations, moves of
 
 Speed isn't proved. The scripts in test/ (`stet test --scripts`) check a few cases:
 - A large round, a large job and submitting a task with long lists of places don't take quadratic time.
+- A run takes at most three times as long if two sites' workers joined shuffled or by turns.
 - Moving a worker takes at most twice as long as removing and adding it.
 - 100,000 classes slow neither a round nor a call on one class.

@@ -522,6 +522,7 @@ pub fn Scheduler.assign(edit self, now: MonotonicTime) -> Round fails Problem {
   @assignments_made += assignments.size
   mark_running(edit @running, assignments)
   proof round_is_accounted_for(old self, assignments, @running, @jobs, @pool)
+  proof round_is_where_allowed(old self, assignments, @running, @jobs, @pool)
   report.record_all(edit @report, edit @class_reports, assignments)
   report.record_all_canceled(edit @report, edit @class_reports, @unreported, @classes, now)
   @unreported.clear()

@@ -2,10 +2,11 @@
 
 part proofs/places
 
+import ./numbering { Numbering, cluster_number }
 import ./problem { Problem }
 
 // A machine's height is 0, its rack's is 1, and so on up to the whole cluster. The height comes
-// first so that narrow places sort before wide ones.
+// first so that narrow places sort before wide ones. The number keeps each site or rack together.
 pub data Place { height: Size, number: Size }
 
 pub Place is Ordered
@@ -15,13 +16,12 @@ pub type Places {
   by_path: Map<Text, Place>,
   // For each place, all the places that contain it, from the cluster down to the place itself.
   lineages: Map<Place, List<Place>>,
+  numbering: Numbering = Numbering.new(),
 }
   claim @lineages.has(@cluster)
   claim every _, place in @by_path { @lineages.has(place) }
-  claim every place, lineage in @lineages {
-    place.number < @lineages.size and lineage.has(place) and lineage.has(@cluster)
-  }
-
+  claim every place, _ in @lineages { not @numbering.is_unused(place.number) }
+  claim every place, lineage in @lineages { lineage.has(place) and lineage.has(@cluster) }
   claim every place, lineage in @lineages { lineage.last() == place }
   claim are_layered(@lineages, @cluster)
   claim are_named(@by_path, @lineages)
@@ -120,7 +120,7 @@ pub proof fn Places.follow_paths(self, home: Str, machine: Str, distance: Size) 
 
 // `depth` is the number of parts in a machine's path.
 pub fn Places.new(depth: Size) -> Places {
-  cluster = Place { height: depth, number: 0 }
+  cluster = Place { height: depth, number: cluster_number }
   Places { cluster, by_path: Map(), lineages: Map.of_pairs([(cluster, [cluster])]) }
 }
 
@@ -168,7 +168,8 @@ fn Places.add_inside(edit self, parent: Place, path: Str) -> Place {
   proved require not @by_path.has(path) and is_parent(parent, path, @by_path, @cluster)
   claim @grew_from(old self) and @at(path) == result
 
-  place = Place { height: parent.height - 1, number: @lineages.size }
+  height = parent.height - 1
+  place = Place { height, number: @numbering.next_inside(parent.number, is_machine: height == 0) }
   @lineages[place] = @lineages[parent] + [place]
   @by_path[path] = place
   proof new_place_is_named(old self, @by_path, @lineages, parent, path, place)

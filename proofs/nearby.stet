@@ -77,6 +77,19 @@ proof fn workers_are_on_machines(
   }
 }
 
+proof fn round_is_where_allowed(
+  before: Scheduler,
+  assignments: [Assignment],
+  running: Map<Text, Assignment>,
+  jobs: Map<Text, Job>,
+  pool: Pool,
+) {
+  require has_added(running, before.running, assignments)
+  require is_sound_so_far(assignments, before.jobs, before.pool, jobs, pool)
+  require every name, _ in before.jobs { jobs.has(name) }
+  claim are_where_allowed(running, jobs, pool)
+}
+
 proof fn round_is_accounted_for(
   before: Scheduler,
   assignments: [Assignment],

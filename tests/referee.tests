@@ -141,7 +141,10 @@ fn Referee.first_choice(self, job: Job, options: [Option]) -> Option? {
   options.min_by(option => {
     Option { task, worker, distance, could_be_closer } = option
     place = meeting_place(job.tasks[task], @workers[worker].machine)
-    added = @machines.find_where(machine => is_inside(machine, place.join("/"))) else 0
+    added = List.filled_by(place.size, i => {
+      @machines.find_where(machine => is_inside(machine, place[..=i].join("/"))) else 0
+    })
+
     (distance, could_be_closer, -place.size, added, task, worker)
   })
 }
