@@ -6,10 +6,14 @@ import ./load { machine }
 
 const machine_count = 1000
 const allowed_ratio = 3
+const start = MonotonicTime.distant_past()
 
-// Every job is kept to the first site.
-fn busy_site(slots: Int, job_count: Int, tasks_each: Size) -> Scheduler {
-  var scheduler = load.new_scheduler(), rng = random.new(1)
+// How the second site's workers come to be idle.
+type Reason = never_wanted | many | moved_there | tasks_started | tasks_finished | jobs_canceled
+
+// Adds workers and jobs that are kept to the first site.
+fn fill_first_site(edit scheduler: Scheduler, slots: Int, job_count: Int, tasks_each: Size) {
+  var rng = random.new(1)
   for n in 0..machine_count * slots { scheduler.add_worker("w{n}", machine(n / slots)) }
   for n in 0..job_count {
     tasks = List.filled_by(tasks_each, _ => Task {
@@ -18,6 +22,37 @@ fn busy_site(slots: Int, job_count: Int, tasks_each: Size) -> Scheduler {
     })
 
     scheduler.submit("job {n}", tasks)
+  }
+}
+
+fn set_up(reason: Reason, has_idle: Bool) -> Scheduler {
+  var scheduler = load.new_scheduler()
+
+  // These jobs want the second site for a time, and each has a task that keeps it unfinished.
+  scheduler.add_place("lost")
+  if reason is :tasks_started | :tasks_finished | :jobs_canceled {
+    for n in 0..100 {
+      scheduler.add_worker("early{n}", machine(1000 + n))
+      count = if reason == :jobs_canceled { 2 } else { 1 }
+      scheduler.submit("early {n}", List.filled(count, Task {}) + [Task { only_in: ["lost"] }])
+    }
+  }
+
+  for each in scheduler.assign(start).assignments {
+    if reason == :jobs_canceled { _ = scheduler.cancel(each.job) }
+    if reason == :tasks_finished {
+      scheduler.finish(each)
+      _ = scheduler.remove_worker(each.worker)
+    }
+  }
+
+  fill_first_site(edit scheduler, slots: 1, job_count: 1000, tasks_each: 10)
+  if not has_idle { return scheduler }
+
+  scheduler.add_worker("idle", machine(if reason == :moved_there { 0 } else { 1000 }))
+  scheduler.move_worker("idle", machine(1000))
+  if reason == :many {
+    for n in 1001..5000 { scheduler.add_worker("idle{n}", machine(n)) }
   }
 
   scheduler
@@ -40,9 +75,18 @@ fn is_fast(title: Str, without: Scheduler, with_idle: Scheduler) -> Bool {
   false
 }
 
-fn main() -> u8 {
-  without = busy_site(slots: 8, job_count: 2000, tasks_each: 50)
+fn is_fast_at_full_size() -> Bool {
+  var without = load.new_scheduler()
+  fill_first_site(edit without, slots: 8, job_count: 2000, tasks_each: 50)
   var with_idle = copy without
   with_idle.add_worker("idle", machine(1000))
-  if is_fast("one in another site", without, with_idle) { 0 } else { 1 }
+  is_fast("full size", without, with_idle)
+}
+
+fn main() -> u8 {
+  slow = Reason.all.count(reason => {
+    not is_fast(reason.name, set_up(reason, has_idle: false), set_up(reason, has_idle: true))
+  })
+
+  if slow == 0 and is_fast_at_full_size() { 0 } else { 1 }
 }
