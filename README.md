@@ -158,7 +158,7 @@ rack delays  for queries  for scans  time per query  time per scan
 ```
 
 ## Speed
-Tasks are indexed by place, so a round's time grows with the number of jobs, and usually hardly with their size. With 40,000 workers and a round after every task, bench/main.stet took about 15 µs a task for one job of 500,000 tasks, 40 µs for 100 jobs, and 100 to 200 µs for 1,000 or 2,000. A task with three preferred machines takes about 1 KB. Places are never forgotten, and each takes about 200 bytes. Nor are classes, which take about 500 bytes each with three levels. Their number doesn't slow a round, and moving a job or replacing delays takes the same time however many tasks there are.
+Tasks are indexed by place, so a round's time grows with the number of jobs, and usually hardly with their size. Workers that no waiting task may use add next to nothing. With 40,000 workers and a round after every task, bench/main.stet took about 15 µs a task for one job of 500,000 tasks, 40 µs for 100 jobs, and 100 to 200 µs for 1,000 or 2,000. A task with three preferred machines takes about 1 KB. Places are never forgotten, and each takes about 200 bytes. Nor are classes, which take about 500 bytes each with three levels. Their number doesn't slow a round, and moving a job or replacing delays takes the same time however many tasks there are.
 
 Moving a worker takes about as long as removing and adding it, or less: 2 to 3 µs among 400,000 workers, plus any indexing as below. A busy worker's move may also look through its task's `only_in`, at a few ns for each place.
 
@@ -192,5 +192,6 @@ tests/ plays random histories of joins, losses, retries, cancellations, moves of
 Speed isn't proved. The scripts in test/ (`stet test --scripts`) check a few cases:
 - A large round, a large job and submitting a task with long lists of places don't take quadratic time.
 - A run takes at most three times as long if two sites' workers joined shuffled or by turns.
+- Workers that no waiting task may use make a run at most three times as slow.
 - Moving a worker takes at most twice as long as removing and adding it.
 - 100,000 classes slow neither a round nor a call on one class.

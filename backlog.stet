@@ -69,6 +69,28 @@ pub fn Backlog.allows(self, task: Size, lineage: [Place]) -> Bool {
   @zones[task].find_last_where(zone => lineage.has(zone.place)) is not none
 }
 
+// Returns the places of all the tasks' zones, each once.
+pub fn Backlog.places(self) -> List<Place> {
+  claim every list in @zones {
+    every zone in list { result.has(zone.place) }
+  }
+
+  var all = Set<Place>()
+  for list in @zones {
+    for zone in list { all.add(zone.place) }
+  }
+
+  all.keys()
+}
+
+// Whether some waiting task has this place as a zone.
+pub fn Backlog.wants(self, place: Place) -> Bool {
+  claim result == @is_wanting(place)
+
+  proof @wanted_places_are_indexed(place)
+  @tiers().any(tier => @first_entry(tier, place)?.place == place)
+}
+
 pub fn Backlog.add(edit self, task: Size, pool: Pool) {
   require not @nearest.has(task)
   claim @differs_only_in(task, old self)

@@ -11,6 +11,7 @@ part terms/nearby, proofs/nearby
 import ./assignment
 import ./backlog { Backlog }
 import ./classes { Classes, default_class }
+import ./demand { Demand, last_place, no_job_has_an_offer }
 import ./job { CanceledPauses, Job, Weight }
 import ./patience
 import ./places { Place, Places, has_empty_part }
@@ -60,6 +61,7 @@ pub type Scheduler {
   pool: Pool = Pool.new(),
   // The unfinished jobs, by name.
   jobs: Map<Text, Job> = Map(),
+  demand: Demand = Demand.new(),
   // What each busy worker is doing.
   running: Map<Text, Assignment> = Map(),
   // The canceled tasks that the next round has to report. Their jobs may be gone by then.
@@ -74,6 +76,9 @@ pub type Scheduler {
 
   // Every waiting task knows how near its nearest worker is, as workers join and leave.
   claim every _, job in @jobs { job.is_at_rest(@pool) }
+
+  // No job is overlooked at a place that it wants.
+  claim @demand.covers(@jobs)
 
   // No worker has two tasks, no task has two workers, and each job's share is what it's running.
   claim are_busy(@running, @pool)
@@ -192,6 +197,7 @@ pub fn Scheduler.add_worker(edit self, name: Str, machine: Str) fails Problem {
 
   place = @places.add(machine)
   opened = @pool.add(name, @places.lineage(place))
+  proof workers_are_on_machines(old self, @places, @pool, name, place)
   refresh_jobs(edit @jobs, opened, @pool)
 }
 
@@ -361,7 +367,7 @@ pub fn Scheduler.submit(
   if @jobs.has(name) { fail :duplicate_job(name) }
   checked_weight = Weight.of(weight) else fail :bad_weight(weight)
   class_id = @classes.find(class)
-  task_zones = tasks.map(task => zones.of_task(@places, task))
+  task_zones = zones.of_tasks(@places, tasks)
 
   has_preference = tasks.map(task => not task.prefers.is_empty())
   @jobs[name] = Job.new(
@@ -371,6 +377,7 @@ pub fn Scheduler.submit(
     @jobs_submitted,
     class_id,
   )
+  @demand.add_job(name, @jobs[name])
   @jobs_submitted += 1
   @forget_if_done(name)
 }
@@ -517,7 +524,7 @@ pub fn Scheduler.assign(edit self, now: MonotonicTime) -> Round fails Problem {
   if now < @last_round { fail :time_went_backward }
   @last_round = now
 
-  assignments = round.play(edit @jobs, edit @pool, @classes, now, @assignments_made)
+  assignments = round.play(edit @jobs, edit @pool, edit @demand, @classes, now, @assignments_made)
   proof assignments_follow_paths(old self, assignments)
   @assignments_made += assignments.size
   mark_running(edit @running, assignments)
@@ -542,10 +549,15 @@ fn mark_running(edit running: Map<Text, Assignment>, assignments: [Assignment]) 
   }
 }
 
-fn Scheduler.next_change_of_mind(self) -> MonotonicTime? {
+fn Scheduler.next_change_of_mind(edit self) -> MonotonicTime? {
   claim @is_called_in_time(result)
+  claim identical(self, Scheduler { ..old self, demand: @demand })
 
-  if not @pool.has_free_worker() { return none }
+  if @demand.find_wanted(last_place, @jobs, @pool) is none {
+    proof no_job_has_an_offer(@jobs, @pool)
+    return none
+  }
+
   var earliest: MonotonicTime? = none
   for _, job in @jobs {
     invariant every name, done in @jobs {
@@ -569,6 +581,7 @@ pub fn Scheduler.finish(edit self, ended: Assignment) fails Problem {
 
   free_worker(edit @running, edit @pool, ended)
   @jobs[ended.job].finish_task()
+  proof rest_are_where_allowed(old self, @running, @jobs, @pool)
   @forget_if_done(ended.job)
 }
 
@@ -582,11 +595,25 @@ pub fn Scheduler.retry(edit self, ended: Assignment) fails Problem {
 
   free_worker(edit @running, edit @pool, ended)
   @jobs[ended.job].requeue(ended.task, @pool)
+  @demand.add_task(@jobs[ended.job], ended.task)
+  proof @demand.covers_retry(old @demand, old @jobs, @jobs, ended.job, ended.task)
+  proof rest_are_where_allowed(old self, @running, @jobs, @pool)
   @forget_if_done(ended.job)
 }
 
 fn free_worker(edit running: Map<Text, Assignment>, edit pool: Pool, ended: Assignment)
     fails Problem {
+  claim fails == ((old running).get(ended.worker) != ended)
+  claim if fails {
+    identical(running, old running) and identical(pool, old pool)
+  }
+
+  claim if succeeds {
+    every other: Text {
+      running.get(other) == if other == ended.worker { none } else { (old running).get(other) }
+    }
+  }
+
   // A late or repeated message mustn't free a worker that has gone on to another task.
   if running.get(ended.worker) != ended { fail :not_running }
 
@@ -595,7 +622,7 @@ fn free_worker(edit running: Map<Text, Assignment>, edit pool: Pool, ended: Assi
 }
 
 fn Scheduler.forget_if_done(edit self, job: Str) {
-  claim identical(self, Scheduler { ..old self, jobs: @jobs })
+  claim identical(self, Scheduler { ..old self, jobs: @jobs, demand: @demand })
   claim every name: Text {
     identical(@jobs.get(name), (old @jobs).get(name))
       or (name == job
@@ -603,5 +630,7 @@ fn Scheduler.forget_if_done(edit self, job: Str) {
         and every task: Size { not (old self).is_waiting(name, task) })
   }
 
-  if @jobs[job].is_done() { @jobs.swap_remove(job) }
+  if not @jobs[job].is_done() { return }
+  @demand.remove_job(@jobs[job].share.arrival)
+  @jobs.swap_remove(job)
 }

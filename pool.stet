@@ -211,6 +211,26 @@ pub fn Pool.next_free_place(self, from: Place) -> Place? {
   (try first).key.0
 }
 
+// Returns the last place that has a free worker, among those that sort at or before `from`.
+pub fn Pool.previous_free_place(self, from: Place) -> Place? {
+  claim every worker: Text {
+    every place: Place {
+      if @is_free(worker) and @is_in(worker, place) and place <= from {
+        result is some(last) and place <= last
+      }
+    }
+  }
+
+  // No worker's name sorts last, so this looks back from the start of the next place.
+  next = Place { ..from, number: from.number + 1 }
+  last = @free.iter().less_than((next, "")).descending().first()
+  prove every entry in @free.entries() {
+    if entry.key.0 <= from { last is some(greatest) and entry.key <= greatest.key }
+  }
+
+  (try last).key.0
+}
+
 // Returns the first free worker in a place that passes the test, in order of name from `first` on.
 pub fn Pool.find_free(self, place: Place, first: Str, is_suitable: fn(Str) -> Bool) -> Text? {
   claim if result is some(worker) {

@@ -19,6 +19,7 @@ test "a busy worker still exists, but isn't found until it's released" {
   pool.occupy("a")
   expect pool.has_worker_in(first) and pool.find_free(first, "", _ => true) is none
   expect pool.next_free_place(first) == second
+  expect pool.previous_free_place(first) is none and pool.previous_free_place(second) == second
   expect pool.find_free(places.cluster, "", _ => true) == "b"
 
   pool.release("a")

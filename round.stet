@@ -4,8 +4,12 @@ part terms/round, proofs/round
 
 import ./assignment { Assignment }
 import ./classes { Classes }
+import ./demand {
+  Demand, are_part_of, has_no_offer_after, last_place, no_job_has_an_offer, no_offer_appears,
+}
 import ./job { Job, Share, Start }
 import ./patience { Delays }
+import ./places { Place }
 import ./pool { Pool }
 
 // A job's place in a round's line. `position` is where it is in `jobs`.
@@ -17,11 +21,14 @@ fn comes_first(a: Turn, b: Turn) -> Bool { a.share.is_more_underserved_than(b.sh
 pub fn play(
   edit jobs: Map<Text, Job>,
   edit pool: Pool,
+  edit demand: Demand,
   classes: Classes,
   now: MonotonicTime,
   first_number: Size,
 ) -> List<Assignment> {
   proved require every _, job in jobs { job.is_at_rest(pool) }
+  proved require demand.covers(jobs)
+  claim demand.covers(jobs)
   claim every i, each in result { each.number == first_number + i }
   claim every _, job in jobs { job.is_at_rest(pool) }
   claim every _, job in jobs { job.is_holding_out(pool, classes.delays_of(job.class), now) }
@@ -39,30 +46,39 @@ pub fn play(
 
   claim is_sound_so_far(result, old jobs, old pool, jobs, pool)
 
-  assignments = deal(edit jobs, edit pool, classes, now, first_number)
+  assignments = deal(edit jobs, edit pool, edit demand, classes, now, first_number)
+  spec dealt = jobs
   end_round(edit jobs, classes, now)
+  proof demand.still_covers(dealt, jobs)
   assignments
 }
 
 fn deal(
   edit jobs: Map<Text, Job>,
   edit pool: Pool,
+  edit demand: Demand,
   classes: Classes,
   now: MonotonicTime,
   first_number: Size,
 ) -> List<Assignment> {
   proved require every _, job in jobs { job.is_at_rest(pool) }
+  proved require demand.covers(jobs)
+  claim demand.covers(jobs)
   claim every i, each in result { each.number == first_number + i }
   claim is_right_so_far(result, old jobs, old pool, jobs, pool, classes, now)
   claim every _, job in jobs { job.is_holding_out(pool, classes.delays_of(job.class), now) }
 
   var line = line_up(jobs), assignments = List<Assignment>()
   spec first = Stage { line: line.items(), jobs, pool }
-  while pool.has_free_worker() {
+
+  // No worker is freed during a round, so each search for one that's wanted resumes at the last.
+  var wanted = demand.find_wanted(last_place, jobs, pool)
+  while wanted is some(place) {
     // The assignments so far keep every rule, and each job is either in line or holding out.
     invariant is_right_so_far(assignments, old jobs, old pool, jobs, pool, classes, now)
       and has_everyone(line.items(), jobs, pool, classes, now)
       and is_in_order(line.items(), jobs)
+    invariant demand.covers(jobs) and has_no_offer_after(wanted, jobs, pool)
 
     spec before = Stage { line: line.items(), jobs, pool }
     turn = next_in_line(edit line) else break
@@ -70,6 +86,7 @@ fn deal(
     start = job.offer(pool, classes.delays(job.class), now) else {
       spec after = Stage { line: line.items(), jobs, pool }
       proof refusal_is_right(turn, assignments, first, before, after, classes, now)
+      proof demand_stays_true(demand, place, turn, before, after)
       continue
     }
 
@@ -81,7 +98,15 @@ fn deal(
     spec after = Stage { line: line.items(), jobs, pool }
     proof start_is_right(turn, start, started, assignments, first, before, after, classes, now)
     proof taker_stays_in_line(turn, rest, before, after, classes, now)
+    proof demand_stays_true(demand, place, turn, before, after)
     assignments.push(started)
+    wanted = demand.find_wanted(place, jobs, pool)
+  }
+
+  prove if wanted is none {
+    every _, job in jobs { not job.backlog.has_offer(pool) }
+  } by {
+    no_job_has_an_offer(jobs, pool)
   }
 
   assignments

@@ -48,6 +48,19 @@ pub spec fn is_closest_first(zones: [Zone]) -> Bool {
   }
 }
 
+pub fn of_tasks(places: Places, tasks: [Task]) -> List<List<Zone>> fails Problem {
+  claim succeeds == every task in tasks { is_valid(task, places) }
+  claim if succeeds {
+    result.size == tasks.size and every i, task in tasks { describes(places, task, result[i]) }
+  }
+
+  claim if succeeds {
+    every zones in result { is_closest_first(zones) }
+  }
+
+  tasks.map(task => of_task(places, task))
+}
+
 // Returns the task's zones, closest first.
 pub fn of_task(places: Places, task: Task) -> List<Zone> fails Problem {
   claim succeeds == is_valid(task, places)

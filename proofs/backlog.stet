@@ -141,3 +141,15 @@ proof fn Backlog.stays_fresh_outside(self, changed: [Place], earlier: Pool, pool
 
   claim @is_fresh_outside(changed, pool)
 }
+
+proof fn Backlog.wanted_places_are_indexed(self, place: Place) {
+  claim @is_wanting(place) == any entry: Entry {
+    @index.has(entry) and entry.place == place and entry.tier.distance <= @farthest
+  }
+
+  prove every task, closest in @nearest {
+    every zone in @zones[task] {
+      @index.has(entry_for(task, zone, closest)) and zone.distance <= @farthest
+    }
+  }
+}

@@ -36,7 +36,9 @@ pub proof fn Job.keeps_holding_out(
 
 pub proof fn Job.holds_out_if_no_offer(self, pool: Pool, delays: Delays, now: MonotonicTime) {
   about @is_holding_out(pool, delays, now)
-  claim if @backlog.size() == 0 or not pool.has_free_worker() { @is_holding_out(pool, delays, now) }
+  claim if @backlog.size() == 0 or not @backlog.has_offer(pool) {
+    @is_holding_out(pool, delays, now)
+  }
 }
 
 pub proof fn Job.rests_after_round(

@@ -77,6 +77,21 @@ proof fn workers_are_on_machines(
   }
 }
 
+proof fn rest_are_where_allowed(
+  before: Scheduler,
+  running: Map<Text, Assignment>,
+  jobs: Map<Text, Job>,
+  pool: Pool,
+) {
+  require every worker, each in running { before.running.get(worker) == each }
+  require identical(pool.lineages, before.pool.lineages)
+  require every name, earlier in before.jobs {
+    jobs.get(name) is some(job) and identical(job.backlog.zones, earlier.backlog.zones)
+  }
+
+  claim are_where_allowed(running, jobs, pool)
+}
+
 proof fn round_is_where_allowed(
   before: Scheduler,
   assignments: [Assignment],

@@ -362,3 +362,19 @@ proof fn taker_stays_in_line(
   prove every each in rest { after.line.has(each) }
   prove after.line.has(Turn { ..turn, share: after.jobs.value_at(turn.position).share })
 }
+
+proof fn demand_stays_true(demand: Demand, limit: Place, turn: Turn, before: Stage, after: Stage) {
+  require demand.covers(before.jobs), has_no_offer_after(limit, before.jobs, before.pool)
+  require differ_only_at(turn.position, before.jobs, after.jobs), after.pool.is_part_of(before.pool)
+
+  spec job = after.jobs.value_at(turn.position)
+  spec earlier = before.jobs.value_at(turn.position)
+
+  require job.share.arrival == earlier.share.arrival, job.backlog.is_part_of(earlier.backlog)
+
+  claim demand.covers(after.jobs) and has_no_offer_after(limit, after.jobs, after.pool)
+
+  others_are_unchanged(turn.position, before.jobs, after.jobs)
+  demand.still_covers(before.jobs, after.jobs)
+  no_offer_appears(limit, before.jobs, before.pool, after.jobs, after.pool)
+}

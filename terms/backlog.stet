@@ -22,6 +22,13 @@ spec fn is_current(entry: Entry, zones: [List<Zone>], nearest: Map<Size, Size?>)
 
 pub spec fn Backlog.is_waiting(self, task: Size) -> Bool { @nearest.has(task) }
 
+// Whether some waiting task has this place as a zone.
+pub spec fn Backlog.is_wanting(self, place: Place) -> Bool {
+  any task, _ in @nearest {
+    any zone in @zones[task] { zone.place == place }
+  }
+}
+
 // Whether this is what's left of an earlier backlog, once some of its tasks have started.
 pub spec fn Backlog.is_part_of(self, earlier: Backlog) -> Bool {
   identical(@zones, earlier.zones) and every task, _ in @nearest { earlier.is_waiting(task) }

@@ -1,0 +1,104 @@
+// Which jobs want each place, in that one of their waiting tasks has it as a zone. That saves
+// asking every job about a worker that's nothing to any of them.
+
+part terms/demand, proofs/demand
+
+import sorted { SortedMap }
+import ./job { Job }
+import ./places { Place }
+import ./pool { Pool }
+
+const most: Size = 1 << 56
+
+// This sorts after any real place.
+pub const last_place = Place { height: most, number: most }
+
+// A job's name, and the places of all of its tasks' zones.
+data Listing { name: Text, places: List<Place> }
+
+// A job is known by its arrival, which takes less room than its name.
+pub type Demand {
+  // A job is listed under every place that it wants. It stays there after its tasks have started,
+  // until a search comes across it, so that starting a task has nothing to count.
+  listed: SortedMap<(Place, Size), ()>,
+  listings: Map<Size, Listing>,
+}
+  claim @listed.is_valid()
+
+pub fn Demand.new() -> Demand { Demand { listed: SortedMap.new(), listings: Map() } }
+
+pub fn Demand.add_job(edit self, name: Str, job: Job) {
+  claim @lists(name, job) and @keeps_others(job.share.arrival, old self)
+
+  places = job.backlog.places()
+  for i, place in places {
+    invariant @listed.is_valid() and @has_all_of(old self)
+    invariant every done in places[..i] { @listed.has((done, job.share.arrival)) }
+
+    _ = @listed.put((place, job.share.arrival), ())
+  }
+
+  @listings[job.share.arrival] = Listing { name, places }
+}
+
+// Lists a job again for a task that has gone back to waiting.
+pub fn Demand.add_task(edit self, job: Job, task: Size) {
+  claim @has_all_of(old self) and @lists_task(job, task)
+
+  for i, zone in job.backlog.zones[task] {
+    invariant @listed.is_valid() and @has_all_of(old self)
+    invariant every done in job.backlog.zones[task][..i] {
+      @listed.has((done.place, job.share.arrival))
+    }
+
+    _ = @listed.put((zone.place, job.share.arrival), ())
+  }
+}
+
+pub fn Demand.remove_job(edit self, arrival: Size) {
+  claim @keeps_others(arrival, old self)
+
+  listing = @listings.swap_remove(arrival) else panic("every unfinished job has a listing")
+  for place in listing.places {
+    invariant @listed.is_valid() and @keeps_others(arrival, old self)
+
+    _ = @listed.remove((place, arrival))
+  }
+}
+
+// Returns the last place that a job wants and that has a free worker, among those that sort at or
+// before `from`. The widest places are last, so the first try usually finds one.
+pub fn Demand.find_wanted(edit self, from: Place, jobs: Map<Text, Job>, pool: Pool) -> Place? {
+  proved require @covers(jobs)
+  claim @covers(jobs)
+  claim if has_no_offer_after(from, jobs, pool) { has_no_offer_after(result, jobs, pool) }
+
+  if not pool.has_free_worker() { return none }
+
+  var limit = from
+  loop {
+    invariant @listed.is_valid() and @covers(jobs)
+    invariant if has_no_offer_after(from, jobs, pool) { has_no_offer_after(limit, jobs, pool) }
+
+    (place, arrival) = try @last_listed(limit)
+    if jobs[@listings[arrival].name].backlog.wants(place) {
+      limit = try pool.previous_free_place(place)
+      if limit == place { return place }
+    } else {
+      _ = @listed.remove((place, arrival))
+    }
+  }
+}
+
+// Returns the last entry among the places that sort at or before `from`.
+fn Demand.last_listed(self, from: Place) -> (Place, Size)? {
+  claim every place: Place {
+    every arrival: Size {
+      if @listed.has((place, arrival)) and place <= from {
+        result is some(last) and place <= last.0
+      }
+    }
+  }
+
+  (try @listed.iter().at_most((from, most)).descending().first()).key
+}
