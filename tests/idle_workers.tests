@@ -36,3 +36,22 @@ test "an idle worker is used as soon as a job may use it, or it moves to where o
   scheduler.move_worker("bo", "r/m2")
   expect start_one(edit scheduler, 3s) is Assignment { job: "p", task: 1, worker: "bo", .. }
 }
+
+test "a task hears of a worker that joins or leaves around its places, though on a new machine" {
+  var scheduler = set_up()
+  scheduler.add_place("t/m1")
+  scheduler.submit("p", [Task { only_in: ["t"] }])
+  expect scheduler.status("p")?.stranded == 1
+
+  scheduler.add_worker("cy", "t/m2")
+  expect scheduler.status("p")?.stranded == 0
+  expect start_one(edit scheduler, 0s).worker == "cy"
+
+  scheduler.submit("q", [Task { prefers: ["t/m1"] }])
+  expect scheduler.assign(at(2s)) == Round { assignments: [], call_again_at: at(32s) }
+
+  _ = scheduler.remove_worker("cy")
+  expect scheduler.status("p")?.stranded == 1
+  expect start_one(edit scheduler, 3s)
+    is Assignment { job: "q", worker: "ann", distance: 2, could_be_closer: false, .. }
+}
