@@ -1,4 +1,4 @@
-// Checks that jobs with no data near a worker don't slow its joining or moving.
+// Checks that jobs with no data near a worker don't slow its joining, moving or leaving.
 
 import nearby { Scheduler, Task }
 import ./load { machine }
@@ -8,14 +8,29 @@ const joins = 40_000
 const moves = 1000
 const allowed_ratio = 5
 
-table Change | count: Int {
-  join       | joins
-  move       | moves
+// These are made in order, each to the first `count` workers.
+table Change       | count: Int {
+  join             | joins
+  move_in_rack     | moves
+  move_to_new_site | moves
+  leave            | joins
+}
+
+type Wish = data_elsewhere | data_with_no_worker | kept_elsewhere | no_preference
+
+fn task_for(wish: Wish) -> Task {
+  match wish {
+    :data_elsewhere => Task { prefers: ["store/r/m"] }
+    :data_with_no_worker => Task { prefers: ["lost"] }
+    :kept_elsewhere => Task { only_in: ["store"] }
+    :no_preference => Task {}
+  }
 }
 
 fn set_up(tasks: [Task]) -> Scheduler {
   var scheduler = load.new_scheduler()
   scheduler.add_worker("store", "store/r/m")
+  scheduler.add_place("lost")
   for n in 0..job_count { scheduler.submit("job {n}", tasks) }
   scheduler
 }
@@ -23,7 +38,9 @@ fn set_up(tasks: [Task]) -> Scheduler {
 fn make(edit scheduler: Scheduler, change: Change, n: Int) {
   match change {
     :join => scheduler.add_worker("w{n}", machine(n))
-    :move => scheduler.move_worker("w{n}", "{machine(n)}b")
+    :move_in_rack => scheduler.move_worker("w{n}", "{machine(n)}b")
+    :move_to_new_site => scheduler.move_worker("w{n}", "new{n}/r/m")
+    :leave => _ = scheduler.remove_worker("w{n}")
   }
 }
 
@@ -38,18 +55,18 @@ fn time(edit scheduler: Scheduler, change: Change, limit: Duration = 1h) -> Dura
   Clock.monotonic() - began
 }
 
-fn is_fast(title: Str, task: Task) -> Bool {
+fn is_fast(wish: Wish) -> Bool {
   // A job with no tasks is over at once.
-  var without = set_up([]), with_jobs = set_up([task])
+  var without = set_up([]), with_jobs = set_up([task_for(wish)])
   for change in Change.all {
     usual = time(edit without, change)
     taken = time(edit with_jobs, change, limit: usual * allowed_ratio)
     if taken > usual * allowed_ratio {
-      Console.print("{change.name} {title}: too slow, against {usual} with no jobs")
+      Console.print("{change.name}, {wish.name}: too slow, against {usual} with no jobs")
       return false
     }
 
-    Console.print("{change.name} {title}: {taken}, against {usual} with no jobs")
+    Console.print("{change.name}, {wish.name}: {taken}, against {usual} with no jobs")
   }
 
   true
@@ -57,9 +74,5 @@ fn is_fast(title: Str, task: Task) -> Bool {
 
 // The machine may be busy, so one good try of three is enough.
 fn main() -> u8 {
-  if [1, 2, 3].any(_ => is_fast("far from the data", Task { prefers: ["store/r/m"] })) {
-    0
-  } else {
-    1
-  }
+  if Wish.all.count(wish => not [1, 2, 3].any(_ => is_fast(wish))) == 0 { 0 } else { 1 }
 }
