@@ -164,7 +164,7 @@ Moving a worker takes about as long as removing and adding it, or less: 2 to 3 �
 
 Two things cost more:
 - Each round looks again at the free workers that a job is passing up, unless it can skip them by place. It skips a rack or a site with none of the job's data in one step, whichever order the workers joined in. In the benchmark's two bad cases, with about 20,000 workers left idle, a round takes 10 and 60 ms. If rounds fall behind, report all that has happened and then call `assign` once.
-- When a place gains its first worker or loses its last, the waiting tasks with data in it are indexed again, at about 1 µs each.
+- When a place gains its first worker or loses its last, the waiting tasks with data in it are indexed again, at about 1 µs each. Jobs that have nothing to do with the place cost nothing.
 
 ## What's proved, and what's tested
 The proofs cover any sequence of calls. They're about calls that return or are refused: that none panics or loops for ever is only tested. The numbers are those of the rules in NOTES.md.
@@ -193,5 +193,6 @@ Speed isn't proved. The scripts in test/ (`stet test --scripts`) check a few cas
 - A large round, a large job and submitting a task with long lists of places don't take quadratic time.
 - A run takes at most three times as long if two sites' workers joined shuffled or by turns.
 - Workers that no waiting task may use make a run at most three times as slow.
+- 10,000 jobs with no data near a worker make its joining, moving or leaving at most five times as slow.
 - Moving a worker takes at most twice as long as removing and adding it.
 - 100,000 classes slow neither a round nor a call on one class.

@@ -66,6 +66,51 @@ pub fn Demand.remove_job(edit self, arrival: Size) {
   }
 }
 
+// Returns the jobs that want any of these places, and maybe some that used to.
+pub fn Demand.jobs_at(self, places: [Place]) -> List<Text> {
+  claim every place in places {
+    every arrival, listing in @listings {
+      if @listed.has((place, arrival)) { result.has(listing.name) }
+    }
+  }
+
+  var arrivals = Set<Size>()
+  for i, place in places {
+    invariant every done in places[..i] {
+      every arrival: Size {
+        if @listed.has((done, arrival)) { arrivals.has(arrival) }
+      }
+    }
+
+    @list_jobs(place, edit arrivals)
+  }
+
+  arrivals.keys().map(arrival => @listings[arrival].name)
+}
+
+// Adds the jobs that are listed under this place.
+fn Demand.list_jobs(self, place: Place, edit arrivals: Set<Size>) {
+  claim every arrival: Size {
+    if (old arrivals).has(arrival) or @listed.has((place, arrival)) { arrivals.has(arrival) }
+  }
+
+  for entry in @listed.iter().at_least((place, 0)) {
+    invariant every arrival: Size {
+      if (old arrivals).has(arrival) { arrivals.has(arrival) }
+    }
+
+    invariant _rest.is_valid() and not _rest.is_reversed()
+    invariant every left in _rest.entries() { left.key >= (place, 0) }
+    invariant every each in @listed.entries() {
+      if each.key.0 == place { arrivals.has(each.key.1) or _rest.entries().has(each) }
+    }
+
+    (listed_under, arrival) = entry.key
+    if listed_under != place { break }
+    arrivals.add(arrival)
+  }
+}
+
 // Returns the last place that a job wants and that has a free worker, among those that sort at or
 // before `from`. The widest places are last, so the first try usually finds one.
 pub fn Demand.find_wanted(edit self, from: Place, jobs: Map<Text, Job>, pool: Pool) -> Place? {

@@ -48,6 +48,12 @@ test "a search drops a job that no longer wants a place, and a retry lists it ag
   expect world.find() == world.places.find("r1")
 }
 
+test "each job that wants any of some places is found once, and no other is" {
+  world = set_up(["r1/m1", "r2/m1", "r3/m1"], ["r1", "r2", "r3"])
+  places = ["r3", "r1", "r3", "r2/m1"].map(path => world.places.find(path))
+  expect world.demand.jobs_at(places) == ["r3", "r1"]
+}
+
 test "a job that's removed leaves nothing behind" {
   var world = set_up(["r1/m1", "r2/m1"], ["r1/m1", "r2"])
   for arrival in [0, 1] { world.demand.remove_job(arrival) }

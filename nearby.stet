@@ -198,7 +198,7 @@ pub fn Scheduler.add_worker(edit self, name: Str, machine: Str) fails Problem {
   place = @places.add(machine)
   opened = @pool.add(name, @places.lineage(place))
   proof workers_are_on_machines(old self, @places, @pool, name, place)
-  refresh_jobs(edit @jobs, opened, @pool)
+  refresh_jobs(edit @jobs, opened, @pool, @demand)
 }
 
 // Removes a worker, so that no job waits for it. If it was running a task, that task waits again,
@@ -221,7 +221,7 @@ pub fn Scheduler.remove_worker(edit self, name: Str) -> Assignment? fails Proble
   interrupted = @running.get(name)
   if interrupted is some(each) { @retry(each) }
   emptied = @pool.remove(name)
-  refresh_jobs(edit @jobs, emptied, @pool)
+  refresh_jobs(edit @jobs, emptied, @pool, @demand)
   interrupted
 }
 
@@ -270,12 +270,14 @@ pub fn Scheduler.move_worker(edit self, name: Str, machine: Str) fails Problem {
   place = @places.add(machine)
   changed = @pool.move(name, @places.lineage(place))
   proof workers_are_on_machines(old self, @places, @pool, name, place)
-  refresh_jobs(edit @jobs, changed, @pool)
+  refresh_jobs(edit @jobs, changed, @pool, @demand)
 }
 
-fn refresh_jobs(edit jobs: Map<Text, Job>, changed: [Place], pool: Pool) {
+fn refresh_jobs(edit jobs: Map<Text, Job>, changed: [Place], pool: Pool, demand: Demand) {
+  proved require demand.covers(jobs)
   proved require every _, job in jobs { job.backlog.is_fresh_outside(changed, pool) }
   claim every _, job in jobs { job.backlog.is_fresh(pool) }
+  claim demand.covers(jobs)
   claim every name: Text {
     jobs.has(name) == (old jobs).has(name)
       and if jobs.get(name) is some(job) { job.is_same_as((old jobs)[name]) }
@@ -284,7 +286,26 @@ fn refresh_jobs(edit jobs: Map<Text, Job>, changed: [Place], pool: Pool) {
   claim if changed.is_empty() { identical(jobs, old jobs) }
 
   if changed.is_empty() { return }
-  for _, edit job in jobs { job.refresh(changed, pool) }
+
+  names = demand.jobs_at(changed)
+  prove every name, job in jobs { names.has(name) or job.backlog.is_fresh(pool) } by {
+    prove demand.lists(name, job)
+    job.backlog.is_fresh_if_unwanted(changed, pool)
+  }
+
+  for i, name in names {
+    invariant every other: Text {
+      jobs.has(other) == (old jobs).has(other)
+        and if jobs.get(other) is some(job) { job.is_same_as((old jobs)[other]) }
+    }
+
+    invariant every other, job in jobs {
+      job.backlog.is_fresh_outside(changed, pool)
+        and (job.backlog.is_fresh(pool) or names[i..].has(other))
+    }
+
+    jobs[name].refresh(changed, pool)
+  }
 }
 
 // Adds a class of jobs, with one delay for each level, closest first.

@@ -153,3 +153,8 @@ proof fn Backlog.wanted_places_are_indexed(self, place: Place) {
     }
   }
 }
+
+pub proof fn Backlog.is_fresh_if_unwanted(self, changed: [Place], pool: Pool) {
+  require @is_fresh_outside(changed, pool)
+  claim @is_fresh(pool) or any place in changed { @is_wanting(place) }
+}
