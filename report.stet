@@ -1,6 +1,6 @@
 // Adds up how much waiting bought how much closeness.
 
-part terms/report
+part terms/report, proofs/report
 
 import unicode
 import ./assignment { Assignment }
@@ -65,8 +65,17 @@ pub fn record_all(edit whole: Report, edit by_class: Map<Text, Report>, assignme
     invariant has_added_distances(whole, assignments[..i], old whole)
     invariant each_has_counted(by_class, assignments[..i], old by_class)
 
+    spec before = Reports { whole, by_class }
     record(edit whole, started)
     record(edit by_class[started.counted_in], started)
+    proof still_adds_up(
+      before,
+      whole,
+      by_class,
+      started.counted_in,
+      line_for(started),
+      time_for(started),
+    )
   }
 }
 
@@ -136,17 +145,7 @@ fn record(edit report: Report, started: Assignment) {
   }
 
   // The same by line, which is how reports are added up.
-  claim every line: Line {
-    if line_for(started) == line {
-      report.tasks_on(line) == (old report).tasks_on(line) + 1
-        and report.waited_on(line)
-          == (old report).waited_on(line)
-            + (if started.has_preference { started.pause?.length else 0s } else { 0s })
-    } else {
-      report.tasks_on(line) == (old report).tasks_on(line)
-        and report.waited_on(line) == (old report).waited_on(line)
-    }
-  }
+  claim report.has_one_more(line_for(started), time_for(started), old report)
 
   if not started.has_preference {
     report.without_preference += 1
@@ -185,13 +184,17 @@ pub fn record_all_canceled(
     invariant each_has_counted(by_class, [], old by_class)
 
     waited = pauses.length + (now - (pauses.open_since else now))
+    class = classes.name(pauses.counted_in)
+    spec before = Reports { whole, by_class }
     record_canceled(edit whole, waited)
-    record_canceled(edit by_class[classes.name(pauses.counted_in)], waited)
+    record_canceled(edit by_class[class], waited)
+    proof still_adds_up(before, whole, by_class, class, :canceled, waited)
   }
 }
 
 fn record_canceled(edit report: Report, waited: Duration) {
   require waited >= 0s
+  claim report.has_one_more(:canceled, waited, old report)
 
   report.canceled.tasks += 1
   report.canceled.waited += waited

@@ -43,6 +43,23 @@ spec fn Report.waited_on(self, line: Line) -> Duration {
   }
 }
 
+// The time that an assignment adds to its line.
+spec fn time_for(started: Assignment) -> Duration {
+  if started.has_preference { started.pause?.length else 0s } else { 0s }
+}
+
+// Whether one line has gained a task and its time, and no other line has changed.
+spec fn Report.has_one_more(self, on: Line, waited: Duration, earlier: Report) -> Bool {
+  every line: Line {
+    if line == on {
+      @tasks_on(line) == earlier.tasks_on(line) + 1
+        and @waited_on(line) == earlier.waited_on(line) + waited
+    } else {
+      @tasks_on(line) == earlier.tasks_on(line) and @waited_on(line) == earlier.waited_on(line)
+    }
+  }
+}
+
 // A Duration stops at about 36,000 years.
 const most_micros = 1 << 60
 
