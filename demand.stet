@@ -47,6 +47,8 @@ pub fn Demand.add_task(edit self, job: Job, task: Size) {
 
   for i, zone in job.backlog.zones[task] {
     invariant @listed.is_valid() and @has_all_of(old self)
+
+    // The job is listed for the zones so far.
     invariant every done in job.backlog.zones[task][..i] {
       @listed.has((done.place, job.share.arrival))
     }
@@ -60,6 +62,7 @@ pub fn Demand.remove_job(edit self, arrival: Size) {
 
   listing = @listings.swap_remove(arrival) else panic("every unfinished job has a listing")
   for place in listing.places {
+    // Only this job's entries go.
     invariant @listed.is_valid() and @keeps_others(arrival, old self)
 
     _ = @listed.remove((place, arrival))
@@ -95,6 +98,7 @@ fn Demand.list_jobs(self, place: Place, edit arrivals: Set<Size>) {
   }
 
   for entry in @listed.iter().at_least((place, 0)) {
+    // No job that was found earlier is lost.
     invariant every arrival: Size {
       if (old arrivals).has(arrival) { arrivals.has(arrival) }
     }

@@ -78,6 +78,8 @@ fn deal(
     invariant is_right_so_far(assignments, old jobs, old pool, jobs, pool, classes, now)
       and has_everyone(line.items(), jobs, pool, classes, now)
       and is_in_order(line.items(), jobs)
+
+    // The searches so far have skipped no worker that a job could use.
     invariant demand.covers(jobs) and has_no_offer_after(wanted, jobs, pool)
 
     spec before = Stage { line: line.items(), jobs, pool }

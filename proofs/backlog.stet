@@ -146,12 +146,6 @@ proof fn Backlog.wanted_places_are_indexed(self, place: Place) {
   claim @is_wanting(place) == any entry: Entry {
     @index.has(entry) and entry.place == place and entry.tier.distance <= @farthest
   }
-
-  prove every task, closest in @nearest {
-    every zone in @zones[task] {
-      @index.has(entry_for(task, zone, closest)) and zone.distance <= @farthest
-    }
-  }
 }
 
 pub proof fn Backlog.is_fresh_if_unwanted(self, changed: [Place], pool: Pool) {

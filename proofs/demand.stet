@@ -34,7 +34,6 @@ pub proof fn Demand.covers_retry(
 
   claim @covers(jobs)
 
-  prove earlier.lists(name, earlier_jobs[name])
   prove @lists(name, jobs[name])
 }
 

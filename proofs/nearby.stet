@@ -122,6 +122,7 @@ proof fn round_is_accounted_for(
   claim are_busy(running, pool)
   claim are_accounted_for(running, jobs)
 
+  // No task started twice in the round.
   prove every a in assignments {
     every b in assignments { a == b or a.job != b.job or a.task != b.task }
   }

@@ -164,14 +164,11 @@ proof fn new_path_has_outer_paths(
   require by_path.has(path), every known, _ in earlier.by_path { by_path.has(known) }
   claim has_outer_paths(path, by_path)
 
-  prove every known, _ in earlier.by_path { has_outer_paths(known, earlier.by_path) }
   prove every count in 1..path.parts('/').size {
     any outer, _ in earlier.by_path {
       outer.parts('/').size == count and share_parts(path, outer, count)
     }
   }
-
-  prove share_parts(path, path, path.parts('/').size)
 }
 
 proof fn new_place_is_named(

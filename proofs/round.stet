@@ -374,7 +374,5 @@ proof fn demand_stays_true(demand: Demand, limit: Place, turn: Turn, before: Sta
 
   claim demand.covers(after.jobs) and has_no_offer_after(limit, after.jobs, after.pool)
 
-  others_are_unchanged(turn.position, before.jobs, after.jobs)
-  demand.still_covers(before.jobs, after.jobs)
   no_offer_appears(limit, before.jobs, before.pool, after.jobs, after.pool)
 }

@@ -43,6 +43,8 @@ proof fn overlaps_reach(
   outer = places.lineage(home).first_where(
     each => (each == home or each.height <= distance) and places.encloses(each, machine)
   ) else return
+
+  // Both contain the machine, so one of them is inside the other, and that one is a zone.
   prove places.encloses(limit, outer) or places.encloses(outer, limit)
 }
 
