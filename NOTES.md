@@ -1,17 +1,17 @@
 # Notes
 
 ## Open questions about the spec
-- Should a busy worker be able to move outside its running task's `only_in`? The ticket on moving workers has a busy one carry on, and doesn't mention requirements. But the task would then run where rule 1 and SPEC.md forbid, and a move may not stop it. So just that move is refused, with the new reason `breaks_requirement`. Allowing it would mean that a requirement says only where a task starts.
+None.
 
 ## Rules that must always hold
-1. A task never runs outside the places that it requires, however long it has waited and wherever its worker is asked to move.
+1. A task never runs outside the places that it requires, however long it has waited and wherever its worker is asked to move. A requirement holds for as long as its task runs, so a move that would break it is refused.
 2. A task goes to a farther level only after its job has waited its present class's delay for that level, or when no closer worker exists.
 3. A job always uses its closest waiting task, and never sends a task farther than a free worker that could have it.
 4. A free worker goes to the most underserved job that will take it, whatever its class.
 5. However often a job is moved or its delays change, it never leaves a worker that it could use idle for longer than the longest delay that it has had meanwhile.
 6. No worker has two tasks, no task runs on two workers, and no task is lost.
 7. The report counts each assignment once, and never counts a moment of a job's waiting twice. Once every job has finished or been canceled, and a round has followed, its time waited is the length of all the pauses that there were. Its total distance is the sum of the distances of all the assignments made.
-8. The classes' reports add up to the whole report, in every row and total.
+8. The classes' reports add up to the whole report, in every row and total, including the total distance.
 9. Moving a worker never stops, repeats or loses a task. Each later assignment's distance, and whether a closer worker exists, go by where the workers are then. A refused move changes nothing, and adds no place.
 
 ## Other rules

@@ -158,12 +158,12 @@ rack delays  for queries  for scans  time per query  time per scan
 ```
 
 ## Speed
-Tasks are indexed by place, so a round's time grows with the number of jobs, and usually hardly with their size. Workers that no waiting task may use add next to nothing. With 40,000 workers and a round after every task, bench/main.stet took about 15 µs a task for one job of 500,000 tasks, 40 µs for 100 jobs, and 100 to 200 µs for 1,000 or 2,000. A task with three preferred machines takes about 1 KB. Places are never forgotten, and each takes about 200 bytes. Nor are classes, which take about 500 bytes each with three levels. Their number doesn't slow a round, and moving a job or replacing delays takes the same time however many tasks there are.
+Tasks are indexed by place, so a round's time grows with the number of jobs, and usually hardly with their size. Workers that no waiting task may use add next to nothing. With 40,000 workers and a round after every task, bench/main.stet took about 15 µs a task for one job of 500,000 tasks, 50 µs for 100 jobs, and 150 to 250 µs for 1,000 or 2,000. A task with three preferred machines takes about 1.2 KB in a large job, 1.4 KB in a job of 50, and 2.3 KB as a job of its own. Places are never forgotten, and each takes about 250 bytes. Nor are classes, which take about 500 bytes each with three levels. Their number doesn't slow a round, and moving a job or replacing delays takes the same time however many tasks there are.
 
 Moving a worker takes about as long as removing and adding it, or less: 2 to 3 µs among 400,000 workers, plus any indexing as below. A busy worker's move may also look through its task's `only_in`, at a few ns for each place.
 
 Two things cost more:
-- Each round looks again at the free workers that a job is passing up, unless it can skip them by place. It skips a rack or a site with none of the job's data in one step, whichever order the workers joined in. In the benchmark's two bad cases, with about 20,000 workers left idle, a round takes 10 and 60 ms. If rounds fall behind, report all that has happened and then call `assign` once.
+- Each round looks again at the free workers that a job is passing up, unless it can skip them by place. It skips a rack or a site with none of the job's data in one step, whichever order the workers joined in. So it's slowest when places with its data alternate with places that have free workers. In the benchmark's two bad cases, with about 20,000 workers left idle, a round takes about 30 and 200 ms. If rounds fall behind, report all that has happened and then call `assign` once.
 - When a place gains its first worker or loses its last, the waiting tasks with data in it are indexed again, at about 1 µs each. Jobs that have nothing to do with the place cost nothing.
 
 ## What's proved, and what's tested
@@ -185,13 +185,13 @@ The proofs cover any sequence of calls. They're about calls that return or are r
 
 **Refusals.** It's proved that a refused call changes nothing, and just when each call is refused, given the jobs and places that the scheduler knows. It never forgets a place or an unfinished job. It's only tested that it forgets a finished job, so that the name is free again, and that it refuses a place which was never added. So is which `Problem` a call gives.
 
-The claims are on `Scheduler` and its calls in nearby.stet. terms/ defines their words, and proofs/ has the lemmas.
+The claims are on `Scheduler` and its calls in nearby.stet. terms/ defines their words, and proofs/ has the lemmas. A project that imports the package proves them again when it's released, which takes a few minutes the first time. slow/release.sh checks that by releasing the examples above and a program that makes every call, so run it after changing the code or the proofs.
 
 tests/ plays random histories of joins, losses, retries, cancellations, moves of jobs and of workers, and changes of delays in front of a slow referee, which checks the nine rules and shares no code with the scheduler.
 
 Speed isn't proved. The scripts in test/ (`stet test --scripts`) check a few cases:
 - A large round, a large job and submitting a task with long lists of places don't take quadratic time.
-- A run takes at most three times as long if two sites' workers joined shuffled or by turns.
+- A run takes at most three times as long if two sites' workers joined shuffled or by turns. slow/join_order.sh checks that with more jobs.
 - Workers that no waiting task may use make a run at most three times as slow.
 - 10,000 jobs with no data near a worker make its joining, moving or leaving at most five times as slow.
 - Moving a worker takes at most twice as long as removing and adding it.
