@@ -1,3 +1,5 @@
+import ./tests/helpers { at, nothing, waits_until }
+
 const levels: List<Level> = [
   Level { name: "rack", delay: 3s },
   Level { name: "site", delay: 8s },
@@ -9,8 +11,6 @@ const home = "east/r1/m1"
 const same_rack = "east/r1/m2"
 const same_site = "east/r2/m1"
 const far_away = "west/r1/m1"
-
-fn at(time: Duration) -> MonotonicTime { MonotonicTime.distant_past() + time }
 
 fn at_home(count: Size) -> List<Task> { List.filled(count, Task { prefers: [home] }) }
 
@@ -68,7 +68,7 @@ test "a requirement is never relaxed" {
   var scheduler = with_workers([home, far_away])
   blocker = scheduler.block(home)
   scheduler.submit("private", [Task { prefers: [far_away], only_in: ["east"] }])
-  expect scheduler.assign(at(0s)) == Round { assignments: [], call_again_at: none }
+  expect scheduler.assign(at(0s)) == nothing
   expect scheduler.distances_at(1_000_000h) == []
 
   scheduler.finish(blocker)
@@ -83,7 +83,7 @@ test "time in the queue doesn't count as waiting" {
   expect scheduler.distances_at(0s) == []
 
   scheduler.finish(blocker)
-  expect scheduler.assign(at(1h)) == Round { assignments: [], call_again_at: at(1h + 20s) }
+  expect scheduler.assign(at(1h)) == waits_until(1h + 20s)
 }
 
 test "a worker that's passed up goes to the next job, and a close start ends the wait" {
@@ -97,7 +97,7 @@ test "a worker that's passed up goes to the next job, and a close start ends the
   scheduler.finish(blocker)
   expect scheduler.distances_at(30s) == [0]
   scheduler.finish(easy)
-  expect scheduler.assign(at(31s)) == Round { assignments: [], call_again_at: at(51s) }
+  expect scheduler.assign(at(31s)) == waits_until(51s)
 }
 
 test "one busy machine can't keep the others idle" {
@@ -234,7 +234,7 @@ test "a retried task doesn't inherit a wait that ended long ago" {
   scheduler.submit("scan", at_home(1))
   expect scheduler.distances_at(0s) == []
   scheduler.retry(scheduler.assign(at(20s)).assignments[0])
-  expect scheduler.assign(at(1h)) == Round { assignments: [], call_again_at: at(1h + 20s) }
+  expect scheduler.assign(at(1h)) == waits_until(1h + 20s)
 }
 
 test "a task is stranded until a worker meets its requirement" {

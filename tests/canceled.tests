@@ -1,26 +1,11 @@
 // What the report says of the waiting of canceled tasks.
 
-import nearby { Assignment, Canceled, Level, Scheduler, Task }
-
-const near = Task { prefers: ["r/m1"] }
-
-fn at(time: Duration) -> MonotonicTime { MonotonicTime.distant_past() + time }
+import nearby { Canceled, Scheduler, Task }
+import ./helpers { at, bo_beside_busy_ann, near }
 
 // Returns the workers that a round gives a task.
 fn play(edit scheduler: Scheduler, time: Duration) -> List<Text> {
   scheduler.assign(at(time)).assignments.map(each => each.worker)
-}
-
-// The assignment keeps ann busy, so a near task passes up bo.
-fn set_up() -> (Scheduler, Assignment) {
-  var scheduler =
-    Scheduler.new([Level { name: "rack", delay: 20s }, Level { name: "anywhere", delay: 30s }])
-
-  scheduler.add_worker("ann", "r/m1")
-  scheduler.add_worker("bo", "r/m2")
-  scheduler.submit("long", [Task { only_in: ["r/m1"] }])
-  long = scheduler.assign(at(0s)).assignments[0]
-  (scheduler, long)
 }
 
 // Returns the tasks, the time waited and the levels gained of the printed total.
@@ -31,7 +16,7 @@ fn total(scheduler: Scheduler) -> Text {
 }
 
 test "a canceled task's pause ends at the next round, and is reported as buying nothing" {
-  var (scheduler, _) = set_up()
+  var (scheduler, _) = bo_beside_busy_ann()
   scheduler.submit("q", [near])
   expect play(edit scheduler, 0s) == []
   expect scheduler.cancel("q") == []
@@ -49,7 +34,7 @@ test "a canceled task's pause ends at the next round, and is reported as buying 
 }
 
 test "only the canceled tasks that were held back are counted" {
-  var (scheduler, _) = set_up()
+  var (scheduler, _) = bo_beside_busy_ann()
   scheduler.submit("q", [near, near, near])
   scheduler.submit("p", [near])
   expect play(edit scheduler, 0s) == []
@@ -60,7 +45,7 @@ test "only the canceled tasks that were held back are counted" {
 }
 
 test "a task with several pauses is counted once, however often its job is canceled" {
-  var (scheduler, _) = set_up()
+  var (scheduler, _) = bo_beside_busy_ann()
   scheduler.add_worker("cy", "r/m3")
   scheduler.submit("short", [Task { only_in: ["r/m3"] }])
   short = scheduler.assign(at(0s)).assignments[0]
@@ -82,7 +67,7 @@ test "a task with several pauses is counted once, however often its job is cance
 }
 
 test "the report has no line for canceled tasks that had no pause" {
-  var (scheduler, _) = set_up()
+  var (scheduler, _) = bo_beside_busy_ann()
   scheduler.submit("q", [near, near])
   expect play(edit scheduler, 0s) == []
   expect play(edit scheduler, 20s) == ["bo"]
@@ -93,7 +78,7 @@ test "the report has no line for canceled tasks that had no pause" {
 }
 
 test "a task that's retried and then canceled adds just its new pause" {
-  var (scheduler, _) = set_up()
+  var (scheduler, _) = bo_beside_busy_ann()
   scheduler.submit("q", [near])
   expect play(edit scheduler, 0s) == []
   scheduler.retry(scheduler.assign(at(20s)).assignments[0])
@@ -105,7 +90,7 @@ test "a task that's retried and then canceled adds just its new pause" {
 }
 
 test "a new job with a canceled job's name has its own pause" {
-  var (scheduler, long) = set_up()
+  var (scheduler, long) = bo_beside_busy_ann()
   scheduler.submit("q", [near])
   expect play(edit scheduler, 0s) == []
   _ = scheduler.cancel("q")
@@ -125,7 +110,7 @@ test "a new job with a canceled job's name has its own pause" {
 }
 
 test "a refused round doesn't end a canceled task's pause, and one with no free worker does" {
-  var (scheduler, _) = set_up()
+  var (scheduler, _) = bo_beside_busy_ann()
   scheduler.submit("q", [near])
   expect play(edit scheduler, 5s) == []
   _ = scheduler.cancel("q")
@@ -138,7 +123,7 @@ test "a refused round doesn't end a canceled task's pause, and one with no free 
 }
 
 test "a pause of length 0 counts, even in a round that has no job left" {
-  var (scheduler, long) = set_up()
+  var (scheduler, long) = bo_beside_busy_ann()
   scheduler.submit("q", [near])
   expect play(edit scheduler, 0s) == []
   _ = scheduler.cancel("q")
@@ -148,7 +133,7 @@ test "a pause of length 0 counts, even in a round that has no job left" {
 }
 
 test "each task that a job held back is counted, whether or not a pause is still open" {
-  var (scheduler, _) = set_up()
+  var (scheduler, _) = bo_beside_busy_ann()
   for place in ["r/m3", "s/m1"] { scheduler.add_place(place) }
   pinned = Task { prefers: ["s"], only_in: ["s"] }
   scheduler.submit("q", [Task { ..near, only_in: ["r/m1", "r/m2"] }, near, pinned, pinned])

@@ -1,32 +1,12 @@
 // Classes of job: their delays, moves between them and their reports.
 
-import nearby { Assignment, Canceled, Class, Level, Report, Round, Row, Scheduler, Task }
+import nearby { Assignment, Canceled, Class, Report, Row, Scheduler, Task }
+import ./helpers { at, bo_beside_busy_ann, near, nothing, start_on_bo, waits_until }
 
-const near = Task { prefers: ["r/m1"] }
-
-fn at(time: Duration) -> MonotonicTime { MonotonicTime.distant_past() + time }
-
-// The assignment keeps ann busy, so a near task passes up bo.
-fn set_up() -> (Scheduler, Assignment) {
-  var scheduler =
-    Scheduler.new([Level { name: "rack", delay: 20s }, Level { name: "anywhere", delay: 30s }])
-
+fn with_quick_class() -> (Scheduler, Assignment) {
+  var (scheduler, long) = bo_beside_busy_ann()
   scheduler.add_class("quick", [2s, 5s])
-  scheduler.add_worker("ann", "r/m1")
-  scheduler.add_worker("bo", "r/m2")
-  scheduler.submit("long", [Task { only_in: ["r/m1"] }])
-  long = scheduler.assign(at(0s)).assignments[0]
   (scheduler, long)
-}
-
-// A round that starts nothing, and asks for a call at this time.
-fn waits_until(time: Duration) -> Round { Round { assignments: [], call_again_at: at(time) } }
-
-// Plays a round that has to start just one task, on bo.
-fn start_on_bo(edit scheduler: Scheduler, time: Duration) -> Assignment {
-  [started] = scheduler.assign(at(time)).assignments else panic("one task should start")
-  expect started.worker == "bo"
-  started
 }
 
 fn report_for(scheduler: Scheduler, class: Str) -> Report {
@@ -39,7 +19,7 @@ fn settled(tasks: Size, waited: Duration) -> Row {
 }
 
 test "classes are listed with their present delays, in the order that they were added" {
-  var (scheduler, _) = set_up()
+  var (scheduler, _) = with_quick_class()
   scheduler.add_class("", [0s, 0s])
   scheduler.add_class("long", [1h, 1h])
   scheduler.set_delays("quick", [1s, 9s])
@@ -52,7 +32,7 @@ test "classes are listed with their present delays, in the order that they were 
 }
 
 test "each job waits for its own class's delay" {
-  var (scheduler, _) = set_up()
+  var (scheduler, _) = with_quick_class()
   scheduler.submit("p", [near])
   scheduler.submit("q", [near], class: "quick")
   expect scheduler.status("p")?.class == "default" and scheduler.status("q")?.class == "quick"
@@ -77,7 +57,7 @@ test "each job waits for its own class's delay" {
 }
 
 test "a class gives no priority" {
-  var (scheduler, _) = set_up()
+  var (scheduler, _) = with_quick_class()
   scheduler.submit("p", [near])
   scheduler.submit("q", [near], class: "quick")
   expect scheduler.assign(at(0s)) == waits_until(2s)
@@ -85,7 +65,7 @@ test "a class gives no priority" {
 }
 
 test "a job keeps its wait when its class's delays change" {
-  var (scheduler, _) = set_up()
+  var (scheduler, _) = with_quick_class()
   scheduler.submit("q", [near], class: "quick")
   expect scheduler.assign(at(0s)) == waits_until(2s)
   scheduler.set_delays("quick", [10s, 15s])
@@ -95,7 +75,7 @@ test "a job keeps its wait when its class's delays change" {
 }
 
 test "a job that's moved keeps its wait, its pause and its running assignments" {
-  var (scheduler, _) = set_up()
+  var (scheduler, _) = with_quick_class()
   scheduler.submit("p", [near])
   expect scheduler.assign(at(0s)) == waits_until(20s)
   scheduler.move_job("p", "quick")
@@ -112,7 +92,7 @@ test "a job that's moved keeps its wait, its pause and its running assignments" 
 }
 
 test "a wait that was cut back in one class stays cut in the next" {
-  var (scheduler, _) = set_up()
+  var (scheduler, _) = with_quick_class()
   scheduler.submit("q", [near, near], class: "quick")
   expect scheduler.assign(at(0s)) == waits_until(2s)
   first = start_on_bo(edit scheduler, 4s)
@@ -127,7 +107,7 @@ test "a wait that was cut back in one class stays cut in the next" {
 }
 
 test "a job that's moved keeps its turn in a tie" {
-  var (scheduler, _) = set_up()
+  var (scheduler, _) = with_quick_class()
   for name in ["p", "q"] { scheduler.submit(name, [near]) }
   expect scheduler.assign(at(0s)) == waits_until(20s)
   scheduler.move_job(each("p", "q"), "quick")
@@ -135,7 +115,7 @@ test "a job that's moved keeps its turn in a tie" {
 }
 
 test "moving a job back and forth can't keep a worker idle for longer than the longest delay" {
-  var (scheduler, _) = set_up()
+  var (scheduler, _) = with_quick_class()
   scheduler.add_class("slow", [25s, 25s])
   scheduler.submit("p", [near])
   for second in 0..25 {
@@ -148,7 +128,7 @@ test "moving a job back and forth can't keep a worker idle for longer than the l
 }
 
 test "a canceled job can be moved until its last task ends" {
-  var (scheduler, long) = set_up()
+  var (scheduler, long) = with_quick_class()
   expect scheduler.cancel("long") == [long]
   expect scheduler.move_job("long", "quick") succeeds
   scheduler.finish(long)
@@ -156,7 +136,7 @@ test "a canceled job can be moved until its last task ends" {
 }
 
 test "a canceled task is counted, with all of its pauses, in the class where the first began" {
-  var (scheduler, _) = set_up()
+  var (scheduler, _) = with_quick_class()
   scheduler.add_worker("cy", "r/m3")
   scheduler.submit("short", [Task { only_in: ["r/m3"] }])
   short = scheduler.assign(at(0s)).assignments[0]
@@ -178,7 +158,7 @@ test "a canceled task is counted, with all of its pauses, in the class where the
 }
 
 test "one job's canceled tasks may be counted in different classes" {
-  var (scheduler, _) = set_up()
+  var (scheduler, _) = with_quick_class()
   for place in ["r/m3", "s/m1"] { scheduler.add_place(place) }
   pinned = Task { prefers: ["s"], only_in: ["s"] }
   scheduler.submit("p", [Task { ..near, only_in: ["r/m1", "r/m2"] }, near, pinned])
@@ -199,7 +179,7 @@ test "one job's canceled tasks may be counted in different classes" {
 }
 
 test "a retried task is judged afresh, and what was counted stays where it is" {
-  var (scheduler, _) = set_up()
+  var (scheduler, _) = with_quick_class()
   scheduler.submit("p", [near])
   expect scheduler.assign(at(0s)) == waits_until(20s)
   scheduler.move_job("p", "quick")
@@ -213,17 +193,17 @@ test "a retried task is judged afresh, and what was counted stays where it is" {
 }
 
 test "with no delays a job takes any worker at once, but its requirement holds" {
-  var (scheduler, _) = set_up()
+  var (scheduler, _) = with_quick_class()
   scheduler.set_delays("default", [0s, 0s])
   scheduler.submit("p", [Task { ..near, only_in: ["r/m1"] }])
-  expect scheduler.assign(at(0s)) == Round { assignments: [], call_again_at: none }
+  expect scheduler.assign(at(0s)) == nothing
 
   scheduler.submit("z", [near])
   expect start_on_bo(edit scheduler, 1s) is Assignment { job: "z", pause: none, .. }
 }
 
 test "a change that's undone before the next round has no effect" {
-  var (scheduler, _) = set_up()
+  var (scheduler, _) = with_quick_class()
   scheduler.submit("p", [near])
   expect scheduler.assign(at(0s)) == waits_until(20s)
   before = copy scheduler
@@ -236,7 +216,7 @@ test "a change that's undone before the next round has no effect" {
 }
 
 test "each kind of refusal has its own reason, and changes nothing" {
-  var (scheduler, _) = set_up()
+  var (scheduler, _) = with_quick_class()
   before = copy scheduler
   expect scheduler.add_class("default", [1s, 2s]) fails :duplicate_class("default")
   expect scheduler.add_class("quick", [1s, 2s]) fails :duplicate_class("quick")

@@ -1,46 +1,15 @@
 // Workers that move to another machine.
 
-import nearby { Assignment, Level, Problem, Round, Scheduler, Status, Task }
-
-const near = Task { prefers: ["r/m1"] }
-
-fn at(time: Duration) -> MonotonicTime { MonotonicTime.distant_past() + time }
-
-fn set_up() -> Scheduler {
-  var scheduler =
-    Scheduler.new([Level { name: "rack", delay: 20s }, Level { name: "anywhere", delay: 30s }])
-
-  scheduler.add_worker("ann", "r/m1")
-  scheduler.add_worker("bo", "s/m1")
-  scheduler
-}
-
-// A round that starts nothing, and asks for a call at this time.
-fn waits_until(time: Duration) -> Round { Round { assignments: [], call_again_at: at(time) } }
-
-// Plays a round that has to start just one task.
-fn start_one(edit scheduler: Scheduler, time: Duration) -> Assignment {
-  [started] = scheduler.assign(at(time)).assignments else panic("one task should start")
-  started
-}
+import nearby { Assignment, Problem, Scheduler, Status, Task }
+import ./helpers { ann_and_bo, at, near, nothing, start_one, waits_until, with_one_held_back }
 
 // Job p's only task is running on ann.
 fn with_running(task: Task) -> (Scheduler, Assignment) {
-  var scheduler = set_up()
+  var scheduler = ann_and_bo()
   scheduler.submit("p", [task])
   started = start_one(edit scheduler, 0s)
   expect started.worker == "ann"
   (scheduler, started)
-}
-
-// Job p's first near task is running on ann, and its second has passed up bo.
-fn with_one_held_back() -> (Scheduler, Assignment) {
-  var scheduler = set_up()
-  scheduler.submit("p", [near, near])
-  round = scheduler.assign(at(0s))
-  expect round.assignments is [Assignment { task: 0, worker: "ann", distance: 0, .. }]
-  expect round.call_again_at == at(30s)
-  (scheduler, round.assignments[0])
 }
 
 test "a free worker that moves to a task's data gets the task at once" {
@@ -106,7 +75,7 @@ test "a moved worker's task can be retried, and waits again if the worker is rem
 }
 
 test "a move of an unknown worker, or to a bad path, is refused and changes nothing" {
-  var scheduler = set_up()
+  var scheduler = ann_and_bo()
   for path in ["t/m1", "t"] {
     expect scheduler.move_worker("nobody", path) fails :unknown_worker("nobody")
   }
@@ -164,11 +133,11 @@ test "a requirement holds a worker until its assignment ends, even if the job is
 }
 
 test "a move can strand a waiting task, and another can rescue it" {
-  var scheduler = set_up()
+  var scheduler = ann_and_bo()
   scheduler.submit("p", [Task { only_in: ["r"] }])
   scheduler.move_worker("ann", "s/m2")
   expect scheduler.status("p")?.stranded == 1
-  expect scheduler.assign(at(0s)) == Round { assignments: [], call_again_at: none }
+  expect scheduler.assign(at(0s)) == nothing
 
   scheduler.move_worker("bo", "r/m2")
   expect scheduler.status("p")?.stranded == 0

@@ -1,26 +1,7 @@
 // The total distance, by which runs with different delays are compared.
 
-import nearby { Assignment, Level, Report, Scheduler, Task }
-
-const near = Task { prefers: ["r/m1"] }
-
-fn at(time: Duration) -> MonotonicTime { MonotonicTime.distant_past() + time }
-
-fn set_up() -> Scheduler {
-  var scheduler =
-    Scheduler.new([Level { name: "rack", delay: 20s }, Level { name: "anywhere", delay: 30s }])
-
-  scheduler.add_worker("ann", "r/m1")
-  scheduler.add_worker("bo", "s/m1")
-  scheduler
-}
-
-// Plays a round that has to start just one task, on bo.
-fn start_on_bo(edit scheduler: Scheduler, time: Duration) -> Assignment {
-  [started] = scheduler.assign(at(time)).assignments else panic("one task should start")
-  expect started.worker == "bo"
-  started
-}
+import nearby { Report, Task }
+import ./helpers { ann_and_bo, at, near, start_on_bo }
 
 fn expect_total(report: Report, distance: Int) {
   expect report.total_distance() == distance
@@ -28,7 +9,7 @@ fn expect_total(report: Report, distance: Int) {
 }
 
 test "the printed report always ends with the total distance" {
-  var scheduler = set_up()
+  var scheduler = ann_and_bo()
   expect_total(scheduler.report, 0)
 
   scheduler.submit("p", [near, near])
@@ -44,7 +25,7 @@ test "the printed report always ends with the total distance" {
 }
 
 test "each attempt adds its distance to the class that counts it, and a canceled task adds none" {
-  var scheduler = set_up()
+  var scheduler = ann_and_bo()
   scheduler.add_class("query", [0s, 0s])
   scheduler.submit("p", [near, near])
   _ = scheduler.assign(at(0s))
