@@ -2,6 +2,7 @@
 
 import nearby { Scheduler, Task }
 import ./load { machine }
+import ./timing { keeps_to_ratio }
 
 const job_count = 10_000
 const joins = 40_000
@@ -58,21 +59,11 @@ fn time(edit scheduler: Scheduler, change: Change, limit: Duration = 1h) -> Dura
 fn is_fast(wish: Wish) -> Bool {
   // A job with no tasks is over at once.
   var without = set_up([]), with_jobs = set_up([task_for(wish)])
-  for change in Change.all {
+  Change.all.all(change => {
     usual = time(edit without, change)
     taken = time(edit with_jobs, change, limit: usual * allowed_ratio)
-    if taken > usual * allowed_ratio {
-      Console.print("{change.name}, {wish.name}: too slow, against {usual} with no jobs")
-      return false
-    }
-
-    Console.print("{change.name}, {wish.name}: {taken}, against {usual} with no jobs")
-  }
-
-  true
+    keeps_to_ratio("{change.name}, {wish.name}", taken, usual, allowed_ratio)
+  })
 }
 
-// The machine may be busy, so one good try of three is enough.
-fn main() -> u8 {
-  if Wish.all.count(wish => not [1, 2, 3].any(_ => is_fast(wish))) == 0 { 0 } else { 1 }
-}
+fn main() -> u8 { timing.check_each(Wish.all, is_fast) }

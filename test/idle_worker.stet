@@ -3,6 +3,7 @@
 import nearby { Scheduler, Task }
 import random
 import ./load { machine }
+import ./timing
 
 const machine_count = 1000
 const allowed_ratio = 3
@@ -58,35 +59,38 @@ fn set_up(reason: Reason, has_idle: Bool) -> Scheduler {
   scheduler
 }
 
-// The machine may be busy, so one good try of three is enough.
-fn is_fast(title: Str, without: Scheduler, with_idle: Scheduler) -> Bool {
-  for _ in 0..3 {
-    usual = load.run(copy without) else panic("the run took an hour")
-    run = load.run(copy with_idle, limit: usual.time * allowed_ratio) else {
-      Console.print("{title}: too slow, against {usual.time} without")
-      continue
-    }
+// Two schedulers that differ only in their idle workers.
+data Comparison { title: Text, without: Scheduler, with_idle: Scheduler }
 
-    if run.finished != usual.finished { panic("every assignment should be the same") }
-    Console.print("{title}: {run.time} for {run.finished.size} tasks, against {usual.time} without")
-    return true
+fn comparison_for(reason: Reason) -> Comparison {
+  Comparison {
+    title: reason.name,
+    without: set_up(reason, has_idle: false),
+    with_idle: set_up(reason, has_idle: true),
   }
-
-  false
 }
 
-fn is_fast_at_full_size() -> Bool {
+fn at_full_size() -> Comparison {
   var without = load.new_scheduler()
   fill_first_site(edit without, slots: 8, job_count: 2000, tasks_each: 50)
   var with_idle = copy without
   with_idle.add_worker("idle", machine(1000))
-  is_fast("full size", without, with_idle)
+  Comparison { title: "full size", without, with_idle }
+}
+
+fn is_fast(comparison: Comparison) -> Bool {
+  Comparison { title, without, with_idle } = comparison
+  usual = load.run(copy without) else panic("the run took an hour")
+  run = load.run(copy with_idle, limit: usual.time * allowed_ratio) else {
+    Console.print("{title}: too slow, against {usual.time} without")
+    return false
+  }
+
+  if run.finished != usual.finished { panic("every assignment should be the same") }
+  Console.print("{title}: {run.time} for {run.finished.size} tasks, against {usual.time} without")
+  true
 }
 
 fn main() -> u8 {
-  slow = Reason.all.count(reason => {
-    not is_fast(reason.name, set_up(reason, has_idle: false), set_up(reason, has_idle: true))
-  })
-
-  if slow == 0 and is_fast_at_full_size() { 0 } else { 1 }
+  timing.check_each(Reason.all.map(comparison_for) + [at_full_size()], is_fast)
 }

@@ -4,6 +4,7 @@
 import nearby { Scheduler, Task }
 import random
 import ./load { machine }
+import ./timing
 
 const machine_count = 2000
 const tasks_each = 1000
@@ -48,9 +49,8 @@ fn is_fast(job_count: Int, only_in: List<Text>?) -> Bool {
   true
 }
 
-// The machine may be busy, so one good try of three is enough.
 fn main() -> u8 {
   job_count = if Env.args() is [count] { count.to_int() else panic("give a number") } else { 20 }
   requirements: List<List<Text>?> = [some(["site0"]), none]
-  if requirements.all(only_in => [1, 2, 3].any(_ => is_fast(job_count, only_in))) { 0 } else { 1 }
+  timing.check_each(requirements, only_in => is_fast(job_count, only_in))
 }

@@ -1,15 +1,12 @@
 // Checks that nothing that a caller may do once for each task takes longer when the job is large,
 // since the whole job's time would then be quadratic.
 
-import nearby { Level, Scheduler, Task }
+import nearby { Scheduler, Task }
+import ./growth { at_home, now }
+import ./timing
 
 const small = 1000
 const large = 200_000
-const repeats = 500
-const now = MonotonicTime.distant_past()
-
-// A call that visits every task takes up to 200 times as long for the large job.
-const allowed_ratio = 10
 
 type Action =
   | ask_status
@@ -20,12 +17,10 @@ type Action =
   | move_job
   | set_delays
 
-// Each round starts a task at home, and passes up the other worker.
 fn with_job(size: Size) -> Scheduler {
-  var scheduler = Scheduler.new([Level { name: "anywhere", delay: 1s }])
-  for machine in ["home", "away"] { scheduler.add_worker(machine, machine) }
+  var scheduler = growth.home_and_away()
   scheduler.add_class("quick", [1ms])
-  scheduler.submit("job", List.filled(size, Task { prefers: ["home"] }))
+  scheduler.submit("job", List.filled(size, at_home))
   scheduler
 }
 
@@ -47,26 +42,14 @@ fn act(edit scheduler: Scheduler, action: Action) {
   }
 }
 
-fn time(edit scheduler: Scheduler, action: Action) -> Duration {
-  began = Clock.monotonic()
-  for _ in 0..repeats { act(edit scheduler, action) }
-
-  // A shorter time is mostly the clock's rounding.
-  max(Clock.monotonic() - began, 20us)
-}
-
-// The machine may be busy, so one good try of three is enough.
 fn is_fast(action: Action) -> Bool {
-  for _ in 0..3 {
-    var with_small = with_job(small), with_large = with_job(large)
-    (short, long) = (time(edit with_small, action), time(edit with_large, action))
-    Console.print("{action.name}: {short} with a small job, and {long} with a large one")
-    if long <= short * allowed_ratio { return true }
-  }
-
-  false
+  title = "{action.name} with a large job"
+  growth.is_as_fast(
+    title,
+    with_job(small),
+    with_job(large),
+    (scheduler, _) => act(edit scheduler, action),
+  )
 }
 
-fn main() -> u8 {
-  if Action.all.count(action => not is_fast(action)) == 0 { 0 } else { 1 }
-}
+fn main() -> u8 { timing.check_each(Action.all, is_fast) }

@@ -2,14 +2,13 @@
 // that it starts. That gives the same assignments, so only the time shows it.
 
 import nearby { Level, Scheduler, Task }
+import ./timing { keeps_to_ratio, time_of }
 
 const size = 1000
 
 // Submitting the job does no searching, so it measures the machine. The round takes a few times as
 // long as that, and hundreds of times as long if any part of the search starts over.
 const allowed_ratio = 40
-
-data Timing { submit: Duration, round: Duration }
 
 fn homes() -> List<Text> { List.filled_by(size, n => "held{n}/rack/home") }
 
@@ -44,23 +43,15 @@ fn tasks() -> List<Task> {
     + [Task { prefers: homes() }]
 }
 
-fn time_once() -> Timing {
+fn is_fast(job: List<Task>) -> Bool {
   var scheduler = cluster()
-  job = tasks()
-  began = Clock.monotonic()
-  scheduler.submit("job", job)
-  submitted = Clock.monotonic()
-  if scheduler.assign(began).assignments.size != 2 * size { panic("the wrong tasks were started") }
-  Timing { submit: submitted - began, round: Clock.monotonic() - submitted }
+  now = Clock.monotonic()
+  submit = time_of(() => scheduler.submit("job", job))
+  round = time_of(() => {
+    if scheduler.assign(now).assignments.size != 2 * size { panic("the wrong tasks were started") }
+  })
+
+  keeps_to_ratio("a round, beside submitting its job", round, submit, allowed_ratio)
 }
 
-// The machine may be busy, so one good try of three is enough.
-fn main() -> u8 {
-  for _ in 0..3 {
-    Timing { submit, round } = time_once()
-    Console.print("{submit} to submit, and {round} for the round")
-    if round <= submit * allowed_ratio { return 0 }
-  }
-
-  1
-}
+fn main() -> u8 { timing.check_each([tasks()], is_fast) }

@@ -2,6 +2,7 @@
 // preferences and its requirement overlap.
 
 import nearby { Level, Scheduler, Task }
+import ./timing { keeps_to_ratio, time_of }
 
 const size = 2000
 
@@ -21,31 +22,24 @@ fn paths(shape: Shape) -> List<Text> {
 }
 
 fn time(edit scheduler: Scheduler, tasks: [Task]) -> Duration {
-  began = Clock.monotonic()
-  scheduler.submit("job", tasks)
-  _ = scheduler.cancel("job")
-  Clock.monotonic() - began
+  time_of(() => {
+    scheduler.submit("job", tasks)
+    _ = scheduler.cancel("job")
+  })
 }
 
-// The machine may be busy, so one good try of three is enough.
 fn is_fast(preferred: Shape, allowed: Shape) -> Bool {
   var scheduler = Scheduler.new(["rack", "site", "anywhere"].map(name => Level { name, delay: 1s }))
   (prefers, only_in) = (paths(preferred), paths(allowed))
   for path in prefers + only_in { scheduler.add_place(path) }
 
   shared_out = List.filled_by(size, n => Task { prefers: [prefers[n]], only_in: [only_in[n]] })
-  whole = [Task { prefers, only_in }]
-  for _ in 0..3 {
-    many = time(edit scheduler, shared_out)
-    one = time(edit scheduler, whole)
-    Console.print("{preferred.name} in {allowed.name}: {many} as many tasks, and {one} as one")
-    if one <= many * allowed_ratio { return true }
-  }
-
-  false
+  many = time(edit scheduler, shared_out)
+  one = time(edit scheduler, [Task { prefers, only_in }])
+  keeps_to_ratio("{preferred.name} in {allowed.name}, as one task", one, many, allowed_ratio)
 }
 
 fn main() -> u8 {
-  slow = Shape.all.sum(preferred => Shape.all.count(allowed => not is_fast(preferred, allowed)))
-  if slow == 0 { 0 } else { 1 }
+  pairs = Shape.all.flat_map(preferred => Shape.all.map(allowed => (preferred, allowed)))
+  timing.check_each(pairs, ((preferred, allowed)) => is_fast(preferred, allowed))
 }

@@ -1,24 +1,18 @@
 // Checks that neither a round nor any call on one class takes longer when there are many classes,
 // since a program may give every job its own.
 
-import nearby { Level, Scheduler, Task }
+import nearby { Scheduler }
+import ./growth { at_home, now, repeats }
+import ./timing
 
 const few = 10
 const many = 100_000
-const repeats = 500
-const now = MonotonicTime.distant_past()
-
-// A call that visits every class takes hundreds of times as long when there are many.
-const allowed_ratio = 10
 
 type Action = start_task | cancel_paused_job | move_job | set_delays | read_report | add_class
 
-const at_home = Task { prefers: ["home"] }
-
-// Each round starts a task at home, and passes up the other worker. The job is in the last class.
+// The job is in the last class.
 fn with_classes(count: Size) -> Scheduler {
-  var scheduler = Scheduler.new([Level { name: "anywhere", delay: 1s }])
-  for machine in ["home", "away"] { scheduler.add_worker(machine, machine) }
+  var scheduler = growth.home_and_away()
   for n in 1..count { scheduler.add_class("class {n}", [2s]) }
   scheduler.add_class("last", [3s])
   scheduler.submit("job", List.filled(repeats, at_home), class: "last")
@@ -40,26 +34,14 @@ fn act(edit scheduler: Scheduler, action: Action, n: Int) {
   }
 }
 
-fn time(edit scheduler: Scheduler, action: Action) -> Duration {
-  began = Clock.monotonic()
-  for n in 0..repeats { act(edit scheduler, action, n) }
-
-  // A shorter time is mostly the clock's rounding.
-  max(Clock.monotonic() - began, 20us)
-}
-
-// The machine may be busy, so one good try of three is enough.
 fn is_fast(action: Action) -> Bool {
-  for _ in 0..3 {
-    var with_few = with_classes(few), with_many = with_classes(many)
-    (short, long) = (time(edit with_few, action), time(edit with_many, action))
-    Console.print("{action.name}: {short} with a few classes, and {long} with many")
-    if long <= short * allowed_ratio { return true }
-  }
-
-  false
+  title = "{action.name} with many classes"
+  growth.is_as_fast(
+    title,
+    with_classes(few),
+    with_classes(many),
+    (scheduler, n) => act(edit scheduler, action, n),
+  )
 }
 
-fn main() -> u8 {
-  if Action.all.count(action => not is_fast(action)) == 0 { 0 } else { 1 }
-}
+fn main() -> u8 { timing.check_each(Action.all, is_fast) }

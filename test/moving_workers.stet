@@ -1,6 +1,7 @@
 // Checks that moving a worker takes about as long as removing it and adding it again, or less.
 
 import nearby { Level, Scheduler, Task }
+import ./timing { keeps_to_ratio, time_of }
 
 const workers = 2000
 const tasks_each = 10
@@ -35,34 +36,26 @@ fn set_up(situation: Situation) -> Scheduler {
   scheduler
 }
 
-fn time(situation: Situation, way: Way) -> Duration {
-  var scheduler = set_up(situation)
-  began = Clock.monotonic()
-  for n in 0..workers {
-    (name, machine) = ("w{n}", "rack{n}/new")
-    match way {
-      :move => scheduler.move_worker(name, machine)
-      :remove_and_add => {
-        _ = scheduler.remove_worker(name)
-        scheduler.add_worker(name, machine)
-      }
+fn relocate(edit scheduler: Scheduler, way: Way, name: Str, machine: Str) {
+  match way {
+    :move => scheduler.move_worker(name, machine)
+    :remove_and_add => {
+      _ = scheduler.remove_worker(name)
+      scheduler.add_worker(name, machine)
     }
   }
-
-  Clock.monotonic() - began
 }
 
-// The machine may be busy, so one good try of three is enough.
+fn time(situation: Situation, way: Way) -> Duration {
+  var scheduler = set_up(situation)
+  time_of(() => {
+    for n in 0..workers { relocate(edit scheduler, way, "w{n}", "rack{n}/new") }
+  })
+}
+
 fn is_fast(situation: Situation) -> Bool {
-  for _ in 0..3 {
-    (moved, replaced) = (time(situation, :move), time(situation, :remove_and_add))
-    Console.print("{situation.name}: {moved} to move, and {replaced} to remove and add")
-    if moved <= replaced * allowed_ratio { return true }
-  }
-
-  false
+  (moved, replaced) = (time(situation, :move), time(situation, :remove_and_add))
+  keeps_to_ratio("moving, {situation.name}", moved, replaced, allowed_ratio)
 }
 
-fn main() -> u8 {
-  if Situation.all.count(situation => not is_fast(situation)) == 0 { 0 } else { 1 }
-}
+fn main() -> u8 { timing.check_each(Situation.all, is_fast) }
