@@ -1,21 +1,16 @@
 // Times the scheduler on a large cluster, in the situations that cost it most.
 
-import nearby { Assignment, Level, Scheduler, Task }
+import nearby { Scheduler, Task }
 import random { Rng }
+import /test/load { machine }
+import /test/timing { time_of }
 
 const machine_count = 5000
 const slots = 8
 
-fn machine(n: Int) -> Text { "site{n / 1000}/rack{n / 40}/m{n}" }
-
 fn cluster() -> Scheduler {
-  var scheduler = Scheduler.new([
-    Level { name: "rack", delay: 1s },
-    Level { name: "site", delay: 2s },
-    Level { name: "anywhere", delay: 3s },
-  ])
-
-  for n in 0..machine_count * slots { scheduler.add_worker("w{n}", machine(n / slots)) }
+  var scheduler = load.new_scheduler()
+  load.add_workers(edit scheduler, machine_count, slots)
   scheduler
 }
 
@@ -24,32 +19,17 @@ fn tasks(edit rng: Rng, count: Size, spread: Int) -> List<Task> {
   List.filled_by(count, _ => Task { prefers: List.filled_by(3, _ => machine(rng.below(spread))) })
 }
 
-// Runs the jobs to the end, with a round after each task that finishes.
 fn run(title: Str, job_count: Int, tasks_each: Size, spread: Int = machine_count) {
   var scheduler = cluster(), rng = random.new(1)
-  began = Clock.monotonic()
-  for n in 0..job_count {
-    scheduler.submit("job {n}", tasks(edit rng, tasks_each, spread))
-  }
-
-  submitted = Clock.monotonic()
-
-  var now = began, running = List<Assignment>(), finished = 0
-  loop {
-    round = scheduler.assign(now)
-    running.extend(round.assignments)
-    if running.is_empty() {
-      now = round.call_again_at else break
-    } else {
-      scheduler.finish(running.swap_remove(rng.below(running.size)))
-      finished += 1
-      now += 1ms
+  submitting = time_of(() => {
+    for n in 0..job_count {
+      scheduler.submit("job {n}", tasks(edit rng, tasks_each, spread))
     }
-  }
+  })
 
-  if finished != job_count * tasks_each { panic("every task should have run once") }
-  each = (Clock.monotonic() - submitted) / finished
-  Console.print("{title}: {submitted - began} to submit, then {each.micros()} us a task")
+  load.Run { time, finished } = load.run(scheduler) else panic("the run took an hour")
+  if finished.size != job_count * tasks_each { panic("every task should have run once") }
+  Console.print("{title}: {submitting} to submit, then {(time / finished.size).micros()} us a task")
 }
 
 // One task holds out against half of the cluster, while the others have lost their site and needn't

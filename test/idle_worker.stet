@@ -15,7 +15,7 @@ type Reason = never_wanted | many | moved_there | tasks_started | tasks_finished
 // Adds workers and jobs that are kept to the first site.
 fn fill_first_site(edit scheduler: Scheduler, slots: Int, job_count: Int, tasks_each: Size) {
   var rng = random.new(1)
-  for n in 0..machine_count * slots { scheduler.add_worker("w{n}", machine(n / slots)) }
+  load.add_workers(edit scheduler, machine_count, slots)
   for n in 0..job_count {
     tasks = List.filled_by(tasks_each, _ => Task {
       prefers: List.filled_by(3, _ => machine(rng.below(machine_count))),

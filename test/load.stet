@@ -1,4 +1,4 @@
-// The cluster and the loop that the scripts which time a whole run share.
+// The cluster and the loop that the benchmark shares with the scripts which time a whole run.
 
 import nearby { Assignment, Level, Scheduler }
 import random
@@ -11,6 +11,11 @@ pub fn new_scheduler() -> Scheduler {
     Level { name: "site", delay: 2s },
     Level { name: "anywhere", delay: 3s },
   ])
+}
+
+// Adds `slots` workers on each of the first machines.
+pub fn add_workers(edit scheduler: Scheduler, machine_count: Int, slots: Int) {
+  for n in 0..machine_count * slots { scheduler.add_worker("w{n}", machine(n / slots)) }
 }
 
 // `finished` is in the order that the tasks ended.
