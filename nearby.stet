@@ -132,7 +132,6 @@ pub type Scheduler {
   // Rule 8: each class has a report, and those add up to the whole one.
   claim every class: Text { @class_reports.has(class) == @classes.by_name.has(class) }
   claim report.adds_up(@report, @class_reports)
-  claim report.distances_add_up(@report, @class_reports)
   claim every pub method except [assign, add_class] {
     identical(@class_reports, old @class_reports)
   }
@@ -528,17 +527,9 @@ pub fn Scheduler.assign(edit self, now: MonotonicTime) -> Round fails Problem {
   }
 
   // Rule 7: the report counts each assignment once, and each canceled task that was held back.
-  claim if succeeds { report.has_counted(@report, result.assignments, old @report) }
   claim if succeeds {
-    report.has_added_distances(@report, result.assignments, old @report)
-  }
-
-  claim if succeeds {
-    report.each_has_counted(@class_reports, result.assignments, old @class_reports)
-  }
-
-  claim if succeeds {
-    @report.canceled.tasks == old @report.canceled.tasks + (old @unreported).size
+    report.has_counted(@report, result.assignments, (old @unreported).size, old @report)
+      and report.each_has_counted(@class_reports, result.assignments, old @class_reports)
       and @unreported.is_empty()
   }
 
@@ -551,8 +542,7 @@ pub fn Scheduler.assign(edit self, now: MonotonicTime) -> Round fails Problem {
   mark_running(edit @running, assignments)
   proof round_is_accounted_for(old self, assignments, @running, @jobs, @pool)
   proof round_is_where_allowed(old self, assignments, @running, @jobs, @pool)
-  report.record_all(edit @report, edit @class_reports, assignments)
-  report.record_all_canceled(edit @report, edit @class_reports, @unreported, @classes, now)
+  report.record_round(edit @report, edit @class_reports, assignments, @unreported, @classes, now)
   @unreported.clear()
 
   Round { assignments, call_again_at: @next_change_of_mind() }

@@ -1,9 +1,14 @@
-// The terms of the claims about the classes' reports.
+// The terms of the claims about reports.
+//
+// Counting a task is stated in one way, by line, in `has_gained_task`. What that does to the totals
+// follows from it, by `totals_follow_lines`.
 
 part of report
 
 // Where a report may count a task. A row is known by its `passed_up` and its `distance`.
 type Line = row(Size?, Size) | canceled | without_preference
+
+spec fn line_of(row: Row) -> Line { :row(row.passed_up, row.distance) }
 
 spec fn line_for(started: Assignment) -> Line {
   if started.has_preference {
@@ -48,9 +53,9 @@ spec fn time_for(started: Assignment) -> Duration {
   if started.has_preference { started.pause?.length else 0s } else { 0s }
 }
 
-// Whether one line has gained a task and its time, and no other line has changed.
-spec fn Report.has_one_more(self, on: Line, waited: Duration, earlier: Report) -> Bool {
-  every line: Line {
+// Whether one line has gained a task and its time, and no other line has changed or moved.
+spec fn Report.has_gained_task(self, on: Line, waited: Duration, earlier: Report) -> Bool {
+  @keeps_row_order(on, earlier) and every line: Line {
     if line == on {
       @tasks_on(line) == earlier.tasks_on(line) + 1
         and @waited_on(line) == earlier.waited_on(line) + waited
@@ -60,22 +65,59 @@ spec fn Report.has_one_more(self, on: Line, waited: Duration, earlier: Report) -
   }
 }
 
-// A Duration stops at about 36,000 years.
-const most_micros = 1 << 60
-
-// Whether each line of the whole report has just the tasks and the time of that line in the others.
-pub spec fn adds_up(whole: Report, by_class: Map<Text, Report>) -> Bool {
-  opaque
-  every line: Line {
-    whole.tasks_on(line) == by_class.values().sum(part => part.tasks_on(line))
-      and whole.waited_on(line).micros()
-        == min(by_class.values().sum(part => part.waited_on(line).micros()), most_micros)
+// Whether the rows are for the same lines as earlier, except that one may have been added for `on`.
+spec fn Report.keeps_row_order(self, on: Line, earlier: Report) -> Bool {
+  earlier.rows.size <= @rows.size <= earlier.rows.size + 1 and every i, row in @rows {
+    line_of(row) == if i < earlier.rows.size { line_of(earlier.rows[i]) } else { on }
   }
 }
 
-pub spec fn distances_add_up(whole: Report, by_class: Map<Text, Report>) -> Bool {
+spec fn count_at(rows: [Row], distance: Int) -> Int {
+  rows.sum(row => if row.distance == distance { row.tasks } else { 0 })
+}
+
+spec fn distance_in(rows: [Row]) -> Int { rows.sum(row => row.tasks * row.distance) }
+
+spec fn gain_in(rows: [Row]) -> Int {
+  rows.sum(row => row.tasks * ((row.passed_up else row.distance) - row.distance))
+}
+
+spec fn distance_of(started: Assignment) -> Int {
+  if started.has_preference { started.distance } else { 0 }
+}
+
+// Whether the totals have grown by just these assignments, and this many canceled tasks.
+pub spec fn has_counted(
+  report: Report,
+  assignments: [Assignment],
+  canceled: Int,
+  earlier: Report,
+) -> Bool {
+  report.canceled.tasks == earlier.canceled.tasks + canceled
+    and report.without_preference
+      == earlier.without_preference + assignments.count(each => not each.has_preference)
+    and distance_in(report.rows)
+      == distance_in(earlier.rows) + assignments.sum(each => distance_of(each))
+    and every distance: Int {
+      count_at(report.rows, distance)
+        == count_at(earlier.rows, distance)
+          + assignments.count(each => each.has_preference and each.distance == distance)
+    }
+}
+
+// A Duration stops at about 36,000 years.
+const most_micros = 1 << 60
+
+// Whether each line of the whole report has just the tasks and the time of that line in the others,
+// and its total distance is the sum of theirs.
+pub spec fn adds_up(whole: Report, by_class: Map<Text, Report>) -> Bool {
   opaque
   distance_in(whole.rows) == by_class.values().sum(part => distance_in(part.rows))
+    and every line: Line {
+      whole.tasks_on(line) == by_class.values().sum(part => part.tasks_on(line))
+        and whole.waited_on(line).micros()
+          == min(by_class.values().sum(part => part.waited_on(line).micros()), most_micros)
+    }
 }
 
 // Whether each class's report has gained just the assignments that name it, each on its own line.
