@@ -115,9 +115,15 @@ fn Demand.list_jobs(self, place: Place, edit arrivals: Set<Size>) {
   }
 }
 
-// Returns the last place that a job wants and that has a free worker, among those that sort at or
-// before `from`. The widest places are last, so the first try usually finds one.
-pub fn Demand.find_wanted(edit self, from: Place, jobs: Map<Text, Job>, pool: Pool) -> Place? {
+// Goes back from `from` to the last place that a job wants and that has a free worker, and returns
+// it. On the way it drops the entries that it meets for places that their job no longer wants. The
+// widest places are last, so the first try usually finds one.
+pub fn Demand.prune_until_wanted(
+  edit self,
+  from: Place,
+  jobs: Map<Text, Job>,
+  pool: Pool,
+) -> Place? {
   proved require @covers(jobs)
   claim @covers(jobs)
   claim if has_no_offer_after(from, jobs, pool) { has_no_offer_after(result, jobs, pool) }

@@ -22,30 +22,30 @@ fn set_up(machines: [Str], jobs: [Str]) -> World {
   world
 }
 
-fn World.find(edit self, from: Place = last_place) -> Place? {
-  @demand.find_wanted(from, @jobs, @pool)
+fn World.search(edit self, from: Place = last_place) -> Place? {
+  @demand.prune_until_wanted(from, @jobs, @pool)
 }
 
 test "the widest place that's both wanted and free is found, from where a search resumes" {
   var world = set_up(["r1/m1", "r2/m1", "r3/m1"], ["r1/m1", "r2"])
-  expect world.find() == world.places.find("r2")
-  expect world.find(from: world.places.find("r1")) == world.places.find("r1/m1")
+  expect world.search() == world.places.find("r2")
+  expect world.search(from: world.places.find("r1")) == world.places.find("r1/m1")
 
   world.pool.occupy("r2/m1")
-  expect world.find() == world.places.find("r1/m1")
+  expect world.search() == world.places.find("r1/m1")
   world.pool.occupy("r1/m1")
-  expect world.find() is none
+  expect world.search() is none
 }
 
 test "a search drops a job that no longer wants a place, and a retry lists it again" {
   var world = set_up(["r1/m1"], ["r1"])
   before = copy world.jobs["r1"]
   _ = world.jobs["r1"].cancel()
-  expect world.find() is none and world.demand.listed.is_empty()
+  expect world.search() is none and world.demand.listed.is_empty()
 
   world.jobs["r1"] = before
   world.demand.add_task(before, 0)
-  expect world.find() == world.places.find("r1")
+  expect world.search() == world.places.find("r1")
 }
 
 test "each job that wants any of some places is found once, and no other is" {

@@ -11,13 +11,13 @@ part terms/nearby, proofs/nearby
 import ./assignment
 import ./backlog { Backlog }
 import ./classes { Classes, default_class }
-import ./demand { Demand, last_place, no_job_has_an_offer }
 import ./job { CanceledPauses, Job, Weight }
 import ./patience
 import ./places { Place, Places, has_empty_part }
 import ./pool { Pool }
 import ./problem
 import ./report
+import ./roster { Roster }
 import ./round {
   are_closest, are_fair, are_separate, count_for, has_job, has_served_delay, is_all_that_changed,
   is_possible, is_sound_so_far, is_timed_fairly, is_truthful,
@@ -59,9 +59,7 @@ pub type Scheduler {
   classes: Classes,
   places: Places,
   pool: Pool = Pool.new(),
-  // The unfinished jobs, by name.
-  jobs: Map<Text, Job> = Map(),
-  demand: Demand = Demand.new(),
+  roster: Roster = Roster.new(),
   // What each busy worker is doing.
   running: Map<Text, Assignment> = Map(),
   // The canceled tasks that the next round has to report. Their jobs may be gone by then.
@@ -75,17 +73,14 @@ pub type Scheduler {
   claim every pub method except [add_class, set_delays] { identical(@classes, old @classes) }
 
   // Every waiting task knows how near its nearest worker is, as workers join and leave.
-  claim every _, job in @jobs { job.is_at_rest(@pool) }
-
-  // No job is overlooked at a place that it wants.
-  claim @demand.covers(@jobs)
+  claim every _, job in @roster.jobs { job.is_at_rest(@pool) }
 
   // No worker has two tasks, no task has two workers, and each job's share is what it's running.
   claim are_busy(@running, @pool)
-  claim are_accounted_for(@running, @jobs)
+  claim are_accounted_for(@running, @roster.jobs)
 
   // Rule 1: a task's requirement holds for as long as it runs, and not just when it starts.
-  claim are_where_allowed(@running, @jobs, @pool)
+  claim are_where_allowed(@running, @roster.jobs, @pool)
 
   // A worker stays on its machine until it's moved, and a job keeps its tasks, whatever places are
   // added.
@@ -106,26 +101,26 @@ pub type Scheduler {
   }
 
   // A job keeps its weight and its turn in a tie, and only `cancel` cancels it.
-  claim every _, job in @jobs { job.share.arrival < @jobs_submitted }
+  claim every _, job in @roster.jobs { job.share.arrival < @jobs_submitted }
   claim every pub method except [submit] {
-    every name, job in @jobs {
-      (old @jobs).get(name) is some(earlier)
+    every name, job in @roster.jobs {
+      (old @roster.jobs).get(name) is some(earlier)
         and job.share.weight == earlier.share.weight
         and job.share.arrival == earlier.share.arrival
     }
   }
 
   claim every pub method except [cancel] {
-    every name, job in @jobs {
-      job.is_canceled == ((old @jobs).get(name)?.is_canceled else false)
+    every name, job in @roster.jobs {
+      job.is_canceled == ((old @roster.jobs).get(name)?.is_canceled else false)
     }
   }
 
   // A job is always in a class, and only `move_job` changes which.
-  claim every _, job in @jobs { job.class < @classes.by_name.size }
+  claim every _, job in @roster.jobs { job.class < @classes.by_name.size }
   claim every pub method except [move_job] {
-    every name, job in @jobs {
-      if (old @jobs).get(name) is some(earlier) { job.class == earlier.class }
+    every name, job in @roster.jobs {
+      if (old @roster.jobs).get(name) is some(earlier) { job.class == earlier.class }
     }
   }
 
@@ -143,7 +138,7 @@ pub type Scheduler {
       and @assignments_made == old @assignments_made
   }
   claim every pub method except [assign] {
-    every name, job in @jobs { job.wait.since == (old @jobs).get(name)?.wait.since }
+    every name, job in @roster.jobs { job.wait.since == (old @roster.jobs).get(name)?.wait.since }
   }
 
   // A canceled job's pauses are kept for the next round, whatever becomes of the job or its name.
@@ -158,7 +153,9 @@ pub fn Scheduler.new(levels: [Level]) -> Scheduler fails Problem {
   }
 
   claim if succeeds {
-    result.jobs.is_empty() and result.pool.lineages.is_empty() and result.report.rows.is_empty()
+    result.roster.jobs.is_empty()
+      and result.pool.lineages.is_empty()
+      and result.report.rows.is_empty()
   }
 
   just_default = Classes.new(levels)
@@ -197,7 +194,7 @@ pub fn Scheduler.add_worker(edit self, name: Str, machine: Str) fails Problem {
   place = @places.add(machine)
   opened = @pool.add(name, @places.lineage(place))
   proof workers_are_on_machines(old self, @places, @pool, name, place)
-  refresh_jobs(edit @jobs, opened, @pool, @demand)
+  @roster.refresh(opened, @pool)
 }
 
 // Removes a worker, so that no job waits for it. If it was running a task, that task waits again,
@@ -220,7 +217,7 @@ pub fn Scheduler.remove_worker(edit self, name: Str) -> Assignment? fails Proble
   interrupted = @running.get(name)
   if interrupted is some(each) { @retry(each) }
   emptied = @pool.remove(name)
-  refresh_jobs(edit @jobs, emptied, @pool, @demand)
+  @roster.refresh(emptied, @pool)
   interrupted
 }
 
@@ -250,10 +247,11 @@ pub fn Scheduler.move_worker(edit self, name: Str, machine: Str) fails Problem {
   }
 
   // Rule 9: the assignments, the waiting tasks, the waits, the pauses and the reports all stay.
-  claim identical(self, Scheduler { ..old self, places: @places, pool: @pool, jobs: @jobs })
+  claim identical(self, Scheduler { ..old self, places: @places, pool: @pool, roster: @roster })
+  claim @roster.has_same_demand(old @roster)
   claim every job: Text {
-    @jobs.has(job) == (old @jobs).has(job)
-      and if @jobs.get(job) is some(kept) { kept.is_same_as((old @jobs)[job]) }
+    @roster.jobs.has(job) == (old @roster.jobs).has(job)
+      and if @roster.jobs.get(job) is some(kept) { kept.is_same_as((old @roster.jobs)[job]) }
   }
 
   if not @pool.has(name) { fail :unknown_worker(name) }
@@ -261,7 +259,7 @@ pub fn Scheduler.move_worker(edit self, name: Str, machine: Str) fails Problem {
   if @running.get(name) is some(each) {
     // A refused move mustn't add the machine. A task names only known places, so those decide.
     around = @places.find_around(machine)
-    backlog = @jobs[each.job].backlog
+    backlog = @roster.jobs[each.job].backlog
     proof allowed_as_asked(self, each, around, machine)
     if not backlog.allows(each.task, @places.lineage(around)) { fail :breaks_requirement(machine) }
   }
@@ -269,42 +267,7 @@ pub fn Scheduler.move_worker(edit self, name: Str, machine: Str) fails Problem {
   place = @places.add(machine)
   changed = @pool.move(name, @places.lineage(place))
   proof workers_are_on_machines(old self, @places, @pool, name, place)
-  refresh_jobs(edit @jobs, changed, @pool, @demand)
-}
-
-fn refresh_jobs(edit jobs: Map<Text, Job>, changed: [Place], pool: Pool, demand: Demand) {
-  proved require demand.covers(jobs)
-  proved require every _, job in jobs { job.backlog.is_fresh_outside(changed, pool) }
-  claim every _, job in jobs { job.backlog.is_fresh(pool) }
-  claim demand.covers(jobs)
-  claim every name: Text {
-    jobs.has(name) == (old jobs).has(name)
-      and if jobs.get(name) is some(job) { job.is_same_as((old jobs)[name]) }
-  }
-
-  claim if changed.is_empty() { identical(jobs, old jobs) }
-
-  if changed.is_empty() { return }
-
-  names = demand.jobs_at(changed)
-  prove every name, job in jobs { names.has(name) or job.backlog.is_fresh(pool) } by {
-    prove demand.lists(name, job)
-    job.backlog.is_fresh_if_unwanted(changed, pool)
-  }
-
-  for i, name in names {
-    invariant every other: Text {
-      jobs.has(other) == (old jobs).has(other)
-        and if jobs.get(other) is some(job) { job.is_same_as((old jobs)[other]) }
-    }
-
-    invariant every other, job in jobs {
-      job.backlog.is_fresh_outside(changed, pool)
-        and (job.backlog.is_fresh(pool) or names[i..].has(other))
-    }
-
-    jobs[name].refresh(changed, pool)
-  }
+  @roster.refresh(changed, @pool)
 }
 
 // Adds a class of jobs, with one delay for each level, closest first.
@@ -365,66 +328,61 @@ pub fn Scheduler.submit(
   class: Str = default_class,
 ) fails Problem {
   claim succeeds
-    == (not (old @jobs).has(name)
+    == (not (old @roster.jobs).has(name)
       and weight >= 1
       and (old @classes).by_name.has(class)
       and every task in tasks { zones.is_valid(task, old @places) })
   claim if succeeds and tasks.size > 0 {
     @has_tasks(name, tasks)
-      and @jobs[name].share.weight == weight
-      and @classes.is_named(@jobs[name].class, class)
-      and @jobs[name].share.arrival == old @jobs_submitted
-      and every task: Size { @jobs[name].backlog.is_waiting(task) == (task < tasks.size) }
+      and @roster.jobs[name].share.weight == weight
+      and @classes.is_named(@roster.jobs[name].class, class)
+      and @roster.jobs[name].share.arrival == old @jobs_submitted
+      and every task: Size {
+        @roster.jobs[name].backlog.is_waiting(task) == (task < tasks.size)
+      }
   }
 
   claim identical(@running, old @running)
   claim every other: Text {
-    other == name or identical(@jobs.get(other), (old @jobs).get(other))
+    other == name or identical(@roster.jobs.get(other), (old @roster.jobs).get(other))
   }
 
   claim if fails { identical(self, old self) }
 
-  if @jobs.has(name) { fail :duplicate_job(name) }
+  if @roster.jobs.has(name) { fail :duplicate_job(name) }
   checked_weight = Weight.of(weight) else fail :bad_weight(weight)
   class_id = @classes.find(class)
   task_zones = zones.of_tasks(@places, tasks)
 
   has_preference = tasks.map(task => not task.prefers.is_empty())
-  @jobs[name] = Job.new(
-    Backlog.new(task_zones, @pool),
-    has_preference,
-    checked_weight,
-    @jobs_submitted,
-    class_id,
-  )
-  @demand.add_job(name, @jobs[name])
+  backlog = Backlog.new(task_zones, @pool)
+  @roster.add(name, Job.new(backlog, has_preference, checked_weight, @jobs_submitted, class_id))
   @jobs_submitted += 1
-  @forget_if_done(name)
 }
 
 // Moves an unfinished job to a class, from the next round. It keeps its wait, its pauses, its turn
 // in a tie and its running assignments.
 pub fn Scheduler.move_job(edit self, name: Str, class: Str) fails Problem {
-  claim succeeds == ((old @jobs).has(name) and (old @classes).by_name.has(class))
+  claim succeeds == ((old @roster.jobs).has(name) and (old @classes).by_name.has(class))
   claim if fails { identical(self, old self) }
-  claim identical(self, Scheduler { ..old self, jobs: @jobs })
+  claim identical(self, Scheduler { ..old self, roster: @roster })
+  claim @roster.has_same_demand(old @roster)
   claim if succeeds {
-    @jobs.get(name) is some(job)
+    @roster.jobs.get(name) is some(job)
       and @classes.is_named(job.class, class)
-      and job.differs_only_in_class((old @jobs)[name])
+      and job.differs_only_in_class((old @roster.jobs)[name])
   }
 
   claim every other: Text {
-    other == name or identical(@jobs.get(other), (old @jobs).get(other))
+    other == name or identical(@roster.jobs.get(other), (old @roster.jobs).get(other))
   }
 
-  edit job = @jobs.get(name) else fail :unknown_job(name)
-  job.move_to(@classes.find(class))
+  @roster.move_to(name, class, @classes)
 }
 
 // Returns none once all of the job's tasks are over.
 pub fn Scheduler.status(self, name: Str) -> Status? {
-  job = try @jobs.get(name)
+  job = try @roster.jobs.get(name)
   Status {
     waiting: job.backlog.size(),
     running: job.share.running,
@@ -437,7 +395,7 @@ pub fn Scheduler.status(self, name: Str) -> Status? {
 // keeps its worker until it's passed to `finish`, and is never retried. The dropped tasks' pauses
 // reach the report in the next round.
 pub fn Scheduler.cancel(edit self, name: Str) -> List<Assignment> fails Problem {
-  claim fails == not (old @jobs).has(name)
+  claim fails == not (old @roster.jobs).has(name)
   claim if fails { identical(self, old self) }
   claim identical(@running, old @running)
   claim if succeeds {
@@ -446,8 +404,8 @@ pub fn Scheduler.cancel(edit self, name: Str) -> List<Assignment> fails Problem 
     }
   }
 
-  claim every other, job in @jobs {
-    job.is_canceled == (other == name or (old @jobs)[other].is_canceled)
+  claim every other, job in @roster.jobs {
+    job.is_canceled == (other == name or (old @roster.jobs)[other].is_canceled)
   }
 
   claim every other: Text {
@@ -458,14 +416,12 @@ pub fn Scheduler.cancel(edit self, name: Str) -> List<Assignment> fails Problem 
 
   // Rule 7: the job hands over each task that it held back, and keeps no pause to count again.
   claim if succeeds {
-    @unreported.size == (old @unreported).size + (old @jobs)[name].tasks_held_back()
+    @unreported.size == (old @unreported).size + (old @roster.jobs)[name].tasks_held_back()
   }
 
-  claim if @jobs.get(name) is some(job) { job.tasks_held_back() == 0 }
+  claim if @roster.jobs.get(name) is some(job) { job.tasks_held_back() == 0 }
 
-  edit job = @jobs.get(name) else fail :unknown_job(name)
-  @unreported.append(job.cancel())
-  @forget_if_done(name)
+  @unreported.append(@roster.cancel(name))
   @running.filter_map((_, each) => if each.job == name { each } else { none })
 }
 
@@ -483,41 +439,44 @@ pub fn Scheduler.assign(edit self, now: MonotonicTime) -> Round fails Problem {
   // Rule 2: a task goes farther only after its class's delay, or when no closer worker exists.
   claim if succeeds {
     every each in result.assignments {
-      is_truthful(each, old @jobs, old @pool, now) and has_served_delay(each, old @jobs, @classes)
+      is_truthful(each, old @roster.jobs, old @pool, now)
+        and has_served_delay(each, old @roster.jobs, @classes)
     }
   }
 
   claim if succeeds {
-    every name, job in @jobs {
-      (old @jobs).get(name) is some(first)
+    every name, job in @roster.jobs {
+      (old @roster.jobs).get(name) is some(first)
         and is_timed_fairly(job, first, has_job(result.assignments, name), @pool, old @pool, now)
     }
   }
 
   // Rule 3: a job uses its closest task, on that task's closest free worker.
-  claim if succeeds { are_closest(result.assignments, old @jobs, old @pool) }
+  claim if succeeds { are_closest(result.assignments, old @roster.jobs, old @pool) }
 
   // Rule 4: a worker goes to the most underserved job that will take it.
   claim if succeeds {
-    are_fair(result.assignments, old @jobs, old @pool, @classes, now)
+    are_fair(result.assignments, old @roster.jobs, old @pool, @classes, now)
   }
 
   // Toward rule 5: a worker is left free only if every job has to pass it up for now.
   claim if succeeds {
-    every _, job in @jobs {
+    every _, job in @roster.jobs {
       job.is_holding_out(@pool, @classes.delays_of(job.class), now)
     }
   }
 
-  claim if succeeds { @is_called_in_time(result.call_again_at) }
+  claim if succeeds {
+    @roster.are_called_in_time(result.call_again_at, @pool, @classes)
+  }
 
   // Rule 6: the assigned tasks go from waiting to running, and no other task is touched.
   claim if succeeds {
-    is_sound_so_far(result.assignments, old @jobs, old @pool, @jobs, @pool)
+    is_sound_so_far(result.assignments, old @roster.jobs, old @pool, @roster.jobs, @pool)
   }
 
   claim if succeeds {
-    is_all_that_changed(result.assignments, old @jobs, old @pool, @jobs, @pool)
+    is_all_that_changed(result.assignments, old @roster.jobs, old @pool, @roster.jobs, @pool)
   }
 
   claim if succeeds { has_added(@running, old @running, result.assignments) }
@@ -536,16 +495,18 @@ pub fn Scheduler.assign(edit self, now: MonotonicTime) -> Round fails Problem {
   if now < @last_round { fail :time_went_backward }
   @last_round = now
 
-  assignments = round.play(edit @jobs, edit @pool, edit @demand, @classes, now, @assignments_made)
+  assignments = @roster.play_round(edit @pool, @classes, now, @assignments_made)
   proof assignments_follow_paths(old self, assignments)
   @assignments_made += assignments.size
   mark_running(edit @running, assignments)
-  proof round_is_accounted_for(old self, assignments, @running, @jobs, @pool)
-  proof round_is_where_allowed(old self, assignments, @running, @jobs, @pool)
+  proof round_is_accounted_for(old self, assignments, @running, @roster.jobs, @pool)
+  proof round_is_where_allowed(old self, assignments, @running, @roster.jobs, @pool)
   report.record_round(edit @report, edit @class_reports, assignments, @unreported, @classes, now)
   @unreported.clear()
 
-  Round { assignments, call_again_at: @next_change_of_mind() }
+  // This saves asking every job about workers that none of them could use.
+  if not @roster.prune_until_offer(@pool) { return Round { assignments, call_again_at: none } }
+  Round { assignments, call_again_at: @roster.next_change_of_mind(@pool, @classes) }
 }
 
 fn mark_running(edit running: Map<Text, Assignment>, assignments: [Assignment]) {
@@ -560,28 +521,6 @@ fn mark_running(edit running: Map<Text, Assignment>, assignments: [Assignment]) 
   }
 }
 
-fn Scheduler.next_change_of_mind(edit self) -> MonotonicTime? {
-  claim @is_called_in_time(result)
-  claim identical(self, Scheduler { ..old self, demand: @demand })
-
-  if @demand.find_wanted(last_place, @jobs, @pool) is none {
-    proof no_job_has_an_offer(@jobs, @pool)
-    return none
-  }
-
-  var earliest: MonotonicTime? = none
-  for _, job in @jobs {
-    invariant every name, done in @jobs {
-      _rest.has(name) or done.is_called_for_offers(earliest, @pool, @classes.delays_of(done.class))
-    }
-
-    time = job.gives_in_at(@pool, @classes) else continue
-    earliest = min(earliest else time, time)
-  }
-
-  earliest
-}
-
 // Records that a task is over, and frees its worker.
 pub fn Scheduler.finish(edit self, ended: Assignment) fails Problem {
   claim fails == ((old @running).get(ended.worker) != ended)
@@ -591,9 +530,8 @@ pub fn Scheduler.finish(edit self, ended: Assignment) fails Problem {
   }
 
   free_worker(edit @running, edit @pool, ended)
-  @jobs[ended.job].finish_task()
-  proof rest_are_where_allowed(old self, @running, @jobs, @pool)
-  @forget_if_done(ended.job)
+  @roster.finish_task(ended.job)
+  proof rest_are_where_allowed(old self, @running, @roster.jobs, @pool)
 }
 
 // Frees a task's worker, and has the task wait for another attempt, which may be on the same one.
@@ -605,11 +543,8 @@ pub fn Scheduler.retry(edit self, ended: Assignment) fails Problem {
   }
 
   free_worker(edit @running, edit @pool, ended)
-  @jobs[ended.job].requeue(ended.task, @pool)
-  @demand.add_task(@jobs[ended.job], ended.task)
-  proof @demand.covers_retry(old @demand, old @jobs, @jobs, ended.job, ended.task)
-  proof rest_are_where_allowed(old self, @running, @jobs, @pool)
-  @forget_if_done(ended.job)
+  @roster.requeue(ended.job, ended.task, @pool)
+  proof rest_are_where_allowed(old self, @running, @roster.jobs, @pool)
 }
 
 fn free_worker(edit running: Map<Text, Assignment>, edit pool: Pool, ended: Assignment)
@@ -630,18 +565,4 @@ fn free_worker(edit running: Map<Text, Assignment>, edit pool: Pool, ended: Assi
 
   running.swap_remove(ended.worker)
   pool.release(ended.worker)
-}
-
-fn Scheduler.forget_if_done(edit self, job: Str) {
-  claim identical(self, Scheduler { ..old self, jobs: @jobs, demand: @demand })
-  claim every name: Text {
-    identical(@jobs.get(name), (old @jobs).get(name))
-      or (name == job
-        and not @jobs.has(name)
-        and every task: Size { not (old self).is_waiting(name, task) })
-  }
-
-  if not @jobs[job].is_done() { return }
-  @demand.remove_job(@jobs[job].share.arrival)
-  @jobs.swap_remove(job)
 }

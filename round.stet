@@ -72,7 +72,7 @@ fn deal(
   spec first = Stage { line: line.items(), jobs, pool }
 
   // No worker is freed during a round, so each search for one that's wanted resumes at the last.
-  var wanted = demand.find_wanted(last_place, jobs, pool)
+  var wanted = demand.prune_until_wanted(last_place, jobs, pool)
   while wanted is some(place) {
     // The assignments so far keep every rule, and each job is either in line or holding out.
     invariant is_right_so_far(assignments, old jobs, old pool, jobs, pool, classes, now)
@@ -102,7 +102,7 @@ fn deal(
     proof taker_stays_in_line(turn, rest, before, after, classes, now)
     proof demand_stays_true(demand, place, turn, before, after)
     assignments.push(started)
-    wanted = demand.find_wanted(place, jobs, pool)
+    wanted = demand.prune_until_wanted(place, jobs, pool)
   }
 
   prove if wanted is none {

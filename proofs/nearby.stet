@@ -3,21 +3,21 @@
 part of nearby
 
 proof fn assignments_follow_paths(scheduler: Scheduler, assignments: [Assignment]) {
-  require every each in assignments { is_possible(each, scheduler.jobs, scheduler.pool) }
-  require are_closest(assignments, scheduler.jobs, scheduler.pool), are_separate(assignments)
+  require every each in assignments { is_possible(each, scheduler.roster.jobs, scheduler.pool) }
+  require are_closest(assignments, scheduler.roster.jobs, scheduler.pool), are_separate(assignments)
   claim every each in assignments { scheduler.is_placed_as_asked(each) }
 
   prove every i, each in assignments { scheduler.is_placed_as_asked(each) } by {
-    round.distance_is_least(assignments, i, scheduler.jobs, scheduler.pool)
+    round.distance_is_least(assignments, i, scheduler.roster.jobs, scheduler.pool)
     assignment_follows_paths(scheduler, each)
   }
 }
 
 proof fn assignment_follows_paths(scheduler: Scheduler, started: Assignment) {
-  require is_possible(started, scheduler.jobs, scheduler.pool)
+  require is_possible(started, scheduler.roster.jobs, scheduler.pool)
   require every less: Size {
     less >= started.distance
-      or not scheduler.jobs[started.job].backlog.permits(
+      or not scheduler.roster.jobs[started.job].backlog.permits(
         scheduler.pool, started.task, started.worker, less,
       )
   }
@@ -43,9 +43,9 @@ proof fn assignment_follows_paths(scheduler: Scheduler, started: Assignment) {
 }
 
 proof fn allowed_as_asked(scheduler: Scheduler, running: Assignment, around: Place, machine: Str) {
-  require scheduler.jobs.has(running.job), scheduler.places.stands_for(around, machine)
+  require scheduler.roster.jobs.has(running.job), scheduler.places.stands_for(around, machine)
 
-  spec task_zones = scheduler.jobs[running.job].backlog.zones
+  spec task_zones = scheduler.roster.jobs[running.job].backlog.zones
 
   claim every tasks: List<Task> {
     if scheduler.has_tasks(running.job, tasks) and running.task < tasks.size {
@@ -85,8 +85,9 @@ proof fn rest_are_where_allowed(
 ) {
   require every worker, each in running { before.running.get(worker) == each }
   require identical(pool.lineages, before.pool.lineages)
-  require every name, earlier in before.jobs {
-    jobs.get(name) is some(job) and identical(job.backlog.zones, earlier.backlog.zones)
+  require every _, each in running {
+    jobs.get(each.job) is some(job)
+      and identical(job.backlog.zones, before.roster.jobs[each.job].backlog.zones)
   }
 
   claim are_where_allowed(running, jobs, pool)
@@ -100,8 +101,8 @@ proof fn round_is_where_allowed(
   pool: Pool,
 ) {
   require has_added(running, before.running, assignments)
-  require is_sound_so_far(assignments, before.jobs, before.pool, jobs, pool)
-  require every name, _ in before.jobs { jobs.has(name) }
+  require is_sound_so_far(assignments, before.roster.jobs, before.pool, jobs, pool)
+  require every name, _ in before.roster.jobs { jobs.has(name) }
   claim are_where_allowed(running, jobs, pool)
 }
 
@@ -113,10 +114,10 @@ proof fn round_is_accounted_for(
   pool: Pool,
 ) {
   require has_added(running, before.running, assignments)
-  require is_sound_so_far(assignments, before.jobs, before.pool, jobs, pool)
-  require is_all_that_changed(assignments, before.jobs, before.pool, jobs, pool)
+  require is_sound_so_far(assignments, before.roster.jobs, before.pool, jobs, pool)
+  require is_all_that_changed(assignments, before.roster.jobs, before.pool, jobs, pool)
   require every name, job in jobs {
-    job.has_started(before.jobs[name], count_for(assignments, name))
+    job.has_started(before.roster.jobs[name], count_for(assignments, name))
   }
 
   claim are_busy(running, pool)

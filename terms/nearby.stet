@@ -32,7 +32,7 @@ spec fn are_where_allowed(
 }
 
 spec fn Scheduler.is_waiting(self, job: Str, task: Size) -> Bool {
-  @jobs.get(job) is some(found) and found.backlog.is_waiting(task)
+  @roster.jobs.get(job) is some(found) and found.backlog.is_waiting(task)
 }
 
 // Whether just the same tasks are waiting as earlier, plus any that's been put back.
@@ -44,7 +44,7 @@ spec fn Scheduler.has_same_waiting(self, earlier: Scheduler, put_back: Assignmen
           or (put_back is some(each)
             and each.job == job
             and each.task == task
-            and not (earlier.jobs.get(job)?.is_canceled else true)))
+            and not (earlier.roster.jobs.get(job)?.is_canceled else true)))
     }
   }
 }
@@ -65,7 +65,7 @@ spec fn Scheduler.is_on(self, worker: Str, machine: Str) -> Bool {
 
 // Whether the job's zones are those of these tasks, in this order.
 spec fn Scheduler.has_tasks(self, name: Str, tasks: [Task]) -> Bool {
-  @jobs.get(name) is some(job)
+  @roster.jobs.get(name) is some(job)
     and job.backlog.zones.size == tasks.size
     and every i, task in tasks { describes(@places, task, job.backlog.zones[i]) }
 }
@@ -79,7 +79,7 @@ spec fn Scheduler.keeps_machines(self, earlier: Scheduler) -> Bool {
 }
 
 spec fn Scheduler.keeps_tasks(self, earlier: Scheduler) -> Bool {
-  every name, _ in @jobs {
+  every name, _ in @roster.jobs {
     every tasks: List<Task> {
       if earlier.has_tasks(name, tasks) { @has_tasks(name, tasks) }
     }
@@ -118,12 +118,6 @@ spec fn has_added(
     }
 }
 
-spec fn Scheduler.is_called_in_time(self, call: MonotonicTime?) -> Bool {
-  every _, job in @jobs {
-    job.is_called_for_offers(call, @pool, @classes.delays_of(job.class))
-  }
-}
-
 // The other claims about a round say which workers a task's zones permit, and at what distances.
 // This is what that means, in terms of the tasks and the paths that the caller gave.
 proof fn Scheduler.permits_what_was_asked(
@@ -137,13 +131,13 @@ proof fn Scheduler.permits_what_was_asked(
 ) {
   require @has_tasks(job, tasks), task < tasks.size, @is_on(worker, machine)
   claim (any least: Size {
-    least <= distance and @jobs[job].backlog.permits(@pool, task, worker, least)
+    least <= distance and @roster.jobs[job].backlog.permits(@pool, task, worker, least)
   })
     == (zones.may_run_on(tasks[task], machine)
       and zones.is_within(tasks[task], distance, machine, @classes.level_names.size))
 
   place = @places.at(machine) else return
-  backlog = @jobs[job].backlog
+  backlog = @roster.jobs[job].backlog
   zones.zones_follow_paths(@places, tasks[task], backlog.zones[task], machine, place, distance)
   prove every zone in backlog.zones[task] {
     if @places.encloses(zone.place, place) { backlog.permits(@pool, task, worker, zone.distance) }
@@ -156,8 +150,8 @@ pub proof fn Scheduler.runs_only_where_asked(self, worker: Str, tasks: [Task], m
   claim tasks.get(@running[worker].task) is some(task) and zones.may_run_on(task, machine)
 
   Assignment { job, task, .. } = @running[worker]
-  zone =
-    @jobs[job].backlog.zones[task].first_where(each => @pool.is_in(worker, each.place)) else return
-  prove @jobs[job].backlog.permits(@pool, task, worker, zone.distance)
+  zone = @roster.jobs[job].backlog.zones[task].first_where(each => @pool.is_in(worker, each.place))
+    else return
+  prove @roster.jobs[job].backlog.permits(@pool, task, worker, zone.distance)
   @permits_what_was_asked(job, tasks, task, worker, machine, zone.distance)
 }
