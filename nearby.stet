@@ -6,7 +6,7 @@
 
 pub module
 
-part terms/nearby, proofs/nearby
+part workers, terms/nearby, proofs/nearby
 
 import ./assignment
 import ./backlog { Backlog }
@@ -189,12 +189,7 @@ pub fn Scheduler.add_worker(edit self, name: Str, machine: Str) fails Problem {
   claim @has_same_waiting(old self, none) and identical(@running, old @running)
 
   if @pool.has(name) { fail :duplicate_worker(name) }
-  if machine.split('/').count() != @classes.level_names.size { fail :not_a_machine(machine) }
-
-  place = @places.add(machine)
-  opened = @pool.add(name, @places.lineage(place))
-  proof workers_are_on_machines(old self, @places, @pool, name, place)
-  @roster.refresh(opened, @pool)
+  @put_worker(name, machine)
 }
 
 // Removes a worker, so that no job waits for it. If it was running a task, that task waits again,
@@ -255,19 +250,7 @@ pub fn Scheduler.move_worker(edit self, name: Str, machine: Str) fails Problem {
   }
 
   if not @pool.has(name) { fail :unknown_worker(name) }
-  if machine.split('/').count() != @classes.level_names.size { fail :not_a_machine(machine) }
-  if @running.get(name) is some(each) {
-    // A refused move mustn't add the machine. A task names only known places, so those decide.
-    around = @places.find_around(machine)
-    backlog = @roster.jobs[each.job].backlog
-    proof allowed_as_asked(self, each, around, machine)
-    if not backlog.allows(each.task, @places.lineage(around)) { fail :breaks_requirement(machine) }
-  }
-
-  place = @places.add(machine)
-  changed = @pool.move(name, @places.lineage(place))
-  proof workers_are_on_machines(old self, @places, @pool, name, place)
-  @roster.refresh(changed, @pool)
+  @put_worker(name, machine)
 }
 
 // Adds a class of jobs, with one delay for each level, closest first.
@@ -509,18 +492,6 @@ pub fn Scheduler.assign(edit self, now: MonotonicTime) -> Round fails Problem {
   Round { assignments, call_again_at: @roster.next_change_of_mind(@pool, @classes) }
 }
 
-fn mark_running(edit running: Map<Text, Assignment>, assignments: [Assignment]) {
-  proved require are_separate(assignments)
-    and every each in assignments { not running.has(each.worker) }
-  claim has_added(running, old running, assignments)
-
-  for i, started in assignments {
-    invariant has_added(running, old running, assignments[..i])
-
-    running[started.worker] = started
-  }
-}
-
 // Records that a task is over, and frees its worker.
 pub fn Scheduler.finish(edit self, ended: Assignment) fails Problem {
   claim fails == ((old @running).get(ended.worker) != ended)
@@ -545,24 +516,4 @@ pub fn Scheduler.retry(edit self, ended: Assignment) fails Problem {
   free_worker(edit @running, edit @pool, ended)
   @roster.requeue(ended.job, ended.task, @pool)
   proof rest_are_where_allowed(old self, @running, @roster.jobs, @pool)
-}
-
-fn free_worker(edit running: Map<Text, Assignment>, edit pool: Pool, ended: Assignment)
-    fails Problem {
-  claim fails == ((old running).get(ended.worker) != ended)
-  claim if fails {
-    identical(running, old running) and identical(pool, old pool)
-  }
-
-  claim if succeeds {
-    every other: Text {
-      running.get(other) == if other == ended.worker { none } else { (old running).get(other) }
-    }
-  }
-
-  // A late or repeated message mustn't free a worker that has gone on to another task.
-  if running.get(ended.worker) != ended { fail :not_running }
-
-  running.swap_remove(ended.worker)
-  pool.release(ended.worker)
 }
