@@ -3,7 +3,7 @@
 part terms/backlog, proofs/backlog
 
 import sorted { SortedMap }
-import ./places { Place }
+import ./place_order { Place, first_place }
 import ./pool { Pool }
 import ./zones { Zone, is_closest_first }
 
@@ -19,8 +19,6 @@ Entry is Ordered
 
 // A waiting task, and a free worker that it may run on. `place` is the zone that they met in.
 pub data Match { task: Size, worker: Text, tier: Tier, place: Place }
-
-const first_place = Place { height: 0, number: 0 }
 
 // A task is known by its position in its job.
 pub type Backlog {
@@ -88,7 +86,7 @@ pub fn Backlog.wants(self, place: Place) -> Bool {
   claim result == @is_wanting(place)
 
   proof @wanted_places_are_indexed(place)
-  @tiers().any(tier => @first_entry(tier, place)?.place == place)
+  @tiers().any(tier => @has_entry(tier, place))
 }
 
 pub fn Backlog.add(edit self, task: Size, pool: Pool) {
@@ -351,7 +349,7 @@ fn Backlog.find_match(
       return Match { task: entry.task, worker, tier, place: from }
     }
 
-    from.number += 1
+    from = from.successor()
   }
 }
 
@@ -371,13 +369,15 @@ fn Backlog.first_entry(self, tier: Tier, from: Place) -> Entry? {
   if entry.tier == tier { entry } else { none }
 }
 
+fn Backlog.has_entry(self, tier: Tier, place: Place) -> Bool {
+  @first_entry(tier, place)?.place == place
+}
+
 // Whether some waiting task is less than `distance` from a worker with this lineage.
 fn Backlog.has_closer(self, lineage: [Place], distance: Size) -> Bool {
   claim result == any task, _ in @nearest {
     any zone in @zones[task] { zone.distance < distance and lineage.has(zone.place) }
   }
 
-  @tiers().any(tier => {
-    tier.distance < distance and lineage.any(place => @first_entry(tier, place)?.place == place)
-  })
+  @tiers().any(tier => tier.distance < distance and lineage.any(place => @has_entry(tier, place)))
 }

@@ -5,13 +5,11 @@ part terms/demand, proofs/demand
 
 import sorted { SortedMap }
 import ./job { Job }
-import ./places { Place }
+import ./place_order { Place, last_place }
 import ./pool { Pool }
 
-const most: Size = 1 << 56
-
-// This sorts after any real place.
-pub const last_place = Place { height: most, number: most }
+// No job's arrival is later than this.
+const last_arrival = Size.largest()
 
 // A job's name, and the places of all of its tasks' zones.
 data Listing { name: Text, places: List<Place> }
@@ -155,5 +153,5 @@ fn Demand.last_listed(self, from: Place) -> (Place, Size)? {
     }
   }
 
-  (try @listed.iter().at_most((from, most)).descending().first()).key
+  (try @listed.iter().at_most((from, last_arrival)).descending().first()).key
 }

@@ -6,7 +6,7 @@ import ./assignment { Pause }
 import ./backlog { Backlog, Match, match_is_closest, taking_keeps_resumption }
 import ./classes { ClassId, Classes }
 import ./patience { Delays, Wait }
-import ./places { Place }
+import ./place_order { Place }
 import ./pool { Pool }
 
 pub type Weight = Int where it >= 1

@@ -13,7 +13,8 @@ import ./backlog { Backlog }
 import ./classes { Classes, default_class }
 import ./job { CanceledPauses, Job, Weight }
 import ./patience
-import ./places { Place, Places, has_empty_part }
+import ./place_order { Place }
+import ./places { Places, has_empty_part }
 import ./pool { Pool }
 import ./problem
 import ./report

@@ -2,14 +2,8 @@
 
 part proofs/places
 
-import ./numbering { Numbering, cluster_number }
+import ./place_order { Numbering, Place, cluster_number }
 import ./problem { Problem }
-
-// A machine's height is 0, its rack's is 1, and so on up to the whole cluster. The height comes
-// first so that narrow places sort before wide ones. The number keeps each site or rack together.
-pub data Place { height: Size, number: Size }
-
-pub Place is Ordered
 
 pub type Places {
   pub readonly cluster: Place,
@@ -170,6 +164,7 @@ fn Places.add_inside(edit self, parent: Place, path: Str) -> Place {
 
   height = parent.height - 1
   place = Place { height, number: @numbering.next_inside(parent.number, is_machine: height == 0) }
+
   @lineages[place] = @lineages[parent] + [place]
   @by_path[path] = place
   proof new_place_is_named(old self, @by_path, @lineages, parent, path, place)

@@ -1,7 +1,7 @@
 // The workers, indexed by the places that contain them.
 
 import sorted { SortedMap }
-import ./places { Place }
+import ./place_order { Place }
 
 pub type Pool {
   // For each worker's name, the places that contain it.
@@ -222,8 +222,7 @@ pub fn Pool.previous_free_place(self, from: Place) -> Place? {
   }
 
   // No worker's name sorts last, so this looks back from the start of the next place.
-  next = Place { ..from, number: from.number + 1 }
-  last = @free.iter().less_than((next, "")).descending().first()
+  last = @free.iter().less_than((from.successor(), "")).descending().first()
   prove every entry in @free.entries() {
     if entry.key.0 <= from { last is some(greatest) and entry.key <= greatest.key }
   }

@@ -4,9 +4,9 @@ part terms/roster
 
 import ./assignment { Assignment }
 import ./classes { Classes }
-import ./demand { Demand, last_place, no_job_has_an_offer }
+import ./demand { Demand, no_job_has_an_offer }
 import ./job { CanceledPauses, Job }
-import ./places { Place }
+import ./place_order { Place, last_place }
 import ./pool { Pool }
 import ./problem { Problem }
 import ./round

@@ -4,12 +4,10 @@ part terms/round, proofs/round
 
 import ./assignment { Assignment }
 import ./classes { Classes }
-import ./demand {
-  Demand, are_part_of, has_no_offer_after, last_place, no_job_has_an_offer, no_offer_appears,
-}
+import ./demand { Demand, are_part_of, has_no_offer_after, no_job_has_an_offer, no_offer_appears }
 import ./job { Job, Share, Start }
 import ./patience { Delays }
-import ./places { Place }
+import ./place_order { Place, last_place }
 import ./pool { Pool }
 
 // A job's place in a round's line. `position` is where it is in `jobs`.

@@ -4,7 +4,8 @@
 
 part proofs/zones
 
-import ./places { Place, Places, is_inside, share_parts }
+import ./place_order { Place }
+import ./places { Places, is_inside, share_parts }
 import ./problem { Problem }
 
 // Both fields hold paths of places, at any level.

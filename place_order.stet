@@ -1,8 +1,23 @@
-// Numbers the places so that those inside another sort together, whichever order they're added in.
+// The order of places, which every index is sorted in.
+//
+// Places are numbered so that those inside another sort together, whichever order they're added in.
 // A search can then skip a whole site or rack in one step.
 //
 // Every waiting task holds places' numbers, so those never change. Instead a place keeps the
 // numbers after its own for the places that are added inside it later.
+
+// A machine's height is 0, its rack's is 1, and so on up to the whole cluster. The height comes
+// first so that narrow places sort before wide ones.
+pub data Place { height: Size, number: Size }
+
+pub Place is Ordered
+
+// These hold the least and the greatest values of a Size, so no place sorts outside them.
+pub const first_place = Place { height: 0, number: 0 }
+pub const last_place = Place { height: Size.largest(), number: Size.largest() }
+
+// Returns the next position in the order, whether or not a real place has it.
+pub fn Place.successor(self) -> Place { Place { ..self, number: @number + 1 } }
 
 pub const cluster_number = 0
 
