@@ -21,20 +21,6 @@ pub fn Share.is_more_underserved_than(self, other: Share) -> Bool {
   ours < theirs or (ours == theirs and @arrival < other.arrival)
 }
 
-// Of any two jobs just one comes first, and no three can each be ahead of the next.
-pub proof fn shares_are_ordered(a: Share, b: Share, c: Share) {
-  claim if a.arrival != b.arrival {
-    a.is_more_underserved_than(b) != b.is_more_underserved_than(a)
-  }
-
-  claim if a.is_more_underserved_than(b) and b.is_more_underserved_than(c) {
-    a.is_more_underserved_than(c)
-  }
-
-  // No weight lets a job that has a worker go ahead of one that has none.
-  claim if a.running == 0 and b.running > 0 { a.is_more_underserved_than(b) }
-}
-
 pub type Job {
   pub readonly share: Share,
   pub readonly class: ClassId,

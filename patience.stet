@@ -1,5 +1,7 @@
 // How long a job has to wait for each level, and how long it has waited.
 
+part terms/patience
+
 import ./problem { Problem }
 
 // A stage that a job may settle for, such as "rack". The delay is the whole wait, and not what's
@@ -9,12 +11,6 @@ pub data Level { name: Text, delay: Duration }
 // The level at index i is distance i + 1. Distance 0 needs no wait.
 pub type Delays { pub readonly levels: List<Level> }
   claim every level in @levels { level.delay >= 0s }
-
-pub spec fn are_valid(levels: [Level]) -> Bool {
-  levels.size > 0
-    and levels[0].delay >= 0s
-    and every i in 1..levels.size { levels[i - 1].delay <= levels[i].delay }
-}
 
 pub fn Delays.new(levels: [Level]) -> Delays fails Problem {
   claim succeeds == are_valid(levels)
@@ -34,11 +30,6 @@ pub fn Delays.at(self, distance: Size) -> Duration {
   require distance <= @levels.size
 
   if distance == 0 { 0s } else { @levels[distance - 1].delay }
-}
-
-// Whether a wait is at least the delay of this distance's level, and of each closer one.
-pub spec fn Delays.are_served(self, distance: Int, waited: Duration) -> Bool {
-  distance <= @levels.size and every i in 0..distance { @levels[i].delay <= waited }
 }
 
 // Returns the greatest distance that a job may go to once it has waited this long.

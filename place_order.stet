@@ -6,6 +6,8 @@
 // Every waiting task holds places' numbers, so those never change. Instead a place keeps the
 // numbers after its own for the places that are added inside it later.
 
+part terms/place_order
+
 // A machine's height is 0, its rack's is 1, and so on up to the whole cluster. The height comes
 // first so that narrow places sort before wide ones.
 pub data Place { height: Size, number: Size }
@@ -36,11 +38,6 @@ pub type Numbering {
   claim every a, room in @rooms {
     every b, other in @rooms { a == b or room.to <= other.from or other.to <= room.from }
   }
-
-pub spec fn Numbering.is_unused(self, number: Size) -> Bool {
-  opaque
-  number >= @next_spare or any _, room in @rooms { room.from <= number < room.to }
-}
 
 pub fn Numbering.new() -> Numbering {
   claim not result.is_unused(cluster_number)

@@ -1,6 +1,6 @@
 // The tree of nested places, such as machines within racks within sites.
 
-part proofs/places
+part terms/places, proofs/places
 
 import ./place_order { Numbering, Place, cluster_number }
 import ./problem { Problem }
@@ -33,84 +33,6 @@ pub type Places {
       every b in lineage { is_in(@lineages, a, b) or is_in(@lineages, b, a) }
     }
   }
-
-// Whether `inner` is a known place, and is `outer` or is inside it.
-pub spec fn Places.encloses(self, outer: Place, inner: Place) -> Bool {
-  is_in(@lineages, outer, inner)
-}
-
-// Whether the machine is inside `home`, or shares with it a place that's no higher than `distance`.
-pub spec fn Places.is_within(self, distance: Int, home: Place, machine: Place) -> Bool {
-  @lineages.get(home) is some(lineage) and any outer in lineage {
-    (outer == home or outer.height <= distance) and @encloses(outer, machine)
-  }
-}
-
-pub spec fn Places.has(self, place: Place) -> Bool { @lineages.has(place) }
-
-// Whether a worker with this lineage is in `machine`, and in just the places around it.
-pub spec fn Places.is_lineage_of(self, machine: Place, lineage: [Place]) -> Bool {
-  @lineages.get(machine) is some(known) and known == lineage
-}
-
-// Whether places have only been added since `earlier`. As far as the earlier places can tell, each
-// new one is where one of them was.
-pub spec fn Places.grew_from(self, earlier: Places) -> Bool {
-  @cluster == earlier.cluster
-    and (every path, place in earlier.by_path { @at(path) == place })
-    and (every place, lineage in earlier.lineages { @is_lineage_of(place, lineage) })
-    and every inner, _ in @lineages {
-      any anchor, _ in earlier.lineages { @is_anchored(inner, anchor, earlier) }
-    }
-}
-
-pub spec fn Places.is_anchored(self, inner: Place, anchor: Place, earlier: Places) -> Bool {
-  every outer, _ in earlier.lineages { @encloses(outer, inner) == earlier.encloses(outer, anchor) }
-}
-
-// Whether a place is inside just the known places that a path is, even if the path is new.
-pub spec fn Places.stands_for(self, place: Place, path: Str) -> Bool {
-  (place == @cluster or any _, named in @by_path { named == place })
-    and every known, outer in @by_path { @encloses(outer, place) == is_inside(path, known) }
-}
-
-pub spec fn Places.at(self, path: Str) -> Place? { @by_path.get(path) }
-
-spec fn is_in(lineages: Map<Place, List<Place>>, outer: Place, inner: Place) -> Bool {
-  lineages.get(inner) is some(lineage) and lineage.has(outer)
-}
-
-pub spec fn has_empty_part(path: Str) -> Bool {
-  any piece in path.parts('/') { piece.size == 0 }
-}
-
-// Whether two paths begin with the same `count` parts.
-pub spec fn share_parts(a: Str, b: Str, count: Int) -> Bool {
-  count <= a.parts('/').size
-    and count <= b.parts('/').size
-    and every i in 0..count { a.parts('/')[i] == b.parts('/')[i] }
-}
-
-// Whether "east/r1/m1" is inside "east/r1", for example. A path is inside itself.
-pub spec fn is_inside(path: Str, outer: Str) -> Bool {
-  share_parts(path, outer, outer.parts('/').size)
-}
-
-// The tree of places says just what their paths do.
-pub proof fn Places.follow_paths(self, home: Str, machine: Str, distance: Size) {
-  require @at(home) is not none, @at(machine) is not none
-  claim if @at(home) is some(outer) and @at(machine) is some(inner) {
-    @encloses(outer, inner) == is_inside(machine, home)
-      and @is_within(distance, outer, inner)
-        == (is_inside(machine, home) or share_parts(machine, home, @cluster.height - distance))
-  }
-
-  outer = @by_path[home]
-  inner = @by_path[machine]
-  prove every k, each in @lineages[outer] {
-    @encloses(each, inner) == share_parts(machine, home, k)
-  }
-}
 
 // `depth` is the number of parts in a machine's path.
 pub fn Places.new(depth: Size) -> Places {

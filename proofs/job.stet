@@ -1,4 +1,5 @@
-// What stays true of a job while other jobs take workers, and when the round ends.
+// What stays true of a job while other jobs take workers and when the round ends, and that shares
+// put the jobs in one order.
 
 part of job
 
@@ -55,4 +56,18 @@ pub proof fn Job.rests_after_round(
 
   claim @is_at_rest(pool) and @is_holding_out(pool, delays, now)
   claim if @backlog.has_offer(pool) { @wait == earlier.wait and @wait.since is not none }
+}
+
+// Of any two jobs just one comes first, and no three can each be ahead of the next.
+pub proof fn shares_are_ordered(a: Share, b: Share, c: Share) {
+  claim if a.arrival != b.arrival {
+    a.is_more_underserved_than(b) != b.is_more_underserved_than(a)
+  }
+
+  claim if a.is_more_underserved_than(b) and b.is_more_underserved_than(c) {
+    a.is_more_underserved_than(c)
+  }
+
+  // No weight lets a job that has a worker go ahead of one that has none.
+  claim if a.running == 0 and b.running > 0 { a.is_more_underserved_than(b) }
 }

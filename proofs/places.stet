@@ -2,49 +2,6 @@
 
 part of places
 
-// Each lineage goes down from the cluster, one level at a time.
-spec fn are_layered(lineages: Map<Place, List<Place>>, cluster: Place) -> Bool {
-  lineages.get(cluster) is some([_]) and every _, lineage in lineages {
-    lineage.first() == cluster and every k, outer in lineage { outer.height == cluster.height - k }
-  }
-}
-
-// A path has a place for each of its parts, and each of those has a path too.
-spec fn are_named(by_path: Map<Text, Place>, lineages: Map<Place, List<Place>>) -> Bool {
-  opaque
-  (every path, place in by_path {
-    lineages.get(place) is some(lineage) and lineage.size == path.parts('/').size + 1
-  })
-    and (every path, _ in by_path { has_outer_paths(path, by_path) })
-    and every a, place in by_path {
-      every b, other in by_path { agree(a, lineages[place], b, lineages[other]) }
-    }
-}
-
-spec fn has_outer_paths(path: Str, by_path: Map<Text, Place>) -> Bool {
-  every count in 1..=path.parts('/').size {
-    any outer, _ in by_path {
-      outer.parts('/').size == count and share_parts(path, outer, count)
-    }
-  }
-}
-
-// Whether two lineages are the same for just as long as their paths are.
-spec fn agree(a: Str, a_lineage: [Place], b: Str, b_lineage: [Place]) -> Bool {
-  opaque
-  every k in 0..min(a_lineage.size, b_lineage.size) {
-    (a_lineage[k] == b_lineage[k]) == share_parts(a, b, k)
-  }
-}
-
-spec fn is_parent(parent: Place, path: Str, by_path: Map<Text, Place>, cluster: Place) -> Bool {
-  count = path.parts('/').size - 1
-  if count == 0 { return parent == cluster }
-  any outer, place in by_path {
-    place == parent and outer.parts('/').size == count and share_parts(path, outer, count)
-  }
-}
-
 proof fn joined_prefix_has_parts(path: Str, parts: [[u8]], count: Int) {
   require parts == path.parts('/'), 1 <= count <= parts.size
   claim parts[..count].join("/").parts('/') == parts[..count]
@@ -202,5 +159,21 @@ proof fn new_place_is_named(
       and agree(other, lineages[known], path, lineages[place])
   } by {
     new_place_agrees(earlier, parent, path, place, other)
+  }
+}
+
+// The tree of places says just what their paths do.
+pub proof fn Places.follow_paths(self, home: Str, machine: Str, distance: Size) {
+  require @at(home) is not none, @at(machine) is not none
+  claim if @at(home) is some(outer) and @at(machine) is some(inner) {
+    @encloses(outer, inner) == is_inside(machine, home)
+      and @is_within(distance, outer, inner)
+        == (is_inside(machine, home) or share_parts(machine, home, @cluster.height - distance))
+  }
+
+  outer = @by_path[home]
+  inner = @by_path[machine]
+  prove every k, each in @lineages[outer] {
+    @encloses(each, inner) == share_parts(machine, home, k)
   }
 }

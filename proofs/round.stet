@@ -1,33 +1,6 @@
-// What holds partway through a round.
+// Why each turn keeps what holds partway through a round.
 
 part of round
-
-spec fn is_right_so_far(
-  assignments: [Assignment],
-  first_jobs: Map<Text, Job>,
-  first_pool: Pool,
-  jobs: Map<Text, Job>,
-  pool: Pool,
-  classes: Classes,
-  now: MonotonicTime,
-) -> Bool {
-  opaque
-  is_sound_so_far(assignments, first_jobs, first_pool, jobs, pool)
-    and (every _, job in jobs { job.is_ready(pool, classes.delays_of(job.class), now) })
-    and is_all_that_changed(assignments, first_jobs, first_pool, jobs, pool)
-    and are_closest(assignments, first_jobs, first_pool)
-    and are_fair(assignments, first_jobs, first_pool, classes, now)
-    and (every name, job in jobs {
-      job.has_started(first_jobs[name], count_for(assignments, name))
-    })
-    and (every name, job in jobs { job.has_timed(first_jobs[name], first_pool, now) })
-    and (every name, job in jobs {
-      job.has_taken_nothing()
-        or (has_job(assignments, name) and first_jobs[name].backlog.has_offer(first_pool))
-    })
-    and (every each in assignments { is_truthful(each, first_jobs, first_pool, now) })
-    and every each in assignments { has_served_delay(each, first_jobs, classes) }
-}
 
 proof fn start_is_closest(
   started: Assignment,
@@ -51,35 +24,6 @@ proof fn start_is_closest(
   all = earlier + [started]
   prove every i, each in all { is_closest(each, all[..i], first_jobs, first_pool) } by {
     prove identical(all[..i], earlier[..i])
-  }
-}
-
-spec fn is_in_line(position: Int, line: [Turn]) -> Bool {
-  any turn in line { turn.position == position }
-}
-
-// A job leaves the line only once it has passed up all the free workers.
-spec fn has_everyone(
-  line: [Turn],
-  jobs: Map<Text, Job>,
-  pool: Pool,
-  classes: Classes,
-  now: MonotonicTime,
-) -> Bool {
-  opaque
-  every position in 0..jobs.size {
-    job = jobs.value_at(position)
-    is_in_line(position, line) or job.is_holding_out(pool, classes.delays_of(job.class), now)
-  }
-}
-
-// The line has each job at most once, with its present share.
-spec fn is_in_order(line: [Turn], jobs: Map<Text, Job>) -> Bool {
-  opaque
-  every turn in line {
-    turn.position < jobs.size
-      and turn.share == jobs.value_at(turn.position).share
-      and line.count_of(turn) == 1
   }
 }
 
@@ -218,28 +162,6 @@ pub proof fn distance_is_least(
   }
 
   prove is_closest(assignments[i], assignments[..i], jobs, pool)
-}
-
-// How things stand between two turns.
-spec data Stage { line: List<Turn>, jobs: Map<Text, Job>, pool: Pool }
-
-spec fn has_one_more(turn: Turn, line: [Turn], rest: [Turn]) -> Bool {
-  opaque
-  every each: Turn {
-    line.count_of(each) == rest.count_of(each) + if each == turn { 1 } else { 0 }
-  }
-}
-
-spec fn is_first(turn: Turn, line: [Turn], rest: [Turn]) -> Bool {
-  line.has(turn) and is_minimum(turn, line, comes_first) and has_one_more(turn, line, rest)
-}
-
-// Whether only the job at this position has changed.
-spec fn differ_only_at(position: Int, before: Map<Text, Job>, after: Map<Text, Job>) -> Bool {
-  before.size == after.size and position < before.size and every other in 0..before.size {
-    before.key_at(other) == after.key_at(other)
-      and (other == position or identical(before.value_at(other), after.value_at(other)))
-  }
 }
 
 proof fn others_are_unchanged(position: Size, before: Map<Text, Job>, after: Map<Text, Job>) {

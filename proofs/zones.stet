@@ -2,29 +2,6 @@
 
 part of zones
 
-spec fn has_lineages(places: Places, homes: [Place], widened: Map<Place, Size>) -> Bool {
-  every home in homes {
-    places.has(home) and every outer in places.lineage(home) { widened.has(outer) }
-  }
-}
-
-spec fn has_every_overlap(
-  places: Places,
-  preferred: [Place],
-  allowed: [Place],
-  zones: [Zone],
-) -> Bool {
-  every home in preferred {
-    every outer in places.lineage(home) {
-      every limit in allowed {
-        distance = if preferred.has(outer) { 0 } else { outer.height }
-        (if places.encloses(limit, outer) { zones.has(Zone { distance, place: outer }) })
-          and if places.encloses(outer, limit) { zones.has(Zone { distance, place: limit }) }
-      }
-    }
-  }
-}
-
 proof fn overlaps_reach(
   places: Places,
   preferred: [Place],
@@ -46,12 +23,6 @@ proof fn overlaps_reach(
 
   // Both contain the machine, so one of them is inside the other, and that one is a zone.
   prove places.encloses(limit, outer) or places.encloses(outer, limit)
-}
-
-// Whether these are the places at the paths, or just the cluster if there are no paths.
-spec fn are_found(places: Places, paths: [Text], found: [Place]) -> Bool {
-  if paths.is_empty() { return found == [places.cluster] }
-  found.size == paths.size and every i, path in paths { places.at(path) == found[i] }
 }
 
 proof fn found_places_suit(
@@ -102,15 +73,6 @@ pub proof fn zones_outlast_growth(earlier: Places, places: Places, task: Task, z
       }
     }
   }
-}
-
-spec fn is_described(places: Places, task: Task, zones: [Zone], machine: Place) -> Bool {
-  (every zone in zones {
-    if places.encloses(zone.place, machine) { suits(places, task, machine, zone.distance) }
-  })
-    and every distance: Size {
-      if suits(places, task, machine, distance) { reaches(places, zones, machine, distance) }
-    }
 }
 
 pub proof fn zones_follow_paths(

@@ -138,3 +138,45 @@ pub spec fn Backlog.has_same_tasks(self, earlier: Backlog) -> Bool {
 spec fn rank(tier: Tier) -> Int {
   2 * tier.distance + if tier.could_be_closer { 1 } else { 0 }
 }
+
+spec fn Match.entry(self) -> Entry { Entry { tier: @tier, place: @place, task: @task } }
+
+// Whether an entry of the index has this free worker in its place.
+spec fn Backlog.is_pair(self, pool: Pool, entry: Entry, worker: Str) -> Bool {
+  @index.has(entry) and pool.is_free(worker) and pool.is_in(worker, entry.place)
+}
+
+// The order in which a tier is searched.
+spec fn is_before(place: Place, worker: Str, other: Match) -> Bool {
+  place < other.place or (place == other.place and worker < other.worker)
+}
+
+// Whether the job may not take this worker in this tier.
+spec fn Backlog.must_pass_up(self, pool: Pool, reach: Size, tier: Tier, worker: Str) -> Bool {
+  tier.distance > reach and (tier.could_be_closer or @has_task_closer(pool, worker, tier.distance))
+}
+
+// Whether that's so of every pair in the first `count` tiers.
+spec fn Backlog.must_pass_up_below(self, pool: Pool, reach: Size, count: Int) -> Bool {
+  every entry: Entry {
+    every worker: Text {
+      if @is_pair(pool, entry, worker) and rank(entry.tier) < count {
+        @must_pass_up(pool, reach, entry.tier, worker)
+      }
+    }
+  }
+}
+
+// Whether a search loses nothing by skipping all that's before `previous`.
+pub spec fn Backlog.can_resume(self, pool: Pool, reach: Size, previous: Match?) -> Bool {
+  last = previous else return true
+  every entry: Entry {
+    every worker: Text {
+      if @is_pair(pool, entry, worker)
+          and (entry.tier < last.tier
+            or (entry.tier == last.tier and is_before(entry.place, worker, last))) {
+        @must_pass_up(pool, reach, entry.tier, worker)
+      }
+    }
+  }
+}

@@ -117,41 +117,3 @@ spec fn has_added(
         == count_for(earlier.values(), job) + count_for(assignments, job)
     }
 }
-
-// The other claims about a round say which workers a task's zones permit, and at what distances.
-// This is what that means, in terms of the tasks and the paths that the caller gave.
-proof fn Scheduler.permits_what_was_asked(
-  self,
-  job: Str,
-  tasks: [Task],
-  task: Size,
-  worker: Str,
-  machine: Str,
-  distance: Size,
-) {
-  require @has_tasks(job, tasks), task < tasks.size, @is_on(worker, machine)
-  claim (any least: Size {
-    least <= distance and @roster.jobs[job].backlog.permits(@pool, task, worker, least)
-  })
-    == (zones.may_run_on(tasks[task], machine)
-      and zones.is_within(tasks[task], distance, machine, @classes.level_names.size))
-
-  place = @places.at(machine) else return
-  backlog = @roster.jobs[job].backlog
-  zones.zones_follow_paths(@places, tasks[task], backlog.zones[task], machine, place, distance)
-  prove every zone in backlog.zones[task] {
-    if @places.encloses(zone.place, place) { backlog.permits(@pool, task, worker, zone.distance) }
-  }
-}
-
-// In the same terms, no running task is ever on a machine that its requirement rules out.
-pub proof fn Scheduler.runs_only_where_asked(self, worker: Str, tasks: [Task], machine: Str) {
-  require @running.has(worker), @has_tasks(@running[worker].job, tasks), @is_on(worker, machine)
-  claim tasks.get(@running[worker].task) is some(task) and zones.may_run_on(task, machine)
-
-  Assignment { job, task, .. } = @running[worker]
-  zone = @roster.jobs[job].backlog.zones[task].first_where(each => @pool.is_in(worker, each.place))
-    else return
-  prove @roster.jobs[job].backlog.permits(@pool, task, worker, zone.distance)
-  @permits_what_was_asked(job, tasks, task, worker, machine, zone.distance)
-}

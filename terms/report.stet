@@ -138,3 +138,20 @@ pub spec fn each_has_counted(
       }
   }
 }
+
+spec data Reports { whole: Report, by_class: Map<Text, Report> }
+
+spec fn tasks_outside(class: Str, by_class: Map<Text, Report>, line: Line) -> Int {
+  own = by_class.get(class) else return 0
+  by_class.values().sum(part => part.tasks_on(line)) - own.tasks_on(line)
+}
+
+spec fn micros_outside(class: Str, by_class: Map<Text, Report>, line: Line) -> Int {
+  own = by_class.get(class) else return 0
+  by_class.values().sum(part => part.waited_on(line).micros()) - own.waited_on(line).micros()
+}
+
+spec fn distance_outside(class: Str, by_class: Map<Text, Report>) -> Int {
+  own = by_class.get(class) else return 0
+  by_class.values().sum(part => distance_in(part.rows)) - distance_in(own.rows)
+}
