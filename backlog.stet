@@ -247,7 +247,7 @@ pub fn Backlog.best_match(self, pool: Pool, reach: Size, previous: Match? = none
   }
 
   for i, tier in @tiers() {
-    invariant if is_resumable { @must_pass_up_below(pool, reach, i) }
+    invariant if is_resumable { @is_barred_below(pool, reach, i) }
 
     if previous is some(last) and tier < last.tier { continue }
     if tier.could_be_closer and tier.distance > reach { continue }

@@ -31,14 +31,15 @@ pub type Job {
   pub readonly wait: Wait = Wait.new(),
   // The last match that the job took in this round, unless it has since passed up a worker.
   last_taken: Match? = none,
-  // The refusal that began the job's pause, if it's in one.
-  first_refusal: Refusal? = none,
+  // The pause that the job is in, if any.
+  open_pause: OpenPause? = none,
   // The pauses that are over, by the waiting task that they held back.
   pauses: Map<Size, HeldBack> = Map(),
 }
 
-// The task that a job would have started, at what distance, and the job's class then.
-data Refusal { task: Size, distance: Size, time: MonotonicTime, class: ClassId }
+// How a pause began: the task that the job would have started, at what distance, when, and the
+// job's class then.
+data OpenPause { task: Size, distance: Size, time: MonotonicTime, class: ClassId }
 
 // A task's pauses taken together, and the class that its job was in when the first began.
 data HeldBack { pause: Pause, class: ClassId }
@@ -105,15 +106,15 @@ pub fn Job.offer(edit self, pool: Pool, delays: Delays, now: MonotonicTime) -> S
 // The pause is kept for the task that it held back. The task that ends it may be another, whose
 // distance says nothing of what the wait bought.
 fn Job.end_pause(edit self, now: MonotonicTime) {
-  Refusal { task, distance, time, class } = @first_refusal.take() else return
+  OpenPause { task, distance, time, class } = @open_pause.take() else return
   first = HeldBack { pause: Pause { passed_up: distance, length: 0s }, class }
   edit held_back = @pauses.get_or_insert(task, first)
   held_back.pause.length += now - time
 }
 
 fn Job.pass_up(edit self, offered: Match, now: MonotonicTime) {
-  if @first_refusal is none {
-    @first_refusal = Refusal {
+  if @open_pause is none {
+    @open_pause = OpenPause {
       task: offered.task,
       distance: offered.tier.distance,
       time: now,
@@ -175,8 +176,8 @@ pub fn Job.cancel(edit self) -> List<CanceledPauses> {
   @backlog.clear()
 
   // The open pause's task is counted with the others, but only the next round can tell its length.
-  open = @first_refusal
-  if open is some(refusal) { @end_pause(refusal.time) }
+  open = @open_pause
+  if open is some(pause) { @end_pause(pause.time) }
 
   pauses = replace(edit @pauses, Map())
   pauses.map((task, held_back) => CanceledPauses {

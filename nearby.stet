@@ -463,7 +463,10 @@ pub fn Scheduler.assign(edit self, now: MonotonicTime) -> Round fails Problem {
     is_all_that_changed(result.assignments, old @roster.jobs, old @pool, @roster.jobs, @pool)
   }
 
-  claim if succeeds { has_added(@running, old @running, result.assignments) }
+  claim if succeeds {
+    has_marked_running(@running, old @running, result.assignments)
+  }
+
   claim if succeeds {
     @assignments_made == old @assignments_made + result.assignments.size
       and every i, each in result.assignments { each.number == old @assignments_made + i }

@@ -30,7 +30,7 @@ pub type Places {
   // Of two places that contain a third, one contains the other.
   claim every _, lineage in @lineages {
     every a in lineage {
-      every b in lineage { is_in(@lineages, a, b) or is_in(@lineages, b, a) }
+      every b in lineage { lineage_has(@lineages, a, b) or lineage_has(@lineages, b, a) }
     }
   }
 

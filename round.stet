@@ -85,7 +85,7 @@ fn deal(
     edit job = jobs.value_at(turn.position)
     start = job.offer(pool, classes.delays(job.class), now) else {
       spec after = Stage { line: line.items(), jobs, pool }
-      proof refusal_is_right(turn, assignments, first, before, after, classes, now)
+      proof passing_up_is_right(turn, assignments, first, before, after, classes, now)
       proof demand_stays_true(demand, place, turn, before, after)
       continue
     }
@@ -158,7 +158,8 @@ fn next_in_line(edit line: Heap<Turn>) -> Turn? {
 
 fn rejoin_line(edit line: Heap<Turn>, turn: Turn) {
   proved require is_heap(line.items(), comes_first)
-  claim is_heap(line.items(), comes_first) and has_one_more(turn, line.items(), (old line).items())
+  claim is_heap(line.items(), comes_first)
+    and has_extra_turn(turn, line.items(), (old line).items())
 
   line.push(turn, comes_first)
 }

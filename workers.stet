@@ -23,10 +23,10 @@ fn Scheduler.put_worker(edit self, name: Str, machine: Str) fails Problem {
 fn mark_running(edit running: Map<Text, Assignment>, assignments: [Assignment]) {
   proved require are_separate(assignments)
     and every each in assignments { not running.has(each.worker) }
-  claim has_added(running, old running, assignments)
+  claim has_marked_running(running, old running, assignments)
 
   for i, started in assignments {
-    invariant has_added(running, old running, assignments[..i])
+    invariant has_marked_running(running, old running, assignments[..i])
 
     running[started.worker] = started
   }

@@ -102,7 +102,7 @@ fn around(places: Places, preferred: [Place], allowed: [Place]) -> List<Zone> {
     every machine: Place {
       if places.encloses(zone.place, machine) {
         (any limit in allowed { places.encloses(limit, machine) })
-          and any home in preferred { places.is_within(zone.distance, home, machine) }
+          and any home in preferred { places.meet_within(zone.distance, home, machine) }
       }
     }
   }

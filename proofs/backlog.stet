@@ -7,9 +7,9 @@ part of backlog
 pub proof fn match_is_closest(backlog: Backlog, pool: Pool, reach: Size, found: Match) {
   require backlog.is_fresh(pool), backlog.can_resume(pool, reach, found)
   require backlog.is_pair(pool, found.entry(), found.worker)
-  require not backlog.must_pass_up(pool, reach, found.tier, found.worker)
+  require not backlog.is_barred(pool, reach, found.tier, found.worker)
   require not backlog.has_task_closer(pool, found.worker, found.tier.distance)
-  claim backlog.is_closest(pool, found.task, found.worker, found.tier.distance)
+  claim backlog.is_closest_pair(pool, found.task, found.worker, found.tier.distance)
 
   closest = backlog.nearest[found.task]
   prove is_nearest(closest, backlog.zones[found.task], pool)
@@ -24,7 +24,7 @@ pub proof fn match_is_closest(backlog: Backlog, pool: Pool, reach: Size, found: 
     if zone.distance < found.tier.distance {
       entry = entry_for(found.task, zone, closest)
       prove backlog.is_pair(pool, entry, other)
-      prove backlog.must_pass_up(pool, reach, entry.tier, other)
+      prove backlog.is_barred(pool, reach, entry.tier, other)
       prove found.tier.could_be_closer
     }
   }

@@ -30,8 +30,9 @@ proof fn assignment_follows_paths(scheduler: Scheduler, started: Assignment) {
     every machine: Text {
       if scheduler.has_tasks(job, tasks) and scheduler.is_on(worker, machine) {
         zones.may_run_on(tasks[task], machine)
-          and zones.is_within(tasks[task], distance, machine, levels)
-          and (distance == 0 or not zones.is_within(tasks[task], distance - 1, machine, levels))
+          and zones.has_data_within(tasks[task], distance, machine, levels)
+          and (distance == 0
+            or not zones.has_data_within(tasks[task], distance - 1, machine, levels))
       }
     }
   } by {
@@ -100,7 +101,7 @@ proof fn round_is_where_allowed(
   jobs: Map<Text, Job>,
   pool: Pool,
 ) {
-  require has_added(running, before.running, assignments)
+  require has_marked_running(running, before.running, assignments)
   require is_sound_so_far(assignments, before.roster.jobs, before.pool, jobs, pool)
   require every name, _ in before.roster.jobs { jobs.has(name) }
   claim are_where_allowed(running, jobs, pool)
@@ -113,7 +114,7 @@ proof fn round_is_accounted_for(
   jobs: Map<Text, Job>,
   pool: Pool,
 ) {
-  require has_added(running, before.running, assignments)
+  require has_marked_running(running, before.running, assignments)
   require is_sound_so_far(assignments, before.roster.jobs, before.pool, jobs, pool)
   require is_all_that_changed(assignments, before.roster.jobs, before.pool, jobs, pool)
   require every name, job in jobs {
@@ -145,7 +146,7 @@ proof fn Scheduler.permits_what_was_asked(
     least <= distance and @roster.jobs[job].backlog.permits(@pool, task, worker, least)
   })
     == (zones.may_run_on(tasks[task], machine)
-      and zones.is_within(tasks[task], distance, machine, @classes.level_names.size))
+      and zones.has_data_within(tasks[task], distance, machine, @classes.level_names.size))
 
   place = @places.at(machine) else return
   backlog = @roster.jobs[job].backlog

@@ -167,7 +167,7 @@ pub proof fn Places.follow_paths(self, home: Str, machine: Str, distance: Size) 
   require @at(home) is not none, @at(machine) is not none
   claim if @at(home) is some(outer) and @at(machine) is some(inner) {
     @encloses(outer, inner) == is_inside(machine, home)
-      and @is_within(distance, outer, inner)
+      and @meet_within(distance, outer, inner)
         == (is_inside(machine, home) or share_parts(machine, home, @cluster.height - distance))
   }
 

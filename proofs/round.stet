@@ -16,7 +16,7 @@ proof fn start_is_closest(
   require jobs.get(started.job) is some(job)
     and job.backlog.is_waiting(started.task)
     and pool.is_free(started.worker)
-    and job.backlog.is_closest(pool, started.task, started.worker, started.distance)
+    and job.backlog.is_closest_pair(pool, started.task, started.worker, started.distance)
   claim are_closest(earlier + [started], first_jobs, first_pool)
 
   prove is_closest(started, earlier, first_jobs, first_pool)
@@ -171,7 +171,7 @@ proof fn others_are_unchanged(position: Size, before: Map<Text, Job>, after: Map
   }
 }
 
-proof fn refusal_is_right(
+proof fn passing_up_is_right(
   turn: Turn,
   earlier: [Assignment],
   first: Stage,
@@ -271,7 +271,7 @@ proof fn taker_stays_in_line(
   require has_everyone(before.line, before.jobs, before.pool, classes, now),
     is_in_order(before.line, before.jobs)
   require is_first(turn, before.line, rest), differ_only_at(turn.position, before.jobs, after.jobs)
-  require has_one_more(
+  require has_extra_turn(
     Turn { ..turn, share: after.jobs.value_at(turn.position).share },
     after.line,
     rest,

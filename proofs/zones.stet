@@ -12,11 +12,11 @@ proof fn overlaps_reach(
 ) {
   require has_every_overlap(places, preferred, allowed, zones)
   require any limit in allowed { places.encloses(limit, machine) }
-  require any home in preferred { places.is_within(distance, home, machine) }
+  require any home in preferred { places.meet_within(distance, home, machine) }
   claim reaches(places, zones, machine, distance)
 
   limit = allowed.first_where(each => places.encloses(each, machine)) else return
-  home = preferred.first_where(each => places.is_within(distance, each, machine)) else return
+  home = preferred.first_where(each => places.meet_within(distance, each, machine)) else return
   outer = places.lineage(home).first_where(
     each => (each == home or each.height <= distance) and places.encloses(each, machine)
   ) else return
@@ -40,7 +40,7 @@ proof fn found_places_suit(
     is_allowed(places, task, machine)
   }
 
-  claim if any home in preferred { places.is_within(distance, home, machine) } {
+  claim if any home in preferred { places.meet_within(distance, home, machine) } {
     is_near(places, task, machine, distance)
   }
 }
@@ -67,7 +67,8 @@ pub proof fn zones_outlast_growth(earlier: Places, places: Places, task: Task, z
         prove is_allowed(places, task, machine) == is_allowed(earlier, task, anchor)
         prove every home: Place {
           if earlier.has(home) {
-            places.is_within(distance, home, machine) == earlier.is_within(distance, home, anchor)
+            places.meet_within(distance, home, machine)
+              == earlier.meet_within(distance, home, anchor)
           }
         }
       }
@@ -86,14 +87,16 @@ pub proof fn zones_follow_paths(
   require describes(places, task, zones), places.at(machine) == place
   claim (any zone in zones {
     zone.distance <= distance and places.encloses(zone.place, place)
-  }) == (may_run_on(task, machine) and is_within(task, distance, machine, places.cluster.height))
+  })
+    == (may_run_on(task, machine)
+      and has_data_within(task, distance, machine, places.cluster.height))
 
   prove is_described(places, task, zones, place)
   prove reaches(places, zones, place, distance) == suits(places, task, place, distance)
   prove every path in task.prefers + (task.only_in else []) {
     places.at(path) is some(outer)
       and places.encloses(outer, place) == is_inside(machine, path)
-      and places.is_within(distance, outer, place)
+      and places.meet_within(distance, outer, place)
         == (is_inside(machine, path)
           or share_parts(machine, path, places.cluster.height - distance))
   } by {

@@ -53,7 +53,13 @@ pub spec fn Backlog.has_task_closer(self, pool: Pool, worker: Str, distance: Siz
 }
 
 // Whether no waiting task is closer to the worker, and no free worker is closer to the task.
-pub spec fn Backlog.is_closest(self, pool: Pool, task: Size, worker: Str, distance: Size) -> Bool {
+pub spec fn Backlog.is_closest_pair(
+  self,
+  pool: Pool,
+  task: Size,
+  worker: Str,
+  distance: Size,
+) -> Bool {
   every less: Size {
     less >= distance
       or ((every other: Size { not @is_offered(pool, other, worker, less) })
@@ -152,16 +158,16 @@ spec fn is_before(place: Place, worker: Str, other: Match) -> Bool {
 }
 
 // Whether the job may not take this worker in this tier.
-spec fn Backlog.must_pass_up(self, pool: Pool, reach: Size, tier: Tier, worker: Str) -> Bool {
+spec fn Backlog.is_barred(self, pool: Pool, reach: Size, tier: Tier, worker: Str) -> Bool {
   tier.distance > reach and (tier.could_be_closer or @has_task_closer(pool, worker, tier.distance))
 }
 
 // Whether that's so of every pair in the first `count` tiers.
-spec fn Backlog.must_pass_up_below(self, pool: Pool, reach: Size, count: Int) -> Bool {
+spec fn Backlog.is_barred_below(self, pool: Pool, reach: Size, count: Int) -> Bool {
   every entry: Entry {
     every worker: Text {
       if @is_pair(pool, entry, worker) and rank(entry.tier) < count {
-        @must_pass_up(pool, reach, entry.tier, worker)
+        @is_barred(pool, reach, entry.tier, worker)
       }
     }
   }
@@ -175,7 +181,7 @@ pub spec fn Backlog.can_resume(self, pool: Pool, reach: Size, previous: Match?) 
       if @is_pair(pool, entry, worker)
           and (entry.tier < last.tier
             or (entry.tier == last.tier and is_before(entry.place, worker, last))) {
-        @must_pass_up(pool, reach, entry.tier, worker)
+        @is_barred(pool, reach, entry.tier, worker)
       }
     }
   }

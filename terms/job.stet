@@ -22,7 +22,7 @@ pub spec fn Job.has_taken_nothing(self) -> Bool { @last_taken is none }
 
 // How many tasks have a pause that hasn't been counted, whether it's open or over.
 pub spec fn Job.tasks_held_back(self) -> Int {
-  @pauses.size + if @first_refusal is some(open) and not @pauses.has(open.task) { 1 } else { 0 }
+  @pauses.size + if @open_pause is some(open) and not @pauses.has(open.task) { 1 } else { 0 }
 }
 
 // Whether nothing has changed but how the waiting tasks are indexed.
@@ -108,7 +108,7 @@ pub spec fn Job.has_taken(
   opaque
   Match { task, worker, tier, .. } = start.chosen
   earlier.backlog.is_offered(pool, task, worker, tier.distance)
-    and earlier.backlog.is_closest(pool, task, worker, tier.distance)
+    and earlier.backlog.is_closest_pair(pool, task, worker, tier.distance)
     and start.waited == earlier.waited(now)
     and start.class == earlier.class
     and tier.could_be_closer == earlier.backlog.could_be_closer(pool, task, tier.distance)

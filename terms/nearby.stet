@@ -94,15 +94,20 @@ spec fn Scheduler.is_placed_as_asked(self, started: Assignment) -> Bool {
       if @has_tasks(started.job, tasks) and @is_on(started.worker, machine) {
         tasks.get(started.task) is some(task)
           and zones.may_run_on(task, machine)
-          and zones.is_within(task, started.distance, machine, @classes.level_names.size)
+          and zones.has_data_within(task, started.distance, machine, @classes.level_names.size)
           and (started.distance == 0
-            or not zones.is_within(task, started.distance - 1, machine, @classes.level_names.size))
+            or not zones.has_data_within(
+              task,
+              started.distance - 1,
+              machine,
+              @classes.level_names.size,
+            ))
       }
     }
   }
 }
 
-spec fn has_added(
+spec fn has_marked_running(
   running: Map<Text, Assignment>,
   earlier: Map<Text, Assignment>,
   assignments: [Assignment],

@@ -4,11 +4,11 @@ part of places
 
 // Whether `inner` is a known place, and is `outer` or is inside it.
 pub spec fn Places.encloses(self, outer: Place, inner: Place) -> Bool {
-  is_in(@lineages, outer, inner)
+  lineage_has(@lineages, outer, inner)
 }
 
 // Whether the machine is inside `home`, or shares with it a place that's no higher than `distance`.
-pub spec fn Places.is_within(self, distance: Int, home: Place, machine: Place) -> Bool {
+pub spec fn Places.meet_within(self, distance: Int, home: Place, machine: Place) -> Bool {
   @lineages.get(home) is some(lineage) and any outer in lineage {
     (outer == home or outer.height <= distance) and @encloses(outer, machine)
   }
@@ -44,7 +44,7 @@ pub spec fn Places.stands_for(self, place: Place, path: Str) -> Bool {
 
 pub spec fn Places.at(self, path: Str) -> Place? { @by_path.get(path) }
 
-spec fn is_in(lineages: Map<Place, List<Place>>, outer: Place, inner: Place) -> Bool {
+spec fn lineage_has(lineages: Map<Place, List<Place>>, outer: Place, inner: Place) -> Bool {
   lineages.get(inner) is some(lineage) and lineage.has(outer)
 }
 

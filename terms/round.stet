@@ -272,7 +272,7 @@ spec fn is_in_order(line: [Turn], jobs: Map<Text, Job>) -> Bool {
 // How things stand between two turns.
 spec data Stage { line: List<Turn>, jobs: Map<Text, Job>, pool: Pool }
 
-spec fn has_one_more(turn: Turn, line: [Turn], rest: [Turn]) -> Bool {
+spec fn has_extra_turn(turn: Turn, line: [Turn], rest: [Turn]) -> Bool {
   opaque
   every each: Turn {
     line.count_of(each) == rest.count_of(each) + if each == turn { 1 } else { 0 }
@@ -280,7 +280,7 @@ spec fn has_one_more(turn: Turn, line: [Turn], rest: [Turn]) -> Bool {
 }
 
 spec fn is_first(turn: Turn, line: [Turn], rest: [Turn]) -> Bool {
-  line.has(turn) and is_minimum(turn, line, comes_first) and has_one_more(turn, line, rest)
+  line.has(turn) and is_minimum(turn, line, comes_first) and has_extra_turn(turn, line, rest)
 }
 
 // Whether only the job at this position has changed.

@@ -10,7 +10,7 @@ pub spec fn may_run_on(task: Task, machine: Str) -> Bool {
 
 // Whether the machine is no farther than `distance` from the task's data, in a cluster with this
 // many levels.
-pub spec fn is_within(task: Task, distance: Int, machine: Str, levels: Int) -> Bool {
+pub spec fn has_data_within(task: Task, distance: Int, machine: Str, levels: Int) -> Bool {
   task.prefers.is_empty() or any home in task.prefers {
     is_inside(machine, home) or share_parts(machine, home, levels - distance)
   }
@@ -63,7 +63,7 @@ spec fn is_allowed(places: Places, task: Task, machine: Place) -> Bool {
 
 spec fn is_near(places: Places, task: Task, machine: Place, distance: Int) -> Bool {
   task.prefers.is_empty() or any path in task.prefers {
-    places.at(path) is some(home) and places.is_within(distance, home, machine)
+    places.at(path) is some(home) and places.meet_within(distance, home, machine)
   }
 }
 
