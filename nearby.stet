@@ -149,10 +149,7 @@ pub type Scheduler {
 // the levels "rack", "site" and "anywhere", a machine has a path such as "east/rack1/m1".
 pub fn Scheduler.new(levels: [Level]) -> Scheduler fails Problem {
   claim succeeds == patience.are_valid(levels)
-  claim if succeeds {
-    result.classes.by_name.size == 1 and result.classes.delays(0).levels == levels
-  }
-
+  claim if succeeds { result.classes.are_just_default(levels) }
   claim if succeeds {
     result.roster.jobs.is_empty()
       and result.pool.lineages.is_empty()

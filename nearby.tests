@@ -32,6 +32,17 @@ fn Scheduler.distances_at(edit self, time: Duration) -> List<Int> {
   @assign(at(time)).assignments.map(each => Int(each.distance))
 }
 
+expect Scheduler.new([]) fails :no_levels
+
+const blank = Scheduler.new(levels) catch _ { panic("the levels are valid") }
+
+test "a scheduler can be kept in a constant" {
+  var scheduler = blank
+  scheduler.add_worker(home, home)
+  scheduler.submit("scan", at_home(1))
+  expect scheduler.distances_at(0s) == [0]
+}
+
 test "a job relaxes by stages, and says when to call again" {
   var scheduler = with_workers([home, same_rack, same_site, far_away])
   scheduler.submit("scan", at_home(4))

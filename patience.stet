@@ -9,34 +9,34 @@ import ./problem { Problem }
 pub data Level { name: Text, delay: Duration }
 
 // The level at index i is distance i + 1. Distance 0 needs no wait.
-pub type Delays { pub readonly levels: List<Level> }
-  claim every level in @levels { level.delay >= 0s }
+pub type Delays { pub readonly by_level: List<Duration> }
+  claim every delay in @by_level { delay >= 0s }
 
-pub fn Delays.new(levels: [Level]) -> Delays fails Problem {
-  claim succeeds == are_valid(levels)
-  claim if succeeds { result.levels == levels }
+pub fn Delays.new(by_level: [Duration], level_names: [Text]) -> Delays fails Problem {
+  claim succeeds == (by_level.size == level_names.size and never_shrink(by_level))
+  claim if succeeds { result.by_level == by_level }
 
-  if levels.is_empty() { fail :no_levels }
-  for i, level in levels {
+  if by_level.size != level_names.size { fail :wrong_delay_count(by_level.size) }
+  for i, delay in by_level {
     // Delays that shrink were probably meant to be added up, and a job would wait too little.
-    least = if i == 0 { 0s } else { levels[i - 1].delay }
-    if level.delay < least { fail :bad_delay(level.name) }
+    least = if i == 0 { 0s } else { by_level[i - 1] }
+    if delay < least { fail :bad_delay(level_names[i]) }
   }
 
-  Delays { levels }
+  Delays { by_level }
 }
 
 pub fn Delays.at(self, distance: Size) -> Duration {
-  require distance <= @levels.size
+  require distance <= @by_level.size
 
-  if distance == 0 { 0s } else { @levels[distance - 1].delay }
+  if distance == 0 { 0s } else { @by_level[distance - 1] }
 }
 
 // Returns the greatest distance that a job may go to once it has waited this long.
 pub fn Delays.reach(self, waited: Duration) -> Size {
   claim @are_served(result, waited) and not @are_served(result + 1, waited)
 
-  @levels.find_where(level => level.delay > waited) else @levels.size
+  @by_level.find_where(delay => delay > waited) else @by_level.size
 }
 
 // A job's wait for a closer worker.

@@ -1,22 +1,22 @@
-fn levels_after(delays: [Duration]) -> List<Level> {
-  delays.map(delay => Level { name: "{delay}", delay })
+// Each level is named after its delay.
+fn delays_of(by_level: [Duration]) -> Delays {
+  Delays.new(by_level, by_level.map(delay => "{delay}"))
 }
 
 test "a level is within reach from the moment that its delay is over" {
-  delays = Delays.new(levels_after([3s, 8s, 20s]))
+  delays = delays_of([3s, 8s, 20s])
   expect [0s, 3s - 1us, 3s, 8s - 1us, 8s, 20s, 24h].map(waited => Int(delays.reach(waited)))
     == [0, 0, 1, 1, 2, 3, 3]
 }
 
 test "levels may share a delay, or have none" {
-  delays = Delays.new(levels_after([0s, 5s, 5s]))
+  delays = delays_of([0s, 5s, 5s])
   expect delays.reach(0s) == 1 and delays.reach(5s) == 3
 }
 
-test "missing, negative and shrinking delays are refused" {
-  expect Delays.new([]) fails :no_levels
-  expect Delays.new(levels_after([-1s])) fails :bad_delay("-1s")
-  expect Delays.new(levels_after([3s, 2s])) fails :bad_delay("2s")
+test "negative and shrinking delays are refused" {
+  expect delays_of([-1s]) fails :bad_delay("-1s")
+  expect delays_of([3s, 2s]) fails :bad_delay("2s")
 }
 
 test "a wait runs from when it first began, until it's cut" {

@@ -22,8 +22,9 @@ pub data Row {
 pub data Canceled { tasks: Size, waited: Duration }
 
 pub type Report {
-  // The name of each distance.
-  names: List<Text>,
+  // A copy of the classes' list, since a report prints itself. Sharing it in a Frozen would stop
+  // callers from keeping a scheduler in a constant.
+  level_names: List<Text>,
   pub readonly rows: List<Row> = [],
   pub readonly canceled: Canceled = Canceled { tasks: 0, waited: 0s },
   // These tasks are in no row, since they'd make any schedule look close.
@@ -34,11 +35,7 @@ pub type Report {
     every b in @rows[..i] { a.passed_up != b.passed_up or a.distance != b.distance }
   }
 
-pub fn empty(level_names: [Text]) -> Report {
-  var names: List<Text> = ["preferred"]
-  names.extend(level_names)
-  Report { names }
-}
+pub fn empty(level_names: [Text]) -> Report { Report { level_names } }
 
 // Counts each assignment and each canceled task in the whole report, and in one class's. A canceled
 // task's pause that's still open ends now.
@@ -148,13 +145,17 @@ pub fn Report.levels_gained(self) -> Int {
 // How many levels each of the row's tasks gained.
 pub fn Row.levels_gained(self) -> Int { (@passed_up else @distance) - @distance }
 
+fn Report.name_of(self, distance: Size) -> Str {
+  if distance == 0 { "preferred" } else { @level_names[distance - 1] }
+}
+
 pub Report is Shown {
   fn text(self) -> Text {
     var lines: List<List<Text>> = [["passed up", "ran at", "tasks", "waited", "levels gained"]]
     for row in @rows.sorted_by(row => (row.passed_up else 0, row.distance)) {
       lines.push([
-        if row.passed_up is some(distance) { @names[distance] } else { "nothing" },
-        @names[row.distance],
+        if row.passed_up is some(distance) { @name_of(distance) } else { "nothing" },
+        @name_of(row.distance),
         "{row.tasks}",
         "{row.waited}",
         "{row.tasks * row.levels_gained()}",

@@ -1,6 +1,6 @@
 test "the table has its rows in order, and counts every task in a row" {
   report = Report {
-    names: ["preferred", "rack", "anywhere"],
+    level_names: ["rack", "anywhere"],
     rows: [
       Row { passed_up: 2, distance: 1, tasks: 4, waited: 7s },
       Row { passed_up: 2, distance: 0, tasks: 3, waited: 5s },
