@@ -241,11 +241,7 @@ pub fn Scheduler.move_worker(edit self, name: Str, machine: Str) fails Problem {
 
   // Rule 9: the assignments, the waiting tasks, the waits, the pauses and the reports all stay.
   claim identical(self, Scheduler { ..old self, places: @places, pool: @pool, roster: @roster })
-  claim @roster.has_same_demand(old @roster)
-  claim every job: Text {
-    @roster.jobs.has(job) == (old @roster.jobs).has(job)
-      and if @roster.jobs.get(job) is some(kept) { kept.is_same_as((old @roster.jobs)[job]) }
-  }
+  claim @roster.has_same_jobs(old @roster) and @roster.has_same_demand(old @roster)
 
   if not @pool.has(name) { fail :unknown_worker(name) }
   @put_worker(name, machine)
@@ -324,9 +320,7 @@ pub fn Scheduler.submit(
   }
 
   claim identical(@running, old @running)
-  claim every other: Text {
-    other == name or identical(@roster.jobs.get(other), (old @roster.jobs).get(other))
-  }
+  claim @roster.differs_only_in(name, old @roster)
 
   claim if fails { identical(self, old self) }
 
@@ -354,9 +348,7 @@ pub fn Scheduler.move_job(edit self, name: Str, class: Str) fails Problem {
       and job.differs_only_in_class((old @roster.jobs)[name])
   }
 
-  claim every other: Text {
-    other == name or identical(@roster.jobs.get(other), (old @roster.jobs).get(other))
-  }
+  claim @roster.differs_only_in(name, old @roster)
 
   @roster.move_to(name, class, @classes)
 }
@@ -503,7 +495,7 @@ pub fn Scheduler.finish(edit self, ended: Assignment) fails Problem {
 
   free_worker(edit @running, edit @pool, ended)
   @roster.finish_task(ended.job)
-  proof rest_are_where_allowed(old self, @running, @roster.jobs, @pool)
+  proof rest_keep_running(old self, ended, none, @running, @roster, @pool)
 }
 
 // Frees a task's worker, and has the task wait for another attempt, which may be on the same one.
@@ -516,5 +508,5 @@ pub fn Scheduler.retry(edit self, ended: Assignment) fails Problem {
 
   free_worker(edit @running, edit @pool, ended)
   @roster.requeue(ended.job, ended.task, @pool)
-  proof rest_are_where_allowed(old self, @running, @roster.jobs, @pool)
+  proof rest_keep_running(old self, ended, ended.task, @running, @roster, @pool)
 }

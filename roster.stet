@@ -43,11 +43,18 @@ pub fn Roster.cancel(edit self, name: Str) -> List<CanceledPauses> fails Problem
 }
 
 pub fn Roster.finish_task(edit self, name: Str) {
+  claim @has_ended_task(name, none, old self)
+
   @jobs[name].finish_task()
   @forget_if_done(name)
 }
 
 pub fn Roster.requeue(edit self, name: Str, task: Size, pool: Pool) {
+  claim @has_ended_task(name, task, old self)
+  claim if @jobs.get(name) is some(job) and (old @jobs)[name].is_at_rest(pool) {
+    job.is_at_rest(pool)
+  }
+
   @jobs[name].requeue(task, pool)
   @demand.add_task(@jobs[name], task)
   proof @demand.covers_retry(old @demand, old @jobs, @jobs, name, task)
@@ -72,11 +79,7 @@ fn Roster.forget_if_done(edit self, name: Str) {
 pub fn Roster.refresh(edit self, changed: [Place], pool: Pool) {
   proved require every _, job in @jobs { job.backlog.is_fresh_outside(changed, pool) }
   claim every _, job in @jobs { job.backlog.is_fresh(pool) }
-  claim every name: Text {
-    @jobs.has(name) == (old @jobs).has(name)
-      and if @jobs.get(name) is some(job) { job.is_same_as((old @jobs)[name]) }
-  }
-
+  claim @has_same_jobs(old self)
   claim if changed.is_empty() { identical(@jobs, old @jobs) }
 
   if changed.is_empty() { return }

@@ -4,6 +4,15 @@ part of nearby
 
 // Puts a new or a known worker on a machine, and adds the machine if that's new.
 fn Scheduler.put_worker(edit self, name: Str, machine: Str) fails Problem {
+  claim @pool.differs_only_in(name, old @pool)
+  claim if succeeds {
+    @is_on(name, machine) and @places.grew_from(old @places)
+  } else {
+    identical(self, old self)
+  }
+
+  claim @roster.has_same_jobs(old @roster)
+
   if machine.split('/').count() != @classes.level_names.size { fail :not_a_machine(machine) }
   if @running.get(name) is some(each) {
     // A refused move mustn't add the machine. A task names only known places, so those decide.

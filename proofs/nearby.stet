@@ -78,20 +78,32 @@ proof fn workers_are_on_machines(
   }
 }
 
-proof fn rest_are_where_allowed(
+// A job that's forgotten had no other running task, so the rest still have their jobs.
+proof fn rest_keep_running(
   before: Scheduler,
+  ended: Assignment,
+  put_back: Size?,
   running: Map<Text, Assignment>,
-  jobs: Map<Text, Job>,
+  after: Roster,
   pool: Pool,
 ) {
-  require every worker, each in running { before.running.get(worker) == each }
-  require identical(pool.lineages, before.pool.lineages)
-  require every _, each in running {
-    jobs.get(each.job) is some(job)
-      and identical(job.backlog.zones, before.roster.jobs[each.job].backlog.zones)
+  require before.running.get(ended.worker) == ended, put_back is none or put_back == ended.task
+  require every other: Text {
+    running.get(other) == if other == ended.worker { none } else { before.running.get(other) }
   }
 
-  claim are_where_allowed(running, jobs, pool)
+  require every job: Text {
+    count_for(running.values(), job)
+      == count_for(before.running.values(), job) - if job == ended.job { 1 } else { 0 }
+  }
+
+  require identical(pool.lineages, before.pool.lineages)
+  require after.has_ended_task(ended.job, put_back, before.roster)
+  claim are_accounted_for(running, after.jobs)
+  claim are_where_allowed(running, after.jobs, pool)
+
+  prove every _, each in running { count_for(running.values(), each.job) > 0 }
+  prove every _, each in running { after.jobs.has(each.job) }
 }
 
 proof fn round_is_where_allowed(

@@ -34,6 +34,13 @@ pub spec fn Job.differs_only_in_class(self, earlier: Job) -> Bool {
   identical(self, Job { ..earlier, class: @class })
 }
 
+// Whether nothing has changed but which tasks are waiting, and how many are running.
+pub spec fn Job.differs_only_in_progress(self, earlier: Job) -> Bool {
+  identical(self, Job { ..earlier, share: @share, backlog: @backlog })
+    and @share == Share { ..earlier.share, running: @share.running }
+    and identical(@backlog.zones, earlier.backlog.zones)
+}
+
 // Whether the job has passed up every free worker that it could use, and was right to.
 pub spec fn Job.is_holding_out(self, pool: Pool, delays: Delays, now: MonotonicTime) -> Bool {
   opaque
