@@ -44,6 +44,7 @@ pub fn Demand.add_task(edit self, job: Job, task: Size) {
   claim @has_all_of(old self) and @lists_task(job, task)
 
   for i, zone in job.backlog.zones[task] {
+    // No earlier entry is lost.
     invariant @listed.is_valid() and @has_all_of(old self)
 
     // The job is listed for the zones so far.

@@ -4,7 +4,7 @@ part terms/roster
 
 import ./assignment { Assignment }
 import ./classes { Classes }
-import ./demand { Demand, no_job_has_an_offer }
+import ./demand { Demand }
 import ./job { CanceledPauses, Job }
 import ./place_order { Place, last_place }
 import ./pool { Pool }
@@ -124,7 +124,6 @@ pub fn Roster.prune_until_offer(edit self, pool: Pool) -> Bool {
   claim result or every _, job in @jobs { not job.backlog.has_offer(pool) }
 
   if @demand.prune_until_wanted(last_place, @jobs, pool) is not none { return true }
-  proof no_job_has_an_offer(@jobs, pool)
   false
 }
 

@@ -55,6 +55,8 @@ proof fn still_adds_up(
   claim adds_up(whole, by_class)
 
   totals_follow_lines(whole, on, waited, before.whole)
+
+  // The class's total distance grows by just as much as the whole report's.
   totals_follow_lines(by_class[class], on, waited, before.by_class[class])
 
   // The whole report's time is clamped, so it matters that the other classes' isn't negative.
