@@ -68,9 +68,7 @@ for example in 1 2; do
   readme_block $example 0 > "$work/main.stet"
   release "example$example" < "$work/main.stet"
   out/main > "$work/printed"
-
-  # A report ends with a newline, so printing one leaves a blank line that README.md doesn't show.
-  { readme_block $example 1; echo; } | diff - "$work/printed"
+  readme_block $example 1 | diff - "$work/printed"
 done
 
 echo "Every program was released."
